@@ -3,8 +3,11 @@
 pub module
 
 import ./disk { Block, Disk, blocks_for }
+import ./drafts
 
 pub type BlockSize = disk.BlockSize
+pub type Draft = drafts.Draft
+pub type PastEnd = drafts.PastEnd
 
 pub data Options {
   block_size: BlockSize = 4096,
@@ -33,6 +36,18 @@ pub type FileSystem { disk: Disk, files: Map<Text, File> }
 
 pub fn FileSystem.new(options: Options = Options {}) -> FileSystem {
   FileSystem { disk: Disk.new(options.block_size, options.block_count), files: Map() }
+}
+
+// Starts an empty draft. Closing it creates the file, or replaces one that has this name.
+pub fn FileSystem.create(self, name: Str) -> Draft { drafts.blank(name) }
+
+// Starts a draft from a file's contents.
+pub fn FileSystem.open(self, name: Str) -> Draft fails Problem { drafts.of_file(name, @read(name)) }
+
+// Saves a draft under its name, unless it was only opened and never edited. If this fails, the
+// draft still has its contents, so you can make room and close it again.
+pub fn FileSystem.close(edit self, draft: Draft) fails Problem {
+  if draft.needs_saving { @write(draft.name, draft.contents) }
 }
 
 // Creates a file, or replaces all of its contents.

@@ -32,3 +32,47 @@ test "a full disk refuses a write, but counts the blocks that the write frees" {
   fs.write("a", "abcdefgh")
   expect fs.read("a") == "abcdefgh".bytes
 }
+
+test "nobody sees a draft until it's closed" {
+  var fs = FileSystem.new()
+  var draft = fs.create("a")
+  draft.append("hello")
+  expect fs.open("a") fails :missing("a")
+  fs.close(draft)
+
+  draft = fs.open("a")
+  draft.write_at(0, "j")
+  expect fs.read("a") == "hello".bytes
+  fs.close(draft)
+  expect fs.read("a") == "jello".bytes
+}
+
+test "of several open drafts, the last edited one to close wins" {
+  var fs = FileSystem.new()
+  fs.write("a", "text")
+  var ann = fs.open("a"), bo = fs.open("a")
+  reader = fs.open("a")
+  ann.append(" by Ann")
+  bo.append(" by Bo")
+  fs.close(bo)
+  fs.close(ann)
+  fs.close(reader)
+  expect fs.read("a") == "text by Ann".bytes
+
+  fs.delete("a")
+  fs.close(reader)
+  expect not fs.has("a")
+  fs.close(bo)
+  expect fs.read("a") == "text by Bo".bytes
+}
+
+test "a draft that didn't fit can be closed once there's room" {
+  var fs = FileSystem.new(Options { block_size: 4, block_count: 1 })
+  fs.write("old", "old")
+  var draft = fs.create("new")
+  draft.append("new")
+  expect fs.close(draft) fails :disk_full(_)
+  fs.delete("old")
+  fs.close(draft)
+  expect fs.read("new") == "new".bytes
+}

@@ -1,0 +1,57 @@
+// An open file. It's a private copy in memory, so nobody sees its edits until it's closed.
+
+pub type Draft {
+  pub readonly name: Text,
+  pub readonly contents: List<u8>,
+  pub readonly needs_saving: Bool,
+}
+
+// A write would have left a gap between the end of the draft and the new bytes.
+pub data PastEnd { at: Size, size: Size }
+
+PastEnd is Shown {
+  fn text(self) -> Text { "can't write at byte {@at} of a draft of {@size} bytes" }
+}
+
+pub fn blank(name: Str) -> Draft { Draft { name, contents: [], needs_saving: true } }
+
+pub fn of_file(name: Str, take contents: List<u8>) -> Draft {
+  Draft { name, contents, needs_saving: false }
+}
+
+// Overwrites the bytes from `at` on, and grows the draft if they run past its end.
+pub fn Draft.write_at(edit self, at: Size, bytes: [u8]) fails PastEnd {
+  @splice(at, bytes.size, bytes)
+}
+
+// Removes `size` bytes starting at `at`, or fewer if the draft ends first, and puts `bytes` there.
+pub fn Draft.splice(edit self, at: Size, size: Size, bytes: [u8]) fails PastEnd {
+  spec before = old @contents
+
+  claim fails == (at > before.size)
+  claim if fails { identical(self, old self) }
+  claim if succeeds {
+    @contents == before[..at] + bytes + before[min(at + size, before.size)..]
+  }
+
+  if at > @contents.size { fail PastEnd { at, size: @contents.size } }
+  end = min(at + size, @contents.size)
+  if end - at == bytes.size {
+    @contents[at..end].copy_from(bytes)
+  } else {
+    @contents.replace_range(at, end, copy bytes)
+  }
+
+  @needs_saving = true
+}
+
+pub fn Draft.append(edit self, bytes: [u8]) {
+  @contents.extend(bytes)
+  @needs_saving = true
+}
+
+// Keeps at most the first `size` bytes.
+pub fn Draft.truncate(edit self, size: Size) {
+  @contents.truncate(size)
+  @needs_saving = true
+}
