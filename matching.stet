@@ -1,0 +1,97 @@
+// Finds the ranges that a text can borrow from a base, in time that's linear in their sizes.
+//
+// The base is cut into anchors of 16 bytes, which go in a hash table. Each position of the text is
+// looked up there, and a hit is stretched in both directions for as long as the bytes agree.
+
+const anchor_size = 16
+
+// The text's `size` bytes at `at` are the same as the base's at `from`.
+pub data Borrowed { at: Size, size: Size, from: Size }
+
+pub fn Borrowed.end(self) -> Int { @at + @size }
+
+// Returns ranges in the text's order, which don't overlap there. What's between them is new.
+pub fn borrowed_ranges(text: [u8], base: [u8]) -> List<Borrowed> {
+  claim every range in result { is_true_copy(range, text, base) }
+  claim every i in 1..result.size { result[i - 1].end() <= result[i].at }
+
+  var ranges = List<Borrowed>()
+  if base.size < anchor_size { return ranges }
+
+  anchors = Anchors.of(base)
+  var at = 0, covered = 0, base_covered = 0
+  while at + anchor_size <= text.size {
+    anchor = anchors.guess(text, at)
+    if not starts_alike(text, at, base, anchor) {
+      at += 1
+      continue
+    }
+
+    // In repetitive text the anchor may be the wrong occurrence, and then it's often better to
+    // carry on in step with the previous range.
+    var range = stretch(text, at, base, anchor, covered)
+    in_step = base_covered + at - covered
+    if in_step != anchor and starts_alike(text, at, base, in_step) {
+      other = stretch(text, at, base, in_step, covered)
+      if other.size >= range.size { range = other }
+    }
+
+    ranges.push(range)
+    at = range.end()
+    covered = at
+    base_covered = range.from + range.size
+  }
+
+  ranges
+}
+
+spec fn is_true_copy(range: Borrowed, text: [u8], base: [u8]) -> Bool {
+  range.at + range.size <= text.size
+    and range.from + range.size <= base.size
+    and every i in 0..range.size { text[range.at + i] == base[range.from + i] }
+}
+
+inline fn starts_alike(text: [u8], at: Size, base: [u8], from: Size) -> Bool {
+  from + anchor_size <= base.size
+    and text.load_le64(at) == base.load_le64(from)
+    and text.load_le64(at + 8) == base.load_le64(from + 8)
+}
+
+// The longest range that pairs `at` with `from`, and doesn't start before `earliest`.
+fn stretch(text: [u8], at: Size, base: [u8], from: Size, earliest: Size) -> Borrowed {
+  claim is_true_copy(result, text, base)
+  claim earliest <= result.at <= at <= result.end()
+
+  before = text[earliest..at].common_suffix(base[..from]).size
+  after = text[at..].common_prefix(base[from..]).size
+  Borrowed { at: at - before, size: before + after, from: from - before }
+}
+
+// Each slot has the number of an anchor. One that was never filled has 0, which is a harmless
+// guess, since every guess is compared with the text.
+type Anchors { slots: List<u32> }
+
+fn Anchors.of(base: [u8]) -> Anchors {
+  // Past 64 GiB, the base can only be reached by stretching.
+  count = min(base.size / anchor_size, 1 << 32)
+  var anchors = Anchors { slots: List.filled(2 * count, u32(0)) }
+
+  // The earliest anchor keeps a contested slot, since it has the most text after it to match.
+  for number in reverse 0..count {
+    slot = anchors.slot(base, number * anchor_size)
+    anchors.slots[slot] = u32(number)
+  }
+
+  anchors
+}
+
+// Where the base may have the anchor that the text has at `at`.
+inline fn Anchors.guess(self, text: [u8], at: Size) -> Size {
+  Int(@slots[@slot(text, at)]) * anchor_size
+}
+
+inline fn Anchors.slot(self, bytes: [u8], at: Size) -> Int {
+  first = bytes.load_le64(at) *% 0x9e37_79b9_7f4a_7c15
+  hash = (first.rotate_left(32) ^ bytes.load_le64(at + 8)) *% 0xbf58_476d_1ce4_e5b9
+  Int(hash.mul_high(u64(@slots.size)))
+}
