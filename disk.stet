@@ -5,6 +5,9 @@ pub type BlockSize = Size where it >= 1
 // A block's position on the disk.
 pub type Block = Size
 
+// How many bytes a stored number takes.
+pub type Width = Int where 1 <= it <= 8
+
 pub type Disk {
   pub readonly block_size: BlockSize,
   pub readonly block_count: Size,
@@ -64,4 +67,21 @@ pub fn Disk.read(self, blocks: [Block], from: Size, to: Size, edit out: List<u8>
     number += 1
     offset = 0
   }
+}
+
+// Reads a little-endian number from what was stored in these blocks.
+pub fn Disk.number(self, blocks: [Block], at: Size, width: Width) -> u64 {
+  offset = at % @block_size
+  if offset + 8 <= @block_size {
+    word = @bytes.load_le64(blocks[at / @block_size] * @block_size + offset)
+    return word & (u64.max_value() >> (64 - 8 * width))
+  }
+
+  // Near the end of a block, the number may go on in the next.
+  var number: u64 = 0
+  for i in reverse at..at + width {
+    number = (number << 8) | u64(@bytes[blocks[i / @block_size] * @block_size + i % @block_size])
+  }
+
+  number
 }

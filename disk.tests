@@ -36,3 +36,13 @@ test "released blocks are used again before the disk takes more memory" {
 
   expect disk.used == 0 and disk.bytes.size == 12
 }
+
+test "a number reads back wherever the blocks cut it" (bytes: [u8; 24], width: Width) {
+  for block_size in [1, 3, 8, 11, 64] {
+    var disk = Disk.new(block_size, 24)
+    blocks = disk.store(bytes)
+    for at in 0..=24 - width {
+      expect disk.number(blocks, at, width) == bytes[at..at + width].load_le64_padded()
+    }
+  }
+}

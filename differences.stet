@@ -1,0 +1,95 @@
+// How a file's differences are laid out in its blocks: a table of pieces, and then its new bytes.
+//
+// A piece is a run of new bytes followed by a borrowed range, and either may be empty. Its row has
+// three little-endian numbers:
+//
+//   1. where the piece ends in the file
+//   2. where its new bytes end, among all of the file's new bytes
+//   3. where its borrowed range starts in the base
+//
+// The numbers are as narrow as the file allows, but all of one width, so that a read can find its
+// first piece by binary search.
+
+import ./disk { Block, Disk, Width }
+import ./matching { Borrowed }
+
+type Column = end | new_end | from
+
+// What has to be known about a table before it can be read.
+pub type Layout { pub readonly piece_count: Size, width: Width }
+
+pub data Differences { layout: Layout, bytes: List<u8> }
+
+// The file's range `start..middle` is in its own blocks at `stored_at`, and `middle..end` is in its
+// base at `from`.
+pub data Piece { start: Size, middle: Size, end: Size, stored_at: Size, from: Size }
+
+// The ranges have to be in order, and apart.
+pub fn encode(text: [u8], ranges: [Borrowed]) -> Differences {
+  var largest = text.size, covered = 0
+  for range in ranges {
+    largest = max(largest, range.from)
+    covered = range.end()
+  }
+
+  layout = Layout {
+    piece_count: ranges.size + Int(covered < text.size),
+    width: max(u64(largest).bit_width().ceil_div(8), 1),
+  }
+
+  var bytes = List.filled(layout.table_size(), u8(0)), start = 0
+  for row in 0..layout.piece_count {
+    // The last piece may borrow nothing.
+    range = if row < ranges.size {
+      ranges[row]
+    } else {
+      Borrowed { at: text.size, size: 0, from: 0 }
+    }
+
+    bytes.extend(text[start..range.at])
+    start = range.end()
+    layout.set(edit bytes, row, :end, range.end())
+    layout.set(edit bytes, row, :new_end, bytes.size - layout.table_size())
+    layout.set(edit bytes, row, :from, range.from)
+  }
+
+  Differences { layout, bytes }
+}
+
+// The row of the piece that has the file's byte `at`.
+pub fn Layout.find_row(self, device: Disk, blocks: [Block], at: Size) -> Size {
+  var low = 0, high = @piece_count - 1
+  while low < high {
+    middle = (low + high) / 2
+    if @get(device, blocks, middle, :end) <= at { low = middle + 1 } else { high = middle }
+  }
+
+  low
+}
+
+pub fn Layout.piece(self, device: Disk, blocks: [Block], row: Size) -> Piece {
+  start = if row == 0 { 0 } else { @get(device, blocks, row - 1, :end) }
+  new_start = if row == 0 { 0 } else { @get(device, blocks, row - 1, :new_end) }
+  Piece {
+    start,
+    middle: start + @get(device, blocks, row, :new_end) - new_start,
+    end: @get(device, blocks, row, :end),
+    stored_at: @table_size() + new_start,
+    from: @get(device, blocks, row, :from),
+  }
+}
+
+fn Layout.table_size(self) -> Int { @piece_count * Column.all.size * @width }
+
+fn Layout.position(self, row: Size, column: Column) -> Int {
+  (row * Column.all.size + Int(column)) * @width
+}
+
+fn Layout.get(self, device: Disk, blocks: [Block], row: Size, column: Column) -> Size {
+  Int(device.number(blocks, @position(row, column), @width))
+}
+
+fn Layout.set(self, edit bytes: [u8], row: Size, column: Column, number: Size) {
+  at = @position(row, column)
+  bytes[at..at + @width].copy_from(u64(number).le_bytes()[..@width])
+}

@@ -1,0 +1,44 @@
+test "the table comes first, and then the new bytes" {
+  encoded = encode("ab......c", [Borrowed { at: 2, size: 6, from: 70 }])
+  expect encoded.layout == Layout { piece_count: 2, width: 1 }
+  expect encoded.bytes == [8, 2, 70, 9, 3, 0, 'a', 'b', 'c']
+}
+
+test "the numbers widen for a long file, or for a range that's far into its base" {
+  (size, from, width) =
+    each((255, 255, 1), (256, 0, 2), (9, 256, 2), (65_536, 0, 3), (9, 1 << 32, 5))
+  encoded = encode(List.filled(size, u8(0)), [Borrowed { at: 0, size, from }])
+  expect encoded.bytes.size == 3 * width
+
+  var device = Disk.new(4, 9)
+  blocks = device.store(encoded.bytes)
+  piece = encoded.layout.piece(device, blocks, 0)
+  expect piece == Piece { start: 0, middle: 0, end: size, stored_at: 3 * width, from }
+}
+
+data Run { new_size: u8, borrowed_size: u8, from: u32 }
+
+test "each byte is traced to where it came from" (runs: List<Run>, tail: u8, block_size: u8) {
+  // A byte's source is its position in the base, or none if it's new.
+  var sources = List<Int?>(), ranges = List<Borrowed>()
+  for run in runs.first_items(8) {
+    sources.grow_by(run.new_size, none)
+    ranges.push(Borrowed { at: sources.size, size: run.borrowed_size, from: run.from })
+    for i in 0..Int(run.borrowed_size) { sources.push(Int(run.from) + i) }
+  }
+
+  sources.grow_by(tail, none)
+  text = List.filled_by(sources.size, i => u8(i % 251))
+  encoded = encode(text, ranges)
+  var device = Disk.new(Int(block_size) + 1, 1 << 20)
+  blocks = device.store(encoded.bytes)
+  for at, source in sources {
+    piece = encoded.layout.piece(device, blocks, encoded.layout.find_row(device, blocks, at))
+    expect piece.start <= at < piece.end
+    if at < piece.middle {
+      expect source is none and encoded.bytes[piece.stored_at + at - piece.start] == text[at]
+    } else {
+      expect source == piece.from + at - piece.middle
+    }
+  }
+}
