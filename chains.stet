@@ -1,0 +1,152 @@
+// Which file borrows from which. Only this module can change that, and it refuses a link that would
+// make a loop or too long a chain.
+//
+// Each file has a height: the length of the longest chain that ends at it. Heights rise along every
+// chain and stop at max_depth, which is all that it takes to rule out both faults.
+
+pub type FileId = Size
+
+// A read recurses once for each link, so this keeps it well within any stack.
+pub type MaxDepth = Int where 0 <= it <= 255
+
+type Node { base: FileId? = none, height: Size = 0, dependents: Set<FileId> = Set() }
+
+pub type Chains { pub readonly max_depth: MaxDepth, nodes: List<Node> }
+  claim every id, node in @nodes {
+    node.height <= @max_depth
+      and if node.base is some(base) {
+        base < @nodes.size and node.height < @nodes[base].height and @nodes[base].dependents.has(id)
+      }
+  }
+
+pub fn Chains.new(max_depth: MaxDepth) -> Chains { Chains { max_depth, nodes: [] } }
+
+pub fn Chains.size(self) -> Size { @nodes.size }
+
+// Adds a file that has no links. Its id is the previous `size()`.
+pub fn Chains.add(edit self) { @nodes.push(Node {}) }
+
+pub fn Chains.base(self, id: FileId) -> FileId? { @nodes[id].base }
+
+pub fn Chains.height(self, id: FileId) -> Size { @nodes[id].height }
+
+// The files that borrow directly from this one.
+pub fn Chains.dependents(self, id: FileId) -> List<FileId> {
+  claim every other in 0..@size() {
+    if @base(other) == id { result.has(other) }
+  }
+
+  @nodes[id].dependents.keys()
+}
+
+// How many links there are from this file to one that's stored whole.
+pub fn Chains.depth(self, id: FileId) -> Size {
+  require id < @size()
+  claim result <= @max_depth
+  claim @ancestor(id, result) is some(root) and @base(root) is none
+
+  var depth = 0, at = id
+  while @nodes[at].base is some(base) {
+    invariant at < @nodes.size and depth <= @nodes[at].height and @ancestor(id, depth) == at
+    decreases @max_depth - depth
+
+    depth += 1
+    at = base
+  }
+
+  depth
+}
+
+// Makes a file that has no base borrow from one. It's the caller's job to choose one that fits.
+pub fn Chains.link(edit self, id: FileId, base: FileId) {
+  require @base(id) is none
+  claim @base(id) == base and same_bases_except(id, old self, self)
+
+  @raise(base, @nodes[id].height + 1)
+
+  // If the base borrows from this file, that has raised this file too.
+  if @nodes[base].height <= @nodes[id].height { panic("a chain would be a loop") }
+  @nodes[base].dependents.add(id)
+  @nodes[id].base = base
+}
+
+// Makes a file at least this high, after making room above it.
+fn Chains.raise(edit self, id: FileId, height: Size) {
+  claim same_bases_except(none, old self, self)
+  claim @nodes[id].height >= height
+  decreases @max_depth + 1 - height
+
+  if @nodes[id].height >= height { return }
+  if height > @max_depth { panic("a chain would be too long") }
+  if @nodes[id].base is some(base) { @raise(base, height + 1) }
+  @nodes[id].height = max(@nodes[id].height, height)
+}
+
+// Parts a file from its base, if it has one. The files that borrow from it still do.
+pub fn Chains.unlink(edit self, id: FileId) {
+  claim @base(id) is none and same_bases_except(id, old self, self)
+
+  var at = @nodes[id].base.take() else return
+  @nodes[at].dependents.swap_remove(id)
+
+  // Each file up the chain sinks, unless another dependent holds it up.
+  while @lower(at) {
+    invariant @base(id) is none and same_bases_except(id, old self, self)
+
+    at = @nodes[at].base else break
+  }
+}
+
+// Sets a file's height to the least that its dependents allow, and returns whether that changed it.
+fn Chains.lower(edit self, id: FileId) -> Bool {
+  claim same_bases_except(none, old self, self)
+
+  var height = 0
+  dependents = @nodes[id].dependents
+  for at in 0..dependents.size {
+    invariant height <= @nodes[id].height
+    invariant every done in 0..at {
+      dependents.key_at(done) < @nodes.size and @nodes[dependents.key_at(done)].height < height
+    }
+
+    height = max(height, @nodes[dependents.key_at(at)].height + 1)
+    if height >= @nodes[id].height { return false }
+  }
+
+  if height == @nodes[id].height { return false }
+  @nodes[id].height = height
+  true
+}
+
+// The file that's this many links up the chain, if the chain is that long.
+pub spec fn Chains.ancestor(self, id: FileId, links: Int) -> FileId? {
+  if links <= 0 { return id }
+  below = try @ancestor(id, links - 1)
+  if below < @nodes.size { @nodes[below].base } else { none }
+}
+
+pub spec fn same_bases_except(id: FileId?, before: Chains, after: Chains) -> Bool {
+  after.max_depth == before.max_depth
+    and after.nodes.size == before.nodes.size
+    and every other in 0..after.nodes.size {
+      id == other or after.nodes[other].base == before.nodes[other].base
+    }
+}
+
+// The rule itself, with no word of heights: no chain is too long, and none comes back to its start.
+pub proof fn chains_are_short_and_never_loop(chains: Chains, id: FileId, links: Size) {
+  require id < chains.size()
+  claim if links > chains.max_depth { chains.ancestor(id, links) is none }
+  claim if links > 0 { chains.ancestor(id, links) != id }
+
+  heights_rise(chains, id, links)
+}
+
+proof fn heights_rise(chains: Chains, id: FileId, links: Size) {
+  require id < chains.size()
+  claim if chains.ancestor(id, links) is some(top) {
+    top < chains.size() and chains.height(id) + links <= chains.height(top)
+  }
+
+  if links > 0 { heights_rise(chains, id, links - 1) }
+}
