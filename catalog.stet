@@ -1,0 +1,67 @@
+// Looks up the files that hold a fingerprint. Each fingerprint has a doubly linked list of them, so
+// that adding or removing a file costs the same however many others share its text.
+
+import ./chains { FileId }
+import ./fingerprints { Fingerprint }
+
+// A lookup stops after this many holders, or a letterhead that's in every file would make each save
+// visit the whole disk.
+const holders_per_lookup = 16
+
+// `newer` and `older` are positions in `Catalog.entries`.
+type Entry { fingerprint: Fingerprint, file: FileId, newer: Size?, older: Size? }
+
+pub type Catalog {
+  entries: List<Entry>,
+  vacant: List<Size>,
+  newest: Map<Fingerprint, Size>,
+  entries_of: Map<FileId, List<Size>>,
+}
+
+pub fn Catalog.new() -> Catalog {
+  Catalog { entries: [], vacant: [], newest: Map(), entries_of: Map() }
+}
+
+// Replaces the fingerprints that a file is listed under.
+pub fn Catalog.set(edit self, file: FileId, held: [Fingerprint]) {
+  if @entries_of.swap_remove(file) is some(positions) {
+    for position in positions { @remove(position) }
+  }
+
+  if held.is_empty() { return }
+  positions = held.map(fingerprint => @add(fingerprint, file))
+  @entries_of[file] = positions
+}
+
+// Visits the files that were most recently listed under a fingerprint, newest first.
+pub fn Catalog.each_holder(self, fingerprint: Fingerprint, visit: fn(FileId)) {
+  var position = @newest.get(fingerprint) else return
+  for _ in 0..holders_per_lookup {
+    visit(@entries[position].file)
+    position = @entries[position].older else return
+  }
+}
+
+fn Catalog.add(edit self, fingerprint: Fingerprint, file: FileId) -> Size {
+  position = @vacant.pop() else @entries.size
+  older = @newest.put(fingerprint, position)
+  if older is some(next) { @entries[next].newer = position }
+
+  entry = Entry { fingerprint, file, newer: none, older }
+  if position == @entries.size { @entries.push(entry) } else { @entries[position] = entry }
+  position
+}
+
+fn Catalog.remove(edit self, position: Size) {
+  entry = @entries[position]
+  if entry.older is some(older) { @entries[older].newer = entry.newer }
+  if entry.newer is some(newer) {
+    @entries[newer].older = entry.older
+  } else if entry.older is some(older) {
+    @newest[entry.fingerprint] = older
+  } else {
+    @newest.swap_remove(entry.fingerprint)
+  }
+
+  @vacant.push(position)
+}
