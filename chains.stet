@@ -26,7 +26,12 @@ pub fn Chains.size(self) -> Size { @nodes.size }
 // Adds a file that has no links. Its id is the previous `size()`.
 pub fn Chains.add(edit self) { @nodes.push(Node {}) }
 
-pub fn Chains.base(self, id: FileId) -> FileId? { @nodes[id].base }
+pub fn Chains.base(self, id: FileId) -> FileId? {
+  require id < @size()
+  claim if result is some(base) { base < @size() and @height(id) < @height(base) <= @max_depth }
+
+  @nodes[id].base
+}
 
 pub fn Chains.height(self, id: FileId) -> Size { @nodes[id].height }
 

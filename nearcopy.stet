@@ -2,23 +2,26 @@
 
 pub module
 
-import ./disk { Block, Disk, blocks_for }
+import ./chains { FileId }
+import ./disk
 import ./drafts
+import ./volume { Placement, Volume }
 
 pub type BlockSize = disk.BlockSize
 pub type Draft = drafts.Draft
+pub type MaxDepth = chains.MaxDepth
 pub type PastEnd = drafts.PastEnd
+pub type Shortage = volume.Shortage
 
 pub data Options {
   block_size: BlockSize = 4096,
   // The disk's capacity. By default, only memory limits it.
   block_count: Size = 1 << 56,
+  // The most links that a read may have to follow. With 0, every file is stored whole.
+  max_depth: MaxDepth = 3,
 }
 
 pub type Problem = missing(Text) | disk_full(Shortage)
-
-// The change would have left `needed` blocks in use, on a disk of `block_count`.
-pub data Shortage { needed: Int, block_count: Size }
 
 Problem is Shown {
   fn text(self) -> Text {
@@ -30,12 +33,17 @@ Problem is Shown {
   }
 }
 
-type File { size: Size, blocks: List<Block> }
-
-pub type FileSystem { disk: Disk, files: Map<Text, File> }
+pub type FileSystem {
+  volume: Volume,
+  ids: Map<Text, FileId>,
+  // Empty files with no name. There's always one, so that a new file is just an edit of it.
+  spare: List<FileId>,
+}
 
 pub fn FileSystem.new(options: Options = Options {}) -> FileSystem {
-  FileSystem { disk: Disk.new(options.block_size, options.block_count), files: Map() }
+  var empty = Volume.new(options.block_size, options.block_count, options.max_depth)
+  first = empty.add_empty_file()
+  FileSystem { volume: empty, ids: Map(), spare: [first] }
 }
 
 // Starts an empty draft. Closing it creates the file, or replaces one that has this name.
@@ -52,34 +60,48 @@ pub fn FileSystem.close(edit self, draft: Draft) fails Problem {
 
 // Creates a file, or replaces all of its contents.
 pub fn FileSystem.write(edit self, name: Str, contents: [u8]) fails Problem {
-  freed = @files.get(name)?.blocks.size else 0
-  needed = @disk.used - freed + blocks_for(contents.size, @disk.block_size)
-  if needed > @disk.block_count {
-    fail :disk_full(Shortage { needed, block_count: @disk.block_count })
-  }
+  claim if fails { identical(self, old self) }
 
-  if @files.get(name) is some(file) { @disk.release(file.blocks) }
-  @files[name] = File { size: contents.size, blocks: @disk.store(contents) }
+  if @ids.get(name) is some(id) { return @change(id, contents) }
+
+  id = @spare.last() else panic("there's always a spare file")
+  @change(id, contents)
+  @ids[name] = id
+  @spare.pop()
+  if @spare.is_empty() { @spare.push(@volume.add_empty_file()) }
 }
 
 pub fn FileSystem.delete(edit self, name: Str) fails Problem {
-  file = @files.swap_remove(name) else fail :missing(name)
-  @disk.release(file.blocks)
+  claim if fails { identical(self, old self) }
+
+  id = @id_of(name)
+  @change(id, [])
+  @ids.swap_remove(name)
+  @spare.push(id)
 }
 
-pub fn FileSystem.read(self, name: Str) -> List<u8> fails Problem { @read_range(name, 0, 1 << 56) }
+fn FileSystem.change(edit self, id: FileId, contents: [u8]) fails Problem {
+  claim if fails { identical(self, old self) }
+
+  @volume.place_all([Placement.whole(id, contents)]) catch shortage { fail :disk_full(shortage) }
+}
+
+pub fn FileSystem.read(self, name: Str) -> List<u8> fails Problem { @volume.read_all(@id_of(name)) }
 
 // Reads `size` bytes starting at `at`, or fewer if the file ends first.
 pub fn FileSystem.read_range(self, name: Str, at: Size, size: Size) -> List<u8> fails Problem {
-  file = @files.get(name) else fail :missing(name)
-  var out = List<u8>()
-  @disk.read(file.blocks, min(at, file.size), min(at + size, file.size), edit out)
-  out
+  id = @id_of(name)
+  end = @volume.files[id].size
+  @volume.read(id, min(at, end), min(at + size, end))
 }
 
-pub fn FileSystem.has(self, name: Str) -> Bool { @files.has(name) }
+pub fn FileSystem.has(self, name: Str) -> Bool { @ids.has(name) }
 
 // Every file's name, sorted by its bytes.
-pub fn FileSystem.names(self) -> List<Text> { @files.keys().sorted() }
+pub fn FileSystem.names(self) -> List<Text> { @ids.keys().sorted() }
 
-pub fn FileSystem.used_blocks(self) -> Size { @disk.used }
+pub fn FileSystem.used_blocks(self) -> Size { @volume.disk.used }
+
+fn FileSystem.id_of(self, name: Str) -> FileId fails Problem {
+  @ids.get(name) else fail :missing(name)
+}
