@@ -2,10 +2,12 @@
 
 pub module
 
+import ./catalog { Catalog }
 import ./chains { FileId }
 import ./disk
 import ./drafts
-import ./volume { Placement, Volume }
+import ./planning
+import ./volume { Volume }
 
 pub type BlockSize = disk.BlockSize
 pub type Draft = drafts.Draft
@@ -33,9 +35,14 @@ Problem is Shown {
   }
 }
 
+// How a file is stored. `depth` counts the links from it to a file that's stored whole.
+pub data Info { size: Size, blocks: Size, base: Text?, depth: Size }
+
 pub type FileSystem {
   volume: Volume,
+  catalog: Catalog,
   ids: Map<Text, FileId>,
+  name_of: Map<FileId, Text>,
   // Empty files with no name. There's always one, so that a new file is just an edit of it.
   spare: List<FileId>,
 }
@@ -43,7 +50,7 @@ pub type FileSystem {
 pub fn FileSystem.new(options: Options = Options {}) -> FileSystem {
   var empty = Volume.new(options.block_size, options.block_count, options.max_depth)
   first = empty.add_empty_file()
-  FileSystem { volume: empty, ids: Map(), spare: [first] }
+  FileSystem { volume: empty, catalog: Catalog.new(), ids: Map(), name_of: Map(), spare: [first] }
 }
 
 // Starts an empty draft. Closing it creates the file, or replaces one that has this name.
@@ -58,7 +65,8 @@ pub fn FileSystem.close(edit self, draft: Draft) fails Problem {
   if draft.needs_saving { @write(draft.name, draft.contents) }
 }
 
-// Creates a file, or replaces all of its contents.
+// Creates a file, or replaces all of its contents. Any files that borrowed from it choose new
+// bases.
 pub fn FileSystem.write(edit self, name: Str, contents: [u8]) fails Problem {
   claim if fails { identical(self, old self) }
 
@@ -67,23 +75,29 @@ pub fn FileSystem.write(edit self, name: Str, contents: [u8]) fails Problem {
   id = @spare.last() else panic("there's always a spare file")
   @change(id, contents)
   @ids[name] = id
+  @name_of[id] = name
   @spare.pop()
   if @spare.is_empty() { @spare.push(@volume.add_empty_file()) }
 }
 
+// Removes a file. Any files that borrowed from it choose new bases. They may then need more blocks
+// than it frees, so this can fail with `disk_full`, though never for a file with no dependents.
 pub fn FileSystem.delete(edit self, name: Str) fails Problem {
   claim if fails { identical(self, old self) }
 
   id = @id_of(name)
   @change(id, [])
   @ids.swap_remove(name)
+  @name_of.swap_remove(id)
   @spare.push(id)
 }
 
 fn FileSystem.change(edit self, id: FileId, contents: [u8]) fails Problem {
   claim if fails { identical(self, old self) }
 
-  @volume.place_all([Placement.whole(id, contents)]) catch shortage { fail :disk_full(shortage) }
+  plan = planning.plan_change(@volume, @catalog, id, contents)
+  @volume.place_all(plan.placements) catch shortage { fail :disk_full(shortage) }
+  for (placed, held) in plan.listings { @catalog.set(placed, held) }
 }
 
 pub fn FileSystem.read(self, name: Str) -> List<u8> fails Problem { @volume.read_all(@id_of(name)) }
@@ -93,6 +107,16 @@ pub fn FileSystem.read_range(self, name: Str, at: Size, size: Size) -> List<u8> 
   id = @id_of(name)
   end = @volume.files[id].size
   @volume.read(id, min(at, end), min(at + size, end))
+}
+
+pub fn FileSystem.info(self, name: Str) -> Info fails Problem {
+  id = @id_of(name)
+  Info {
+    size: @volume.files[id].size,
+    blocks: @volume.files[id].blocks.size,
+    base: @volume.chains.base(id).map(base => copy @name_of[base]),
+    depth: @volume.chains.depth(id),
+  }
 }
 
 pub fn FileSystem.has(self, name: Str) -> Bool { @ids.has(name) }

@@ -1,0 +1,127 @@
+// Decides how to store a file's new text, and where the files that borrowed from it should go.
+//
+// Planning changes nothing. So every file can still be read through its old chain while it's being
+// planned, and a plan that doesn't fit on the disk is simply dropped.
+
+import ./catalog { Catalog }
+import ./chains { FileId }
+import ./differences
+import ./disk { blocks_for }
+import ./fingerprints { Fingerprint, Sample }
+import ./matching { Borrowed }
+import ./volume { Placement, Volume }
+
+// Each listing has the fingerprints that a placed file should be cataloged under.
+pub data Plan { placements: List<Placement>, listings: List<(FileId, List<Fingerprint>)> }
+
+type Planner {
+  stored: read Volume,
+  listed: read Catalog,
+  changed: FileId,
+  new_text: [u8],
+  // These two describe the files that have been placed so far, and override the two above.
+  new_bases: Map<FileId, FileId?> = Map(),
+  newly_listed: Catalog = Catalog.new(),
+}
+
+// `shared` counts the fingerprints that a text has in common with this file and its chain.
+data Candidate { id: FileId, depth: Size, shared: Int }
+
+data Choice { placement: Placement, depth: Size, ranges: List<Borrowed> }
+
+pub fn plan_change(stored: Volume, listed: Catalog, changed: FileId, new_text: [u8]) -> Plan {
+  claim every placement in result.placements { placement.is_worthwhile(stored.disk.block_size) }
+
+  var planner = Planner { stored, listed, changed, new_text }
+  var plan = Plan { placements: [], listings: [] }
+
+  // Its dependents are about to leave, so no chain ends at the changed file.
+  planner.place(edit plan, changed, new_text, 0)
+
+  // The tallest have the least choice of bases. Going first lets them be bases for the rest.
+  for id in stored.chains.dependents(changed).sorted_by(id => (-stored.chains.height(id), id)) {
+    planner.place(edit plan, id, stored.read_all(id), stored.chains.height(id))
+  }
+
+  plan
+}
+
+// `height` is the length of the longest chain that will end at this file.
+fn Planner.place(edit self, edit plan: Plan, id: FileId, text: [u8], height: Size) {
+  max_depth = @stored.chains.max_depth
+  samples = fingerprints.sample(text)
+  Choice { placement, depth, ranges } = @choose(id, text, samples, max_depth - height)
+
+  // Borrowed text is already listed further up the chain, so a thousand copies of a chapter don't
+  // crowd its fingerprints. Nor do files that are too deep to be a base.
+  held = if depth < max_depth { fingerprints.not_borrowed(samples, ranges) } else { [] }
+  @newly_listed.set(id, held)
+  @new_bases[id] = if placement.form is :differences(base, _) { base } else { none }
+  plan.placements.push(placement)
+  plan.listings.push((id, held))
+}
+
+// Returns the form that takes the fewest blocks, and of those the one with the shortest chain.
+fn Planner.choose(self, id: FileId, text: [u8], samples: [Sample], deepest: Size) -> Choice {
+  claim result.placement.is_worthwhile(@stored.disk.block_size)
+
+  block_size = @stored.disk.block_size
+  var best: Choice? = none, fewest_blocks = blocks_for(text.size, block_size)
+  for candidate in @shortlist(samples, deepest) {
+    // Even an exact copy needs a block for its table.
+    if fewest_blocks <= 1 { break }
+
+    ranges = if candidate.id == @changed {
+      matching.borrowed_ranges(text, @new_text)
+    } else {
+      matching.borrowed_ranges(text, @stored.read_all(candidate.id))
+    }
+
+    differences.Differences { layout, bytes } = differences.encode(text, ranges)
+    blocks = blocks_for(bytes.size, block_size)
+    if blocks < fewest_blocks {
+      fewest_blocks = blocks
+      placement = Placement { id, size: text.size, form: :differences(candidate.id, layout), bytes }
+      best = Choice { placement, depth: candidate.depth + 1, ranges }
+    }
+  }
+
+  best else Choice { placement: Placement.whole(id, text), depth: 0, ranges: [] }
+}
+
+// The bases that are worth comparing in full, shallowest first: the most similar at each depth
+// under `deepest`, if it's more similar than all the shallower ones.
+fn Planner.shortlist(self, samples: [Sample], deepest: Size) -> List<Candidate> {
+  var votes = Map<FileId, Int>()
+  for found in samples {
+    @newly_listed.each_holder(found.fingerprint, id => votes.increment(id))
+    @listed.each_holder(found.fingerprint, id => if not @new_bases.has(id) { votes.increment(id) })
+  }
+
+  var candidates = votes.filter_map((id, _) => @assess(id, votes))
+  candidates.sort_by(candidate => (candidate.depth, -candidate.shared, candidate.id))
+  var chosen = List<Candidate>()
+  for candidate in candidates {
+    is_better = chosen.last() is not some(last) or candidate.shared > last.shared
+    if candidate.depth < deepest and is_better { chosen.push(candidate) }
+  }
+
+  chosen
+}
+
+// Walks a file's chain as the plan has it so far. Returns none if that passes through a file that's
+// still waiting for its place. The file that's being placed is one, which rules out a loop.
+fn Planner.assess(self, id: FileId, votes: Map<FileId, Int>) -> Candidate? {
+  var at = id, shared = 0
+  for depth in 0..=@stored.chains.max_depth {
+    shared += votes.get(at) else 0
+    base = @new_bases.get(at) else {
+      if at == @changed or @stored.chains.base(at) == @changed { return none }
+      @stored.chains.base(at)
+    }
+
+    at = base else return Candidate { id, depth, shared }
+  }
+
+  panic("a planned chain is within max_depth")
+}

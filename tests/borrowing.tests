@@ -1,0 +1,95 @@
+import nearcopy { FileSystem, Info, Options }
+import random
+import /demo/prose
+
+test "a near copy under an unrelated name takes one block" {
+  var rng = random.new(1), fs = FileSystem.new()
+  chapter = prose.chapter(edit rng, 40_000)
+  fs.write("other", prose.chapter(edit rng, 40_000))
+  fs.write("chapter 1", chapter)
+  revision = prose.revised(edit rng, chapter, 25)
+  fs.write("zzz", revision)
+  expect fs.info("chapter 1") == Info { size: 40_000, blocks: 10, base: none, depth: 0 }
+  expect fs.info("zzz") == Info { size: revision.size, blocks: 1, base: "chapter 1", depth: 1 }
+  expect fs.read("zzz") == revision and fs.used_blocks() == 21
+}
+
+test "differences are used if they save exactly one block, and not if they save a byte less" {
+  var rng = random.new(2), fs = FileSystem.new(Options { block_size: 100 })
+  base = prose.chapter(edit rng, 200)
+  fs.write("base", base)
+
+  // A table of one piece takes 6 bytes.
+  fs.write("fits", concat(["#".repeat(194), base[..100]]))
+  expect fs.info("fits") == Info { size: 294, blocks: 2, base: "base", depth: 1 }
+  fs.delete("fits")
+  fs.write("spills", concat(["#".repeat(195), base[..100]]))
+  expect fs.info("spills") == Info { size: 295, blocks: 3, base: none, depth: 0 }
+}
+
+test "a copy of one block is stored whole, and a copy of one byte more isn't" {
+  var rng = random.new(3), fs = FileSystem.new()
+  text = prose.chapter(edit rng, each(4096, 4097))
+  fs.write("a", text)
+  fs.write("b", text)
+  expect fs.info("b").blocks == 1 and (fs.info("b").base is none) == (text.size == 4096)
+}
+
+test "a growing chapter's chain reaches the chosen depth and stops" {
+  max_depth = each(0, 1, 2, 5)
+  var rng = random.new(4), fs = FileSystem.new(Options { block_size: 256, max_depth })
+  var text = prose.chapter(edit rng, 4000)
+  for version in 0..9 {
+    fs.write("{version}", text)
+    expect fs.info("{version}").depth == min(version, max_depth) and fs.read("{version}") == text
+    text.append(prose.chapter(edit rng, 1500))
+  }
+}
+
+fn with_three_copies(chapter: [u8], options: Options) -> FileSystem {
+  var rng = random.new(5), fs = FileSystem.new(options)
+  fs.write("base", chapter)
+  for name in ["a", "b", "c"] { fs.write(name, prose.revised(edit rng, chapter, 5)) }
+  fs
+}
+
+test "the copies of a deleted or rewritten file find a base among themselves" {
+  var rng = random.new(6)
+  var fs = with_three_copies(prose.chapter(edit rng, 30_000), Options { max_depth: each(1, 3) })
+  before = ["a", "b", "c"].map(name => fs.read(name))
+  if each(true, false) { fs.delete("base") } else { fs.write("base", rng.bytes(30_000)) }
+  expect ["a", "b", "c"].map(name => fs.read(name)) == before
+  expect fs.info("a").base is none and fs.info("b").base == "a" and fs.info("c").base == "a"
+}
+
+test "the copies of a lightly edited file borrow from its new text" {
+  var rng = random.new(7)
+  var fs = with_three_copies(prose.chapter(edit rng, 30_000), Options {})
+  before = ["a", "b", "c"].map(name => fs.read(name))
+  var draft = fs.open("base")
+  draft.splice(0, 0, "A new first line, which moves everything else.\n")
+  fs.close(draft)
+  expect ["a", "b", "c"].map(name => fs.read(name)) == before
+  expect ["a", "b", "c"].all(name => fs.info(name).base == "base") and fs.used_blocks() == 11
+}
+
+test "a base can be deleted from a full disk if its own blocks make enough room" {
+  var rng = random.new(8)
+  var fs = with_three_copies(prose.chapter(edit rng, 30_000), Options { block_count: 11 })
+  expect fs.used_blocks() == 11
+  fs.delete("base")
+  expect fs.used_blocks() == 10
+}
+
+test "a delete that needs more room than there is changes nothing" {
+  var rng = random.new(9), fs = FileSystem.new(Options { block_size: 1000, block_count: 6 })
+  verse = prose.chapter(edit rng, 5000)
+  fs.write("verse", verse)
+  fs.write("song", verse.repeat(3))
+  expect fs.delete("verse") fails :disk_full(nearcopy.Shortage { needed: 15, block_count: 6 })
+  expect fs.read("verse") == verse and fs.read("song") == verse.repeat(3)
+
+  fs.delete("song")
+  fs.delete("verse")
+  expect fs.used_blocks() == 0
+}
