@@ -24,8 +24,11 @@ pub data Differences { layout: Layout, bytes: List<u8> }
 // base at `from`.
 pub data Piece { start: Size, middle: Size, end: Size, stored_at: Size, from: Size }
 
-// The ranges have to be in order, and apart.
 pub fn encode(text: [u8], ranges: [Borrowed]) -> Differences {
+  require every i, range in ranges {
+    range.end() <= text.size and (i == 0 or ranges[i - 1].end() <= range.at)
+  }
+
   var largest = text.size, covered = 0
   for range in ranges {
     largest = max(largest, range.from)

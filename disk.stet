@@ -16,6 +16,8 @@ pub type Disk {
   // The blocks within `bytes` that have been released. All those past its end are free too.
   released: List<Block> = [],
 }
+  // Every block that has been written is counted as used or as released.
+  claim @bytes.size == (@used + @released.size) * @block_size
 
 // How many blocks it takes to hold this many bytes.
 pub fn blocks_for(size: Size, block_size: BlockSize) -> Size {
@@ -34,11 +36,13 @@ pub fn Disk.store(edit self, bytes: [u8]) -> List<Block> {
   claim result.size == blocks_for(bytes.size, @block_size)
 
   count = blocks_for(bytes.size, @block_size)
-  @used += count
   List.filled_by(count, number => @write_block(bytes.chunk_up_to(number, @block_size)))
 }
 
 fn Disk.write_block(edit self, bytes: [u8]) -> Block {
+  require bytes.size <= @block_size
+
+  @used += 1
   if @released.pop() is some(block) {
     @bytes.chunk(block, @block_size)[..bytes.size].copy_from(bytes)
     return block
