@@ -10,7 +10,7 @@
 // The numbers are as narrow as the file allows, but all of one width, so that a read can find its
 // first piece by binary search.
 
-import ./disk { Block, Disk, Width }
+import ./disk { Block, Disk, Meter, Width }
 import ./matching { Borrowed }
 
 type Column = end | new_end | from
@@ -59,37 +59,40 @@ pub fn encode(text: [u8], ranges: [Borrowed]) -> Differences {
   Differences { layout, bytes }
 }
 
+// A table as it lies on the disk.
+pub data Table { device: read Disk, blocks: [Block], layout: Layout }
+
 // The row of the piece that has the file's byte `at`.
-pub fn Layout.find_row(self, device: Disk, blocks: [Block], at: Size) -> Size {
-  var low = 0, high = @piece_count - 1
+pub fn Table.find_row(self, at: Size, edit meter: Meter) -> Size {
+  var low = 0, high = @layout.piece_count - 1
   while low < high {
     middle = (low + high) / 2
-    if @get(device, blocks, middle, :end) <= at { low = middle + 1 } else { high = middle }
+    if @get(middle, :end, edit meter) <= at { low = middle + 1 } else { high = middle }
   }
 
   low
 }
 
-pub fn Layout.piece(self, device: Disk, blocks: [Block], row: Size) -> Piece {
-  start = if row == 0 { 0 } else { @get(device, blocks, row - 1, :end) }
-  new_start = if row == 0 { 0 } else { @get(device, blocks, row - 1, :new_end) }
+pub fn Table.piece(self, row: Size, edit meter: Meter) -> Piece {
+  start = if row == 0 { 0 } else { @get(row - 1, :end, edit meter) }
+  new_start = if row == 0 { 0 } else { @get(row - 1, :new_end, edit meter) }
   Piece {
     start,
-    middle: start + @get(device, blocks, row, :new_end) - new_start,
-    end: @get(device, blocks, row, :end),
-    stored_at: @table_size() + new_start,
-    from: @get(device, blocks, row, :from),
+    middle: start + @get(row, :new_end, edit meter) - new_start,
+    end: @get(row, :end, edit meter),
+    stored_at: @layout.table_size() + new_start,
+    from: @get(row, :from, edit meter),
   }
+}
+
+fn Table.get(self, row: Size, column: Column, edit meter: Meter) -> Size {
+  Int(@device.number(@blocks, @layout.position(row, column), @layout.width, edit meter))
 }
 
 fn Layout.table_size(self) -> Int { @piece_count * Column.all.size * @width }
 
 fn Layout.position(self, row: Size, column: Column) -> Int {
   (row * Column.all.size + Int(column)) * @width
-}
-
-fn Layout.get(self, device: Disk, blocks: [Block], row: Size, column: Column) -> Size {
-  Int(device.number(blocks, @position(row, column), @width))
 }
 
 fn Layout.set(self, edit bytes: [u8], row: Size, column: Column, number: Size) {

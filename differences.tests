@@ -10,9 +10,9 @@ test "the numbers widen for a long file, or for a range that's far into its base
   encoded = encode(List.filled(size, u8(0)), [Borrowed { at: 0, size, from }])
   expect encoded.bytes.size == 3 * width
 
-  var device = Disk.new(4, 9)
+  var device = Disk.new(4, 9), meter = Meter.off()
   blocks = device.store(encoded.bytes)
-  piece = encoded.layout.piece(device, blocks, 0)
+  piece = Table { device, blocks, layout: encoded.layout }.piece(0, edit meter)
   expect piece == Piece { start: 0, middle: 0, end: size, stored_at: 3 * width, from }
 }
 
@@ -30,10 +30,11 @@ test "each byte is traced to where it came from" (runs: List<Run>, tail: u8, blo
   sources.grow_by(tail, none)
   text = List.filled_by(sources.size, i => u8(i % 251))
   encoded = encode(text, ranges)
-  var device = Disk.new(Int(block_size) + 1, 1 << 20)
+  var device = Disk.new(Int(block_size) + 1, 1 << 20), meter = Meter.off()
   blocks = device.store(encoded.bytes)
+  pieces = Table { device, blocks, layout: encoded.layout }
   for at, source in sources {
-    piece = encoded.layout.piece(device, blocks, encoded.layout.find_row(device, blocks, at))
+    piece = pieces.piece(pieces.find_row(at, edit meter), edit meter)
     expect piece.start <= at < piece.end
     if at < piece.middle {
       expect source is none and encoded.bytes[piece.stored_at + at - piece.start] == text[at]

@@ -19,6 +19,13 @@ pub type Disk {
   // Every block that has been written is counted as used or as released.
   claim @bytes.size == (@used + @released.size) * @block_size
 
+// Notes which blocks a read touches. An ordinary read uses one that's off.
+pub type Meter { is_on: Bool, touched: Set<Block> }
+
+pub fn Meter.on() -> Meter { Meter { is_on: true, touched: Set() } }
+pub fn Meter.off() -> Meter { Meter { is_on: false, touched: Set() } }
+pub fn Meter.block_count(self) -> Size { @touched.size }
+
 // How many blocks it takes to hold this many bytes.
 pub fn blocks_for(size: Size, block_size: BlockSize) -> Size {
   claim (result - 1) * block_size < size <= result * block_size
@@ -61,10 +68,17 @@ pub fn Disk.release(edit self, blocks: [Block]) {
 }
 
 // Appends the range `from..to` of what was stored in these blocks.
-pub fn Disk.read(self, blocks: [Block], from: Size, to: Size, edit out: List<u8>) {
+pub fn Disk.read(
+  self,
+  blocks: [Block],
+  from: Size,
+  to: Size,
+  edit out: List<u8>,
+  edit meter: Meter,
+) {
   var number = from / @block_size, offset = from % @block_size, left = to - from
   while left > 0 {
-    start = blocks[number] * @block_size + offset
+    start = @address(blocks[number], edit meter) + offset
     count = min(left, @block_size - offset)
     out.extend(@bytes[start..start + count])
     left -= count
@@ -74,18 +88,25 @@ pub fn Disk.read(self, blocks: [Block], from: Size, to: Size, edit out: List<u8>
 }
 
 // Reads a little-endian number from what was stored in these blocks.
-pub fn Disk.number(self, blocks: [Block], at: Size, width: Width) -> u64 {
+pub fn Disk.number(self, blocks: [Block], at: Size, width: Width, edit meter: Meter) -> u64 {
   offset = at % @block_size
   if offset + 8 <= @block_size {
-    word = @bytes.load_le64(blocks[at / @block_size] * @block_size + offset)
+    word = @bytes.load_le64(@address(blocks[at / @block_size], edit meter) + offset)
     return word & (u64.max_value() >> (64 - 8 * width))
   }
 
   // Near the end of a block, the number may go on in the next.
   var number: u64 = 0
   for i in reverse at..at + width {
-    number = (number << 8) | u64(@bytes[blocks[i / @block_size] * @block_size + i % @block_size])
+    byte = @bytes[@address(blocks[i / @block_size], edit meter) + i % @block_size]
+    number = (number << 8) | u64(byte)
   }
 
   number
+}
+
+// Where a block starts in `bytes`. Every read comes through here.
+inline fn Disk.address(self, block: Block, edit meter: Meter) -> Int {
+  if meter.is_on { meter.touched.add(block) }
+  block * @block_size
 }

@@ -8,7 +8,7 @@ test blocks_for {
 }
 
 test "every range reads back from scattered blocks" (bytes: List<u8>, block_size: SmallBlock) {
-  var disk = Disk.new(block_size, bytes.size + 100)
+  var disk = Disk.new(block_size, bytes.size + 100), meter = Meter.off()
   first = disk.store("first")
   kept = disk.store("kept")
   disk.release(first)
@@ -16,13 +16,13 @@ test "every range reads back from scattered blocks" (bytes: List<u8>, block_size
   for from in 0..=bytes.size {
     for to in from..=min(bytes.size, from + 20) {
       var out = List<u8>()
-      disk.read(blocks, from, to, edit out)
+      disk.read(blocks, from, to, edit out, edit meter)
       expect out == bytes[from..to]
     }
   }
 
   var out = List<u8>()
-  disk.read(kept, 0, 4, edit out)
+  disk.read(kept, 0, 4, edit out, edit meter)
   expect out == "kept".bytes
 }
 
@@ -39,10 +39,10 @@ test "released blocks are used again before the disk takes more memory" {
 
 test "a number reads back wherever the blocks cut it" (bytes: [u8; 24], width: Width) {
   for block_size in [1, 3, 8, 11, 64] {
-    var disk = Disk.new(block_size, 24)
+    var disk = Disk.new(block_size, 24), meter = Meter.off()
     blocks = disk.store(bytes)
     for at in 0..=24 - width {
-      expect disk.number(blocks, at, width) == bytes[at..at + width].load_le64_padded()
+      expect disk.number(blocks, at, width, edit meter) == bytes[at..at + width].load_le64_padded()
     }
   }
 }

@@ -13,6 +13,7 @@ pub type BlockSize = disk.BlockSize
 pub type Draft = drafts.Draft
 pub type MaxDepth = chains.MaxDepth
 pub type PastEnd = drafts.PastEnd
+pub type ReadCost = volume.ReadCost
 pub type Shortage = volume.Shortage
 
 pub data Options {
@@ -46,8 +47,13 @@ pub type FileSystem {
   // Empty files with no name. There's always one, so that a new file is just an edit of it.
   spare: List<FileId>,
 }
+  claim every method {
+    @block_size() == (old self).block_size() and @max_depth() == (old self).max_depth()
+  }
 
 pub fn FileSystem.new(options: Options = Options {}) -> FileSystem {
+  claim result.block_size() == options.block_size and result.max_depth() == options.max_depth
+
   var empty = Volume.new(options.block_size, options.block_count, options.max_depth)
   first = empty.add_empty_file()
   FileSystem { volume: empty, catalog: Catalog.new(), ids: Map(), name_of: Map(), spare: [first] }
@@ -109,7 +115,21 @@ pub fn FileSystem.read_range(self, name: Str, at: Size, size: Size) -> List<u8> 
   @volume.read(id, min(at, end), min(at + size, end))
 }
 
+// Makes the same read as `read_range`, and reports what it took.
+pub fn FileSystem.read_cost(self, name: Str, at: Size, size: Size) -> ReadCost fails Problem {
+  claim if succeeds { result.links <= @max_depth() }
+
+  id = @id_of(name)
+  end = @volume.files[id].size
+  @volume.read_cost(id, min(at, end), min(at + size, end))
+}
+
 pub fn FileSystem.info(self, name: Str) -> Info fails Problem {
+  claim if succeeds { result.depth <= @max_depth() }
+  claim if succeeds and result.base is not none {
+    result.blocks <= result.size.ceil_div(@block_size()) - 1
+  }
+
   id = @id_of(name)
   Info {
     size: @volume.files[id].size,
@@ -123,6 +143,10 @@ pub fn FileSystem.has(self, name: Str) -> Bool { @ids.has(name) }
 
 // Every file's name, sorted by its bytes.
 pub fn FileSystem.names(self) -> List<Text> { @ids.keys().sorted() }
+
+pub fn FileSystem.block_size(self) -> BlockSize { @volume.disk.block_size }
+
+pub fn FileSystem.max_depth(self) -> MaxDepth { @volume.chains.max_depth }
 
 pub fn FileSystem.used_blocks(self) -> Size { @volume.disk.used }
 

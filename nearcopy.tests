@@ -76,3 +76,10 @@ test "a draft that didn't fit can be closed once there's room" {
   fs.close(draft)
   expect fs.read("new") == "new".bytes
 }
+
+test "each problem says what went wrong" {
+  shortage = Shortage { needed: 9, block_count: 8 }
+  expect "{Problem.missing("a")}" == "there's no file named a"
+  expect "{Problem.disk_full(shortage)}" == "the files would need 9 blocks, and block_count is 8"
+  expect "{PastEnd { at: 5, size: 3 }}" == "can't write at byte 5 of a draft of 3 bytes"
+}

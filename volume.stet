@@ -1,8 +1,8 @@
 // The files as they lie on the disk, by id. Each is stored whole, or as differences from its base.
 
 import ./chains { Chains, FileId, MaxDepth }
-import ./differences { Layout }
-import ./disk { Block, BlockSize, Disk, blocks_for }
+import ./differences { Layout, Table }
+import ./disk { Block, BlockSize, Disk, Meter, blocks_for }
 
 // A file has a layout exactly if it has a base.
 pub data File { size: Size = 0, blocks: List<Block> = [], layout: Layout? = none }
@@ -26,6 +26,10 @@ pub type Form = whole | differences(FileId, Layout)
 
 // The change would have left `needed` blocks in use, on a disk of `block_count`.
 pub data Shortage { needed: Int, block_count: Size }
+
+// What a read took: the most links that it followed for any byte, and how many different blocks it
+// touched, including those of the tables.
+pub data ReadCost { links: Size, blocks: Size }
 
 pub fn Placement.whole(id: FileId, text: [u8]) -> Placement {
   Placement { id, size: text.size, form: :whole, bytes: copy text }
@@ -86,40 +90,64 @@ fn Volume.place(edit self, placement: Placement) {
 pub fn Volume.read(self, id: FileId, from: Size, to: Size) -> List<u8> {
   require from <= to <= @files[id].size
 
-  var out = List<u8>()
+  var out = List<u8>(), meter = Meter.off()
   out.reserve_exact(to - from)
-  @gather(id, from, to, edit out)
+  _ = @gather(id, from, to, edit out, edit meter)
   out
 }
 
 pub fn Volume.read_all(self, id: FileId) -> List<u8> { @read(id, 0, @files[id].size) }
 
-fn Volume.gather(self, id: FileId, from: Size, to: Size, edit out: List<u8>) {
+pub fn Volume.read_cost(self, id: FileId, from: Size, to: Size) -> ReadCost {
+  require from <= to <= @files[id].size
+  claim result.links <= @chains.max_depth
+
+  var out = List<u8>(), meter = Meter.on()
+  links = @gather(id, from, to, edit out, edit meter)
+  ReadCost { links, blocks: meter.block_count() }
+}
+
+// Appends a file's range, and returns the most links that it followed for any byte.
+fn Volume.gather(
+  self,
+  id: FileId,
+  from: Size,
+  to: Size,
+  edit out: List<u8>,
+  edit meter: Meter,
+) -> Size {
   require id < @files.size
+  claim result <= @chains.max_depth - @chains.height(id)
   claim terminates
   decreases @chains.max_depth - @chains.height(id)
 
   file = @files[id]
-  layout = file.layout else return @disk.read(file.blocks, from, to, edit out)
+  layout = file.layout else {
+    @disk.read(file.blocks, from, to, edit out, edit meter)
+    return 0
+  }
+
   base = @chains.base(id) else panic("a file with a layout has a base")
-  for row in layout.find_row(@disk, file.blocks, from)..layout.piece_count {
-    piece = layout.piece(@disk, file.blocks, row)
+  pieces = Table { device: @disk, blocks: file.blocks, layout }
+  var links = 0
+  for row in pieces.find_row(from, edit meter)..layout.piece_count {
+    piece = pieces.piece(row, edit meter)
     start = max(piece.start, from)
     end = min(piece.end, to)
     middle = piece.middle.clamp(start, end)
     if start < middle {
       shift = piece.stored_at - piece.start
-      @disk.read(file.blocks, start + shift, middle + shift, edit out)
+      @disk.read(file.blocks, start + shift, middle + shift, edit out, edit meter)
     }
 
     if middle < end {
       shift = piece.from - piece.middle
 
       // allow(deep-input): it goes one level deeper for each link, and max_depth limits those.
-      @gather(base, middle + shift, end + shift, edit out)
+      links = max(links, 1 + @gather(base, middle + shift, end + shift, edit out, edit meter))
     }
 
-    if end == to { return }
+    if end == to { return links }
   }
 
   panic("a file's pieces reach its end")

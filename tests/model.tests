@@ -84,6 +84,7 @@ fn World.check(edit self) {
     expect @fs.read_range(name, at, size) == text[at..].first_items(size)
 
     info = @fs.info(name)
+    expect @fs.read_cost(name, at, size).links <= info.depth
     used += info.blocks
     expect info.size == text.size and info.depth <= @options.max_depth
     if info.base is some(base) {
