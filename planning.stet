@@ -3,6 +3,7 @@
 // Planning changes nothing. So every file can still be read through its old chain while it's being
 // planned, and a plan that doesn't fit on the disk is simply dropped.
 
+import splitmix
 import ./catalog { Catalog }
 import ./chains { FileId }
 import ./differences
@@ -38,8 +39,11 @@ pub fn plan_change(stored: Volume, listed: Catalog, changed: FileId, new_text: [
   // Its dependents are about to leave, so no chain ends at the changed file.
   planner.place(edit plan, changed, new_text, 0)
 
-  // The tallest have the least choice of bases. Going first lets them be bases for the rest.
-  for id in stored.chains.dependents(changed).sorted_by(id => (-stored.chains.height(id), id)) {
+  // The tallest have the least choice of bases. Going first lets them be bases for the rest. Ties
+  // are scrambled, or deleting a family of copies in order would move all of them at every step.
+  var dependents = stored.chains.dependents(changed)
+  dependents.sort_by(id => (-stored.chains.height(id), splitmix.mix(u64(id))))
+  for id in dependents {
     planner.place(edit plan, id, stored.read_all(id), stored.chains.height(id))
   }
 

@@ -59,7 +59,25 @@ test "the copies of a deleted or rewritten file find a base among themselves" {
   before = ["a", "b", "c"].map(name => fs.read(name))
   if each(true, false) { fs.delete("base") } else { fs.write("base", rng.bytes(30_000)) }
   expect ["a", "b", "c"].map(name => fs.read(name)) == before
-  expect fs.info("a").base is none and fs.info("b").base == "a" and fs.info("c").base == "a"
+  whole = ["a", "b", "c"].filter(name => fs.info(name).base is none)
+  expect whole.size == 1 and ["a", "b", "c"].count(name => fs.info(name).base == whole[0]) == 2
+}
+
+test "deleting a family of copies in order seldom deletes their base" {
+  var rng = random.new(10), fs = FileSystem.new(Options { block_size: 256 })
+  chapter = prose.chapter(edit rng, 1000)
+  for n in 0..=200 { fs.write("{n}", chapter) }
+  fs.delete("0")
+
+  is_oldest_first = each(true, false)
+  var bases_deleted = 0
+  for n in 1..=200 {
+    name = "{if is_oldest_first { n } else { 201 - n }}"
+    bases_deleted += Int(fs.info(name).base is none)
+    fs.delete(name)
+  }
+
+  expect bases_deleted <= 15
 }
 
 test "the copies of a lightly edited file borrow from its new text" {
