@@ -68,6 +68,8 @@ pub fn FileSystem.open(self, name: Str) -> Draft fails Problem { drafts.of_file(
 // Saves a draft under its name, unless it was only opened and never edited. If this fails, the
 // draft still has its contents, so you can make room and close it again.
 pub fn FileSystem.close(edit self, draft: Draft) fails Problem {
+  claim if fails { identical(self, old self) }
+
   if draft.needs_saving { @write(draft.name, draft.contents) }
 }
 

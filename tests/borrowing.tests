@@ -111,3 +111,12 @@ test "a delete that needs more room than there is changes nothing" {
   fs.delete("verse")
   expect fs.used_blocks() == 0
 }
+
+test "a letterhead that's in every file doesn't hide the real original" {
+  var rng = random.new(11), fs = FileSystem.new(Options { block_size: 512, max_depth: 1 })
+  letterhead = prose.chapter(edit rng, 400)
+  letters = List.filled_by(100, _ => letterhead + prose.chapter(edit rng, 1100))
+  for n, letter in letters { fs.write("{n}", letter) }
+  fs.write("copy", prose.revised(edit rng, letters[3], 2))
+  expect fs.info("copy").base == "3" and fs.info("copy").blocks == 1
+}

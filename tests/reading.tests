@@ -29,3 +29,15 @@ test "a short read is short even at the end of a chain of long tables" {
     expect fs.read_cost("3", at, 20).blocks <= 20
   }
 }
+
+test "the deepest chain that's allowed reads back, even after a file in its middle is deleted" {
+  var rng = random.new(3), fs = FileSystem.new(Options { block_size: 64, max_depth: 255 })
+  scroll = rng.bytes(100_000)
+  for n in 0..260 { fs.write("{n}", scroll[n * 300..n * 300 + 600]) }
+  expect fs.info("255").depth == 255 and fs.info("256").depth == 0
+
+  fs.delete("100")
+  for n in 0..260 {
+    if n != 100 { expect fs.read("{n}") == scroll[n * 300..n * 300 + 600] }
+  }
+}
