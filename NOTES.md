@@ -15,3 +15,18 @@
 4. Chains of borrowing never form a loop, and are never longer than the depth that I chose.
 5. A save or a delete that's refused changes nothing.
 6. No block is lost or given to two files: when I delete everything, the whole disk is free.
+
+## Other rules
+- A name is any text, compared byte for byte. There are no folders.
+- Closing a draft that was opened and never edited does nothing. Closing an edited one saves it, even
+  if its file has been deleted in the meantime.
+- A draft can't have holes, so a write that starts past its end is refused.
+- A file has at most one base. A whole file has depth 0, so a `max_depth` of 0 turns borrowing off.
+- The table of borrowed ranges counts toward a file's blocks, so a file of one block is always whole.
+  Names, block lists and the catalog are kept outside the blocks, and don't count.
+- A file only chooses a base when it's saved, or when its own base is saved or deleted.
+- The search is by samples, so it can miss a base, which only costs space. A file that was stored at
+  `max_depth` isn't offered as a base until it next chooses one, even if its chain has got shorter.
+- A change is refused if the blocks in use afterward wouldn't fit. The blocks that it frees count as
+  room. Saving a base can be refused for the room that its dependents would need.
+- A deleted file's bytes stay in its free blocks until those are reused, but no call can read them.
