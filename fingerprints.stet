@@ -3,7 +3,6 @@
 // Every window of 32 bytes is hashed, and a hash is sampled if it's small enough. That depends on
 // the window's bytes and not on its position, so an insertion only disturbs the samples around it.
 
-import hint
 import splitmix
 import ./matching { Borrowed }
 
@@ -49,11 +48,8 @@ fn sample_one_in(text: [u8], one_in: Int) -> List<Sample> {
   var samples = List<Sample>(), seen = Set<Fingerprint>(), hash: u64 = 0
   for at, byte in text {
     hash = (hash <<% 2) +% byte_hashes[byte]
-    if hash <= limit {
-      hint.cold_path()
-      if at + 1 >= window_size and seen.add(hash) {
-        samples.push(Sample { fingerprint: hash, end: at + 1 })
-      }
+    if hash <= limit and at + 1 >= window_size and seen.add(hash) {
+      samples.push(Sample { fingerprint: hash, end: at + 1 })
     }
   }
 
