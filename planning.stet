@@ -67,6 +67,7 @@ fn Planner.place(edit self, edit plan: Plan, id: FileId, text: [u8], height: Siz
 
 // Returns the form that takes the fewest blocks, and of those the one with the shortest chain.
 fn Planner.choose(self, id: FileId, text: [u8], samples: [Sample], deepest: Size) -> Choice {
+  claim result.placement.size == text.size
   claim result.placement.is_worthwhile(@stored.disk.block_size)
 
   block_size = @stored.disk.block_size
