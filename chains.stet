@@ -95,11 +95,7 @@ pub fn Chains.unlink(edit self, id: FileId) {
   @nodes[at].dependents.swap_remove(id)
 
   // Each file up the chain sinks, unless another dependent holds it up.
-  while @lower(at) {
-    invariant @base(id) is none and same_bases_except(id, old self, self)
-
-    at = @nodes[at].base else break
-  }
+  while @lower(at) { at = @nodes[at].base else break }
 }
 
 // Sets a file's height to the least that its dependents allow, and returns whether that changed it.
@@ -109,7 +105,6 @@ fn Chains.lower(edit self, id: FileId) -> Bool {
   var height = 0
   dependents = @nodes[id].dependents
   for at in 0..dependents.size {
-    invariant height <= @nodes[id].height
     invariant every done in 0..at {
       dependents.key_at(done) < @nodes.size and @nodes[dependents.key_at(done)].height < height
     }

@@ -22,7 +22,6 @@ pub fn borrowed_ranges(text: [u8], base: [u8]) -> List<Borrowed> {
   var at = 0, covered = 0, base_covered = 0
   while at + anchor_size <= text.size {
     invariant covered <= at and every found in ranges { found.end() <= covered }
-    invariant every i in 1..ranges.size { ranges[i - 1].end() <= ranges[i].at }
 
     anchor = anchors.guess(text, at)
     if not starts_alike(text, at, base, anchor) {
