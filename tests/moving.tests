@@ -1,0 +1,56 @@
+// What becomes of a file's dependents when it changes. A slip here costs only space or longer
+// reads, so no claim would catch it.
+
+import nearcopy { FileSystem, Options }
+import random
+import /demo/prose
+
+test "a new near copy finds the file that took its base's place" {
+  var rng = random.new(1), fs = FileSystem.new()
+  chapter = prose.chapter(edit rng, 30_000)
+  fs.write("base", chapter)
+
+  // An exact copy has no text of its own, so it's only in the catalog once it has moved.
+  fs.write("heir", chapter)
+  if each(true, false) { fs.delete("base") } else { fs.write("base", rng.bytes(30_000)) }
+  fs.write("new", prose.revised(edit rng, chapter, 5))
+  expect fs.info("new").base == "heir" and fs.info("new").blocks == 1
+}
+
+const short_names = ["a", "b", "c", "d"]
+
+// Five files borrow from "base", and only "tall" has a dependent of its own. It's written after
+// `earlier_count` of the others, so that it can't come first by the luck of its id.
+fn family(chapter: [u8], earlier_count: Size) -> FileSystem {
+  var rng = random.new(2), fs = FileSystem.new(Options { block_size: 512, max_depth: 2 })
+  longer = chapter + prose.chapter(edit rng, 3000)
+  fs.write("base", chapter)
+  for name in short_names[..earlier_count] { fs.write(name, chapter) }
+  fs.write("tall", longer)
+  for name in short_names[earlier_count..] { fs.write(name, chapter) }
+  fs.write("leaf", longer)
+  fs
+}
+
+test "the tallest dependent takes a deleted base's place, which keeps the chains short" {
+  var rng = random.new(3)
+  var fs = family(prose.chapter(edit rng, 10_000), each(0..=4))
+  expect fs.info("leaf").base == "tall" and fs.info("tall").base == "base"
+
+  fs.delete("base")
+  expect fs.info("tall").depth == 0 and fs.info("leaf").depth == 1
+  expect short_names.all(name => fs.info(name).base == "tall")
+}
+
+test "a dependent that's too tall to borrow is placed in time for the others to borrow from it" {
+  var rng = random.new(4)
+  chapter = prose.chapter(edit rng, 10_000)
+  other = prose.chapter(edit rng, 10_000)
+  var fs = family(chapter, each(0..=4))
+  fs.write("other", other)
+
+  // This keeps half of the chapter, but one link further down than "tall" can reach.
+  fs.write("base", chapter[..5000] + other)
+  expect fs.info("base").base == "other" and fs.info("tall").base is none
+  expect short_names.all(name => fs.info(name).base == "tall" and fs.info(name).blocks == 1)
+}
