@@ -1,6 +1,6 @@
 // Runs the file system beside a Map of plain files, and checks every rule after every step.
 
-import nearcopy { FileSystem, Options }
+import nearcopy { Draft, FileSystem, Options, PastEnd }
 import random { Rng }
 import /demo/prose
 
@@ -9,7 +9,11 @@ const name_count = 8
 type Name = Int where 0 <= it < name_count
 type Files = Map<Text, List<u8>>
 
-// Each step but a delete writes its first file, with text that's made from the others.
+// Several people have a draft open at once, sometimes of the same file.
+type Writer = ann | bo | cy
+type Edit = append | write_at | splice | truncate
+
+// Each of the first five writes its first file, with text that's made from the others.
 type Step =
   | fresh(Name)
   | revise(Name, Name)
@@ -17,37 +21,126 @@ type Step =
   | excerpt(Name, Name)
   | join(Name, Name, Name)
   | delete(Name)
+  | create(Writer, Name)
+  | open(Writer, Name)
+  | change(Writer, Edit, Name)
+  | close(Writer)
 
 type Steps = List<Step> where it.size <= 30
 type Depth = Int where 0 <= it <= 4
 
-type World { options: Options, fs: FileSystem, model: Files, rng: Rng, refusals: Int = 0 }
+// A real draft, and what it should have in it.
+type Desk { draft: Draft, name: Text, text: List<u8>, needs_saving: Bool }
 
-fn World.new(options: Options, seed: Int) -> World {
-  World { options, fs: FileSystem.new(options), model: Map(), rng: random.new(seed) }
+// `scale` multiplies the size of every text.
+type World {
+  options: Options,
+  scale: Size,
+  fs: FileSystem,
+  model: Files,
+  desks: List<Desk>,
+  rng: Rng,
+  refusals: Int = 0,
+}
+
+fn World.new(options: Options, seed: Int, scale: Size = 1) -> World {
+  fs = FileSystem.new(options)
+  desks = List.filled_by(Writer.all.size, n => blank_desk(fs, "{n}"))
+  World { options, scale, fs, model: Map(), desks, rng: random.new(seed) }
+}
+
+fn blank_desk(fs: FileSystem, name: Str) -> Desk {
+  Desk { draft: fs.create(name), name, text: [], needs_saving: true }
 }
 
 // A file that doesn't exist stands for a stock chapter, so that even short runs have near copies.
 fn World.text_of(self, name: Name) -> List<u8> {
-  if @model.get("{name}") is some(text) { return text.first_items(900).list() }
+  if @model.get("{name}") is some(text) { return text.first_items(900 * @scale).list() }
   var rng = random.new(0)
-  prose.chapter(edit rng, 400)
+  prose.chapter(edit rng, 400 * @scale)
 }
 
 fn World.apply(edit self, step: Step) {
-  size = @rng.below(300)
-  (number, text): (Name, List<u8>?) = match step {
-    :fresh(to) => (to, prose.chapter(edit @rng, size))
-    :revise(to, from) => (to, prose.revised(edit @rng, copy @text_of(from), size % 4))
-    :extend(to, from) => (to, @text_of(from) + prose.chapter(edit @rng, size))
-    :excerpt(to, from) => (to, @text_of(from).last_items(size).list())
-    :join(to, first, second) => (to, @text_of(first) + @text_of(second))
-    :delete(to) => (to, none)
+  size = @rng.below(300 * @scale)
+  match step {
+    :fresh(to) => @write(to, prose.chapter(edit @rng, size))
+    :revise(to, from) =>
+      @write(to, prose.revised(edit @rng, copy @text_of(from), size % (4 * @scale)))
+    :extend(to, from) => @write(to, @text_of(from) + prose.chapter(edit @rng, size))
+    :excerpt(to, from) => @write(to, @text_of(from).last_items(size).list())
+    :join(to, first, second) => @write(to, @text_of(first) + @text_of(second))
+    :delete(name) => @attempt("{name}", none, (edit fs) => fs.delete("{name}"))
+    :create(writer, name) => @desks[Int(writer)] = blank_desk(@fs, "{name}")
+    :open(writer, name) => @open(writer, "{name}")
+    :change(writer, kind, from) => {
+      passage = @text_of(from).last_items(2 * size).list()
+      @desks[Int(writer)].change(kind, passage, edit @rng)
+    }
+    :close(writer) => {
+      desk = copy @desks[Int(writer)]
+      if desk.needs_saving {
+        @attempt(desk.name, desk.text, (edit fs) => fs.close(desk.draft))
+      } else {
+        before = @infos()
+        @fs.close(desk.draft)
+        expect @infos() == before
+      }
+    }
+  }
+}
+
+fn World.write(edit self, name: Name, text: List<u8>) {
+  @attempt("{name}", text, (edit fs) => fs.write("{name}", text))
+}
+
+fn World.open(edit self, writer: Writer, name: Str) {
+  text = @model.get(name) else {
+    expect @fs.open(name) fails :missing(_)
+    return
   }
 
-  name = "{number}"
-  before = @fs.names().map(other => @fs.info(other))
-  (if text is some(contents) { @fs.write(name, contents) } else { @fs.delete(name) }) catch e {
+  @desks[Int(writer)] = Desk { draft: @fs.open(name), name, text, needs_saving: false }
+}
+
+fn Desk.change(edit self, kind: Edit, passage: [u8], edit rng: Rng) {
+  // About one position in nine is past the end.
+  at = rng.below(@text.size + @text.size / 8 + 2)
+  removed = if kind is :write_at { passage.size } else { rng.below(passage.size + 1) }
+  match kind {
+    :append => {
+      @draft.append(passage)
+      @text.extend(passage)
+    }
+    :truncate => {
+      @draft.truncate(at)
+      @text = @text.first_items(at).list()
+    }
+    :write_at | :splice => {
+      (if kind is :splice {
+        @draft.splice(at, removed, passage)
+      } else {
+        @draft.write_at(at, passage)
+      }) catch e {
+        expect at > @text.size and e == PastEnd { at, size: @text.size }
+        return
+      }
+
+      @text = concat([@text[..at], passage, @text[min(at + removed, @text.size)..]])
+    }
+  }
+
+  @needs_saving = true
+}
+
+// Makes a call that should give a file this text, or delete it if there's none.
+fn World.attempt(
+  edit self,
+  name: Str,
+  text: List<u8>?,
+  call: fn(edit FileSystem) fails nearcopy.Problem,
+) {
+  before = @infos()
+  call(edit @fs) catch e {
     match e {
       :missing(_) => expect text is none and not @model.has(name)
       :disk_full(shortage) => {
@@ -61,7 +154,7 @@ fn World.apply(edit self, step: Step) {
       }
     }
 
-    expect @fs.names().map(other => @fs.info(other)) == before
+    expect @infos() == before
     return
   }
 
@@ -72,6 +165,8 @@ fn World.apply(edit self, step: Step) {
   }
 }
 
+fn World.infos(self) -> List<nearcopy.Info> { @fs.names().map(name => @fs.info(name)) }
+
 fn World.whole_blocks(self, text: [u8]) -> Int { text.chunks(@options.block_size).count() }
 
 fn World.check(edit self) {
@@ -80,7 +175,7 @@ fn World.check(edit self) {
   for name, text in @model {
     expect @fs.read(name) == text
     at = @rng.below(text.size + 1)
-    size = @rng.below(100)
+    size = @rng.below(100 * @scale)
     expect @fs.read_range(name, at, size) == text[at..].first_items(size)
 
     info = @fs.info(name)
@@ -95,6 +190,9 @@ fn World.check(edit self) {
   }
 
   expect @fs.used_blocks() == used and used <= @options.block_count
+  for desk in @desks {
+    expect desk.draft.name == desk.name and desk.draft.contents == desk.text
+  }
 }
 
 // The deepest file has no dependents, so deleting from the bottom up needs no room.
@@ -120,29 +218,57 @@ test "any steps keep every rule" (steps: Steps, max_depth: Depth, block: u8, roo
   world.delete_everything()
 }
 
+// Texts of up to 180 kB, so that a table's numbers take up to three bytes.
+test "so do steps on long texts and large blocks" (
+  steps: Steps,
+  max_depth: Depth,
+  block: u16,
+  seed: u8,
+) {
+  set_time_limit(120s)
+  block_size = 257 + Int(block) % 8000
+  block_count = (100_000 + Int(seed) * 2000) / block_size
+  var world = World(Options { block_size, block_count, max_depth }, seed, 100)
+  for step in steps {
+    world.apply(step)
+    world.check()
+  }
+
+  world.delete_everything()
+}
+
 fn random_step(edit rng: Rng) -> Step {
   a = rng.below(name_count)
   b = rng.below(name_count)
-  match rng.below(12) {
+  writer = Writer.all[rng.below(Writer.all.size)]
+  match rng.below(20) {
     0 => :fresh(a)
     1..=3 => :revise(a, b)
     4..=7 => :extend(a, b)
     8 => :excerpt(a, b)
     9 => :join(a, b, rng.below(name_count))
-    else => :delete(a)
+    10 | 11 => :delete(a)
+    12 => :create(writer, a)
+    13 | 14 => :open(writer, a)
+    15..=17 => :change(writer, Edit.all[rng.below(Edit.all.size)], a)
+    else => :close(writer)
   }
 }
 
 test "a long run reaches the full depth and a full disk, and keeps every rule" {
-  max_depth = each(1, 2, 3)
-  var world = World(Options { block_size: 32, block_count: 90, max_depth }, 1)
-  var rng = random.new(max_depth), deepest = 0
-  for _ in 0..1500 {
+  set_time_limit(120s)
+  (max_depth, scale) = each((1, 1), (2, 1), (3, 1), (3, 128))
+  var world = World(Options { block_size: 32 * scale, block_count: 90, max_depth }, 1, scale)
+  var rng = random.new(max_depth), deepest = 0, has_long_borrower = false
+  for _ in 0..2500 {
     world.apply(random_step(edit rng))
     world.check()
-    for name in world.fs.names() { deepest = max(deepest, world.fs.info(name).depth) }
+    for info in world.infos() {
+      deepest = max(deepest, info.depth)
+      if info.depth > 0 and info.size > 800 * scale { has_long_borrower = true }
+    }
   }
 
-  expect deepest == max_depth and world.refusals > 0
+  expect deepest == max_depth and has_long_borrower and world.refusals > 0
   world.delete_everything()
 }
