@@ -18,6 +18,9 @@ pub type Chains { pub readonly max_depth: MaxDepth, nodes: List<Node> }
         base < @nodes.size and node.height < @nodes[base].height and @nodes[base].dependents.has(id)
       }
   }
+  claim every id, node in @nodes {
+    every other in node.dependents { other < @nodes.size and @nodes[other].base == id }
+  }
 
 pub fn Chains.new(max_depth: MaxDepth) -> Chains { Chains { max_depth, nodes: [] } }
 
@@ -40,6 +43,9 @@ pub fn Chains.dependents(self, id: FileId) -> List<FileId> {
   claim every other in 0..@size() {
     if @base(other) == id { result.has(other) }
   }
+
+  claim every other in result { other < @size() and @base(other) == id }
+  claim result.all_distinct(other => other)
 
   @nodes[id].dependents.keys()
 }

@@ -1,5 +1,7 @@
 // A simulated disk of equal blocks. It only takes memory for the blocks that have been written.
 
+part proofs/disk
+
 pub type BlockSize = Size where it >= 1
 
 // A block's position on the disk.
@@ -18,6 +20,45 @@ pub type Disk {
 }
   // Every block that has been written is counted as used or as released.
   claim @bytes.size == (@used + @released.size) * @block_size
+  claim @used <= @block_count
+  // No block is waiting to be handed out twice.
+  claim @released.all_distinct(block => block)
+  claim every block in @released { block < @written() }
+
+spec fn Disk.written(self) -> Int { @used + @released.size }
+
+pub spec fn Disk.is_used(self, block: Int) -> Bool {
+  0 <= block < @written() and not @released.has(block)
+}
+
+// What's in a block. One that has never been written counts as zeros.
+pub spec fn Disk.page(self, block: Int) -> [u8] {
+  opaque
+
+  claim result.size == @block_size
+
+  start = block * @block_size
+  if 0 <= start and start + @block_size <= @bytes.size {
+    @bytes[start..start + @block_size]
+  } else {
+    repeated_byte(0, @block_size)
+  }
+}
+
+// What's in these blocks, one after another.
+pub spec fn Disk.contents(self, blocks: [Block]) -> [u8] {
+  claim result.size == blocks.size * @block_size
+
+  last = blocks.last() else return []
+  @contents(blocks[..blocks.size - 1]) + @page(last)
+}
+
+// Every block that was in use still is, with the same bytes.
+pub spec fn Disk.keeps_blocks_of(self, before: Disk) -> Bool {
+  every block: Block {
+    if before.is_used(block) { @is_used(block) and @page(block) == before.page(block) }
+  }
+}
 
 // Notes which blocks a read touches. An ordinary read uses one that's off.
 pub type Meter { is_on: Bool, touched: Set<Block> }
@@ -34,36 +75,90 @@ pub fn blocks_for(size: Size, block_size: BlockSize) -> Size {
 }
 
 pub fn Disk.new(block_size: BlockSize, block_count: Size) -> Disk {
+  claim every block: Block { not result.is_used(block) }
+
   Disk { block_size, block_count }
 }
 
 // Writes the bytes to free blocks, and returns those in order.
 pub fn Disk.store(edit self, bytes: [u8]) -> List<Block> {
   require blocks_for(bytes.size, @block_size) <= @block_count - @used
-  claim result.size == blocks_for(bytes.size, @block_size)
+  claim never panics
+  claim result.size == blocks_for(bytes.size, @block_size) and @used == old @used + result.size
+  claim bytes.is_prefix_of(@contents(result))
+
+  // It takes only blocks that were free, and each of them once.
+  claim result.all_distinct(block => block) and @keeps_blocks_of(old self)
+  claim every block in result { not (old self).is_used(block) }
+  claim every block: Block {
+    @is_used(block) == ((old self).is_used(block) or result.has(block))
+  }
 
   count = blocks_for(bytes.size, @block_size)
-  List.filled_by(count, number => @write_block(bytes.chunk_up_to(number, @block_size)))
+  var blocks = List<Block>()
+  blocks.reserve_exact(count)
+  for number in 0..count {
+    invariant blocks.size == number and @used == old @used + number
+    invariant bytes[..min(number * @block_size, bytes.size)].is_prefix_of(@contents(blocks))
+    invariant blocks.all_distinct(block => block) and @keeps_blocks_of(old self)
+    invariant every block in blocks { not (old self).is_used(block) }
+    invariant every block: Block {
+      @is_used(block) == ((old self).is_used(block) or blocks.has(block))
+    }
+
+    spec before = self
+    block = @write_block(bytes.chunk_up_to(number, @block_size))
+    proof same_pages(before, self, blocks)
+    prove @contents(blocks + [block]) == before.contents(blocks) + @page(block)
+    blocks.push(block)
+  }
+
+  blocks
 }
 
 fn Disk.write_block(edit self, bytes: [u8]) -> Block {
   require bytes.size <= @block_size
+  proved require @used < @block_count
+  claim never panics
+  claim @used == old @used + 1 and bytes.is_prefix_of(@page(result))
+  claim not (old self).is_used(result) and @keeps_blocks_of(old self)
+  claim every block: Block {
+    @is_used(block) == ((old self).is_used(block) or block == result)
+  }
 
   @used += 1
   if @released.pop() is some(block) {
     @bytes.chunk(block, @block_size)[..bytes.size].copy_from(bytes)
+    proof one_page_changed(old self, self, block)
     return block
   }
 
   block = @bytes.size / @block_size
   @bytes.extend(bytes)
   @bytes.grow_by(@block_size - bytes.size, 0)
+  proof one_page_changed(old self, self, block)
   block
 }
 
 pub fn Disk.release(edit self, blocks: [Block]) {
+  proved require blocks.all_distinct(block => block) and every block in blocks { @is_used(block) }
+  claim never panics
+  claim @used == old @used - blocks.size
+  claim every block: Block {
+    @is_used(block) == ((old self).is_used(block) and not blocks.has(block))
+  }
+
+  claim every block: Block { @page(block) == (old self).page(block) }
+
   // They're reused from the end of the list, so this keeps neighbors in order.
-  for block in reverse blocks { @released.push(block) }
+  for at, block in reverse blocks {
+    invariant @released == old @released + blocks[at..].reversed()
+
+    @released.push(block)
+  }
+
+  prove @released.all_distinct(block => block)
+  proof pigeonhole_in_range(@released, block => block, 0, (old self).written())
   @used -= blocks.size
 }
 

@@ -32,6 +32,7 @@ data Choice { placement: Placement, depth: Size, ranges: List<Borrowed> }
 
 pub fn plan_change(stored: Volume, listed: Catalog, changed: FileId, new_text: [u8]) -> Plan {
   claim every placement in result.placements { placement.is_worthwhile(stored.disk.block_size) }
+  claim result.placements.all_distinct(placement => placement.id)
 
   var planner = Planner { stored, listed, changed, new_text }
   var plan = Plan { placements: [], listings: [] }
@@ -43,7 +44,11 @@ pub fn plan_change(stored: Volume, listed: Catalog, changed: FileId, new_text: [
   // are scrambled, or deleting a family of copies in order would move all of them at every step.
   var dependents = stored.chains.dependents(changed)
   dependents.sort_by(id => (-stored.chains.height(id), splitmix.mix(u64(id))))
-  for id in dependents {
+  prove dependents.all_distinct(id => id) and not dependents.has(changed)
+  for done, id in dependents {
+    invariant plan.placements.size == done + 1 and plan.placements[0].id == changed
+    invariant every i in 1..done + 1 { plan.placements[i].id == dependents[i - 1] }
+
     planner.place(edit plan, id, stored.read_all(id), stored.chains.height(id))
   }
 
@@ -67,7 +72,7 @@ fn Planner.place(edit self, edit plan: Plan, id: FileId, text: [u8], height: Siz
 
 // Returns the form that takes the fewest blocks, and of those the one with the shortest chain.
 fn Planner.choose(self, id: FileId, text: [u8], samples: [Sample], deepest: Size) -> Choice {
-  claim result.placement.size == text.size
+  claim result.placement.id == id and result.placement.size == text.size
   claim result.placement.is_worthwhile(@stored.disk.block_size)
 
   block_size = @stored.disk.block_size

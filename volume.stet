@@ -20,6 +20,19 @@ pub type Volume {
     if file.layout is not none { file.blocks.size * @disk.block_size < file.size }
   }
 
+  // No block is lost, given to two files or twice to one, or free while a file has it.
+  claim @disk.used == @files.sum(file => file.blocks.size)
+  claim every file in @files {
+    file.blocks.all_distinct(block => block) and every block in file.blocks { @disk.is_used(block) }
+  }
+  claim every id, file in @files {
+    every other_id, other in @files { id == other_id or are_apart(file.blocks, other.blocks) }
+  }
+
+spec fn are_apart(some_blocks: [Block], others: [Block]) -> Bool {
+  every block in some_blocks { not others.has(block) }
+}
+
 // How a file of `size` bytes is going to be stored, and the bytes for its blocks.
 pub data Placement { id: FileId, size: Size, form: Form, bytes: List<u8> }
 pub type Form = whole | differences(FileId, Layout)
@@ -53,6 +66,7 @@ pub fn Volume.add_empty_file(edit self) -> FileId {
 // changes, all of its dependents have to be among them.
 pub fn Volume.place_all(edit self, placements: [Placement]) fails Shortage {
   proved require every placement in placements { placement.is_worthwhile(@disk.block_size) }
+  proved require placements.all_distinct(placement => placement.id)
   claim if fails { identical(self, old self) }
 
   var needed: Int = @disk.used
@@ -63,11 +77,31 @@ pub fn Volume.place_all(edit self, placements: [Placement]) fails Shortage {
   if needed > @disk.block_count { fail Shortage { needed, block_count: @disk.block_count } }
 
   // The old blocks and links all go first, since the new ones may only fit without them.
-  for placement in placements { @clear(placement.id) }
-  for placement in placements { @place(placement) }
+  for done, placement in placements {
+    invariant every i in 0..done { @is_blank(placements[i].id) }
+
+    @clear(placement.id)
+  }
+
+  for done, placement in placements {
+    invariant every i in done..placements.size { @is_blank(placements[i].id) }
+
+    @place(placement)
+  }
+}
+
+spec fn Volume.is_blank(self, id: FileId) -> Bool {
+  id < @files.size and @files[id].blocks.is_empty() and @files[id].layout is none
+}
+
+spec fn Volume.has_files_of(self, before: Volume, except_for: FileId) -> Bool {
+  @files.size == before.files.size
+    and every id, file in @files { id == except_for or identical(file, before.files[id]) }
 }
 
 fn Volume.clear(edit self, id: FileId) {
+  claim @is_blank(id) and @has_files_of(old self, id)
+
   @chains.unlink(id)
   @disk.release(@files[id].blocks)
   @files[id] = File {}
@@ -75,7 +109,8 @@ fn Volume.clear(edit self, id: FileId) {
 
 fn Volume.place(edit self, placement: Placement) {
   require @files[placement.id].layout is none
-  proved require placement.is_worthwhile(@disk.block_size)
+  proved require @is_blank(placement.id) and placement.is_worthwhile(@disk.block_size)
+  claim @has_files_of(old self, placement.id)
 
   var file = File { size: placement.size, blocks: @disk.store(placement.bytes) }
   if placement.form is :differences(base, layout) {
