@@ -10,6 +10,8 @@
 // The numbers are as narrow as the file allows, but all of one width, so that a read can find its
 // first piece by binary search.
 
+part proofs/differences
+
 import ./disk { Block, Disk, Meter, Width }
 import ./matching { Borrowed }
 
@@ -24,13 +26,75 @@ pub data Differences { layout: Layout, bytes: List<u8> }
 // base at `from`.
 pub data Piece { start: Size, middle: Size, end: Size, stored_at: Size, from: Size }
 
+// A Piece as the claims see it, before its numbers are known to be in range.
+pub spec data Row { start: Int, middle: Int, end: Int, stored_at: Int, from: Int }
+
+spec fn Layout.offset(self, row: Int, column: Column) -> Int { (3 * row + Int(column)) * @width }
+
+pub spec fn Layout.table_end(self) -> Int { @offset(@piece_count, :end) }
+
+spec fn Layout.cell(self, bytes: [u8], row: Int, column: Column) -> Int {
+  opaque
+
+  claim result >= 0
+
+  at = @offset(row, column)
+  if 0 <= at and at + @width <= bytes.size { little_endian(bytes[at..at + @width]) } else { 0 }
+}
+
+pub spec fn Layout.row_in(self, bytes: [u8], row: Int) -> Row {
+  start = if row == 0 { 0 } else { @cell(bytes, row - 1, :end) }
+  new_start = if row == 0 { 0 } else { @cell(bytes, row - 1, :new_end) }
+  Row {
+    start,
+    middle: start + @cell(bytes, row, :new_end) - new_start,
+    end: @cell(bytes, row, :end),
+    stored_at: @table_end() + new_start,
+    from: @cell(bytes, row, :from),
+  }
+}
+
+// This row leads to the text's own bytes, and then to one of the ranges that it borrows.
+pub spec fn Layout.row_spells(self, bytes: [u8], row: Int, text: [u8], ranges: [Borrowed]) -> Bool {
+  opaque
+
+  piece = @row_in(bytes, row)
+  0 <= row
+    and piece.start <= piece.middle <= piece.end <= text.size
+    and appears_at(bytes, text[piece.start..piece.middle], piece.stored_at)
+    and if row < ranges.size {
+      range = ranges[row]
+      range.at == piece.middle
+        and range.size == piece.end - piece.middle
+        and range.from == piece.from
+    } else {
+      piece.middle == piece.end and piece.from == 0
+    }
+}
+
+// The bytes have a table whose pieces make up the whole text. Anything may come after them.
+pub spec fn Layout.spells(self, bytes: [u8], text: [u8], ranges: [Borrowed]) -> Bool {
+  opaque
+
+  @table_end() <= bytes.size
+    and text.size == @row_in(bytes, @piece_count).start
+    and every row in 0..@piece_count { @row_spells(bytes, row, text, ranges) }
+}
+
 pub fn encode(text: [u8], ranges: [Borrowed]) -> Differences {
   require every i, range in ranges {
     range.end() <= text.size and (i == 0 or ranges[i - 1].end() <= range.at)
   }
 
+  claim never panics
+  claim result.layout.spells(result.bytes, text, ranges)
+  claim if ranges.is_empty() { result.bytes.size >= text.size }
+
   var largest = text.size, covered = 0
-  for range in ranges {
+  for done, range in ranges {
+    invariant text.size <= largest <= 1 << 56 and every i in 0..done { ranges[i].from <= largest }
+    invariant covered == if done == 0 { 0 } else { ranges[done - 1].end() }
+
     largest = max(largest, range.from)
     covered = range.end()
   }
@@ -40,8 +104,19 @@ pub fn encode(text: [u8], ranges: [Borrowed]) -> Differences {
     width: max(u64(largest).bit_width().ceil_div(8), 1),
   }
 
+  proof wide_enough(u64(largest), layout.width)
   var bytes = List.filled(layout.table_size(), u8(0)), start = 0
   for row in 0..layout.piece_count {
+    invariant start == layout.row_in(bytes, row).start and start <= text.size
+    invariant start
+      == if row == 0 { 0 } else if row <= ranges.size { ranges[row - 1].end() } else { text.size }
+    invariant bytes.size == layout.row_in(bytes, row).stored_at
+      and bytes.size <= layout.table_end() + start
+    invariant if ranges.is_empty() { bytes.size >= start }
+    invariant every done in 0..row { layout.row_spells(bytes, done, text, ranges) }
+
+    spec before = bytes
+
     // The last piece may borrow nothing.
     range = if row < ranges.size {
       ranges[row]
@@ -54,8 +129,13 @@ pub fn encode(text: [u8], ranges: [Borrowed]) -> Differences {
     layout.set(edit bytes, row, :end, range.end())
     layout.set(edit bytes, row, :new_end, bytes.size - layout.table_size())
     layout.set(edit bytes, row, :from, range.from)
+    proof rows_stay(layout, before, bytes, row, text, ranges)
+    prove layout.row_spells(bytes, row, text, ranges) by {
+      unfold layout.row_spells(bytes, row, text, ranges)
+    }
   }
 
+  proof unfold layout.spells(bytes, text, ranges)
   Differences { layout, bytes }
 }
 
@@ -96,6 +176,14 @@ fn Layout.position(self, row: Size, column: Column) -> Int {
 }
 
 fn Layout.set(self, edit bytes: [u8], row: Size, column: Column, number: Size) {
+  proved require row < @piece_count and @table_end() <= bytes.size and number < pow256(@width)
+  claim never panics
+  claim @cell(bytes, row, column) == number and @agree_before(old bytes, bytes, row, column)
+
+  proof offsets_rise(self, row, column, @piece_count, :end)
   at = @position(row, column)
   bytes[at..at + @width].copy_from(u64(number).le_bytes()[..@width])
+  proof written_number(u64(number), @width)
+  proof unfold @cell(bytes, row, column)
+  proof earlier_cells_stay(self, old bytes, bytes, row, column)
 }

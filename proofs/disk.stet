@@ -32,3 +32,38 @@ pub proof fn same_pages(before: Disk, after: Disk, blocks: [Block]) {
 
   if blocks.size > 0 { same_pages(before, after, blocks[..blocks.size - 1]) }
 }
+
+// Masking a word leaves the number that its first bytes spell.
+pub proof fn low_bytes(word: u64, bytes: [u8], width: Width) {
+  require bytes.size == 8 and word == little_endian(bytes)
+  claim word % pow256(width) == little_endian(bytes[..width])
+  claim word & (u64.max_value() >> (64 - 8 * width)) == little_endian(bytes[..width])
+
+  split_number(bytes, width)
+  division_is_unique(
+    word,
+    pow256(width),
+    little_endian(bytes[width..]),
+    little_endian(bytes[..width]),
+  )
+  powers_of_256(width)
+  prove word & (u64.max_value() >> (64 - 8 * width)) == word % pow256(width) by { cases width }
+}
+
+proof fn split_number(bytes: [u8], at: Int) {
+  require 0 <= at <= bytes.size
+  claim little_endian(bytes) == little_endian(bytes[at..]) * pow256(at) + little_endian(bytes[..at])
+
+  if at > 0 {
+    split_number(bytes[1..], at - 1)
+    prove bytes[1..][at - 1..] == bytes[at..] and bytes[1..][..at - 1] == bytes[..at][1..]
+  }
+}
+
+pub proof fn powers_of_256(count: Int) {
+  require 0 <= count <= 8
+  claim pow256(count) == 1 << (8 * count)
+
+  if count > 0 { powers_of_256(count - 1) }
+  cases count
+}

@@ -1,0 +1,107 @@
+// Lemmas about a table's numbers, and about which changes to the bytes leave its rows alone.
+
+part of differences
+
+spec fn is_earlier(row: Int, column: Column, later_row: Int, later_column: Column) -> Bool {
+  3 * row + Int(column) < 3 * later_row + Int(later_column)
+}
+
+// `after` has the same cells as `before` up to this one, and all of its new bytes.
+spec fn Layout.agree_before(self, before: [u8], after: [u8], row: Int, column: Column) -> Bool {
+  before.size <= after.size
+    and (every i in max(@table_end(), 0)..before.size { after[i] == before[i] })
+    and every r in 0..row + 1 {
+      every c: Column {
+        if is_earlier(r, c, row, column) { @cell(after, r, c) == @cell(before, r, c) }
+      }
+    }
+}
+
+proof fn offsets_rise(
+  layout: Layout,
+  row: Int,
+  column: Column,
+  later_row: Int,
+  later_column: Column,
+) {
+  require 0 <= row and is_earlier(row, column, later_row, later_column)
+  claim 0 <= layout.offset(row, column)
+  claim layout.offset(row, column) + layout.width <= layout.offset(later_row, later_column)
+}
+
+proof fn earlier_cells_stay(layout: Layout, before: [u8], after: [u8], row: Int, column: Column) {
+  spec end = layout.offset(row, column)
+
+  require 0 <= end <= before.size <= after.size and every i in 0..end { after[i] == before[i] }
+
+  claim every r in 0..row + 1 {
+    every c: Column {
+      if is_earlier(r, c, row, column) { layout.cell(after, r, c) == layout.cell(before, r, c) }
+    }
+  }
+
+  prove every r in 0..row + 1 {
+    every c: Column {
+      if is_earlier(r, c, row, column) { layout.cell(after, r, c) == layout.cell(before, r, c) }
+    }
+  } by {
+    offsets_rise(layout, r, c, row, column)
+    at = layout.offset(r, c)
+    prove after[at..at + layout.width] == before[at..at + layout.width]
+    unfold layout.cell(after, r, c)
+    unfold layout.cell(before, r, c)
+  }
+}
+
+proof fn rows_stay(
+  layout: Layout,
+  before: [u8],
+  after: [u8],
+  count: Int,
+  text: [u8],
+  ranges: [Borrowed],
+) {
+  require layout.agree_before(before, after, count, :end)
+  require every row in 0..count { layout.row_spells(before, row, text, ranges) }
+  claim every row in 0..count { layout.row_spells(after, row, text, ranges) }
+
+  prove every row in 0..count { layout.row_spells(after, row, text, ranges) } by {
+    prove layout.row_in(after, row) == layout.row_in(before, row)
+    unfold layout.row_spells(before, row, text, ranges)
+    unfold layout.row_spells(after, row, text, ranges)
+  }
+}
+
+// The rest of a file's last block makes no difference.
+pub proof fn spells_with_padding(
+  layout: Layout,
+  bytes: [u8],
+  padded: [u8],
+  text: [u8],
+  ranges: [Borrowed],
+) {
+  require layout.spells(bytes, text, ranges) and bytes.is_prefix_of(padded)
+  claim layout.spells(padded, text, ranges)
+
+  unfold layout.spells(bytes, text, ranges)
+  earlier_cells_stay(layout, bytes, padded, layout.piece_count, :end)
+  rows_stay(layout, bytes, padded, layout.piece_count, text, ranges)
+  unfold layout.spells(padded, text, ranges)
+}
+
+proof fn wide_enough(number: u64, width: Width) {
+  require number.bit_width() <= 8 * width
+  claim number < pow256(width)
+
+  disk.powers_of_256(width)
+  cases width
+}
+
+proof fn written_number(number: u64, width: Width) {
+  require number < pow256(width)
+  claim little_endian(number.le_bytes()[..width]) == number
+
+  loads_64(number.le_bytes(), 0)
+  prove number.le_bytes().load_le64(0) == number
+  disk.low_bytes(number, number.le_bytes(), width)
+}
