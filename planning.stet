@@ -6,7 +6,6 @@
 import splitmix
 import ./catalog { Catalog }
 import ./chains { FileId }
-import ./differences
 import ./disk { blocks_for }
 import ./fingerprints { Fingerprint, Sample }
 import ./matching { Borrowed }
@@ -32,6 +31,7 @@ data Choice { placement: Placement, depth: Size, ranges: List<Borrowed> }
 
 pub fn plan_change(stored: Volume, listed: Catalog, changed: FileId, new_text: [u8]) -> Plan {
   claim every placement in result.placements { placement.is_worthwhile(stored.disk.block_size) }
+  claim every placement in result.placements { placement.is_faithful() }
   claim result.placements.all_distinct(placement => placement.id)
 
   var planner = Planner { stored, listed, changed, new_text }
@@ -73,7 +73,7 @@ fn Planner.place(edit self, edit plan: Plan, id: FileId, text: [u8], height: Siz
 // Returns the form that takes the fewest blocks, and of those the one with the shortest chain.
 fn Planner.choose(self, id: FileId, text: [u8], samples: [Sample], deepest: Size) -> Choice {
   claim result.placement.id == id and result.placement.size == text.size
-  claim result.placement.is_worthwhile(@stored.disk.block_size)
+  claim result.placement.is_worthwhile(@stored.disk.block_size) and result.placement.is_faithful()
 
   block_size = @stored.disk.block_size
   var best: Choice? = none, fewest_blocks = blocks_for(text.size, block_size)
@@ -87,11 +87,10 @@ fn Planner.choose(self, id: FileId, text: [u8], samples: [Sample], deepest: Size
       matching.borrowed_ranges(text, @stored.read_all(candidate.id))
     }
 
-    differences.Differences { layout, bytes } = differences.encode(text, ranges)
-    blocks = blocks_for(bytes.size, block_size)
+    placement = Placement.borrowing(id, text, candidate.id, ranges)
+    blocks = blocks_for(placement.bytes.size, block_size)
     if blocks < fewest_blocks {
       fewest_blocks = blocks
-      placement = Placement { id, size: text.size, form: :differences(candidate.id, layout), bytes }
       best = Choice { placement, depth: candidate.depth + 1, ranges }
     }
   }

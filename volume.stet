@@ -3,9 +3,19 @@
 import ./chains { Chains, FileId, MaxDepth }
 import ./differences { Layout, Table }
 import ./disk { Block, BlockSize, Disk, Meter, blocks_for }
+import ./matching { Borrowed }
+
+// What a file's blocks stand for: its text, and the ranges of it that are left to its base. Only
+// the proofs have this, so it takes no memory.
+pub spec data Meaning { text: List<u8> = [], ranges: List<Borrowed> = [] }
 
 // A file has a layout exactly if it has a base.
-pub data File { size: Size = 0, blocks: List<Block> = [], layout: Layout? = none }
+pub data File {
+  size: Size = 0,
+  blocks: List<Block> = [],
+  layout: Layout? = none,
+  meaning: ProofOnly<Meaning> = proof_only(Meaning {}),
+}
 
 pub type Volume {
   pub readonly disk: Disk,
@@ -29,12 +39,32 @@ pub type Volume {
     every other_id, other in @files { id == other_id or are_apart(file.blocks, other.blocks) }
   }
 
+  claim every file in @files {
+    file.size == file.meaning.text.size
+      and spells(file.layout, @disk.contents(file.blocks), file.meaning)
+  }
+
+spec fn spells(layout: Layout?, bytes: [u8], meaning: Meaning) -> Bool {
+  if layout is some(shape) {
+    shape.spells(bytes, meaning.text, meaning.ranges)
+  } else {
+    meaning.text.is_prefix_of(bytes)
+  }
+}
+
 spec fn are_apart(some_blocks: [Block], others: [Block]) -> Bool {
   every block in some_blocks { not others.has(block) }
 }
 
 // How a file of `size` bytes is going to be stored, and the bytes for its blocks.
-pub data Placement { id: FileId, size: Size, form: Form, bytes: List<u8> }
+pub data Placement {
+  id: FileId,
+  size: Size,
+  form: Form,
+  bytes: List<u8>,
+  meaning: ProofOnly<Meaning>,
+}
+
 pub type Form = whole | differences(FileId, Layout)
 
 // The change would have left `needed` blocks in use, on a disk of `block_count`.
@@ -45,7 +75,22 @@ pub data Shortage { needed: Int, block_count: Size }
 pub data ReadCost { links: Size, blocks: Size }
 
 pub fn Placement.whole(id: FileId, text: [u8]) -> Placement {
-  Placement { id, size: text.size, form: :whole, bytes: copy text }
+  meaning: ProofOnly<Meaning> = proof_only(Meaning { text })
+  Placement { id, size: text.size, form: :whole, bytes: copy text, meaning }
+}
+
+pub fn Placement.borrowing(id: FileId, text: [u8], base: FileId, ranges: [Borrowed]) -> Placement {
+  differences.Differences { layout, bytes } = differences.encode(text, ranges)
+  meaning: ProofOnly<Meaning> = proof_only(Meaning { text, ranges })
+  Placement { id, size: text.size, form: :differences(base, layout), bytes, meaning }
+}
+
+pub spec fn Placement.layout(self) -> Layout? {
+  if @form is :differences(_, layout) { layout } else { none }
+}
+
+pub spec fn Placement.is_faithful(self) -> Bool {
+  @size == @meaning.text.size and spells(@layout(), @bytes, @meaning)
 }
 
 pub spec fn Placement.is_worthwhile(self, block_size: BlockSize) -> Bool {
@@ -66,6 +111,7 @@ pub fn Volume.add_empty_file(edit self) -> FileId {
 // changes, all of its dependents have to be among them.
 pub fn Volume.place_all(edit self, placements: [Placement]) fails Shortage {
   proved require every placement in placements { placement.is_worthwhile(@disk.block_size) }
+  proved require every placement in placements { placement.is_faithful() }
   proved require placements.all_distinct(placement => placement.id)
   claim if fails { identical(self, old self) }
 
@@ -105,17 +151,41 @@ fn Volume.clear(edit self, id: FileId) {
   @chains.unlink(id)
   @disk.release(@files[id].blocks)
   @files[id] = File {}
+  prove every file in @files {
+    @disk.contents(file.blocks) == (old @disk).contents(file.blocks)
+  } by {
+    disk.same_pages(old @disk, @disk, file.blocks)
+  }
 }
 
 fn Volume.place(edit self, placement: Placement) {
   require @files[placement.id].layout is none
   proved require @is_blank(placement.id) and placement.is_worthwhile(@disk.block_size)
+  proved require placement.is_faithful()
   claim @has_files_of(old self, placement.id)
 
-  var file = File { size: placement.size, blocks: @disk.store(placement.bytes) }
+  var file = File {
+    size: placement.size,
+    blocks: @disk.store(placement.bytes),
+    meaning: placement.meaning,
+  }
+
+  prove every other in @files {
+    @disk.contents(other.blocks) == (old @disk).contents(other.blocks)
+  } by {
+    disk.same_pages(old @disk, @disk, other.blocks)
+  }
+
   if placement.form is :differences(base, layout) {
     @chains.link(placement.id, base)
     file.layout = layout
+    proof differences.spells_with_padding(
+      layout,
+      placement.bytes,
+      @disk.contents(file.blocks),
+      file.meaning.text,
+      file.meaning.ranges,
+    )
   }
 
   @files[placement.id] = file

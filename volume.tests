@@ -1,11 +1,9 @@
 import random
 import ./demo/prose
-import ./differences
 import ./matching
 
 fn borrowing(id: FileId, text: [u8], base: FileId, base_text: [u8]) -> Placement {
-  encoded = differences.encode(text, matching.borrowed_ranges(text, base_text))
-  Placement { id, size: text.size, form: :differences(base, encoded.layout), bytes: encoded.bytes }
+  Placement.borrowing(id, text, base, matching.borrowed_ranges(text, base_text))
 }
 
 test "every range reads back through a chain" {
