@@ -142,10 +142,35 @@ pub fn encode(text: [u8], ranges: [Borrowed]) -> Differences {
 // A table as it lies on the disk.
 pub data Table { device: read Disk, blocks: [Block], layout: Layout }
 
+pub spec fn Table.row(self, row: Int) -> Row { @layout.row_in(@device.contents(@blocks), row) }
+
+// Reading any of its rows stays within its blocks, and gives numbers that are in range.
+pub spec fn Table.is_readable(self) -> Bool {
+  @layout.piece_count > 0
+    and @layout.table_end() <= 1 << 56
+    and @device.can_read(@blocks, @layout.table_end())
+    and every row in 0..@layout.piece_count { @row(row).is_in_range() }
+}
+
+pub spec fn Row.is_in_range(self) -> Bool {
+  @start <= @middle <= @end <= 1 << 56
+    and @stored_at + @middle - @start <= 1 << 56
+    and @from <= 1 << 56
+}
+
 // The row of the piece that has the file's byte `at`.
 pub fn Table.find_row(self, at: Size, edit meter: Meter) -> Size {
+  proved require @is_readable()
+  claim never panics
+  claim terminates
+  claim result < @layout.piece_count and @row(result).start <= at
+  claim result == @layout.piece_count - 1 or at < @row(result).end
+
   var low = 0, high = @layout.piece_count - 1
   while low < high {
+    invariant 0 <= low <= high < @layout.piece_count and @row(low).start <= at
+    invariant high == @layout.piece_count - 1 or at < @row(high).end
+
     middle = (low + high) / 2
     if @get(middle, :end, edit meter) <= at { low = middle + 1 } else { high = middle }
   }
@@ -154,6 +179,13 @@ pub fn Table.find_row(self, at: Size, edit meter: Meter) -> Size {
 }
 
 pub fn Table.piece(self, row: Size, edit meter: Meter) -> Piece {
+  spec stored = @row(row)
+
+  proved require @is_readable() and row < @layout.piece_count
+  claim never panics
+  claim result.start == stored.start and result.middle == stored.middle and result.end == stored.end
+  claim result.stored_at == stored.stored_at and result.from == stored.from
+
   start = if row == 0 { 0 } else { @get(row - 1, :end, edit meter) }
   new_start = if row == 0 { 0 } else { @get(row - 1, :new_end, edit meter) }
   Piece {
@@ -166,6 +198,15 @@ pub fn Table.piece(self, row: Size, edit meter: Meter) -> Piece {
 }
 
 fn Table.get(self, row: Size, column: Column, edit meter: Meter) -> Size {
+  spec bytes = @device.contents(@blocks)
+
+  proved require @is_readable() and row < @layout.piece_count
+  claim never panics
+  claim result == @layout.cell(bytes, row, column)
+
+  proof offsets_rise(@layout, row, column, @layout.piece_count, :end)
+  prove @row(row).is_in_range()
+  proof unfold @layout.cell(bytes, row, column)
   Int(@device.number(@blocks, @layout.position(row, column), @layout.width, edit meter))
 }
 

@@ -53,6 +53,11 @@ pub spec fn Disk.contents(self, blocks: [Block]) -> [u8] {
   @contents(blocks[..blocks.size - 1]) + @page(last)
 }
 
+// These blocks are in use, and have room for this many bytes.
+pub spec fn Disk.can_read(self, blocks: [Block], size: Int) -> Bool {
+  size <= blocks.size * @block_size and every block in blocks { @is_used(block) }
+}
+
 // Every block that was in use still is, with the same bytes.
 pub spec fn Disk.keeps_blocks_of(self, before: Disk) -> Bool {
   every block: Block {
@@ -171,8 +176,19 @@ pub fn Disk.read(
   edit out: List<u8>,
   edit meter: Meter,
 ) {
+  proved require from <= to and @can_read(blocks, to)
+  claim never panics
+  claim terminates
+  claim out == old out + @contents(blocks)[from..to]
+
   var number = from / @block_size, offset = from % @block_size, left = to - from
   while left > 0 {
+    invariant 0 <= left <= to - from and 0 <= offset < @block_size and 0 <= number
+    invariant left == 0 or number * @block_size + offset == to - left
+    invariant out == old out + @contents(blocks)[from..to - left]
+    decreases left
+
+    proof locate(self, blocks, number, offset, min(left, @block_size - offset))
     start = @address(blocks[number], edit meter) + offset
     count = min(left, @block_size - offset)
     out.extend(@bytes[start..start + count])
@@ -184,16 +200,30 @@ pub fn Disk.read(
 
 // Reads a little-endian number from what was stored in these blocks.
 pub fn Disk.number(self, blocks: [Block], at: Size, width: Width, edit meter: Meter) -> u64 {
+  spec all = @contents(blocks)
+
+  proved require @can_read(blocks, at + width)
+  claim never panics
+  claim result == little_endian(all[at..at + width])
+
   offset = at % @block_size
   if offset + 8 <= @block_size {
-    word = @bytes.load_le64(@address(blocks[at / @block_size], edit meter) + offset)
+    proof locate(self, blocks, at / @block_size, offset, 8)
+    start = @address(blocks[at / @block_size], edit meter) + offset
+    word = @bytes.load_le64(start)
+    proof loads_64(@bytes, start)
+    proof low_bytes(word, all[at..at + 8], width)
     return word & (u64.max_value() >> (64 - 8 * width))
   }
 
   // Near the end of a block, the number may go on in the next.
   var number: u64 = 0
   for i in reverse at..at + width {
+    invariant number == little_endian(all[i..at + width])
+
+    proof locate(self, blocks, i / @block_size, i % @block_size, 1)
     byte = @bytes[@address(blocks[i / @block_size], edit meter) + i % @block_size]
+    proof shift_in(number, byte, all[i..at + width])
     number = (number << 8) | u64(byte)
   }
 

@@ -14,6 +14,7 @@ pub fn Borrowed.end(self) -> Int { @at + @size }
 pub fn borrowed_ranges(text: [u8], base: [u8]) -> List<Borrowed> {
   claim every range in result { is_true_copy(range, text, base) }
   claim every i in 1..result.size { result[i - 1].end() <= result[i].at }
+  claim if base.is_empty() { result.is_empty() }
 
   var ranges = List<Borrowed>()
   if base.size < anchor_size { return ranges }
@@ -47,7 +48,7 @@ pub fn borrowed_ranges(text: [u8], base: [u8]) -> List<Borrowed> {
   ranges
 }
 
-spec fn is_true_copy(range: Borrowed, text: [u8], base: [u8]) -> Bool {
+pub spec fn is_true_copy(range: Borrowed, text: [u8], base: [u8]) -> Bool {
   range.at + range.size <= text.size
     and range.from + range.size <= base.size
     and every i in 0..range.size { text[range.at + i] == base[range.from + i] }

@@ -47,6 +47,7 @@ pub type FileSystem {
   // Empty files with no name. There's always one, so that a new file is just an edit of it.
   spare: List<FileId>,
 }
+  claim @volume.is_sound()
   claim every method {
     @block_size() == (old self).block_size() and @max_depth() == (old self).max_depth()
   }
@@ -101,7 +102,13 @@ pub fn FileSystem.delete(edit self, name: Str) fails Problem {
 }
 
 fn FileSystem.change(edit self, id: FileId, contents: [u8]) fails Problem {
+  require id < @volume.files.size
   claim if fails { identical(self, old self) }
+  claim if succeeds {
+    every other in 0..@volume.files.size {
+      @volume.text(other) == planning.text_after(old @volume, id, contents, other)
+    }
+  }
 
   plan = planning.plan_change(@volume, @catalog, id, contents)
   @volume.place_all(plan.placements) catch shortage { fail :disk_full(shortage) }

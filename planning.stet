@@ -24,14 +24,33 @@ type Planner {
   newly_listed: Catalog = Catalog.new(),
 }
 
+// A file's text once the change has been made.
+pub spec fn text_after(stored: Volume, changed: FileId, new_text: [u8], id: FileId) -> [u8] {
+  if id == changed { new_text } else { stored.text(id) }
+}
+
+// The placement has its file's text, and borrows only what its base is going to have.
+pub spec fn is_true(placement: Placement, stored: Volume, changed: FileId, new_text: [u8]) -> Bool {
+  placement.is_faithful()
+    and placement.meaning.text == text_after(stored, changed, new_text, placement.id)
+    and if placement.base() is some(base) {
+      placement.meaning.borrows_from(text_after(stored, changed, new_text, base))
+    }
+}
+
 // `shared` counts the fingerprints that a text has in common with this file and its chain.
 data Candidate { id: FileId, depth: Size, shared: Int }
 
 data Choice { placement: Placement, depth: Size, ranges: List<Borrowed> }
 
 pub fn plan_change(stored: Volume, listed: Catalog, changed: FileId, new_text: [u8]) -> Plan {
+  proved require stored.is_sound() and changed < stored.files.size
   claim every placement in result.placements { placement.is_worthwhile(stored.disk.block_size) }
-  claim every placement in result.placements { placement.is_faithful() }
+  claim every placement in result.placements { is_true(placement, stored, changed, new_text) }
+  claim every id in 0..stored.files.size {
+    volume.includes(result.placements, id) == (id == changed or stored.chains.base(id) == changed)
+  }
+
   claim result.placements.all_distinct(placement => placement.id)
 
   var planner = Planner { stored, listed, changed, new_text }
@@ -48,6 +67,8 @@ pub fn plan_change(stored: Volume, listed: Catalog, changed: FileId, new_text: [
   for done, id in dependents {
     invariant plan.placements.size == done + 1 and plan.placements[0].id == changed
     invariant every i in 1..done + 1 { plan.placements[i].id == dependents[i - 1] }
+    invariant every i in 0..done { plan.placements[i + 1].id == dependents[i] }
+    invariant every placement in plan.placements { is_true(placement, stored, changed, new_text) }
 
     planner.place(edit plan, id, stored.read_all(id), stored.chains.height(id))
   }
@@ -57,6 +78,8 @@ pub fn plan_change(stored: Volume, listed: Catalog, changed: FileId, new_text: [
 
 // `height` is the length of the longest chain that will end at this file.
 fn Planner.place(edit self, edit plan: Plan, id: FileId, text: [u8], height: Size) {
+  proved require @stored.is_sound() and text == text_after(@stored, @changed, @new_text, id)
+
   max_depth = @stored.chains.max_depth
   samples = fingerprints.sample(text)
   Choice { placement, depth, ranges } = @choose(id, text, samples, max_depth - height)
@@ -72,8 +95,10 @@ fn Planner.place(edit self, edit plan: Plan, id: FileId, text: [u8], height: Siz
 
 // Returns the form that takes the fewest blocks, and of those the one with the shortest chain.
 fn Planner.choose(self, id: FileId, text: [u8], samples: [Sample], deepest: Size) -> Choice {
+  proved require @stored.is_sound() and text == text_after(@stored, @changed, @new_text, id)
   claim result.placement.id == id and result.placement.size == text.size
-  claim result.placement.is_worthwhile(@stored.disk.block_size) and result.placement.is_faithful()
+  claim result.placement.is_worthwhile(@stored.disk.block_size)
+  claim is_true(result.placement, @stored, @changed, @new_text)
 
   block_size = @stored.disk.block_size
   var best: Choice? = none, fewest_blocks = blocks_for(text.size, block_size)

@@ -1,5 +1,7 @@
 // The files as they lie on the disk, by id. Each is stored whole, or as differences from its base.
 
+part proofs/volume
+
 import ./chains { Chains, FileId, MaxDepth }
 import ./differences { Layout, Table }
 import ./disk { Block, BlockSize, Disk, Meter, blocks_for }
@@ -56,6 +58,24 @@ spec fn are_apart(some_blocks: [Block], others: [Block]) -> Bool {
   every block in some_blocks { not others.has(block) }
 }
 
+pub spec fn Volume.text(self, id: FileId) -> [u8] {
+  if id < @files.size { @files[id].meaning.text } else { [] }
+}
+
+pub spec fn Meaning.borrows_from(self, base: [u8]) -> Bool {
+  opaque
+
+  base.size > 0 and every range in @ranges { matching.is_true_copy(range, @text, base) }
+}
+
+// Every borrowed range is in its base's present text. This isn't one of the type's claims, since
+// it's false while a base has been replaced and its dependents haven't.
+pub spec fn Volume.is_sound(self) -> Bool {
+  every id, file in @files {
+    if @chains.base(id) is some(base) { file.meaning.borrows_from(@text(base)) }
+  }
+}
+
 // How a file of `size` bytes is going to be stored, and the bytes for its blocks.
 pub data Placement {
   id: FileId,
@@ -89,6 +109,10 @@ pub spec fn Placement.layout(self) -> Layout? {
   if @form is :differences(_, layout) { layout } else { none }
 }
 
+pub spec fn Placement.base(self) -> FileId? {
+  if @form is :differences(base, _) { base } else { none }
+}
+
 pub spec fn Placement.is_faithful(self) -> Bool {
   @size == @meaning.text.size and spells(@layout(), @bytes, @meaning)
 }
@@ -97,11 +121,36 @@ pub spec fn Placement.is_worthwhile(self, block_size: BlockSize) -> Bool {
   @form is :whole or blocks_for(@bytes.size, block_size) * block_size < @size
 }
 
+pub spec fn includes(placements: [Placement], id: FileId) -> Bool {
+  any placement in placements { placement.id == id }
+}
+
+pub spec fn Volume.has_placed(self, placement: Placement) -> Bool {
+  placement.id < @files.size
+    and @files[placement.id].meaning == placement.meaning
+    and @chains.base(placement.id) == placement.base()
+}
+
+// This file is stored just as it was before.
+pub spec fn Volume.keeps(self, before: Volume, id: FileId) -> Bool {
+  id < @files.size
+    and id < before.files.size
+    and identical(@files[id], before.files[id])
+    and @chains.base(id) == before.chains.base(id)
+}
+
 pub fn Volume.new(block_size: BlockSize, block_count: Size, max_depth: MaxDepth) -> Volume {
   Volume { disk: Disk.new(block_size, block_count), chains: Chains.new(max_depth), files: [] }
 }
 
 pub fn Volume.add_empty_file(edit self) -> FileId {
+  claim never panics
+  claim result == old @files.size
+    and @files.size == result + 1
+    and @is_blank(result)
+    and @text(result).is_empty()
+  claim every id in 0..result { @keeps(old self, id) }
+
   @chains.add()
   @files.push(File {})
   @files.size - 1
@@ -114,6 +163,12 @@ pub fn Volume.place_all(edit self, placements: [Placement]) fails Shortage {
   proved require every placement in placements { placement.is_faithful() }
   proved require placements.all_distinct(placement => placement.id)
   claim if fails { identical(self, old self) }
+  claim @files.size == old @files.size
+  claim if succeeds {
+    every placement in placements { @has_placed(placement) }
+  }
+
+  claim every id in 0..@files.size { includes(placements, id) or @keeps(old self, id) }
 
   var needed: Int = @disk.used
   for placement in placements {
@@ -125,12 +180,17 @@ pub fn Volume.place_all(edit self, placements: [Placement]) fails Shortage {
   // The old blocks and links all go first, since the new ones may only fit without them.
   for done, placement in placements {
     invariant every i in 0..done { @is_blank(placements[i].id) }
+    invariant @files.size == old @files.size
+    invariant every id in 0..@files.size { includes(placements, id) or @keeps(old self, id) }
 
     @clear(placement.id)
   }
 
   for done, placement in placements {
     invariant every i in done..placements.size { @is_blank(placements[i].id) }
+    invariant every i in 0..done { @has_placed(placements[i]) }
+    invariant @files.size == old @files.size
+    invariant every id in 0..@files.size { includes(placements, id) or @keeps(old self, id) }
 
     @place(placement)
   }
@@ -142,7 +202,7 @@ spec fn Volume.is_blank(self, id: FileId) -> Bool {
 
 spec fn Volume.has_files_of(self, before: Volume, except_for: FileId) -> Bool {
   @files.size == before.files.size
-    and every id, file in @files { id == except_for or identical(file, before.files[id]) }
+    and every id in 0..@files.size { id == except_for or @keeps(before, id) }
 }
 
 fn Volume.clear(edit self, id: FileId) {
@@ -162,7 +222,7 @@ fn Volume.place(edit self, placement: Placement) {
   require @files[placement.id].layout is none
   proved require @is_blank(placement.id) and placement.is_worthwhile(@disk.block_size)
   proved require placement.is_faithful()
-  claim @has_files_of(old self, placement.id)
+  claim @has_placed(placement) and @has_files_of(old self, placement.id)
 
   var file = File {
     size: placement.size,
@@ -194,6 +254,9 @@ fn Volume.place(edit self, placement: Placement) {
 // Returns a file's range `from..to`.
 pub fn Volume.read(self, id: FileId, from: Size, to: Size) -> List<u8> {
   require from <= to <= @files[id].size
+  proved require @is_sound()
+  claim never panics except ["deep recursion"]
+  claim result == @text(id)[from..to]
 
   var out = List<u8>(), meter = Meter.off()
   out.reserve_exact(to - from)
@@ -201,10 +264,17 @@ pub fn Volume.read(self, id: FileId, from: Size, to: Size) -> List<u8> {
   out
 }
 
-pub fn Volume.read_all(self, id: FileId) -> List<u8> { @read(id, 0, @files[id].size) }
+pub fn Volume.read_all(self, id: FileId) -> List<u8> {
+  proved require @is_sound()
+  claim result == @text(id)
+
+  @read(id, 0, @files[id].size)
+}
 
 pub fn Volume.read_cost(self, id: FileId, from: Size, to: Size) -> ReadCost {
   require from <= to <= @files[id].size
+  proved require @is_sound()
+  claim never panics except ["deep recursion"]
   claim result.links <= @chains.max_depth
 
   var out = List<u8>(), meter = Meter.on()
@@ -222,6 +292,9 @@ fn Volume.gather(
   edit meter: Meter,
 ) -> Size {
   require id < @files.size
+  proved require @is_sound() and from <= to <= @files[id].size
+  claim never panics except ["deep recursion"]
+  claim out == old out + @text(id)[from..to]
   claim result <= @chains.max_depth - @chains.height(id)
   claim terminates
   decreases @chains.max_depth - @chains.height(id)
@@ -234,8 +307,18 @@ fn Volume.gather(
 
   base = @chains.base(id) else panic("a file with a layout has a base")
   pieces = Table { device: @disk, blocks: file.blocks, layout }
+  spec text = @text(id)
+  proof table_is_readable(pieces, file.meaning)
   var links = 0
-  for row in pieces.find_row(from, edit meter)..layout.piece_count {
+  first = pieces.find_row(from, edit meter)
+  for row in first..layout.piece_count {
+    invariant row < layout.piece_count
+      and pieces.row(row).start <= to
+      and from <= pieces.row(row).end
+    invariant out == old out + text[from..max(pieces.row(row).start, from)]
+    decreases layout.piece_count - row
+
+    proof row_is_true(pieces, row, file.meaning, @text(base))
     piece = pieces.piece(row, edit meter)
     start = max(piece.start, from)
     end = min(piece.end, to)
