@@ -5,6 +5,10 @@ pub type Draft {
   pub readonly contents: List<u8>,
   pub readonly needs_saving: Bool,
 }
+  // No edit can be lost by leaving a draft unmarked.
+  claim every method {
+    @name == old @name and (@needs_saving or identical(self, old self))
+  }
 
 // A write would have left a gap between the end of the draft and the new bytes.
 pub data PastEnd { at: Size, size: Size }
@@ -21,6 +25,13 @@ pub fn of_file(name: Str, take contents: List<u8>) -> Draft {
 
 // Overwrites the bytes from `at` on, and grows the draft if they run past its end.
 pub fn Draft.write_at(edit self, at: Size, bytes: [u8]) fails PastEnd {
+  spec before = old @contents
+
+  claim fails == (at > before.size)
+  claim if succeeds {
+    @contents == before[..at] + bytes + before[min(at + bytes.size, before.size)..]
+  }
+
   @splice(at, bytes.size, bytes)
 }
 
@@ -46,12 +57,16 @@ pub fn Draft.splice(edit self, at: Size, size: Size, bytes: [u8]) fails PastEnd 
 }
 
 pub fn Draft.append(edit self, bytes: [u8]) {
+  claim @contents == old @contents + bytes
+
   @contents.extend(bytes)
   @needs_saving = true
 }
 
 // Keeps at most the first `size` bytes.
 pub fn Draft.truncate(edit self, size: Size) {
+  claim @contents == (old @contents).first_items(size)
+
   @contents.truncate(size)
   @needs_saving = true
 }

@@ -48,12 +48,27 @@ pub type FileSystem {
   spare: List<FileId>,
 }
   claim @volume.is_sound()
+  // Names and ids agree, and each file is either named or spare.
+  claim every name, id in @ids { id < @volume.files.size and @name_of.get(id) == name }
+  claim every id, name in @name_of { @ids.get(name) == id }
+  claim every id in 0..@volume.files.size { @name_of.has(id) != @spare.has(id) }
+  claim not @spare.is_empty() and @spare.all_distinct(id => id)
+  claim every id in @spare { id < @volume.files.size and @volume.text(id).is_empty() }
   claim every method {
     @block_size() == (old self).block_size() and @max_depth() == (old self).max_depth()
   }
 
+// What was last saved under a name, or none if there's no such file. The claims on `write` and
+// `delete` say how that changes, and those on the reads say that they return it.
+pub spec fn FileSystem.saved(self, name: Str) -> [u8]? { @volume.text(try @ids.get(name)) }
+
+pub spec fn FileSystem.keeps_others(self, before: FileSystem, name: Str) -> Bool {
+  every other: Text { other == name or @saved(other) == before.saved(other) }
+}
+
 pub fn FileSystem.new(options: Options = Options {}) -> FileSystem {
   claim result.block_size() == options.block_size and result.max_depth() == options.max_depth
+  claim every name: Text { result.saved(name) is none }
 
   var empty = Volume.new(options.block_size, options.block_count, options.max_depth)
   first = empty.add_empty_file()
@@ -61,15 +76,28 @@ pub fn FileSystem.new(options: Options = Options {}) -> FileSystem {
 }
 
 // Starts an empty draft. Closing it creates the file, or replaces one that has this name.
-pub fn FileSystem.create(self, name: Str) -> Draft { drafts.blank(name) }
+pub fn FileSystem.create(self, name: Str) -> Draft {
+  claim result.name == name and result.contents.is_empty() and result.needs_saving
+
+  drafts.blank(name)
+}
 
 // Starts a draft from a file's contents.
-pub fn FileSystem.open(self, name: Str) -> Draft fails Problem { drafts.of_file(name, @read(name)) }
+pub fn FileSystem.open(self, name: Str) -> Draft fails Problem {
+  claim fails == (@saved(name) is none)
+  claim if succeeds {
+    result.name == name and @saved(name) == result.contents and not result.needs_saving
+  }
+
+  drafts.of_file(name, @read(name))
+}
 
 // Saves a draft under its name, unless it was only opened and never edited. If this fails, the
 // draft still has its contents, so you can make room and close it again.
 pub fn FileSystem.close(edit self, draft: Draft) fails Problem {
-  claim if fails { identical(self, old self) }
+  claim if fails or not draft.needs_saving { identical(self, old self) }
+  claim if succeeds and draft.needs_saving { @saved(draft.name) == draft.contents }
+  claim @keeps_others(old self, draft.name)
 
   if draft.needs_saving { @write(draft.name, draft.contents) }
 }
@@ -78,11 +106,13 @@ pub fn FileSystem.close(edit self, draft: Draft) fails Problem {
 // bases.
 pub fn FileSystem.write(edit self, name: Str, contents: [u8]) fails Problem {
   claim if fails { identical(self, old self) }
+  claim if succeeds { @saved(name) == contents }
+  claim @keeps_others(old self, name)
 
-  if @ids.get(name) is some(id) { return @change(id, contents) }
+  if @ids.get(name) is some(id) { return change(edit @volume, edit @catalog, id, contents) }
 
   id = @spare.last() else panic("there's always a spare file")
-  @change(id, contents)
+  change(edit @volume, edit @catalog, id, contents)
   @ids[name] = id
   @name_of[id] = name
   @spare.pop()
@@ -93,32 +123,51 @@ pub fn FileSystem.write(edit self, name: Str, contents: [u8]) fails Problem {
 // than it frees, so this can fail with `disk_full`, though never for a file with no dependents.
 pub fn FileSystem.delete(edit self, name: Str) fails Problem {
   claim if fails { identical(self, old self) }
+  claim if succeeds { @saved(name) is none }
+  claim @keeps_others(old self, name)
 
   id = @id_of(name)
-  @change(id, [])
+  change(edit @volume, edit @catalog, id, [])
   @ids.swap_remove(name)
   @name_of.swap_remove(id)
   @spare.push(id)
 }
 
-fn FileSystem.change(edit self, id: FileId, contents: [u8]) fails Problem {
-  require id < @volume.files.size
-  claim if fails { identical(self, old self) }
+// This isn't a method, since the names don't agree with the files until its caller has finished.
+fn change(edit stored: Volume, edit listed: Catalog, id: FileId, contents: [u8]) fails Problem {
+  proved require stored.is_sound() and id < stored.files.size
+  claim if fails {
+    identical(stored, old stored) and identical(listed, old listed)
+  }
+
+  claim stored.is_sound() and stored.files.size == (old stored).files.size
   claim if succeeds {
-    every other in 0..@volume.files.size {
-      @volume.text(other) == planning.text_after(old @volume, id, contents, other)
+    every other in 0..stored.files.size {
+      stored.text(other) == planning.text_after(old stored, id, contents, other)
     }
   }
 
-  plan = planning.plan_change(@volume, @catalog, id, contents)
-  @volume.place_all(plan.placements) catch shortage { fail :disk_full(shortage) }
-  for (placed, held) in plan.listings { @catalog.set(placed, held) }
+  plan = planning.plan_change(stored, listed, id, contents)
+  stored.place_all(plan.placements) catch shortage { fail :disk_full(shortage) }
+  for (placed, held) in plan.listings { listed.set(placed, held) }
 }
 
-pub fn FileSystem.read(self, name: Str) -> List<u8> fails Problem { @volume.read_all(@id_of(name)) }
+pub fn FileSystem.read(self, name: Str) -> List<u8> fails Problem {
+  claim never panics except ["deep recursion"]
+  claim if @saved(name) is some(text) { succeeds and result == text } else { fails :missing(_) }
+
+  @volume.read_all(@id_of(name))
+}
 
 // Reads `size` bytes starting at `at`, or fewer if the file ends first.
 pub fn FileSystem.read_range(self, name: Str, at: Size, size: Size) -> List<u8> fails Problem {
+  claim never panics except ["deep recursion"]
+  claim if @saved(name) is some(text) {
+    succeeds and result == text[min(at, text.size)..min(at + size, text.size)]
+  } else {
+    fails :missing(_)
+  }
+
   id = @id_of(name)
   end = @volume.files[id].size
   @volume.read(id, min(at, end), min(at + size, end))
@@ -126,6 +175,7 @@ pub fn FileSystem.read_range(self, name: Str, at: Size, size: Size) -> List<u8> 
 
 // Makes the same read as `read_range`, and reports what it took.
 pub fn FileSystem.read_cost(self, name: Str, at: Size, size: Size) -> ReadCost fails Problem {
+  claim never panics except ["deep recursion"]
   claim if succeeds { result.links <= @max_depth() }
 
   id = @id_of(name)
@@ -134,6 +184,13 @@ pub fn FileSystem.read_cost(self, name: Str, at: Size, size: Size) -> ReadCost f
 }
 
 pub fn FileSystem.info(self, name: Str) -> Info fails Problem {
+  claim never panics
+  claim if @saved(name) is some(text) {
+    succeeds and result.size == text.size
+  } else {
+    fails :missing(_)
+  }
+
   claim if succeeds { result.depth <= @max_depth() }
   claim if succeeds and result.base is not none {
     result.blocks <= result.size.ceil_div(@block_size()) - 1
@@ -148,16 +205,28 @@ pub fn FileSystem.info(self, name: Str) -> Info fails Problem {
   }
 }
 
-pub fn FileSystem.has(self, name: Str) -> Bool { @ids.has(name) }
+pub fn FileSystem.has(self, name: Str) -> Bool {
+  claim result == (@saved(name) is not none)
+
+  @ids.has(name)
+}
 
 // Every file's name, sorted by its bytes.
-pub fn FileSystem.names(self) -> List<Text> { @ids.keys().sorted() }
+pub fn FileSystem.names(self) -> List<Text> {
+  claim every name: Text { result.has(name) == (@saved(name) is not none) }
+
+  @ids.keys().sorted()
+}
 
 pub fn FileSystem.block_size(self) -> BlockSize { @volume.disk.block_size }
 
 pub fn FileSystem.max_depth(self) -> MaxDepth { @volume.chains.max_depth }
 
-pub fn FileSystem.used_blocks(self) -> Size { @volume.disk.used }
+pub fn FileSystem.used_blocks(self) -> Size {
+  claim if @names().is_empty() { result == 0 }
+
+  @volume.disk.used
+}
 
 fn FileSystem.id_of(self, name: Str) -> FileId fails Problem {
   @ids.get(name) else fail :missing(name)

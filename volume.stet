@@ -32,6 +32,9 @@ pub type Volume {
     if file.layout is not none { file.blocks.size * @disk.block_size < file.size }
   }
 
+  // Nor does a whole file have more than it needs.
+  claim every file in @files { (file.blocks.size - 1) * @disk.block_size < file.size }
+
   // No block is lost, given to two files or twice to one, or free while a file has it.
   claim @disk.used == @files.sum(file => file.blocks.size)
   claim every file in @files {
@@ -118,7 +121,11 @@ pub spec fn Placement.is_faithful(self) -> Bool {
 }
 
 pub spec fn Placement.is_worthwhile(self, block_size: BlockSize) -> Bool {
-  @form is :whole or blocks_for(@bytes.size, block_size) * block_size < @size
+  if @form is :whole {
+    @bytes.size == @size
+  } else {
+    blocks_for(@bytes.size, block_size) * block_size < @size
+  }
 }
 
 pub spec fn includes(placements: [Placement], id: FileId) -> Bool {
