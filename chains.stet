@@ -22,6 +22,30 @@ pub type Chains { pub readonly max_depth: MaxDepth, nodes: List<Node> }
     every other in node.dependents { other < @nodes.size and @nodes[other].base == id }
   }
 
+// The depth that each file is going to have once some links have been made. It's the evidence that
+// those links are safe, and only the proofs have it.
+pub spec data Depths { of: List<Int> = [] }
+
+// Nothing can be proved from these, so only a test can link with them.
+pub fn unknown_depths() -> ProofOnly<Depths> { proof_only(Depths {}) }
+
+// Every present link leads to a shallower file, and each file has room for the chains that end at
+// it.
+pub spec fn Chains.fits(self, depths: Depths) -> Bool {
+  depths.of.size == @nodes.size and every id, node in @nodes {
+    0 <= depths.of[id] <= @max_depth - node.height
+      and if node.base is some(base) { depths.of[base] < depths.of[id] }
+  }
+}
+
+// A file that nothing borrows from has no height. That's false partway through a link or an unlink,
+// so it can't be one of the type's claims.
+pub spec fn Chains.leaves_are_flat(self, except_for: FileId?) -> Bool {
+  every id, node in @nodes {
+    except_for == id or node.height == 0 or not node.dependents.is_empty()
+  }
+}
+
 pub fn Chains.new(max_depth: MaxDepth) -> Chains { Chains { max_depth, nodes: [] } }
 
 pub fn Chains.size(self) -> Size { @nodes.size }
@@ -36,7 +60,11 @@ pub fn Chains.base(self, id: FileId) -> FileId? {
   @nodes[id].base
 }
 
-pub fn Chains.height(self, id: FileId) -> Size { @nodes[id].height }
+pub fn Chains.height(self, id: FileId) -> Size {
+  require id < @size()
+
+  @nodes[id].height
+}
 
 // The files that borrow directly from this one.
 pub fn Chains.dependents(self, id: FileId) -> List<FileId> {
@@ -68,12 +96,21 @@ pub fn Chains.depth(self, id: FileId) -> Size {
   depth
 }
 
-// Makes a file that has no base borrow from one. It's the caller's job to choose one that fits.
-pub fn Chains.link(edit self, id: FileId, base: FileId) {
+// Makes a file that has no base borrow from one. It's the caller's job to choose one that fits, so
+// the two panics are only a second line of defense.
+pub fn Chains.link(
+  edit self,
+  id: FileId,
+  base: FileId,
+  depths: ProofOnly<Depths> = unknown_depths(),
+) {
   require @base(id) is none
+  proved require base < @size() and @fits(depths) and depths.of[base] < depths.of[id]
+  claim never panics except ["deep recursion"]
+  claim @fits(depths) and if (old self).leaves_are_flat(none) { @leaves_are_flat(none) }
   claim @base(id) == base and same_bases_except(id, old self, self)
 
-  @raise(base, @nodes[id].height + 1)
+  @raise(base, @nodes[id].height + 1, depths)
 
   // If the base borrows from this file, that has raised this file too.
   if @nodes[base].height <= @nodes[id].height { panic("a chain would be a loop") }
@@ -82,31 +119,50 @@ pub fn Chains.link(edit self, id: FileId, base: FileId) {
 }
 
 // Makes a file at least this high, after making room above it.
-fn Chains.raise(edit self, id: FileId, height: Size) {
-  claim same_bases_except(none, old self, self)
+fn Chains.raise(edit self, id: FileId, height: Size, depths: ProofOnly<Depths>) {
+  proved require id < @size() and @fits(depths) and height + depths.of[id] <= @max_depth
+  claim never panics except ["deep recursion"]
+  claim same_bases_except(none, old self, self) and same_dependents(old self, self)
+  claim @fits(depths)
+  claim every other, node in @nodes {
+    other == id
+      or node.height == (old @nodes)[other].height
+      or (depths.of[other] < depths.of[id] and not node.dependents.is_empty())
+  }
+
   claim @nodes[id].height >= height
   decreases @max_depth + 1 - height
 
   if @nodes[id].height >= height { return }
   if height > @max_depth { panic("a chain would be too long") }
-  if @nodes[id].base is some(base) { @raise(base, height + 1) }
+  if @nodes[id].base is some(base) { @raise(base, height + 1, depths) }
   @nodes[id].height = max(@nodes[id].height, height)
 }
 
 // Parts a file from its base, if it has one. The files that borrow from it still do.
 pub fn Chains.unlink(edit self, id: FileId) {
-  claim @base(id) is none and same_bases_except(id, old self, self)
+  claim @base(id) is none and same_bases_except(id, old self, self) and none_rose(old self, self)
+  claim if (old self).leaves_are_flat(none) { @leaves_are_flat(none) }
 
   var at = @nodes[id].base.take() else return
   @nodes[at].dependents.swap_remove(id)
 
   // Each file up the chain sinks, unless another dependent holds it up.
-  while @lower(at) { at = @nodes[at].base else break }
+  while @lower(at) {
+    invariant at < @size()
+      and @base(id) is none
+      and same_bases_except(id, old self, self)
+      and none_rose(old self, self)
+    invariant if (old self).leaves_are_flat(none) { @leaves_are_flat(at) }
+
+    at = @nodes[at].base else break
+  }
 }
 
 // Sets a file's height to the least that its dependents allow, and returns whether that changed it.
 fn Chains.lower(edit self, id: FileId) -> Bool {
-  claim same_bases_except(none, old self, self)
+  claim same_bases_except(none, old self, self) and none_rose(old self, self)
+  claim if (old self).leaves_are_flat(id) { @leaves_are_flat(none) }
 
   var height = 0
   dependents = @nodes[id].dependents
@@ -137,6 +193,26 @@ pub spec fn same_bases_except(id: FileId?, before: Chains, after: Chains) -> Boo
     and every other in 0..after.nodes.size {
       id == other or after.nodes[other].base == before.nodes[other].base
     }
+}
+
+spec fn same_dependents(before: Chains, after: Chains) -> Bool {
+  after.nodes.size == before.nodes.size
+    and every id, node in after.nodes { identical(node.dependents, before.nodes[id].dependents) }
+}
+
+pub spec fn none_rose(before: Chains, after: Chains) -> Bool {
+  after.nodes.size == before.nodes.size
+    and every id, node in after.nodes { node.height <= before.nodes[id].height }
+}
+
+pub proof fn leaf_is_flat(chains: Chains, id: FileId) {
+  require chains.leaves_are_flat(none) and id < chains.size()
+  require every other in 0..chains.size() { chains.base(other) != id }
+  claim chains.height(id) == 0
+
+  if not chains.nodes[id].dependents.is_empty() {
+    prove chains.base(chains.nodes[id].dependents.key_at(0)) == id
+  }
 }
 
 // The rule itself, with no word of heights: no chain is too long, and none comes back to its start.

@@ -148,7 +148,7 @@ fn change(edit stored: Volume, edit listed: Catalog, id: FileId, contents: [u8])
   }
 
   plan = planning.plan_change(stored, listed, id, contents)
-  stored.place_all(plan.placements) catch shortage { fail :disk_full(shortage) }
+  stored.place_all(plan.placements, plan.depths) catch shortage { fail :disk_full(shortage) }
   for (placed, held) in plan.listings { listed.set(placed, held) }
 }
 

@@ -3,16 +3,22 @@
 // Planning changes nothing. So every file can still be read through its old chain while it's being
 // planned, and a plan that doesn't fit on the disk is simply dropped.
 
+part proofs/planning
+
 import splitmix
 import ./catalog { Catalog }
-import ./chains { FileId }
+import ./chains { Chains, Depths, FileId }
 import ./disk { blocks_for }
 import ./fingerprints { Fingerprint, Sample }
 import ./matching { Borrowed }
 import ./volume { Placement, Volume }
 
 // Each listing has the fingerprints that a placed file should be cataloged under.
-pub data Plan { placements: List<Placement>, listings: List<(FileId, List<Fingerprint>)> }
+pub data Plan {
+  placements: List<Placement>,
+  listings: List<(FileId, List<Fingerprint>)>,
+  depths: ProofOnly<Depths> = chains.unknown_depths(),
+}
 
 type Planner {
   stored: read Volume,
@@ -22,6 +28,64 @@ type Planner {
   // These two describe the files that have been placed so far, and override the two above.
   new_bases: Map<FileId, FileId?> = Map(),
   newly_listed: Catalog = Catalog.new(),
+  new_depths: ProofOnly<NewDepths> = proof_only(SpecMap<FileId, Size>()),
+}
+  claim @stored.is_sound() and @changed < @stored.files.size
+  claim is_settled(@stored.chains, @changed, @new_bases, @new_depths)
+
+type NewDepths = SpecMap<FileId, Size>
+
+spec fn is_moving(links: Chains, changed: FileId, id: FileId) -> Bool {
+  id < links.size() and (id == changed or links.base(id) == changed)
+}
+
+// A file's depth in the plan so far, or -1 if its chain has a file that's waiting for its place.
+spec fn planned_depth(links: Chains, changed: FileId, placed: NewDepths, id: FileId) -> Int {
+  decreases if id < links.size() { links.max_depth - links.height(id) } else { 0 }
+  claim result >= -1
+
+  if placed.get(id) is some(depth) { return depth }
+  if id >= links.size() or is_moving(links, changed, id) { return -1 }
+  base = links.base(id) else return 0
+  above = planned_depth(links, changed, placed, base)
+  if above < 0 { -1 } else { above + 1 }
+}
+
+// The tallest chain that will end at a file, before any others are linked to it.
+spec fn kept_height(links: Chains, changed: FileId, id: FileId) -> Int {
+  if id == changed or id >= links.size() { 0 } else { links.height(id) }
+}
+
+// Each file that has been placed is one link below its new base, with room for what's below it.
+spec fn is_settled(
+  links: Chains,
+  changed: FileId,
+  bases: Map<FileId, FileId?>,
+  placed: NewDepths,
+) -> Bool {
+  (every id: FileId { bases.has(id) == placed.has(id) }) and every id, depth in placed {
+    is_moving(links, changed, id)
+      and depth + kept_height(links, changed, id) <= links.max_depth
+      and is_below(links, changed, placed, bases.get(id) else none, depth)
+  }
+}
+
+spec fn is_below(
+  links: Chains,
+  changed: FileId,
+  placed: NewDepths,
+  base: FileId?,
+  depth: Int,
+) -> Bool {
+  if base is some(id) {
+    depth >= 1 and planned_depth(links, changed, placed, id) == depth - 1
+  } else {
+    depth == 0
+  }
+}
+
+spec fn Planner.depth_of(self, id: FileId) -> Int {
+  planned_depth(@stored.chains, @changed, @new_depths, id)
 }
 
 // A file's text once the change has been made.
@@ -53,6 +117,9 @@ pub fn plan_change(stored: Volume, listed: Catalog, changed: FileId, new_text: [
 
   claim result.placements.all_distinct(placement => placement.id)
 
+  // No link that it proposes would make a loop or too long a chain.
+  claim stored.can_link(result.placements, result.depths)
+
   var planner = Planner { stored, listed, changed, new_text }
   var plan = Plan { placements: [], listings: [] }
 
@@ -69,16 +136,25 @@ pub fn plan_change(stored: Volume, listed: Catalog, changed: FileId, new_text: [
     invariant every i in 1..done + 1 { plan.placements[i].id == dependents[i - 1] }
     invariant every i in 0..done { plan.placements[i + 1].id == dependents[i] }
     invariant every placement in plan.placements { is_true(placement, stored, changed, new_text) }
+    invariant every placement in plan.placements {
+      planner.new_bases.get(placement.id) == some(placement.base())
+    }
+
+    invariant every i in done..dependents.size { not planner.new_bases.has(dependents[i]) }
 
     planner.place(edit plan, id, stored.read_all(id), stored.chains.height(id))
   }
 
+  proof finished_plan_can_link(planner, plan.placements)
+  plan.depths = proof_only(planner.all_depths())
   plan
 }
 
 // `height` is the length of the longest chain that will end at this file.
 fn Planner.place(edit self, edit plan: Plan, id: FileId, text: [u8], height: Size) {
-  proved require @stored.is_sound() and text == text_after(@stored, @changed, @new_text, id)
+  proved require text == text_after(@stored, @changed, @new_text, id)
+  proved require is_moving(@stored.chains, @changed, id) and not @new_bases.has(id)
+  proved require height == kept_height(@stored.chains, @changed, id)
 
   max_depth = @stored.chains.max_depth
   samples = fingerprints.sample(text)
@@ -89,13 +165,17 @@ fn Planner.place(edit self, edit plan: Plan, id: FileId, text: [u8], height: Siz
   held = if depth < max_depth { fingerprints.not_borrowed(samples, ranges) } else { [] }
   @newly_listed.set(id, held)
   @new_bases[id] = if placement.form is :differences(base, _) { base } else { none }
+  @new_depths = proof_only(@new_depths.with_entry(id, depth))
+  proof depths_stay(@stored.chains, @changed, old @new_depths, id, depth)
   plan.placements.push(placement)
   plan.listings.push((id, held))
 }
 
 // Returns the form that takes the fewest blocks, and of those the one with the shortest chain.
 fn Planner.choose(self, id: FileId, text: [u8], samples: [Sample], deepest: Size) -> Choice {
-  proved require @stored.is_sound() and text == text_after(@stored, @changed, @new_text, id)
+  proved require text == text_after(@stored, @changed, @new_text, id)
+  claim result.depth <= deepest
+    and is_below(@stored.chains, @changed, @new_depths, result.placement.base(), result.depth)
   claim result.placement.id == id and result.placement.size == text.size
   claim result.placement.is_worthwhile(@stored.disk.block_size)
   claim is_true(result.placement, @stored, @changed, @new_text)
@@ -126,6 +206,10 @@ fn Planner.choose(self, id: FileId, text: [u8], samples: [Sample], deepest: Size
 // The bases that are worth comparing in full, shallowest first: the most similar at each depth
 // under `deepest`, if it's more similar than all the shallower ones.
 fn Planner.shortlist(self, samples: [Sample], deepest: Size) -> List<Candidate> {
+  claim every candidate in result {
+    candidate.depth < deepest and candidate.depth == @depth_of(candidate.id)
+  }
+
   var votes = Map<FileId, Int>()
   for found in samples {
     @newly_listed.each_holder(found.fingerprint, id => votes.increment(id))
@@ -146,8 +230,12 @@ fn Planner.shortlist(self, samples: [Sample], deepest: Size) -> List<Candidate> 
 // Walks a file's chain as the plan has it so far. Returns none if that passes through a file that's
 // still waiting for its place. The file that's being placed is one, which rules out a loop.
 fn Planner.assess(self, id: FileId, votes: Map<FileId, Int>) -> Candidate? {
+  claim if result is some(candidate) { candidate.id == id and candidate.depth == @depth_of(id) }
+
   var at = id, shared = 0
   for depth in 0..=@stored.chains.max_depth {
+    invariant @depth_of(id) == if @depth_of(at) < 0 { -1 } else { @depth_of(at) + depth }
+
     shared += votes.get(at) else 0
     base = @new_bases.get(at) else {
       if at == @changed or @stored.chains.base(at) == @changed { return none }

@@ -2,7 +2,7 @@
 
 part proofs/volume
 
-import ./chains { Chains, FileId, MaxDepth }
+import ./chains { Chains, Depths, FileId, MaxDepth }
 import ./differences { Layout, Table }
 import ./disk { Block, BlockSize, Disk, Meter, blocks_for }
 import ./matching { Borrowed }
@@ -26,6 +26,8 @@ pub type Volume {
 }
   claim @files.size == @chains.size()
     and every id, file in @files { (file.layout is none) == (@chains.base(id) is none) }
+
+  claim @chains.leaves_are_flat(none)
 
   // A file with a base has too few blocks to hold its text, so it saves at least a whole one.
   claim every file in @files {
@@ -132,6 +134,31 @@ pub spec fn includes(placements: [Placement], id: FileId) -> Bool {
   any placement in placements { placement.id == id }
 }
 
+// With these placements, every link leads to a shallower file, and no chain is too long. A file's
+// present height only counts if some of its dependents are staying.
+pub spec fn Volume.can_link(self, placements: [Placement], depths: Depths) -> Bool {
+  depths.of.size == @files.size
+    and (every placement in placements {
+      placement.id < @files.size
+        and if placement.base() is some(base) {
+          base < @files.size and depths.of[base] < depths.of[placement.id]
+        }
+    })
+    and every id, depth in depths.of {
+      0 <= depth <= @chains.max_depth
+        and (depth + @chains.height(id) <= @chains.max_depth or @moves_dependents(placements, id))
+        and if @chains.base(id) is some(base) {
+          depths.of[base] < depth or includes(placements, id)
+        }
+    }
+}
+
+pub spec fn Volume.moves_dependents(self, placements: [Placement], id: FileId) -> Bool {
+  every other in 0..@files.size {
+    if @chains.base(other) == id { includes(placements, other) }
+  }
+}
+
 pub spec fn Volume.has_placed(self, placement: Placement) -> Bool {
   placement.id < @files.size
     and @files[placement.id].meaning == placement.meaning
@@ -165,10 +192,15 @@ pub fn Volume.add_empty_file(edit self) -> FileId {
 
 // Stores several different files anew, or none of them if the result wouldn't fit. If one's text
 // changes, all of its dependents have to be among them.
-pub fn Volume.place_all(edit self, placements: [Placement]) fails Shortage {
+pub fn Volume.place_all(
+  edit self,
+  placements: [Placement],
+  depths: ProofOnly<Depths> = chains.unknown_depths(),
+) fails Shortage {
   proved require every placement in placements { placement.is_worthwhile(@disk.block_size) }
   proved require every placement in placements { placement.is_faithful() }
   proved require placements.all_distinct(placement => placement.id)
+    and @can_link(placements, depths)
   claim if fails { identical(self, old self) }
   claim @files.size == old @files.size
   claim if succeeds {
@@ -189,17 +221,21 @@ pub fn Volume.place_all(edit self, placements: [Placement]) fails Shortage {
     invariant every i in 0..done { @is_blank(placements[i].id) }
     invariant @files.size == old @files.size
     invariant every id in 0..@files.size { includes(placements, id) or @keeps(old self, id) }
+    invariant chains.none_rose(old @chains, @chains)
 
     @clear(placement.id)
   }
+
+  proof cleared_chains_fit(old self, self, placements, depths)
 
   for done, placement in placements {
     invariant every i in done..placements.size { @is_blank(placements[i].id) }
     invariant every i in 0..done { @has_placed(placements[i]) }
     invariant @files.size == old @files.size
     invariant every id in 0..@files.size { includes(placements, id) or @keeps(old self, id) }
+    invariant @chains.fits(depths)
 
-    @place(placement)
+    @place(placement, depths)
   }
 }
 
@@ -213,7 +249,7 @@ spec fn Volume.has_files_of(self, before: Volume, except_for: FileId) -> Bool {
 }
 
 fn Volume.clear(edit self, id: FileId) {
-  claim @is_blank(id) and @has_files_of(old self, id)
+  claim @is_blank(id) and @has_files_of(old self, id) and chains.none_rose(old @chains, @chains)
 
   @chains.unlink(id)
   @disk.release(@files[id].blocks)
@@ -225,10 +261,15 @@ fn Volume.clear(edit self, id: FileId) {
   }
 }
 
-fn Volume.place(edit self, placement: Placement) {
+fn Volume.place(edit self, placement: Placement, depths: ProofOnly<Depths>) {
   require @files[placement.id].layout is none
   proved require @is_blank(placement.id) and placement.is_worthwhile(@disk.block_size)
-  proved require placement.is_faithful()
+  proved require placement.is_faithful() and @chains.fits(depths)
+  proved require if placement.base() is some(base) {
+    base < @files.size and depths.of[base] < depths.of[placement.id]
+  }
+
+  claim @chains.fits(depths)
   claim @has_placed(placement) and @has_files_of(old self, placement.id)
 
   var file = File {
@@ -244,7 +285,7 @@ fn Volume.place(edit self, placement: Placement) {
   }
 
   if placement.form is :differences(base, layout) {
-    @chains.link(placement.id, base)
+    @chains.link(placement.id, base, depths)
     file.layout = layout
     proof differences.spells_with_padding(
       layout,

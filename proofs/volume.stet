@@ -31,3 +31,22 @@ proof fn row_is_true(pieces: Table, row: Int, meaning: Meaning, base: [u8]) {
   unfold pieces.layout.row_spells(bytes, row, meaning.text, meaning.ranges)
   unfold meaning.borrows_from(base)
 }
+
+proof fn cleared_chains_fit(
+  before: Volume,
+  after: Volume,
+  placements: [Placement],
+  depths: Depths,
+) {
+  require before.can_link(placements, depths) and chains.none_rose(before.chains, after.chains)
+  require after.chains.max_depth == before.chains.max_depth
+  require every placement in placements { after.is_blank(placement.id) }
+  require every id in 0..after.files.size { includes(placements, id) or after.keeps(before, id) }
+  claim after.chains.fits(depths)
+
+  prove every id in 0..after.files.size {
+    if before.moves_dependents(placements, id) { after.chains.height(id) == 0 }
+  } by {
+    chains.leaf_is_flat(after.chains, id)
+  }
+}

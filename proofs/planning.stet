@@ -1,0 +1,100 @@
+// Lemmas about the depths that a plan gives the files. Each is an induction up an old chain.
+
+part of planning
+
+spec fn room_above(links: Chains, id: FileId) -> Int {
+  if id < links.size() { links.max_depth - links.height(id) } else { 0 }
+}
+
+// Placing a file changes no depth that was already known.
+proof fn depths_stay(links: Chains, changed: FileId, placed: NewDepths, new: FileId, depth: Size) {
+  require is_moving(links, changed, new) and not placed.has(new)
+  claim every id: FileId {
+    if planned_depth(links, changed, placed, id) >= 0 {
+      planned_depth(links, changed, placed.with_entry(new, depth), id)
+        == planned_depth(links, changed, placed, id)
+    }
+  } by {
+    depth_stays(links, changed, placed, new, depth, id)
+  }
+}
+
+proof fn depth_stays(
+  links: Chains,
+  changed: FileId,
+  placed: NewDepths,
+  new: FileId,
+  depth: Size,
+  id: FileId,
+) {
+  spec known = planned_depth(links, changed, placed, id)
+
+  require is_moving(links, changed, new) and not placed.has(new)
+
+  claim if known >= 0 {
+    planned_depth(links, changed, placed.with_entry(new, depth), id) == known
+  }
+
+  decreases room_above(links, id)
+
+  if id < links.size() and links.base(id) is some(base) {
+    depth_stays(links, changed, placed, new, depth, base)
+  }
+}
+
+proof fn depth_leaves_room(planner: Planner, id: FileId) {
+  spec links = planner.stored.chains
+
+  claim planner.depth_of(id) + kept_height(links, planner.changed, id) <= links.max_depth
+  claim if planner.depth_of(id) >= 0 { id < links.size() }
+
+  decreases room_above(planner.stored.chains, id)
+
+  if id < links.size() and links.base(id) is some(base) { depth_leaves_room(planner, base) }
+}
+
+spec fn Planner.is_finished(self) -> Bool {
+  every id in 0..@stored.files.size {
+    if is_moving(@stored.chains, @changed, id) { @new_bases.has(id) }
+  }
+}
+
+proof fn depth_is_known(planner: Planner, id: FileId) {
+  require planner.is_finished() and id < planner.stored.files.size
+  claim planner.depth_of(id) >= 0
+  decreases room_above(planner.stored.chains, id)
+
+  if planner.stored.chains.base(id) is some(base) { depth_is_known(planner, base) }
+}
+
+spec fn Planner.all_depths(self) -> Depths {
+  Depths {
+    of: range_list(0, @stored.files.size)
+      .map(id => if 0 <= id < @stored.files.size { @depth_of(id) } else { 0 }),
+  }
+}
+
+proof fn finished_plan_can_link(planner: Planner, placements: [Placement]) {
+  spec stored = planner.stored
+  spec depths = planner.all_depths()
+
+  require every placement in placements {
+    planner.new_bases.get(placement.id) == some(placement.base())
+  }
+
+  require every id in 0..stored.files.size {
+    if is_moving(stored.chains, planner.changed, id) { volume.includes(placements, id) }
+  }
+
+  claim stored.can_link(placements, depths)
+
+  prove planner.is_finished() and stored.moves_dependents(placements, planner.changed)
+  prove every id in 0..stored.files.size {
+    depths.of[id] == planner.depth_of(id)
+      and 0 <= depths.of[id]
+      and depths.of[id] + kept_height(stored.chains, planner.changed, id) <= stored.chains.max_depth
+  } by {
+    depth_is_known(planner, id)
+    depth_leaves_room(planner, id)
+  }
+}
