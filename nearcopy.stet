@@ -66,6 +66,17 @@ pub spec fn FileSystem.keeps_others(self, before: FileSystem, name: Str) -> Bool
   every other: Text { other == name or @saved(other) == before.saved(other) }
 }
 
+// Some file borrows from this one.
+pub spec fn FileSystem.is_a_base(self, name: Str) -> Bool {
+  @ids.get(name) is some(id) and @volume.is_a_base(id)
+}
+
+// The free blocks, with any that this name has now, could hold a whole file of this size.
+pub spec fn FileSystem.has_room(self, name: Str, size: Int) -> Bool {
+  own = if @ids.get(name) is some(id) { @volume.files[id].blocks.size } else { 0 }
+  size.ceil_div(@block_size()) <= @volume.disk.block_count - @volume.disk.used + own
+}
+
 pub fn FileSystem.new(options: Options = Options {}) -> FileSystem {
   claim result.block_size() == options.block_size and result.max_depth() == options.max_depth
   claim every name: Text { result.saved(name) is none }
@@ -98,6 +109,10 @@ pub fn FileSystem.close(edit self, draft: Draft) fails Problem {
   claim if fails or not draft.needs_saving { identical(self, old self) }
   claim if succeeds and draft.needs_saving { @saved(draft.name) == draft.contents }
   claim @keeps_others(old self, draft.name)
+  claim if not (old self).is_a_base(draft.name)
+      and (old self).has_room(draft.name, draft.contents.size) {
+    succeeds
+  }
 
   if draft.needs_saving { @write(draft.name, draft.contents) }
 }
@@ -107,6 +122,7 @@ pub fn FileSystem.close(edit self, draft: Draft) fails Problem {
 pub fn FileSystem.write(edit self, name: Str, contents: [u8]) fails Problem {
   claim if fails { identical(self, old self) }
   claim if succeeds { @saved(name) == contents }
+  claim if not (old self).is_a_base(name) and (old self).has_room(name, contents.size) { succeeds }
   claim @keeps_others(old self, name)
 
   if @ids.get(name) is some(id) { return change(edit @volume, edit @catalog, id, contents) }
@@ -124,6 +140,12 @@ pub fn FileSystem.write(edit self, name: Str, contents: [u8]) fails Problem {
 pub fn FileSystem.delete(edit self, name: Str) fails Problem {
   claim if fails { identical(self, old self) }
   claim if succeeds { @saved(name) is none }
+  claim if not (old self).has(name) {
+    fails :missing(_)
+  } else if not (old self).is_a_base(name) {
+    succeeds
+  }
+
   claim @keeps_others(old self, name)
 
   id = @id_of(name)
@@ -140,6 +162,8 @@ fn change(edit stored: Volume, edit listed: Catalog, id: FileId, contents: [u8])
     identical(stored, old stored) and identical(listed, old listed)
   }
 
+  claim if not (old stored).is_a_base(id) and (old stored).has_room(id, contents.size) { succeeds }
+  claim never fails :missing(_)
   claim stored.is_sound() and stored.files.size == (old stored).files.size
   claim if succeeds {
     every other in 0..stored.files.size {

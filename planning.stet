@@ -117,6 +117,10 @@ pub fn plan_change(stored: Volume, listed: Catalog, changed: FileId, new_text: [
 
   claim result.placements.all_distinct(placement => placement.id)
 
+  claim if not stored.is_a_base(changed) and stored.has_room(changed, new_text.size) {
+    stored.used_after(result.placements) <= stored.disk.block_count
+  }
+
   // No link that it proposes would make a loop or too long a chain.
   claim stored.can_link(result.placements, result.depths)
 
@@ -143,6 +147,12 @@ pub fn plan_change(stored: Volume, listed: Catalog, changed: FileId, new_text: [
     invariant every i in done..dependents.size { not planner.new_bases.has(dependents[i]) }
 
     planner.place(edit plan, id, stored.read_all(id), stored.chains.height(id))
+  }
+
+  prove if not dependents.is_empty() { stored.chains.base(dependents[0]) == changed }
+  prove every id in dependents { volume.includes(plan.placements, id) }
+  prove every id in 0..stored.files.size {
+    if stored.chains.base(id) == changed { dependents.has(id) }
   }
 
   proof finished_plan_can_link(planner, plan.placements)

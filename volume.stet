@@ -153,6 +153,16 @@ pub spec fn Volume.can_link(self, placements: [Placement], depths: Depths) -> Bo
     }
 }
 
+pub spec fn Volume.is_a_base(self, id: FileId) -> Bool {
+  any other in 0..@files.size { @chains.base(other) == id }
+}
+
+// The disk could hold this file whole at this size, counting the blocks that it has now as room.
+pub spec fn Volume.has_room(self, id: FileId, size: Int) -> Bool {
+  id < @files.size
+    and @disk.used - @files[id].blocks.size + size.ceil_div(@disk.block_size) <= @disk.block_count
+}
+
 pub spec fn Volume.moves_dependents(self, placements: [Placement], id: FileId) -> Bool {
   every other in 0..@files.size {
     if @chains.base(other) == id { includes(placements, other) }
@@ -190,6 +200,35 @@ pub fn Volume.add_empty_file(edit self) -> FileId {
   @files.size - 1
 }
 
+spec fn blocks_taken(placements: [Placement], block_size: BlockSize) -> Int {
+  placements.sum(placement => placement.bytes.size.ceil_div(block_size))
+}
+
+spec fn blocks_freed(placements: [Placement], files: [File]) -> Int {
+  placements.sum(placement => if placement.id < files.size {
+    files[placement.id].blocks.size
+  } else {
+    0
+  })
+}
+
+pub spec fn Volume.used_after(self, placements: [Placement]) -> Int {
+  @disk.used - blocks_freed(placements, @files) + blocks_taken(placements, @disk.block_size)
+}
+
+fn Volume.blocks_needed(self, placements: [Placement]) -> Int {
+  claim result == @used_after(placements)
+
+  var needed: Int = @disk.used
+  for done, placement in placements {
+    invariant needed == @used_after(placements[..done])
+
+    needed += blocks_for(placement.bytes.size, @disk.block_size) - @files[placement.id].blocks.size
+  }
+
+  needed
+}
+
 // Stores several different files anew, or none of them if the result wouldn't fit. If one's text
 // changes, all of its dependents have to be among them.
 pub fn Volume.place_all(
@@ -201,6 +240,10 @@ pub fn Volume.place_all(
   proved require every placement in placements { placement.is_faithful() }
   proved require placements.all_distinct(placement => placement.id)
     and @can_link(placements, depths)
+
+  // Once it has started to free blocks, it finishes.
+  claim never panics except [Volume.blocks_needed, "deep recursion"]
+  claim fails == ((old self).used_after(placements) > @disk.block_count)
   claim if fails { identical(self, old self) }
   claim @files.size == old @files.size
   claim if succeeds {
@@ -209,11 +252,7 @@ pub fn Volume.place_all(
 
   claim every id in 0..@files.size { includes(placements, id) or @keeps(old self, id) }
 
-  var needed: Int = @disk.used
-  for placement in placements {
-    needed += blocks_for(placement.bytes.size, @disk.block_size) - @files[placement.id].blocks.size
-  }
-
+  needed = @blocks_needed(placements)
   if needed > @disk.block_count { fail Shortage { needed, block_count: @disk.block_count } }
 
   // The old blocks and links all go first, since the new ones may only fit without them.
@@ -222,6 +261,8 @@ pub fn Volume.place_all(
     invariant @files.size == old @files.size
     invariant every id in 0..@files.size { includes(placements, id) or @keeps(old self, id) }
     invariant chains.none_rose(old @chains, @chains)
+    invariant every i in done..placements.size { @keeps(old self, placements[i].id) }
+    invariant @disk.used == old @disk.used - blocks_freed(placements[..done], old @files)
 
     @clear(placement.id)
   }
@@ -234,6 +275,7 @@ pub fn Volume.place_all(
     invariant @files.size == old @files.size
     invariant every id in 0..@files.size { includes(placements, id) or @keeps(old self, id) }
     invariant @chains.fits(depths)
+    invariant @disk.used + blocks_taken(placements[done..], @disk.block_size) == needed
 
     @place(placement, depths)
   }
@@ -249,6 +291,9 @@ spec fn Volume.has_files_of(self, before: Volume, except_for: FileId) -> Bool {
 }
 
 fn Volume.clear(edit self, id: FileId) {
+  proved require id < @files.size
+  claim never panics
+  claim @disk.used == old @disk.used - (old @files)[id].blocks.size
   claim @is_blank(id) and @has_files_of(old self, id) and chains.none_rose(old @chains, @chains)
 
   @chains.unlink(id)
@@ -269,6 +314,10 @@ fn Volume.place(edit self, placement: Placement, depths: ProofOnly<Depths>) {
     base < @files.size and depths.of[base] < depths.of[placement.id]
   }
 
+  proved require @disk.used + blocks_for(placement.bytes.size, @disk.block_size)
+    <= @disk.block_count
+  claim never panics except ["deep recursion"]
+  claim @disk.used == old @disk.used + blocks_for(placement.bytes.size, @disk.block_size)
   claim @chains.fits(depths)
   claim @has_placed(placement) and @has_files_of(old self, placement.id)
 
