@@ -17,6 +17,22 @@ pub type Catalog {
   newest: Map<Fingerprint, Size>,
   entries_of: Map<FileId, List<Size>>,
 }
+  // Every stored position is in range. That the lists are in order is only tested.
+  claim every entry in @entries {
+    is_within(entry.newer, @entries.size) and is_within(entry.older, @entries.size)
+  }
+  claim every position in @vacant { position < @entries.size }
+  claim every _, position in @newest { position < @entries.size }
+  claim every _, positions in @entries_of {
+    every position in positions { position < @entries.size }
+  }
+
+spec fn is_within(position: Size?, count: Int) -> Bool { position is not some(at) or at < count }
+
+// It has never listed a file whose id is `count` or more.
+pub spec fn Catalog.lists_below(self, count: Int) -> Bool {
+  every entry in @entries { entry.file < count }
+}
 
 pub fn Catalog.new() -> Catalog {
   Catalog { entries: [], vacant: [], newest: Map(), entries_of: Map() }
@@ -24,6 +40,11 @@ pub fn Catalog.new() -> Catalog {
 
 // Replaces the fingerprints that a file is listed under.
 pub fn Catalog.set(edit self, file: FileId, held: [Fingerprint]) {
+  claim never panics
+  claim every count: Size {
+    if file < count and (old self).lists_below(count) { @lists_below(count) }
+  }
+
   if @entries_of.swap_remove(file) is some(positions) {
     for position in positions { @remove(position) }
   }
@@ -43,6 +64,12 @@ pub fn Catalog.each_holder(self, fingerprint: Fingerprint, visit: fn(FileId)) {
 }
 
 fn Catalog.add(edit self, fingerprint: Fingerprint, file: FileId) -> Size {
+  claim never panics
+  claim result < @entries.size and old @entries.size <= @entries.size
+  claim every count: Size {
+    if file < count and (old self).lists_below(count) { @lists_below(count) }
+  }
+
   position = @vacant.pop() else @entries.size
   older = @newest.put(fingerprint, position)
   if older is some(next) { @entries[next].newer = position }
@@ -53,6 +80,13 @@ fn Catalog.add(edit self, fingerprint: Fingerprint, file: FileId) -> Size {
 }
 
 fn Catalog.remove(edit self, position: Size) {
+  proved require position < @entries.size
+  claim never panics
+  claim @entries.size == old @entries.size
+  claim every count: Size {
+    if (old self).lists_below(count) { @lists_below(count) }
+  }
+
   entry = @entries[position]
   if entry.older is some(older) { @entries[older].newer = entry.newer }
   if entry.newer is some(newer) {

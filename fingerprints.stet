@@ -30,6 +30,8 @@ fn hash_every_byte() -> [u64; 256] {
 
 // Returns different fingerprints, in the text's order.
 pub fn sample(text: [u8]) -> List<Sample> {
+  claim never panics
+
   wanted = base_count + text.size / spacing
   var one_in = max(text.size / wanted, 1)
   loop {

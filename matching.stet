@@ -14,6 +14,7 @@ pub fn Borrowed.end(self) -> Int { @at + @size }
 pub fn borrowed_ranges(text: [u8], base: [u8]) -> List<Borrowed> {
   claim every range in result { is_true_copy(range, text, base) }
   claim every i in 1..result.size { result[i - 1].end() <= result[i].at }
+  claim never panics
   claim if base.is_empty() { result.is_empty() }
 
   var ranges = List<Borrowed>()
@@ -23,6 +24,7 @@ pub fn borrowed_ranges(text: [u8], base: [u8]) -> List<Borrowed> {
   var at = 0, covered = 0, base_covered = 0
   while at + anchor_size <= text.size {
     invariant covered <= at and every found in ranges { found.end() <= covered }
+    invariant 0 <= covered and 0 <= base_covered <= base.size
 
     anchor = anchors.guess(text, at)
     if not starts_alike(text, at, base, anchor) {

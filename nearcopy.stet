@@ -47,7 +47,7 @@ pub type FileSystem {
   // Empty files with no name. There's always one, so that a new file is just an edit of it.
   spare: List<FileId>,
 }
-  claim @volume.is_sound()
+  claim @volume.is_sound() and @catalog.lists_below(@volume.files.size)
   // Names and ids agree, and each file is either named or spare.
   claim every name, id in @ids { id < @volume.files.size and @name_of.get(id) == name }
   claim every id, name in @name_of { @ids.get(name) == id }
@@ -106,6 +106,7 @@ pub fn FileSystem.open(self, name: Str) -> Draft fails Problem {
 // Saves a draft under its name, unless it was only opened and never edited. If this fails, the
 // draft still has its contents, so you can make room and close it again.
 pub fn FileSystem.close(edit self, draft: Draft) fails Problem {
+  claim never panics except [Volume.blocks_needed, "deep recursion"]
   claim if fails or not draft.needs_saving { identical(self, old self) }
   claim if succeeds and draft.needs_saving { @saved(draft.name) == draft.contents }
   claim @keeps_others(old self, draft.name)
@@ -120,6 +121,7 @@ pub fn FileSystem.close(edit self, draft: Draft) fails Problem {
 // Creates a file, or replaces all of its contents. Any files that borrowed from it choose new
 // bases.
 pub fn FileSystem.write(edit self, name: Str, contents: [u8]) fails Problem {
+  claim never panics except [Volume.blocks_needed, "deep recursion"]
   claim if fails { identical(self, old self) }
   claim if succeeds { @saved(name) == contents }
   claim if not (old self).is_a_base(name) and (old self).has_room(name, contents.size) { succeeds }
@@ -138,6 +140,7 @@ pub fn FileSystem.write(edit self, name: Str, contents: [u8]) fails Problem {
 // Removes a file. Any files that borrowed from it choose new bases. They may then need more blocks
 // than it frees, so this can fail with `disk_full`, though never for a file with no dependents.
 pub fn FileSystem.delete(edit self, name: Str) fails Problem {
+  claim never panics except [Volume.blocks_needed, "deep recursion"]
   claim if fails { identical(self, old self) }
   claim if succeeds { @saved(name) is none }
   claim if not (old self).has(name) {
@@ -157,13 +160,17 @@ pub fn FileSystem.delete(edit self, name: Str) fails Problem {
 
 // This isn't a method, since the names don't agree with the files until its caller has finished.
 fn change(edit stored: Volume, edit listed: Catalog, id: FileId, contents: [u8]) fails Problem {
-  proved require stored.is_sound() and id < stored.files.size
+  proved require stored.is_sound()
+    and id < stored.files.size
+    and listed.lists_below(stored.files.size)
+  claim never panics except [Volume.blocks_needed, "deep recursion"]
   claim if fails {
     identical(stored, old stored) and identical(listed, old listed)
   }
 
   claim if not (old stored).is_a_base(id) and (old stored).has_room(id, contents.size) { succeeds }
   claim never fails :missing(_)
+  claim listed.lists_below(stored.files.size)
   claim stored.is_sound() and stored.files.size == (old stored).files.size
   claim if succeeds {
     every other in 0..stored.files.size {

@@ -31,6 +31,7 @@ type Planner {
   new_depths: ProofOnly<NewDepths> = proof_only(SpecMap<FileId, Size>()),
 }
   claim @stored.is_sound() and @changed < @stored.files.size
+  claim @listed.lists_below(@stored.files.size) and @newly_listed.lists_below(@stored.files.size)
   claim is_settled(@stored.chains, @changed, @new_bases, @new_depths)
 
 type NewDepths = SpecMap<FileId, Size>
@@ -102,13 +103,18 @@ pub spec fn is_true(placement: Placement, stored: Volume, changed: FileId, new_t
     }
 }
 
-// `shared` counts the fingerprints that a text has in common with this file and its chain.
-data Candidate { id: FileId, depth: Size, shared: Int }
+// `shared` counts the fingerprints that a text has in common with this file and its chain. It's
+// wide enough for any counts, so that no proof has to limit those.
+data Candidate { id: FileId, depth: Size, shared: i128 }
 
 data Choice { placement: Placement, depth: Size, ranges: List<Borrowed> }
 
 pub fn plan_change(stored: Volume, listed: Catalog, changed: FileId, new_text: [u8]) -> Plan {
-  proved require stored.is_sound() and changed < stored.files.size
+  proved require stored.is_sound()
+    and changed < stored.files.size
+    and listed.lists_below(stored.files.size)
+  claim never panics except ["deep recursion"]
+  claim every listing in result.listings { listing.0 < stored.files.size }
   claim every placement in result.placements { placement.is_worthwhile(stored.disk.block_size) }
   claim every placement in result.placements { is_true(placement, stored, changed, new_text) }
   claim every id in 0..stored.files.size {
@@ -144,6 +150,7 @@ pub fn plan_change(stored: Volume, listed: Catalog, changed: FileId, new_text: [
       planner.new_bases.get(placement.id) == some(placement.base())
     }
 
+    invariant every listing in plan.listings { listing.0 < stored.files.size }
     invariant every i in done..dependents.size { not planner.new_bases.has(dependents[i]) }
 
     planner.place(edit plan, id, stored.read_all(id), stored.chains.height(id))
@@ -184,6 +191,7 @@ fn Planner.place(edit self, edit plan: Plan, id: FileId, text: [u8], height: Siz
 // Returns the form that takes the fewest blocks, and of those the one with the shortest chain.
 fn Planner.choose(self, id: FileId, text: [u8], samples: [Sample], deepest: Size) -> Choice {
   proved require text == text_after(@stored, @changed, @new_text, id)
+  claim never panics except ["deep recursion"]
   claim result.depth <= deepest
     and is_below(@stored.chains, @changed, @new_depths, result.placement.base(), result.depth)
   claim result.placement.id == id and result.placement.size == text.size
@@ -213,23 +221,45 @@ fn Planner.choose(self, id: FileId, text: [u8], samples: [Sample], deepest: Size
   best else Choice { placement: Placement.whole(id, text), depth: 0, ranges: [] }
 }
 
+spec fn Planner.are_stored(self, votes: Map<FileId, Int>) -> Bool {
+  every id, _ in votes { id < @stored.files.size }
+}
+
+spec fn Planner.is_assessed(self, candidate: Candidate) -> Bool {
+  candidate.id < @stored.files.size and candidate.depth == @depth_of(candidate.id)
+}
+
 // The bases that are worth comparing in full, shallowest first: the most similar at each depth
 // under `deepest`, if it's more similar than all the shallower ones.
 fn Planner.shortlist(self, samples: [Sample], deepest: Size) -> List<Candidate> {
-  claim every candidate in result {
-    candidate.depth < deepest and candidate.depth == @depth_of(candidate.id)
-  }
+  claim never panics
+  claim every candidate in result { @is_assessed(candidate) and candidate.depth < deepest }
 
   var votes = Map<FileId, Int>()
   for found in samples {
-    @newly_listed.each_holder(found.fingerprint, id => votes.increment(id))
-    @listed.each_holder(found.fingerprint, id => if not @new_bases.has(id) { votes.increment(id) })
+    invariant @are_stored(votes)
+
+    @newly_listed.each_holder(found.fingerprint, id => {
+      invariant @are_stored(votes)
+
+      votes.increment(id)
+    })
+
+    @listed.each_holder(found.fingerprint, id => {
+      invariant @are_stored(votes)
+
+      if not @new_bases.has(id) { votes.increment(id) }
+    })
   }
 
   var candidates = votes.filter_map((id, _) => @assess(id, votes))
+  prove every candidate in candidates { @is_assessed(candidate) }
   candidates.sort_by(candidate => (candidate.depth, -candidate.shared, candidate.id))
+  prove every candidate in candidates { @is_assessed(candidate) }
   var chosen = List<Candidate>()
   for candidate in candidates {
+    invariant every kept in chosen { @is_assessed(kept) and kept.depth < deepest }
+
     is_better = chosen.last() is not some(last) or candidate.shared > last.shared
     if candidate.depth < deepest and is_better { chosen.push(candidate) }
   }
@@ -240,10 +270,17 @@ fn Planner.shortlist(self, samples: [Sample], deepest: Size) -> List<Candidate> 
 // Walks a file's chain as the plan has it so far. Returns none if that passes through a file that's
 // still waiting for its place. The file that's being placed is one, which rules out a loop.
 fn Planner.assess(self, id: FileId, votes: Map<FileId, Int>) -> Candidate? {
-  claim if result is some(candidate) { candidate.id == id and candidate.depth == @depth_of(id) }
+  proved require id < @stored.files.size
+  claim never panics
+  claim if result is some(candidate) {
+    candidate.id == id and candidate.shared >= -(1 << 72) and candidate.depth == @depth_of(id)
+  }
 
-  var at = id, shared = 0
-  for depth in 0..=@stored.chains.max_depth {
+  proof depth_leaves_room(self, id)
+  var at = id, shared: i128 = 0
+  for depth in 0..@stored.chains.max_depth + 1 {
+    invariant at < @stored.files.size and -depth * (1 << 63) <= shared <= depth * (1 << 63)
+    invariant @depth_of(at) >= 0 or depth <= @stored.chains.height(at) <= @stored.chains.max_depth
     invariant @depth_of(id) == if @depth_of(at) < 0 { -1 } else { @depth_of(at) + depth }
 
     shared += votes.get(at) else 0

@@ -362,7 +362,8 @@ pub fn Volume.read(self, id: FileId, from: Size, to: Size) -> List<u8> {
 }
 
 pub fn Volume.read_all(self, id: FileId) -> List<u8> {
-  proved require @is_sound()
+  proved require @is_sound() and id < @files.size
+  claim never panics except ["deep recursion"]
   claim result == @text(id)
 
   @read(id, 0, @files[id].size)
