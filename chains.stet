@@ -154,6 +154,7 @@ pub fn Chains.unlink(edit self, id: FileId) {
       and same_bases_except(id, old self, self)
       and none_rose(old self, self)
     invariant if (old self).leaves_are_flat(none) { @leaves_are_flat(at) }
+    decreases @max_depth - (old self).height(at)
 
     at = @nodes[at].base else break
   }

@@ -28,6 +28,7 @@ pub fn Draft.write_at(edit self, at: Size, bytes: [u8]) fails PastEnd {
   spec before = old @contents
 
   claim fails == (at > before.size)
+  claim if fails { identical(self, old self) }
   claim if succeeds {
     @contents == before[..at] + bytes + before[min(at + bytes.size, before.size)..]
   }

@@ -15,6 +15,7 @@ pub fn borrowed_ranges(text: [u8], base: [u8]) -> List<Borrowed> {
   claim every range in result { is_true_copy(range, text, base) }
   claim every i in 1..result.size { result[i - 1].end() <= result[i].at }
   claim never panics
+  claim terminates
   claim if base.is_empty() { result.is_empty() }
 
   var ranges = List<Borrowed>()
@@ -25,6 +26,7 @@ pub fn borrowed_ranges(text: [u8], base: [u8]) -> List<Borrowed> {
   while at + anchor_size <= text.size {
     invariant covered <= at and every found in ranges { found.end() <= covered }
     invariant 0 <= covered and 0 <= base_covered <= base.size
+    decreases text.size - at
 
     anchor = anchors.guess(text, at)
     if not starts_alike(text, at, base, anchor) {
@@ -57,6 +59,10 @@ pub spec fn is_true_copy(range: Borrowed, text: [u8], base: [u8]) -> Bool {
 }
 
 inline fn starts_alike(text: [u8], at: Size, base: [u8], from: Size) -> Bool {
+  claim if result {
+    at < text.size and from < base.size and text[at] == base[from]
+  }
+
   from + anchor_size <= base.size
     and text.load_le64(at) == base.load_le64(from)
     and text.load_le64(at + 8) == base.load_le64(from + 8)
@@ -66,6 +72,7 @@ inline fn starts_alike(text: [u8], at: Size, base: [u8], from: Size) -> Bool {
 fn stretch(text: [u8], at: Size, base: [u8], from: Size, earliest: Size) -> Borrowed {
   claim is_true_copy(result, text, base)
   claim earliest <= result.at <= at <= result.end()
+  claim if at < text.size and from < base.size and text[at] == base[from] { at < result.end() }
 
   before = text[earliest..at].common_suffix(base[..from]).size
   after = text[at..].common_prefix(base[from..]).size

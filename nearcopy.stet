@@ -55,7 +55,9 @@ pub type FileSystem {
   claim not @spare.is_empty() and @spare.all_distinct(id => id)
   claim every id in @spare { id < @volume.files.size and @volume.text(id).is_empty() }
   claim every method {
-    @block_size() == (old self).block_size() and @max_depth() == (old self).max_depth()
+    @block_size() == (old self).block_size()
+      and @max_depth() == (old self).max_depth()
+      and @block_count() == (old self).block_count()
   }
 
 // What was last saved under a name, or none if there's no such file. The claims on `write` and
@@ -66,6 +68,8 @@ pub spec fn FileSystem.keeps_others(self, before: FileSystem, name: Str) -> Bool
   every other: Text { other == name or @saved(other) == before.saved(other) }
 }
 
+pub spec fn FileSystem.block_count(self) -> Size { @volume.disk.block_count }
+
 // Some file borrows from this one.
 pub spec fn FileSystem.is_a_base(self, name: Str) -> Bool {
   @ids.get(name) is some(id) and @volume.is_a_base(id)
@@ -74,11 +78,12 @@ pub spec fn FileSystem.is_a_base(self, name: Str) -> Bool {
 // The free blocks, with any that this name has now, could hold a whole file of this size.
 pub spec fn FileSystem.has_room(self, name: Str, size: Int) -> Bool {
   own = if @ids.get(name) is some(id) { @volume.files[id].blocks.size } else { 0 }
-  size.ceil_div(@block_size()) <= @volume.disk.block_count - @volume.disk.used + own
+  size.ceil_div(@block_size()) <= @block_count() - @volume.disk.used + own
 }
 
 pub fn FileSystem.new(options: Options = Options {}) -> FileSystem {
   claim result.block_size() == options.block_size and result.max_depth() == options.max_depth
+  claim result.block_count() == options.block_count
   claim every name: Text { result.saved(name) is none }
 
   var empty = Volume.new(options.block_size, options.block_count, options.max_depth)
@@ -95,6 +100,8 @@ pub fn FileSystem.create(self, name: Str) -> Draft {
 
 // Starts a draft from a file's contents.
 pub fn FileSystem.open(self, name: Str) -> Draft fails Problem {
+  claim never panics except ["deep recursion"]
+  claim terminates
   claim fails == (@saved(name) is none)
   claim if succeeds {
     result.name == name and @saved(name) == result.contents and not result.needs_saving
@@ -107,6 +114,7 @@ pub fn FileSystem.open(self, name: Str) -> Draft fails Problem {
 // draft still has its contents, so you can make room and close it again.
 pub fn FileSystem.close(edit self, draft: Draft) fails Problem {
   claim never panics except [Volume.blocks_needed, "deep recursion"]
+  claim terminates
   claim if fails or not draft.needs_saving { identical(self, old self) }
   claim if succeeds and draft.needs_saving { @saved(draft.name) == draft.contents }
   claim @keeps_others(old self, draft.name)
@@ -122,6 +130,7 @@ pub fn FileSystem.close(edit self, draft: Draft) fails Problem {
 // bases.
 pub fn FileSystem.write(edit self, name: Str, contents: [u8]) fails Problem {
   claim never panics except [Volume.blocks_needed, "deep recursion"]
+  claim terminates
   claim if fails { identical(self, old self) }
   claim if succeeds { @saved(name) == contents }
   claim if not (old self).is_a_base(name) and (old self).has_room(name, contents.size) { succeeds }
@@ -141,6 +150,7 @@ pub fn FileSystem.write(edit self, name: Str, contents: [u8]) fails Problem {
 // than it frees, so this can fail with `disk_full`, though never for a file with no dependents.
 pub fn FileSystem.delete(edit self, name: Str) fails Problem {
   claim never panics except [Volume.blocks_needed, "deep recursion"]
+  claim terminates
   claim if fails { identical(self, old self) }
   claim if succeeds { @saved(name) is none }
   claim if not (old self).has(name) {
@@ -164,6 +174,7 @@ fn change(edit stored: Volume, edit listed: Catalog, id: FileId, contents: [u8])
     and id < stored.files.size
     and listed.lists_below(stored.files.size)
   claim never panics except [Volume.blocks_needed, "deep recursion"]
+  claim terminates
   claim if fails {
     identical(stored, old stored) and identical(listed, old listed)
   }
@@ -185,6 +196,7 @@ fn change(edit stored: Volume, edit listed: Catalog, id: FileId, contents: [u8])
 
 pub fn FileSystem.read(self, name: Str) -> List<u8> fails Problem {
   claim never panics except ["deep recursion"]
+  claim terminates
   claim if @saved(name) is some(text) { succeeds and result == text } else { fails :missing(_) }
 
   @volume.read_all(@id_of(name))
@@ -193,6 +205,7 @@ pub fn FileSystem.read(self, name: Str) -> List<u8> fails Problem {
 // Reads `size` bytes starting at `at`, or fewer if the file ends first.
 pub fn FileSystem.read_range(self, name: Str, at: Size, size: Size) -> List<u8> fails Problem {
   claim never panics except ["deep recursion"]
+  claim terminates
   claim if @saved(name) is some(text) {
     succeeds and result == text[min(at, text.size)..min(at + size, text.size)]
   } else {
@@ -207,6 +220,7 @@ pub fn FileSystem.read_range(self, name: Str, at: Size, size: Size) -> List<u8> 
 // Makes the same read as `read_range`, and reports what it took.
 pub fn FileSystem.read_cost(self, name: Str, at: Size, size: Size) -> ReadCost fails Problem {
   claim never panics except ["deep recursion"]
+  claim terminates
   claim if succeeds { result.links <= @max_depth() }
 
   id = @id_of(name)
@@ -254,6 +268,7 @@ pub fn FileSystem.block_size(self) -> BlockSize { @volume.disk.block_size }
 pub fn FileSystem.max_depth(self) -> MaxDepth { @volume.chains.max_depth }
 
 pub fn FileSystem.used_blocks(self) -> Size {
+  claim result == @volume.files.sum(file => file.blocks.size) and result <= @block_count()
   claim if @names().is_empty() { result == 0 }
 
   @volume.disk.used
