@@ -210,10 +210,6 @@ pub proof fn leaf_is_flat(chains: Chains, id: FileId) {
   require chains.leaves_are_flat(none) and id < chains.size()
   require every other in 0..chains.size() { chains.base(other) != id }
   claim chains.height(id) == 0
-
-  if not chains.nodes[id].dependents.is_empty() {
-    prove chains.base(chains.nodes[id].dependents.key_at(0)) == id
-  }
 }
 
 // The rule itself, with no word of heights: no chain is too long, and none comes back to its start.

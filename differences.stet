@@ -112,7 +112,8 @@ pub fn encode(text: [u8], ranges: [Borrowed]) -> Differences {
       == if row == 0 { 0 } else if row <= ranges.size { ranges[row - 1].end() } else { text.size }
     invariant bytes.size == layout.row_in(bytes, row).stored_at
       and bytes.size <= layout.table_end() + start
-    invariant if ranges.is_empty() { bytes.size >= start }
+
+    // Each row is right once it's written, and the later ones don't disturb it.
     invariant every done in 0..row { layout.row_spells(bytes, done, text, ranges) }
 
     spec before = bytes
@@ -130,12 +131,9 @@ pub fn encode(text: [u8], ranges: [Borrowed]) -> Differences {
     layout.set(edit bytes, row, :new_end, bytes.size - layout.table_size())
     layout.set(edit bytes, row, :from, range.from)
     proof rows_stay(layout, before, bytes, row, text, ranges)
-    prove layout.row_spells(bytes, row, text, ranges) by {
-      unfold layout.row_spells(bytes, row, text, ranges)
-    }
+    prove layout.row_spells(bytes, row, text, ranges)
   }
 
-  proof unfold layout.spells(bytes, text, ranges)
   Differences { layout, bytes }
 }
 
@@ -169,6 +167,8 @@ pub fn Table.find_row(self, at: Size, edit meter: Meter) -> Size {
   var low = 0, high = @layout.piece_count - 1
   while low < high {
     invariant 0 <= low <= high < @layout.piece_count and @row(low).start <= at
+
+    // The search only needs these two bounds, and not that the whole table is in order.
     invariant high == @layout.piece_count - 1 or at < @row(high).end
 
     middle = (low + high) / 2
@@ -204,8 +204,6 @@ fn Table.get(self, row: Size, column: Column, edit meter: Meter) -> Size {
   claim never panics
   claim result == @layout.cell(bytes, row, column)
 
-  proof offsets_rise(@layout, row, column, @layout.piece_count, :end)
-  prove @row(row).is_in_range()
   proof unfold @layout.cell(bytes, row, column)
   Int(@device.number(@blocks, @layout.position(row, column), @layout.width, edit meter))
 }
@@ -225,6 +223,5 @@ fn Layout.set(self, edit bytes: [u8], row: Size, column: Column, number: Size) {
   at = @position(row, column)
   bytes[at..at + @width].copy_from(u64(number).le_bytes()[..@width])
   proof written_number(u64(number), @width)
-  proof unfold @cell(bytes, row, column)
   proof earlier_cells_stay(self, old bytes, bytes, row, column)
 }

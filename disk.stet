@@ -103,10 +103,9 @@ pub fn Disk.store(edit self, bytes: [u8]) -> List<Block> {
   var blocks = List<Block>()
   blocks.reserve_exact(count)
   for number in 0..count {
-    invariant blocks.size == number and @used == old @used + number
+    // The blocks so far hold the start of the bytes.
     invariant bytes[..min(number * @block_size, bytes.size)].is_prefix_of(@contents(blocks))
-    invariant blocks.all_distinct(block => block) and @keeps_blocks_of(old self)
-    invariant every block in blocks { not (old self).is_used(block) }
+    invariant blocks.size == number and @used == old @used + number
     invariant every block: Block {
       @is_used(block) == ((old self).is_used(block) or blocks.has(block))
     }
@@ -114,7 +113,6 @@ pub fn Disk.store(edit self, bytes: [u8]) -> List<Block> {
     spec before = self
     block = @write_block(bytes.chunk_up_to(number, @block_size))
     proof same_pages(before, self, blocks)
-    prove @contents(blocks + [block]) == before.contents(blocks) + @page(block)
     blocks.push(block)
   }
 
@@ -134,14 +132,12 @@ fn Disk.write_block(edit self, bytes: [u8]) -> Block {
   @used += 1
   if @released.pop() is some(block) {
     @bytes.chunk(block, @block_size)[..bytes.size].copy_from(bytes)
-    proof one_page_changed(old self, self, block)
     return block
   }
 
   block = @bytes.size / @block_size
   @bytes.extend(bytes)
   @bytes.grow_by(@block_size - bytes.size, 0)
-  proof one_page_changed(old self, self, block)
   block
 }
 
@@ -156,13 +152,8 @@ pub fn Disk.release(edit self, blocks: [Block]) {
   claim every block: Block { @page(block) == (old self).page(block) }
 
   // They're reused from the end of the list, so this keeps neighbors in order.
-  for at, block in reverse blocks {
-    invariant @released == old @released + blocks[at..].reversed()
+  for block in reverse blocks { @released.push(block) }
 
-    @released.push(block)
-  }
-
-  prove @released.all_distinct(block => block)
   proof pigeonhole_in_range(@released, block => block, 0, (old self).written())
   @used -= blocks.size
 }
@@ -183,7 +174,6 @@ pub fn Disk.read(
 
   var number = from / @block_size, offset = from % @block_size, left = to - from
   while left > 0 {
-    invariant 0 <= left <= to - from and 0 <= offset < @block_size and 0 <= number
     invariant left == 0 or number * @block_size + offset == to - left
     invariant out == old out + @contents(blocks)[from..to - left]
     decreases left
@@ -211,7 +201,6 @@ pub fn Disk.number(self, blocks: [Block], at: Size, width: Width, edit meter: Me
     proof locate(self, blocks, at / @block_size, offset, 8)
     start = @address(blocks[at / @block_size], edit meter) + offset
     word = @bytes.load_le64(start)
-    proof loads_64(@bytes, start)
     proof low_bytes(word, all[at..at + 8], width)
     return word & (u64.max_value() >> (64 - 8 * width))
   }
@@ -219,8 +208,6 @@ pub fn Disk.number(self, blocks: [Block], at: Size, width: Width, edit meter: Me
   // Near the end of a block, the number may go on in the next.
   var number: u64 = 0
   for i in reverse at..at + width {
-    invariant number == little_endian(all[i..at + width])
-
     proof locate(self, blocks, i / @block_size, i % @block_size, 1)
     byte = @bytes[@address(blocks[i / @block_size], edit meter) + i % @block_size]
     proof shift_in(number, byte, all[i..at + width])

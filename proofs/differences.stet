@@ -39,18 +39,6 @@ proof fn earlier_cells_stay(layout: Layout, before: [u8], after: [u8], row: Int,
       if is_earlier(r, c, row, column) { layout.cell(after, r, c) == layout.cell(before, r, c) }
     }
   }
-
-  prove every r in 0..row + 1 {
-    every c: Column {
-      if is_earlier(r, c, row, column) { layout.cell(after, r, c) == layout.cell(before, r, c) }
-    }
-  } by {
-    offsets_rise(layout, r, c, row, column)
-    at = layout.offset(r, c)
-    prove after[at..at + layout.width] == before[at..at + layout.width]
-    unfold layout.cell(after, r, c)
-    unfold layout.cell(before, r, c)
-  }
 }
 
 proof fn rows_stay(
@@ -64,12 +52,6 @@ proof fn rows_stay(
   require layout.agree_before(before, after, count, :end)
   require every row in 0..count { layout.row_spells(before, row, text, ranges) }
   claim every row in 0..count { layout.row_spells(after, row, text, ranges) }
-
-  prove every row in 0..count { layout.row_spells(after, row, text, ranges) } by {
-    prove layout.row_in(after, row) == layout.row_in(before, row)
-    unfold layout.row_spells(before, row, text, ranges)
-    unfold layout.row_spells(after, row, text, ranges)
-  }
 }
 
 // The rest of a file's last block makes no difference.
@@ -83,25 +65,15 @@ pub proof fn spells_with_padding(
   require layout.spells(bytes, text, ranges) and bytes.is_prefix_of(padded)
   claim layout.spells(padded, text, ranges)
 
-  unfold layout.spells(bytes, text, ranges)
   earlier_cells_stay(layout, bytes, padded, layout.piece_count, :end)
-  rows_stay(layout, bytes, padded, layout.piece_count, text, ranges)
-  unfold layout.spells(padded, text, ranges)
 }
 
 proof fn wide_enough(number: u64, width: Width) {
   require number.bit_width() <= 8 * width
   claim number < pow256(width)
-
-  disk.powers_of_256(width)
-  cases width
 }
 
 proof fn written_number(number: u64, width: Width) {
   require number < pow256(width)
   claim little_endian(number.le_bytes()[..width]) == number
-
-  loads_64(number.le_bytes(), 0)
-  prove number.le_bytes().load_le64(0) == number
-  disk.low_bytes(number, number.le_bytes(), width)
 }

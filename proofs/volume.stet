@@ -9,11 +9,6 @@ proof fn table_is_readable(pieces: Table, meaning: Meaning) {
   require bytes.size < meaning.text.size <= 1 << 56 and pieces.device.can_read(pieces.blocks, 0)
 
   claim pieces.is_readable() and pieces.row(pieces.layout.piece_count - 1).end == meaning.text.size
-
-  unfold pieces.layout.spells(bytes, meaning.text, meaning.ranges)
-  prove every row in 0..pieces.layout.piece_count { pieces.row(row).is_in_range() } by {
-    unfold pieces.layout.row_spells(bytes, row, meaning.text, meaning.ranges)
-  }
 }
 
 proof fn row_is_true(pieces: Table, row: Int, meaning: Meaning, base: [u8]) {
@@ -27,9 +22,7 @@ proof fn row_is_true(pieces: Table, row: Int, meaning: Meaning, base: [u8]) {
   claim appears_at(bytes, meaning.text[piece.start..piece.middle], piece.stored_at)
   claim appears_at(base, meaning.text[piece.middle..piece.end], piece.from)
 
-  unfold pieces.layout.spells(bytes, meaning.text, meaning.ranges)
   unfold pieces.layout.row_spells(bytes, row, meaning.text, meaning.ranges)
-  unfold meaning.borrows_from(base)
 }
 
 proof fn cleared_chains_fit(
