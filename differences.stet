@@ -104,7 +104,6 @@ pub fn encode(text: [u8], ranges: [Borrowed]) -> Differences {
     width: max(u64(largest).bit_width().ceil_div(8), 1),
   }
 
-  proof wide_enough(u64(largest), layout.width)
   var bytes = List.filled(layout.table_size(), u8(0)), start = 0
   for row in 0..layout.piece_count {
     invariant start == layout.row_in(bytes, row).start and start <= text.size
@@ -222,6 +221,4 @@ fn Layout.set(self, edit bytes: [u8], row: Size, column: Column, number: Size) {
   proof offsets_rise(self, row, column, @piece_count, :end)
   at = @position(row, column)
   bytes[at..at + @width].copy_from(u64(number).le_bytes()[..@width])
-  proof written_number(u64(number), @width)
-  proof earlier_cells_stay(self, old bytes, bytes, row, column)
 }

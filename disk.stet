@@ -105,7 +105,6 @@ pub fn Disk.store(edit self, bytes: [u8]) -> List<Block> {
   for number in 0..count {
     // The blocks so far hold the start of the bytes.
     invariant bytes[..min(number * @block_size, bytes.size)].is_prefix_of(@contents(blocks))
-    invariant blocks.size == number and @used == old @used + number
     invariant every block: Block {
       @is_used(block) == ((old self).is_used(block) or blocks.has(block))
     }

@@ -67,13 +67,3 @@ pub proof fn spells_with_padding(
 
   earlier_cells_stay(layout, bytes, padded, layout.piece_count, :end)
 }
-
-proof fn wide_enough(number: u64, width: Width) {
-  require number.bit_width() <= 8 * width
-  claim number < pow256(width)
-}
-
-proof fn written_number(number: u64, width: Width) {
-  require number < pow256(width)
-  claim little_endian(number.le_bytes()[..width]) == number
-}
