@@ -66,17 +66,44 @@ versions of 200 chapters (320 MB) in about half a second, in a seventh of the bl
 bytes from one of them in about a microsecond.
 
 ## What's proved
-- A file that's stored as differences takes at least one block fewer than it would whole.
-- No chain of borrowing is a loop or is longer than `max_depth`. Each new link is checked for this
-  as it's made, and a bad one would panic. That a bad one is never proposed is only tested.
-- Following a chain in a read always ends, within `max_depth` links.
+These hold for any options, and after any sequence of calls. The claims start in nearcopy.stet, and
+their lemmas are in proofs/.
+
+- **A file reads back as it was last saved,** whole, in any range or as a draft. The proof goes from
+  `write` and `close` through the matched ranges, the table and the blocks, and back along the chain.
+- **Saving or deleting one file never changes another's contents,** even when that one has to move to
+  a new base. Nor does it add or remove any other name.
+- **A file that's stored as differences takes at least one block fewer** than it would whole.
+- **No chain of borrowing is a loop or is longer than `max_depth`,** and the planner never proposes a
+  link that would make one. A read follows at most `max_depth` links.
+- **No block is lost or given to two files.** `used_blocks()` is the total of the files' blocks, is
+  never over `block_count`, and is 0 when no file is left.
 - A `close`, `write` or `delete` that fails leaves the file system exactly as it was.
-- When two texts are compared, each range that's picked for borrowing has the same bytes in both.
-  Storing those ranges and reading them back is only tested.
-- `splice` changes just the range of a draft that it's given.
+- If nothing borrows from a file, deleting it succeeds, and so does saving it if it would fit whole.
+- `open`, `close`, `write`, `delete` and the reads always end, and neither they nor `info` panic,
+  with the exceptions below.
+- `append`, `write_at`, `splice` and `truncate` change just the bytes that they're asked to. A draft
+  that they've changed is saved when it's closed, and one that was only opened isn't.
+
+### Where the proofs stop
+- They assume that memory doesn't run out, and that Stet's standard library does what it claims. A
+  block takes `block_size` bytes of memory, however little is in it.
+- They don't cover running out of stack. Reading and linking recurse once for each link, and a test
+  does both at the largest depth, which is 255.
+- The sum of the blocks that a change needs is checked for overflow at run time, before anything is
+  changed. No texts that fit in memory could overflow it.
 
 ## What's only tested
-That every range reads back as it was saved, that editing or deleting one file leaves the others'
-contents alone, and that no block is given to two files. tests/model.tests checks these against a
-map of plain files, with generated steps, on disks that are small enough to fill. That near copies
-are found at all, and that nothing panics, are also only tested.
+A file system that stored every file whole would meet all of the claims. So these are left to tests:
+- That near copies are found, and that a good base is chosen (tests/borrowing.tests). That includes
+  the samples, and the order of the catalog's lists.
+- That the tallest dependents move first, and can be found as bases afterward (tests/moving.tests).
+- That a change to a base, or a save that only fits as differences, is accepted when there's room,
+  and the numbers in a `disk_full`.
+- That `info` and `read_cost` report the real base, links and blocks, that a short read touches few
+  blocks (tests/reading.tests), and that `names()` is sorted.
+- Speed, and the space that's saved on hundreds of megabytes (test/at_scale.stet).
+
+tests/model.tests also checks the proved rules against a map of plain files, on disks that are small
+enough to fill. Its generated steps have three writers with drafts open at once, texts of up to about
+200 kB, and blocks of 1 byte to 8 kB.

@@ -27,6 +27,8 @@ pub type Volume {
   claim @files.size == @chains.size()
     and every id, file in @files { (file.layout is none) == (@chains.base(id) is none) }
 
+  // The planner counts on this, when it treats a file whose dependents are leaving as having no
+  // height.
   claim @chains.leaves_are_flat(none)
 
   // A file with a base has too few blocks to hold its text, so it saves at least a whole one.
@@ -34,7 +36,7 @@ pub type Volume {
     if file.layout is not none { file.blocks.size * @disk.block_size < file.size }
   }
 
-  // Nor does a whole file have more than it needs.
+  // No file has more blocks than its whole text needs, so an empty one has none.
   claim every file in @files { (file.blocks.size - 1) * @disk.block_size < file.size }
 
   // No block is lost, given to two files or twice to one, or free while a file has it.
@@ -46,6 +48,7 @@ pub type Volume {
     every other_id, other in @files { id == other_id or are_apart(file.blocks, other.blocks) }
   }
 
+  // Each file's blocks have its text, or a table and the bytes that it doesn't borrow.
   claim every file in @files {
     file.size == file.meaning.text.size
       and spells(file.layout, @disk.contents(file.blocks), file.meaning)

@@ -1,4 +1,4 @@
-// Lemmas about where a block's bytes lie. They keep the multiplications out of the other proofs.
+// Lemmas about where a block's bytes lie, and about the numbers that they spell.
 
 part of disk
 
