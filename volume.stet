@@ -108,6 +108,10 @@ pub fn Placement.whole(id: FileId, text: [u8]) -> Placement {
 }
 
 pub fn Placement.borrowing(id: FileId, text: [u8], base: FileId, ranges: [Borrowed]) -> Placement {
+  require every i, range in ranges {
+    range.end() <= text.size and (i == 0 or ranges[i - 1].end() <= range.at)
+  }
+
   differences.Differences { layout, bytes } = differences.encode(text, ranges)
   meaning: ProofOnly<Meaning> = proof_only(Meaning { text, ranges })
   Placement { id, size: text.size, form: :differences(base, layout), bytes, meaning }
