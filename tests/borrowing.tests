@@ -120,3 +120,16 @@ test "a letterhead that's in every file doesn't hide the real original" {
   fs.write("copy", prose.revised(edit rng, letters[3], 2))
   expect fs.info("copy").base == "3" and fs.info("copy").blocks == 1
 }
+
+test "copies of a chapter that's at the end of the longest chain are still stored small" {
+  var rng = random.new(12), fs = FileSystem.new(Options { block_count: 200 })
+  var text = List<u8>()
+  for sitting, size in [8000, 8000, 8000, 60_000] {
+    text.append(prose.chapter(edit rng, size))
+    fs.write("sitting {sitting}", text)
+  }
+
+  expect fs.info("sitting 3").depth == fs.max_depth()
+  for n in 0..100 { fs.write("copy {n}", text) }
+  expect fs.info("copy 99").blocks == 1
+}
