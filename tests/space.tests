@@ -1,0 +1,50 @@
+// The claims allow every file to be stored whole, so these draw many disks and check that the space
+// is really saved. Their bounds come from the texts, and not from what the planner chose.
+
+import nearcopy { FileSystem, Options }
+import random { Rng }
+import /demo/prose
+
+type Name = Int where 0 <= it < 5
+type Depth = Int where 1 <= it <= 4
+type Pages = Int where 1 <= it <= 8
+
+// `sequel` writes a file that starts with the last few pages of the latest one.
+type Step = sequel(Name, Pages, Pages) | save_again(Name) | delete(Name)
+type History = List<Step> where it.size <= 12
+
+const page_size = 1000
+
+fn disk_after(history: History, max_depth: Depth, edit rng: Rng) -> FileSystem {
+  var fs = FileSystem.new(Options { block_size: 200, max_depth })
+  var latest = prose.chapter(edit rng, 4 * page_size)
+  fs.write("first", latest)
+  for step in history {
+    match step {
+      :sequel(name, kept, added) => {
+        latest = latest.last_items(kept * page_size) + prose.chapter(edit rng, added * page_size)
+        fs.write("{name}", latest)
+      }
+      :save_again(name) => if fs.has("{name}") { fs.write("{name}", fs.read("{name}")) }
+      :delete(name) => if fs.has("{name}") { fs.delete("{name}") }
+    }
+  }
+
+  fs
+}
+
+test "a file that keeps being copied is soon copied cheaply, wherever it is in a chain" (
+  history: History,
+  max_depth: Depth,
+  seed: u8,
+) {
+  set_time_limit(120s)
+  var rng = random.new(seed)
+  before = disk_after(history, max_depth, edit rng)
+  for name in before.names() {
+    var fs = copy before
+    text = fs.read(name)
+    for n in 0..20 { fs.write("copy {n}", prose.revised(edit rng, text, 1)) }
+    expect fs.info("copy 19").blocks * fs.block_size() <= text.size / 3
+  }
+}
