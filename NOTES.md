@@ -25,8 +25,10 @@
 - The table of borrowed ranges counts toward a file's blocks, so a file of one block is always whole.
   Names, block lists and the catalog are kept outside the blocks, and don't count.
 - A file only chooses a base when it's saved, or when its own base is saved or deleted.
-- The search is by samples, so it can miss a base, which only costs space. A file that was stored at
-  `max_depth` isn't offered as a base until it next chooses one, even if its chain has got shorter.
+- The search is by samples, so it can miss a base, which only costs space.
+- Nothing can borrow from a file at `max_depth`. So when such files keep storing the same text, the
+  next one goes higher up the chain, or whole, and later copies borrow from it. That takes more
+  blocks at first, and is skipped if they don't fit.
 - A change is refused if the blocks in use afterward wouldn't fit. The blocks that it frees count as
   room. Saving a base can be refused for the room that its dependents would need.
 - A deleted file's bytes stay in its free blocks until those are reused, but no call can read them.

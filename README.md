@@ -54,7 +54,8 @@ a file that nothing borrows from always works.
 1. A saved file's text is sampled by a rolling hash (fingerprints.stet), and the samples are looked
    up in a catalog of stored files (catalog.stet).
 2. The likeliest base at each depth is compared with it byte by byte (matching.stet). The form with
-   the fewest blocks wins, and then the shorter chain (planning.stet).
+   the fewest blocks wins, and then the shorter chain (planning.stet). A much copied text is kept
+   short of `max_depth`, so that its next copies can borrow from it.
 3. Differences are stored as a table of borrowed ranges, followed by the new bytes
    (differences.stet). A read finds its place in each table by binary search (volume.stet).
 4. When a base changes or goes, each file that borrowed from it is planned again in the same way.
@@ -97,6 +98,7 @@ their lemmas are in proofs/.
 A file system that stored every file whole would meet all of the claims. So these are left to tests:
 - That near copies are found, and that a good base is chosen (tests/borrowing.tests). That includes
   the samples, and the order of the catalog's lists.
+- That copies of any file soon become cheap, wherever it is in a chain (tests/space.tests).
 - That the tallest dependents move first, and can be found as bases afterward (tests/moving.tests).
 - That a change to a base, or a save that only fits as differences, is accepted when there's room,
   and the numbers in a `disk_full`.

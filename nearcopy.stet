@@ -189,7 +189,12 @@ fn change(edit stored: Volume, edit listed: Catalog, id: FileId, contents: [u8])
     }
   }
 
-  plan = planning.plan_change(stored, listed, id, contents)
+  // Making later copies cheap is never a reason to refuse this change.
+  var plan = planning.plan_change(stored, listed, id, contents, :cheap_copies)
+  if stored.blocks_needed(plan.placements) > stored.disk.block_count {
+    plan = planning.plan_change(stored, listed, id, contents, :fewest_blocks)
+  }
+
   stored.place_all(plan.placements, plan.depths) catch shortage { fail :disk_full(shortage) }
   for (placed, held) in plan.listings { listed.set(placed, held) }
 }

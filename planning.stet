@@ -20,9 +20,14 @@ pub data Plan {
   depths: ProofOnly<Depths> = chains.unknown_depths(),
 }
 
+// Nothing can borrow from a file at max_depth, so it's a *dead end*. A plan can spend blocks on
+// keeping a much copied text out of one, or take as few as it can for each file.
+pub type Aim = cheap_copies | fewest_blocks
+
 type Planner {
   stored: read Volume,
   listed: read Catalog,
+  aim: Aim,
   changed: FileId,
   new_text: [u8],
   // These two describe the files that have been placed so far, and override the two above.
@@ -109,7 +114,13 @@ data Candidate { id: FileId, depth: Size, shared: i128 }
 
 data Choice { placement: Placement, depth: Size, ranges: List<Borrowed> }
 
-pub fn plan_change(stored: Volume, listed: Catalog, changed: FileId, new_text: [u8]) -> Plan {
+pub fn plan_change(
+  stored: Volume,
+  listed: Catalog,
+  changed: FileId,
+  new_text: [u8],
+  aim: Aim,
+) -> Plan {
   proved require stored.is_sound()
     and changed < stored.files.size
     and listed.lists_below(stored.files.size)
@@ -130,7 +141,7 @@ pub fn plan_change(stored: Volume, listed: Catalog, changed: FileId, new_text: [
   // No link that it proposes would make a loop or too long a chain.
   claim stored.can_link(result.placements, result.depths)
 
-  var planner = Planner { stored, listed, changed, new_text }
+  var planner = Planner { stored, listed, aim, changed, new_text }
   var plan = Plan { placements: [], listings: [] }
 
   // Its dependents are about to leave, so no chain ends at the changed file.
@@ -178,8 +189,9 @@ fn Planner.place(edit self, edit plan: Plan, id: FileId, text: [u8], height: Siz
   Choice { placement, depth, ranges } = @choose(id, text, samples, max_depth - height)
 
   // Borrowed text is already listed further up the chain, so a thousand copies of a chapter don't
-  // crowd its fingerprints. Nor do files that are too deep to be a base.
-  held = if depth < max_depth { fingerprints.not_borrowed(samples, ranges) } else { [] }
+  // crowd its fingerprints.
+  own = fingerprints.not_borrowed(samples, ranges)
+  held = if depth < max_depth { own } else { own.map(for_dead_end) }
   @newly_listed.set(id, held)
   @new_bases[id] = if placement.form is :differences(base, _) { base } else { none }
   @new_depths = proof_only(@new_depths.with_entry(id, depth))
@@ -188,7 +200,11 @@ fn Planner.place(edit self, edit plan: Plan, id: FileId, text: [u8], height: Siz
   plan.listings.push((id, held))
 }
 
-// Returns the form that takes the fewest blocks, and of those the one with the shortest chain.
+// Dead ends are listed apart, so that they can't crowd the files that could be bases out of a
+// lookup.
+fn for_dead_end(fingerprint: Fingerprint) -> Fingerprint { ~fingerprint }
+
+// Returns the form that costs the fewest blocks, and of those the one with the shortest chain.
 fn Planner.choose(self, id: FileId, text: [u8], samples: [Sample], deepest: Size) -> Choice {
   proved require text == text_after(@stored, @changed, @new_text, id)
   claim never panics except ["deep recursion"]
@@ -200,7 +216,8 @@ fn Planner.choose(self, id: FileId, text: [u8], samples: [Sample], deepest: Size
 
   block_size = @stored.disk.block_size
   var best: Choice? = none, fewest_blocks = blocks_for(text.size, block_size)
-  for candidate in @shortlist(samples, deepest) {
+  similar = @similar_files(samples)
+  for candidate in @shortlist(similar, deepest) {
     // Even an exact copy needs a block for its table.
     if fewest_blocks <= 1 { break }
 
@@ -212,7 +229,17 @@ fn Planner.choose(self, id: FileId, text: [u8], samples: [Sample], deepest: Size
 
     placement = Placement.borrowing(id, text, candidate.id, ranges)
     blocks = blocks_for(placement.bytes.size, block_size)
-    if blocks < fewest_blocks {
+
+    // A dead end is charged for as many future copies as it has twins already. Each of them would
+    // need these blocks again, where one would do if it could borrow from this file.
+    is_dead_end = candidate.depth + 1 == @stored.chains.max_depth
+    copies = if is_dead_end and @aim is :cheap_copies {
+      @count_twins(similar, candidate, fingerprints.not_borrowed(samples, ranges).size)
+    } else {
+      0
+    }
+
+    if i128(blocks) + i128(copies) * i128(max(blocks - 1, 0)) < fewest_blocks {
       fewest_blocks = blocks
       best = Choice { placement, depth: candidate.depth + 1, ranges }
     }
@@ -221,31 +248,41 @@ fn Planner.choose(self, id: FileId, text: [u8], samples: [Sample], deepest: Size
   best else Choice { placement: Placement.whole(id, text), depth: 0, ranges: [] }
 }
 
+// Counts the dead ends that have most of the text that a file can't borrow from `base`. That text
+// has `own_count` samples.
+fn Planner.count_twins(self, similar: [Candidate], base: Candidate, own_count: Size) -> Size {
+  similar.count(other => {
+    other.depth == @stored.chains.max_depth and other.shared > base.shared + own_count / 2
+  })
+}
+
 spec fn Planner.are_stored(self, votes: Map<FileId, Int>) -> Bool {
   every id, _ in votes { id < @stored.files.size }
 }
 
 spec fn Planner.is_assessed(self, candidate: Candidate) -> Bool {
-  candidate.id < @stored.files.size and candidate.depth == @depth_of(candidate.id)
+  candidate.id < @stored.files.size
+    and candidate.depth == @depth_of(candidate.id)
+    and candidate.shared <= 1 << 72
 }
 
-// The bases that are worth comparing in full, shallowest first: the most similar at each depth
-// under `deepest`, if it's more similar than all the shallower ones.
-fn Planner.shortlist(self, samples: [Sample], deepest: Size) -> List<Candidate> {
+// The files that are listed under any of these samples, shallowest first and then most similar.
+fn Planner.similar_files(self, samples: [Sample]) -> List<Candidate> {
   claim never panics
-  claim every candidate in result { @is_assessed(candidate) and candidate.depth < deepest }
+  claim every candidate in result { @is_assessed(candidate) }
 
   var votes = Map<FileId, Int>()
-  for found in samples {
+  for key in samples.map(found => found.fingerprint)
+      + samples.map(found => for_dead_end(found.fingerprint)) {
     invariant @are_stored(votes)
 
-    @newly_listed.each_holder(found.fingerprint, id => {
+    @newly_listed.each_holder(key, id => {
       invariant @are_stored(votes)
 
       votes.increment(id)
     })
 
-    @listed.each_holder(found.fingerprint, id => {
+    @listed.each_holder(key, id => {
       invariant @are_stored(votes)
 
       if not @new_bases.has(id) { votes.increment(id) }
@@ -255,9 +292,18 @@ fn Planner.shortlist(self, samples: [Sample], deepest: Size) -> List<Candidate> 
   var candidates = votes.filter_map((id, _) => @assess(id, votes))
   prove every candidate in candidates { @is_assessed(candidate) }
   candidates.sort_by(candidate => (candidate.depth, -candidate.shared, candidate.id))
-  prove every candidate in candidates { @is_assessed(candidate) }
+  candidates
+}
+
+// The bases that are worth comparing in full, shallowest first: the most similar at each depth
+// under `deepest`, if it's more similar than all the shallower ones.
+fn Planner.shortlist(self, similar: [Candidate], deepest: Size) -> List<Candidate> {
+  proved require every candidate in similar { @is_assessed(candidate) }
+  claim never panics
+  claim every candidate in result { @is_assessed(candidate) and candidate.depth < deepest }
+
   var chosen = List<Candidate>()
-  for candidate in candidates {
+  for candidate in similar {
     invariant every kept in chosen { @is_assessed(kept) and kept.depth < deepest }
 
     is_better = chosen.last() is not some(last) or candidate.shared > last.shared
@@ -273,7 +319,9 @@ fn Planner.assess(self, id: FileId, votes: Map<FileId, Int>) -> Candidate? {
   proved require id < @stored.files.size
   claim never panics
   claim if result is some(candidate) {
-    candidate.id == id and candidate.shared >= -(1 << 72) and candidate.depth == @depth_of(id)
+    candidate.id == id
+      and -(1 << 72) <= candidate.shared <= 1 << 72
+      and candidate.depth == @depth_of(id)
   }
 
   proof depth_leaves_room(self, id)

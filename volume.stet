@@ -223,7 +223,8 @@ pub spec fn Volume.used_after(self, placements: [Placement]) -> Int {
   @disk.used - blocks_freed(placements, @files) + blocks_taken(placements, @disk.block_size)
 }
 
-fn Volume.blocks_needed(self, placements: [Placement]) -> Int {
+// How many blocks would be in use after these placements.
+pub fn Volume.blocks_needed(self, placements: [Placement]) -> Int {
   claim result == @used_after(placements)
 
   var needed: Int = @disk.used

@@ -68,7 +68,7 @@ fn main() {
     versions.push(prose.revised(edit rng, versions[versions.size - 1], 10))
   }
 
-  exercise("1,000 versions, each made from the last", 3500, versions)
+  exercise("1,000 versions, each made from the last", 1200, versions)
   exercise(
     "2,000 unrelated chapters",
     16_000,

@@ -41,7 +41,9 @@ test "a growing chapter's chain reaches the chosen depth and stops" {
   var text = prose.chapter(edit rng, 4000)
   for version in 0..9 {
     fs.write("{version}", text)
-    expect fs.info("{version}").depth == min(version, max_depth) and fs.read("{version}") == text
+    depth = fs.info("{version}").depth
+    expect if version <= max_depth { depth == version } else { depth <= max_depth }
+    expect fs.read("{version}") == text
     text.append(prose.chapter(edit rng, 1500))
   }
 }
@@ -132,4 +134,35 @@ test "copies of a chapter that's at the end of the longest chain are still store
   expect fs.info("sitting 3").depth == fs.max_depth()
   for n in 0..100 { fs.write("copy {n}", text) }
   expect fs.info("copy 99").blocks == 1
+}
+
+// "second" has 4 blocks of its own, and is at max_depth.
+fn with_a_dead_end(block_count: Size) -> FileSystem {
+  var rng = random.new(13)
+  var fs = FileSystem.new(Options { block_size: 1000, block_count, max_depth: 1 })
+  first = prose.chapter(edit rng, 2000)
+  fs.write("first", first)
+  fs.write("second", first + prose.chapter(edit rng, 3900))
+  fs
+}
+
+test "a copy only takes extra blocks for the sake of later copies if they fit" {
+  block_count = each(10, 11, 12)
+  var fs = with_a_dead_end(block_count)
+  fs.write("copy", fs.read("second"))
+  expect fs.info("copy").blocks == if block_count == 12 { 6 } else { 4 }
+}
+
+test "a file at max_depth can be a base as soon as its chain has got shorter" {
+  var rng = random.new(14), fs = FileSystem.new(Options { block_size: 1000, max_depth: 2 })
+  var text = List<u8>()
+  for name in ["first", "second", "third"] {
+    text.append(prose.chapter(edit rng, 5000))
+    fs.write(name, text)
+  }
+
+  expect fs.info("third").depth == 2
+  fs.delete("first")
+  fs.write("copy", text)
+  expect fs.info("copy").base == "third" and fs.info("copy").blocks == 1
 }
