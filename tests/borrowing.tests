@@ -166,3 +166,14 @@ test "a file at max_depth can be a base as soon as its chain has got shorter" {
   fs.write("copy", text)
   expect fs.info("copy").base == "third" and fs.info("copy").blocks == 1
 }
+
+test "a copy of a manuscript finds it, and not a chapter that only quotes the same base" {
+  var rng = random.new(15), fs = FileSystem.new(Options { block_size: 1000 })
+  first = prose.chapter(edit rng, 30_000)
+  second = prose.chapter(edit rng, 20_000)
+  fs.write("first", first)
+  fs.write("second, with a recap", first.last_items(3000) + second)
+  fs.write("manuscript", first + second)
+  fs.write("copy", first + second)
+  expect fs.info("copy").base == "manuscript" and fs.info("copy").blocks == 1
+}
