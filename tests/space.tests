@@ -48,3 +48,32 @@ test "a file that keeps being copied is soon copied cheaply, wherever it is in a
     expect fs.info("copy 19").blocks * fs.block_size() <= text.size / 3
   }
 }
+
+// A file is made of the ends of a few passages that others use too, and then a page of its own.
+data Quote { passage: Passage, pages: Pages }
+
+type Passage = Int where 0 <= it < 3
+type Quotes = List<Quote> where it.size <= 3
+type Shelf = List<Quotes> where it.size <= 8
+
+test "the first copy of a file is cheap, whichever passages other files share with it" (
+  shelf: Shelf,
+  seed: u8,
+) {
+  set_time_limit(120s)
+  var rng = random.new(seed), before = FileSystem.new(Options { block_size: 200, max_depth: 9 })
+  passages = List.filled_by(3, _ => prose.chapter(edit rng, 8 * page_size))
+  for n, passage in passages { before.write("passage {n}", passage) }
+  for n, quotes in shelf {
+    quoted =
+      quotes.flat_map(quote => passages[quote.passage].last_items(quote.pages * page_size).list())
+    before.write("{n}", quoted + prose.chapter(edit rng, page_size))
+  }
+
+  for name in before.names() {
+    var fs = copy before
+    text = fs.read(name)
+    fs.write("copy", text)
+    expect fs.info("copy").blocks * fs.block_size() <= text.size / 3
+  }
+}
