@@ -2,7 +2,7 @@
 // that adding or removing a file costs the same however many others share its text.
 
 import ./chains { FileId }
-import ./fingerprints { Fingerprint }
+import ./fingerprints { Fingerprint, Sketch }
 
 // A lookup stops after this many holders, or a letterhead that's in every file would make each save
 // visit the whole disk.
@@ -16,6 +16,7 @@ pub type Catalog {
   vacant: List<Size>,
   newest: Map<Fingerprint, Size>,
   entries_of: Map<FileId, List<Size>>,
+  sketches: Map<FileId, Sketch>,
 }
   // Every stored position is in range. That the lists are in order is only tested.
   claim every entry in @entries {
@@ -35,11 +36,11 @@ pub spec fn Catalog.lists_below(self, count: Int) -> Bool {
 }
 
 pub fn Catalog.new() -> Catalog {
-  Catalog { entries: [], vacant: [], newest: Map(), entries_of: Map() }
+  Catalog { entries: [], vacant: [], newest: Map(), entries_of: Map(), sketches: Map() }
 }
 
-// Replaces the fingerprints that a file is listed under.
-pub fn Catalog.set(edit self, file: FileId, held: [Fingerprint]) {
+// Replaces the fingerprints that a file is listed under, and the sketch of its whole text.
+pub fn Catalog.set(edit self, file: FileId, held: [Fingerprint], sketch: Sketch) {
   claim never panics
   claim every count: Size {
     if file < count and (old self).lists_below(count) { @lists_below(count) }
@@ -49,7 +50,9 @@ pub fn Catalog.set(edit self, file: FileId, held: [Fingerprint]) {
     for position in positions { @remove(position) }
   }
 
+  @sketches.swap_remove(file)
   if held.is_empty() { return }
+  @sketches[file] = sketch
   positions = held.map(fingerprint => @add(fingerprint, file))
   @entries_of[file] = positions
 }
@@ -61,6 +64,11 @@ pub fn Catalog.each_holder(self, fingerprint: Fingerprint, visit: fn(FileId)) {
     visit(@entries[position].file)
     position = @entries[position].older else return
   }
+}
+
+// How many fingerprints a file has in common with this sketch. One that isn't listed has none.
+pub fn Catalog.count_shared(self, file: FileId, sketch: Sketch) -> Size {
+  if @sketches.get(file) is some(listed) { listed.count_shared(sketch) } else { 0 }
 }
 
 fn Catalog.add(edit self, fingerprint: Fingerprint, file: FileId) -> Size {

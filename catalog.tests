@@ -11,7 +11,7 @@ test "it agrees with a plain list of pairs" (listings: List<Listing>) {
   var catalog = Catalog.new(), pairs = List<(Fingerprint, FileId)>()
   for listing in listings {
     held = Set.of(listing.held.map(n => u64(n))).keys()
-    catalog.set(listing.file, held)
+    catalog.set(listing.file, held, Sketch.of([]))
     pairs.retain(pair => pair.1 != listing.file)
     for fingerprint in held { pairs.insert(0, (fingerprint, listing.file)) }
 
@@ -25,9 +25,9 @@ test "it agrees with a plain list of pairs" (listings: List<Listing>) {
 
 test "a lookup stops early, but older holders come back as newer ones go" {
   var catalog = Catalog.new()
-  for file in 0..100 { catalog.set(file, [7]) }
+  for file in 0..100 { catalog.set(file, [7], Sketch.of([])) }
   expect holders(catalog, 7) == List.filled_by(16, i => 99 - i)
 
-  for file in 2..100 { catalog.set(file, []) }
+  for file in 2..100 { catalog.set(file, [], Sketch.of([])) }
   expect holders(catalog, 7) == [1, 0]
 }

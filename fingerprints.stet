@@ -11,6 +11,9 @@ pub type Fingerprint = u64
 // A fingerprint, and where the first window that has it ends.
 pub data Sample { fingerprint: Fingerprint, end: Size }
 
+// All of a text's fingerprints, sorted, for comparing it with another.
+pub type Sketch { fingerprints: List<Fingerprint> }
+
 // The hash shifts by two bits for each byte, so a byte has left it this many bytes later.
 const window_size = 32
 
@@ -56,6 +59,23 @@ fn sample_one_in(text: [u8], one_in: Int) -> List<Sample> {
   }
 
   samples
+}
+
+pub fn Sketch.of(samples: [Sample]) -> Sketch {
+  Sketch { fingerprints: samples.map(found => found.fingerprint).sorted() }
+}
+
+// This goes through the shorter of the two, so that comparing an excerpt with its book is quick.
+pub fn Sketch.count_shared(self, other: Sketch) -> Size {
+  if @fingerprints.size <= other.fingerprints.size {
+    @fingerprints.count(fingerprint => other.has(fingerprint))
+  } else {
+    other.fingerprints.count(fingerprint => @has(fingerprint))
+  }
+}
+
+fn Sketch.has(self, wanted: Fingerprint) -> Bool {
+  @fingerprints.get(@fingerprints.partition_point(fingerprint => fingerprint < wanted)) == wanted
 }
 
 // The fingerprints of the windows that don't lie wholly in one borrowed range. Both lists have to

@@ -44,3 +44,11 @@ test "a window is borrowed only if one range has all of it" {
   ranges = [Borrowed { at: 10, size: 50, from: 0 }, Borrowed { at: 60, size: 32, from: 99 }]
   expect not_borrowed(samples, ranges) == [41, 61, 93]
 }
+
+test "sketches count the fingerprints that two texts share" {
+  var rng = random.new(2)
+  book = prose.chapter(edit rng, 40_000)
+  a = book[..each(0, 5000, 40_000)]
+  b = book[each(0, 3000, 39_000)..]
+  expect Sketch.of(sample(a)).count_shared(Sketch.of(sample(b))) == shared_count(a, b)
+}

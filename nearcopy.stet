@@ -196,7 +196,7 @@ fn change(edit stored: Volume, edit listed: Catalog, id: FileId, contents: [u8])
   }
 
   stored.place_all(plan.placements, plan.depths) catch shortage { fail :disk_full(shortage) }
-  for (placed, held) in plan.listings { listed.set(placed, held) }
+  for listing in plan.listings { listed.set(listing.id, listing.held, listing.sketch) }
 }
 
 pub fn FileSystem.read(self, name: Str) -> List<u8> fails Problem {

@@ -9,14 +9,16 @@ import splitmix
 import ./catalog { Catalog }
 import ./chains { Chains, Depths, FileId }
 import ./disk { blocks_for }
-import ./fingerprints { Fingerprint, Sample }
+import ./fingerprints { Fingerprint, Sample, Sketch }
 import ./matching { Borrowed }
 import ./volume { Placement, Volume }
 
-// Each listing has the fingerprints that a placed file should be cataloged under.
+// What the catalog should have for a file once it's placed.
+pub data Listing { id: FileId, held: List<Fingerprint>, sketch: Sketch }
+
 pub data Plan {
   placements: List<Placement>,
-  listings: List<(FileId, List<Fingerprint>)>,
+  listings: List<Listing>,
   depths: ProofOnly<Depths> = chains.unknown_depths(),
 }
 
@@ -108,9 +110,8 @@ pub spec fn is_true(placement: Placement, stored: Volume, changed: FileId, new_t
     }
 }
 
-// `shared` counts the fingerprints that a text has in common with this file and its chain. It's
-// wide enough for any counts, so that no proof has to limit those.
-data Candidate { id: FileId, depth: Size, shared: i128 }
+// `shared` counts the fingerprints that a text has in common with this file.
+data Candidate { id: FileId, depth: Size, shared: Size }
 
 data Choice { placement: Placement, depth: Size, ranges: List<Borrowed> }
 
@@ -125,7 +126,7 @@ pub fn plan_change(
     and changed < stored.files.size
     and listed.lists_below(stored.files.size)
   claim never panics except ["deep recursion"]
-  claim every listing in result.listings { listing.0 < stored.files.size }
+  claim every listing in result.listings { listing.id < stored.files.size }
   claim every placement in result.placements { placement.is_worthwhile(stored.disk.block_size) }
   claim every placement in result.placements { is_true(placement, stored, changed, new_text) }
   claim every id in 0..stored.files.size {
@@ -161,7 +162,7 @@ pub fn plan_change(
       planner.new_bases.get(placement.id) == some(placement.base())
     }
 
-    invariant every listing in plan.listings { listing.0 < stored.files.size }
+    invariant every listing in plan.listings { listing.id < stored.files.size }
     invariant every i in done..dependents.size { not planner.new_bases.has(dependents[i]) }
 
     planner.place(edit plan, id, stored.read_all(id), stored.chains.height(id))
@@ -186,18 +187,19 @@ fn Planner.place(edit self, edit plan: Plan, id: FileId, text: [u8], height: Siz
 
   max_depth = @stored.chains.max_depth
   samples = fingerprints.sample(text)
-  Choice { placement, depth, ranges } = @choose(id, text, samples, max_depth - height)
+  sketch = Sketch.of(samples)
+  Choice { placement, depth, ranges } = @choose(id, text, samples, sketch, max_depth - height)
 
   // Borrowed text is already listed further up the chain, so a thousand copies of a chapter don't
   // crowd its fingerprints.
   own = fingerprints.not_borrowed(samples, ranges)
   held = if depth < max_depth { own } else { own.map(for_dead_end) }
-  @newly_listed.set(id, held)
+  @newly_listed.set(id, held, sketch)
   @new_bases[id] = if placement.form is :differences(base, _) { base } else { none }
   @new_depths = proof_only(@new_depths.with_entry(id, depth))
   proof depths_stay(@stored.chains, @changed, old @new_depths, id, depth)
   plan.placements.push(placement)
-  plan.listings.push((id, held))
+  plan.listings.push(Listing { id, held, sketch })
 }
 
 // Dead ends are listed apart, so that they can't crowd the files that could be bases out of a
@@ -205,7 +207,14 @@ fn Planner.place(edit self, edit plan: Plan, id: FileId, text: [u8], height: Siz
 fn for_dead_end(fingerprint: Fingerprint) -> Fingerprint { ~fingerprint }
 
 // Returns the form that costs the fewest blocks, and of those the one with the shortest chain.
-fn Planner.choose(self, id: FileId, text: [u8], samples: [Sample], deepest: Size) -> Choice {
+fn Planner.choose(
+  self,
+  id: FileId,
+  text: [u8],
+  samples: [Sample],
+  sketch: Sketch,
+  deepest: Size,
+) -> Choice {
   proved require text == text_after(@stored, @changed, @new_text, id)
   claim never panics except ["deep recursion"]
   claim result.depth <= deepest
@@ -216,7 +225,7 @@ fn Planner.choose(self, id: FileId, text: [u8], samples: [Sample], deepest: Size
 
   block_size = @stored.disk.block_size
   var best: Choice? = none, fewest_blocks = blocks_for(text.size, block_size)
-  similar = @similar_files(samples)
+  similar = @similar_files(samples, sketch)
   for candidate in @shortlist(similar, deepest) {
     // Even an exact copy needs a block for its table.
     if fewest_blocks <= 1 { break }
@@ -256,40 +265,38 @@ fn Planner.count_twins(self, similar: [Candidate], base: Candidate, own_count: S
   })
 }
 
-spec fn Planner.are_stored(self, votes: Map<FileId, Int>) -> Bool {
-  every id, _ in votes { id < @stored.files.size }
+spec fn Planner.are_stored(self, ids: Set<FileId>) -> Bool {
+  every id in ids { id < @stored.files.size }
 }
 
 spec fn Planner.is_assessed(self, candidate: Candidate) -> Bool {
-  candidate.id < @stored.files.size
-    and candidate.depth == @depth_of(candidate.id)
-    and candidate.shared <= 1 << 72
+  candidate.id < @stored.files.size and candidate.depth == @depth_of(candidate.id)
 }
 
 // The files that are listed under any of these samples, shallowest first and then most similar.
-fn Planner.similar_files(self, samples: [Sample]) -> List<Candidate> {
+fn Planner.similar_files(self, samples: [Sample], sketch: Sketch) -> List<Candidate> {
   claim never panics
   claim every candidate in result { @is_assessed(candidate) }
 
-  var votes = Map<FileId, Int>()
-  for key in samples.map(found => found.fingerprint)
-      + samples.map(found => for_dead_end(found.fingerprint)) {
-    invariant @are_stored(votes)
+  keys = samples.map(found => found.fingerprint)
+  var holders = Set<FileId>()
+  for key in keys + keys.map(for_dead_end) {
+    invariant @are_stored(holders)
 
     @newly_listed.each_holder(key, id => {
-      invariant @are_stored(votes)
+      invariant @are_stored(holders)
 
-      votes.increment(id)
+      holders.add(id)
     })
 
     @listed.each_holder(key, id => {
-      invariant @are_stored(votes)
+      invariant @are_stored(holders)
 
-      if not @new_bases.has(id) { votes.increment(id) }
+      if not @new_bases.has(id) { holders.add(id) }
     })
   }
 
-  var candidates = votes.filter_map((id, _) => @assess(id, votes))
+  var candidates = holders.filter_map(id => @assess(id, sketch))
   prove every candidate in candidates { @is_assessed(candidate) }
   candidates.sort_by(candidate => (candidate.depth, -candidate.shared, candidate.id))
   candidates
@@ -315,30 +322,29 @@ fn Planner.shortlist(self, similar: [Candidate], deepest: Size) -> List<Candidat
 
 // Walks a file's chain as the plan has it so far. Returns none if that passes through a file that's
 // still waiting for its place. The file that's being placed is one, which rules out a loop.
-fn Planner.assess(self, id: FileId, votes: Map<FileId, Int>) -> Candidate? {
+fn Planner.assess(self, id: FileId, sketch: Sketch) -> Candidate? {
   proved require id < @stored.files.size
   claim never panics
-  claim if result is some(candidate) {
-    candidate.id == id
-      and -(1 << 72) <= candidate.shared <= 1 << 72
-      and candidate.depth == @depth_of(id)
-  }
+  claim if result is some(candidate) { candidate.id == id and candidate.depth == @depth_of(id) }
 
   proof depth_leaves_room(self, id)
-  var at = id, shared: i128 = 0
+  var at = id
   for depth in 0..@stored.chains.max_depth + 1 {
-    invariant at < @stored.files.size and -depth * (1 << 63) <= shared <= depth * (1 << 63)
+    invariant at < @stored.files.size
     invariant @depth_of(at) >= 0 or depth <= @stored.chains.height(at) <= @stored.chains.max_depth
     invariant @depth_of(id) == if @depth_of(at) < 0 { -1 } else { @depth_of(at) + depth }
 
-    shared += votes.get(at) else 0
     base = @new_bases.get(at) else {
       if at == @changed or @stored.chains.base(at) == @changed { return none }
       @stored.chains.base(at)
     }
 
-    at = base else return Candidate { id, depth, shared }
+    at = base else return Candidate { id, depth, shared: @count_shared(id, sketch) }
   }
 
   panic("a planned chain is within max_depth")
+}
+
+fn Planner.count_shared(self, id: FileId, sketch: Sketch) -> Size {
+  (if @new_bases.has(id) { @newly_listed } else { @listed }).count_shared(id, sketch)
 }
