@@ -54,3 +54,15 @@ test "a dependent that's too tall to borrow is placed in time for the others to 
   expect fs.info("base").base == "other" and fs.info("tall").base is none
   expect short_names.all(name => fs.info(name).base == "tall" and fs.info(name).blocks == 1)
 }
+
+test "an anthology can be renamed on a full disk, though its chapters borrow from it" {
+  var rng = random.new(5), fs = FileSystem.new(Options { block_size: 1000, block_count: 221 })
+  anthology = prose.chapter(edit rng, 200_000)
+  fs.write("old name", anthology)
+  for n in 0..20 { fs.write("chapter {n}", anthology.chunk(n, 10_000)) }
+  fs.write("new name", anthology)
+  expect fs.used_blocks() == 221
+
+  fs.delete("old name")
+  expect fs.used_blocks() == 220
+}
