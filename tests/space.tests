@@ -80,3 +80,35 @@ test "the first copy of a file is cheap, whichever passages other files share wi
     expect fs.info("copy").blocks * fs.block_size() <= text.size / 3
   }
 }
+
+// Up to a third of the book, and whether it then has a dependent of its own.
+data Excerpt { first_page: Pages, pages: Pages, has_sequel: Bool }
+
+type Excerpts = List<Excerpt> where it.size <= 8
+
+test "a book's excerpts stay cheap when it goes, as long as a copy of it stays" (
+  excerpts: Excerpts,
+  max_depth: Depth,
+  is_deleted: Bool,
+  seed: u8,
+) {
+  set_time_limit(120s)
+  var rng = random.new(seed), fs = FileSystem.new(Options { block_size: 200, max_depth })
+  book = prose.chapter(edit rng, 36 * page_size)
+  fs.write("book", book)
+  for n, excerpt in excerpts {
+    text = book[3 * excerpt.first_page * page_size..][..(excerpt.pages + 4) * page_size]
+    ending = prose.chapter(edit rng, page_size)
+    fs.write("{n}", text + ending)
+    if excerpt.has_sequel {
+      fs.write("sequel {n}", text + ending + prose.chapter(edit rng, 300))
+    }
+  }
+
+  fs.write("copy", prose.revised(edit rng, book, 2))
+  before = fs.used_blocks()
+  if is_deleted { fs.delete("book") } else { fs.write("book", "gone") }
+
+  // The copy's two edits can cost each file that now borrows from it a little.
+  expect fs.used_blocks() <= before + 2 * fs.names().size
+}
