@@ -99,7 +99,8 @@ A file system that stored every file whole would meet all of the claims. So thes
 - That near copies are found, and that a good base is chosen (tests/borrowing.tests). That includes
   the samples, and the order of the catalog's lists.
 - That copies of any file soon become cheap, wherever it is in a chain (tests/space.tests).
-- That the tallest dependents move first, and can be found as bases afterward (tests/moving.tests).
+- That the largest and then the tallest dependents move first, and can be found as bases afterward
+  (tests/moving.tests).
 - That a change to a base, or a save that only fits as differences, is accepted when there's room,
   and the numbers in a `disk_full`.
 - That `info` and `read_cost` report the real base, links and blocks, that a short read touches few

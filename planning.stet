@@ -148,10 +148,7 @@ pub fn plan_change(
   // Its dependents are about to leave, so no chain ends at the changed file.
   planner.place(edit plan, changed, new_text, 0)
 
-  // The tallest have the least choice of bases. Going first lets them be bases for the rest. Ties
-  // are scrambled, or deleting a family of copies in order would move all of them at every step.
-  var dependents = stored.chains.dependents(changed)
-  dependents.sort_by(id => (-stored.chains.height(id), splitmix.mix(u64(id))))
+  dependents = moving_order(stored, changed)
   prove dependents.all_distinct(id => id) and not dependents.has(changed)
   for done, id in dependents {
     invariant plan.placements.size == done + 1 and plan.placements[0].id == changed
@@ -177,6 +174,30 @@ pub fn plan_change(
   proof finished_plan_can_link(planner, plan.placements)
   plan.depths = proof_only(planner.all_depths())
   plan
+}
+
+// A file can only borrow from those that were placed before it. So the largest dependents go first,
+// since a book can be a base for all of its chapters, and then the tallest, which have the least
+// choice. Sizes are only compared roughly and ties are scrambled, or deleting a family of copies in
+// order would move all of them at every step.
+fn moving_order(stored: Volume, changed: FileId) -> List<FileId> {
+  proved require changed < stored.files.size
+  claim never panics
+  claim every id in result { id < stored.files.size and stored.chains.base(id) == changed }
+  claim every id in 0..stored.files.size {
+    if stored.chains.base(id) == changed { result.has(id) }
+  }
+
+  claim result.all_distinct(id => id)
+
+  var dependents = stored.chains.dependents(changed)
+  largest = dependents.map(id => stored.files[id].size).max() else 0
+  dependents.sort_by(id => {
+    halvings = u64(largest / max(stored.files[id].size, 1)).bit_width()
+    (halvings, -stored.chains.height(id), splitmix.mix(u64(id)))
+  })
+
+  dependents
 }
 
 // `height` is the length of the longest chain that will end at this file.
