@@ -11,8 +11,8 @@ pub type Fingerprint = u64
 // A fingerprint, and where the first window that has it ends.
 pub data Sample { fingerprint: Fingerprint, end: Size }
 
-// All of a text's fingerprints, sorted, for comparing it with another.
-pub type Sketch { fingerprints: List<Fingerprint> }
+// A text's fingerprints, sorted, for comparing it with another.
+pub type Sketch { pub readonly fingerprints: List<Fingerprint> }
 
 // The hash shifts by two bits for each byte, so a byte has left it this many bytes later.
 const window_size = 32
@@ -61,8 +61,8 @@ fn sample_one_in(text: [u8], one_in: Int) -> List<Sample> {
   samples
 }
 
-pub fn Sketch.of(samples: [Sample]) -> Sketch {
-  Sketch { fingerprints: samples.map(found => found.fingerprint).sorted() }
+pub fn Sketch.of(fingerprints: [Fingerprint]) -> Sketch {
+  Sketch { fingerprints: fingerprints.sorted() }
 }
 
 // This goes through the shorter of the two, so that comparing an excerpt with its book is quick.

@@ -45,10 +45,12 @@ test "a window is borrowed only if one range has all of it" {
   expect not_borrowed(samples, ranges) == [41, 61, 93]
 }
 
+fn sketch_of(text: [u8]) -> Sketch { Sketch.of(sample(text).map(found => found.fingerprint)) }
+
 test "sketches count the fingerprints that two texts share" {
   var rng = random.new(2)
   book = prose.chapter(edit rng, 40_000)
   a = book[..each(0, 5000, 40_000)]
   b = book[each(0, 3000, 39_000)..]
-  expect Sketch.of(sample(a)).count_shared(Sketch.of(sample(b))) == shared_count(a, b)
+  expect sketch_of(a).count_shared(sketch_of(b)) == shared_count(a, b)
 }

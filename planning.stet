@@ -208,7 +208,7 @@ fn Planner.place(edit self, edit plan: Plan, id: FileId, text: [u8], height: Siz
 
   max_depth = @stored.chains.max_depth
   samples = fingerprints.sample(text)
-  sketch = Sketch.of(samples)
+  sketch = Sketch.of(samples.map(found => found.fingerprint))
   Choice { placement, depth, ranges } = @choose(id, text, samples, sketch, max_depth - height)
 
   // Borrowed text is already listed further up the chain, so a thousand copies of a chapter don't
@@ -246,7 +246,7 @@ fn Planner.choose(
 
   block_size = @stored.disk.block_size
   var best: Choice? = none, fewest_blocks = blocks_for(text.size, block_size)
-  similar = @similar_files(samples, sketch)
+  similar = @similar_files(sketch)
   for candidate in @shortlist(similar, deepest) {
     // Even an exact copy needs a block for its table.
     if fewest_blocks <= 1 { break }
@@ -264,7 +264,7 @@ fn Planner.choose(
     // need these blocks again, where one would do if it could borrow from this file.
     is_dead_end = candidate.depth + 1 == @stored.chains.max_depth
     copies = if is_dead_end and @aim is :cheap_copies {
-      @count_twins(similar, candidate, fingerprints.not_borrowed(samples, ranges).size)
+      @count_twins(similar, sketch, Sketch.of(fingerprints.not_borrowed(samples, ranges)))
     } else {
       0
     }
@@ -278,11 +278,13 @@ fn Planner.choose(
   best else Choice { placement: Placement.whole(id, text), depth: 0, ranges: [] }
 }
 
-// Counts the dead ends that have most of the text that a file can't borrow from `base`. That text
-// has `own_count` samples.
-fn Planner.count_twins(self, similar: [Candidate], base: Candidate, own_count: Size) -> Size {
+// Counts the dead ends that have most of a text, and most of the part that it can't borrow. That
+// part may have very few samples, so a majority of only one or two doesn't count.
+fn Planner.count_twins(self, similar: [Candidate], all: Sketch, own: Sketch) -> Size {
   similar.count(other => {
-    other.depth == @stored.chains.max_depth and other.shared > base.shared + own_count / 2
+    other.depth == @stored.chains.max_depth
+      and 2 * other.shared > all.fingerprints.size
+      and 2 * @count_shared(other.id, own) > own.fingerprints.size + 2
   })
 }
 
@@ -294,14 +296,14 @@ spec fn Planner.is_assessed(self, candidate: Candidate) -> Bool {
   candidate.id < @stored.files.size and candidate.depth == @depth_of(candidate.id)
 }
 
-// The files that are listed under any of these samples, shallowest first and then most similar.
-fn Planner.similar_files(self, samples: [Sample], sketch: Sketch) -> List<Candidate> {
+// The files that are listed under any of these fingerprints, shallowest first and then most
+// similar.
+fn Planner.similar_files(self, sketch: Sketch) -> List<Candidate> {
   claim never panics
   claim every candidate in result { @is_assessed(candidate) }
 
-  keys = samples.map(found => found.fingerprint)
   var holders = Set<FileId>()
-  for key in keys + keys.map(for_dead_end) {
+  for key in sketch.fingerprints + sketch.fingerprints.map(for_dead_end) {
     invariant @are_stored(holders)
 
     @newly_listed.each_holder(key, id => {

@@ -177,3 +177,15 @@ test "a copy of a manuscript finds it, and not a chapter that only quotes the sa
   fs.write("copy", first + second)
   expect fs.info("copy").base == "manuscript" and fs.info("copy").blocks == 1
 }
+
+test "reviews that share only a heading and a quote from a long book all borrow the quote" {
+  var rng = random.new(16), fs = FileSystem.new(Options { block_size: 200, max_depth: 1 })
+  book = prose.chapter(edit rng, 100_000)
+  heading = prose.chapter(edit rng, 500)
+  fs.write("book", book)
+  for n in 0..20 {
+    fs.write("{n}", concat([heading, book[..10_000], prose.chapter(edit rng, 3000)]))
+  }
+
+  expect fs.names().filter(name => fs.info(name).base is none) == ["book"]
+}
