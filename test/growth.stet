@@ -48,17 +48,43 @@ fn anthology(count: Size) -> FileSystem {
   fs
 }
 
+// The last copy has grown, and has a dependent of its own.
+fn copies(count: Size) -> FileSystem {
+  var rng = random.new(2), fs = FileSystem.new(Options { block_size: 128 })
+  text = prose.chapter(edit rng, 500)
+  longer = text + prose.chapter(edit rng, 500)
+  for n in 0..count + 2 {
+    fs.write("{n}", if n < count { text } else { longer })
+  }
+
+  fs
+}
+
 fn edit_first(edit fs: FileSystem) fails Problem {
   fs.write("0", concat(["A new title\n", fs.read("0")]))
 }
 
+fn delete_copies(edit fs: FileSystem) fails Problem {
+  for n in reverse 1..fs.names().size - 2 { fs.delete("{n}") }
+}
+
 fn main() {
-  if not keeps_up(
-    "edit an anthology",
-    anthology(30),
-    anthology(30 * scale),
-    (edit fs) => edit_first(edit fs),
-  ) {
-    fail TooSlow { count: 1 }
+  results = [
+    keeps_up(
+      "edit an anthology",
+      anthology(30),
+      anthology(30 * scale),
+      (edit fs) => edit_first(edit fs),
+    ),
+    keeps_up(
+      "delete copies",
+      copies(3000),
+      copies(3000 * scale),
+      (edit fs) => delete_copies(edit fs),
+    ),
+  ]
+
+  if results.has(false) {
+    fail TooSlow { count: results.count(is_quick => not is_quick) }
   }
 }
