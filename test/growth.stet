@@ -1,7 +1,7 @@
 // Checks that a change takes time in proportion to the text that it touches. Each is timed on a
 // small disk and on a larger one, so the machine's speed cancels out.
 
-import nearcopy { FileSystem, Options, Problem }
+import nearcopy { FileSystem, Options }
 import random
 import /demo/prose
 
@@ -9,35 +9,10 @@ import /demo/prose
 const scale = 16
 const most_slowdown = 90
 
-data TooSlow { count: Int }
+data TooSlow { cases: List<Text> }
 
-fn best_time(before: FileSystem, change: fn(edit FileSystem) fails Problem) -> Duration {
-  var best = 1h
-  for _ in 0..3 {
-    var fs = copy before
-    start = Clock.monotonic()
-    change(edit fs)
-    best = min(best, Clock.monotonic() - start)
-  }
-
-  best
-}
-
-fn keeps_up(
-  title: Str,
-  small: FileSystem,
-  large: FileSystem,
-  change: fn(edit FileSystem) fails Problem,
-) -> Bool {
-  // Anything quicker is too short to time.
-  short = max(best_time(small, change), 1ms)
-  long = best_time(large, change)
-  is_quick = long <= short * most_slowdown
-  Console.print(
-    "{title}: {short.ms()} ms, then {long.ms()} ms{if is_quick { "" } else { ", TOO SLOW" }}"
-  )
-  is_quick
-}
+type Shape = anthology | copies | versions | letters
+type Change = edit_first | delete_first | save_all | delete_oldest_first | delete_newest_first
 
 // Each disk's files are numbered in the order that they were written.
 fn anthology(count: Size) -> FileSystem {
@@ -60,31 +35,77 @@ fn copies(count: Size) -> FileSystem {
   fs
 }
 
-fn edit_first(edit fs: FileSystem) fails Problem {
-  fs.write("0", concat(["A new title\n", fs.read("0")]))
+fn versions(count: Size) -> FileSystem {
+  var rng = random.new(3), fs = FileSystem.new(Options { block_size: 256 })
+  var text = prose.chapter(edit rng, 4000)
+  for n in 0..count {
+    fs.write("{n}", text)
+    text = prose.revised(edit rng, text, 3)
+  }
+
+  fs
 }
 
-fn delete_copies(edit fs: FileSystem) fails Problem {
-  for n in reverse 1..fs.names().size - 2 { fs.delete("{n}") }
+fn letters(count: Size) -> FileSystem {
+  var rng = random.new(4), fs = FileSystem.new(Options { block_size: 256 })
+  letterhead = prose.chapter(edit rng, 1000)
+  for n in 0..count {
+    fs.write("{n}", concat([letterhead, prose.chapter(edit rng, 1000)]))
+  }
+
+  fs
+}
+
+fn Shape.disk(self, times: Size) -> FileSystem {
+  match self {
+    :anthology => anthology(30 * times)
+    :copies => copies(3000 * times)
+    :versions => versions(200 * times)
+    :letters => letters(200 * times)
+  }
+}
+
+fn Change.apply(self, edit fs: FileSystem, count: Size) {
+  match self {
+    :edit_first => fs.write("0", concat(["A new title\n", fs.read("0")]))
+    :delete_first => fs.delete("0")
+    :save_all => for n in 0..count { fs.write("{n}", fs.read("{n}")) }
+    :delete_oldest_first => for n in 0..count { fs.delete("{n}") }
+    // The last two stay, so that a base keeps its tallest dependent while the others go.
+    :delete_newest_first => for n in reverse 0..count - 2 { fs.delete("{n}") }
+  }
+}
+
+fn Change.best_time(self, before: FileSystem) -> Duration {
+  count = before.names().size
+  var best = 1h
+  for _ in 0..3 {
+    var fs = copy before
+    start = Clock.monotonic()
+    @apply(edit fs, count)
+    best = min(best, Clock.monotonic() - start)
+  }
+
+  best
 }
 
 fn main() {
-  results = [
-    keeps_up(
-      "edit an anthology",
-      anthology(30),
-      anthology(30 * scale),
-      (edit fs) => edit_first(edit fs),
-    ),
-    keeps_up(
-      "delete copies",
-      copies(3000),
-      copies(3000 * scale),
-      (edit fs) => delete_copies(edit fs),
-    ),
-  ]
+  var too_slow = List<Text>()
+  for shape in Shape.all {
+    small = shape.disk(1)
+    large = shape.disk(scale)
+    for change in Change.all {
+      // Each save of an excerpt is compared with all of its book, as README.md says.
+      if shape is :anthology and change is :save_all { continue }
 
-  if results.has(false) {
-    fail TooSlow { count: results.count(is_quick => not is_quick) }
+      // Anything quicker is too short to time.
+      short = max(change.best_time(small), 1ms)
+      long = change.best_time(large)
+      title = "{shape.name}, {change.name}"
+      Console.print("{title.pad_end(32)}{short.ms()} ms, then {long.ms()} ms")
+      if long > short * most_slowdown { too_slow.push(title) }
+    }
   }
+
+  if not too_slow.is_empty() { fail TooSlow { cases: too_slow } }
 }
