@@ -61,8 +61,8 @@ a file that nothing borrows from always works.
 4. When a base changes or goes, each file that borrowed from it is planned again in the same way.
    The whole plan is then applied, or refused if it doesn't fit.
 
-A save takes time in proportion to the sizes of the file and of the bases that it's compared with,
-and the same again for each file that borrowed from it. On one core, test/at_scale.stet saves 10,000
+A save takes time in proportion to the sizes of the file, of the files that borrowed from it, and of
+the bases that they're compared with. So saving a short excerpt reads all of its book. On one core, test/at_scale.stet saves 10,000
 versions of 200 chapters (320 MB) in about half a second, in a seventh of the blocks, and reads 200
 bytes from one of them in about a microsecond.
 
@@ -105,7 +105,8 @@ A file system that stored every file whole would meet all of the claims. So thes
   and the numbers in a `disk_full`.
 - That `info` and `read_cost` report the real base, links and blocks, that a short read touches few
   blocks (tests/reading.tests), and that `names()` is sorted.
-- Speed, and the space that's saved on hundreds of megabytes (test/at_scale.stet).
+- Speed, and the space that's saved on hundreds of megabytes (test/at_scale.stet), and how the time
+  grows with the disk (test/growth.stet).
 
 tests/model.tests also checks the proved rules against a map of plain files, on disks that are small
 enough to fill. Its generated steps have three writers with drafts open at once, texts of up to about

@@ -10,25 +10,35 @@ pub data Borrowed { at: Size, size: Size, from: Size }
 
 pub fn Borrowed.end(self) -> Int { @at + @size }
 
+// A text with its anchors. Finding those is most of the work of comparing a short text with it.
+pub type Base { pub readonly text: List<u8>, anchors: Anchors }
+
+pub fn Base.of(take text: List<u8>) -> Base {
+  claim result.text == text
+  claim never panics
+
+  Base { anchors: Anchors.of(text), text }
+}
+
 // Returns ranges in the text's order, which don't overlap there. What's between them is new.
-pub fn borrowed_ranges(text: [u8], base: [u8]) -> List<Borrowed> {
-  claim every range in result { is_true_copy(range, text, base) }
+pub fn borrowed_ranges(text: [u8], indexed: Base) -> List<Borrowed> {
+  claim every range in result { is_true_copy(range, text, indexed.text) }
   claim every i in 1..result.size { result[i - 1].end() <= result[i].at }
   claim never panics
   claim terminates
-  claim if base.is_empty() { result.is_empty() }
+  claim if indexed.text.is_empty() { result.is_empty() }
 
+  base = indexed.text[..]
   var ranges = List<Borrowed>()
   if base.size < anchor_size { return ranges }
 
-  anchors = Anchors.of(base)
   var at = 0, covered = 0, base_covered = 0
   while at + anchor_size <= text.size {
     invariant covered <= at and every found in ranges { found.end() <= covered }
     invariant 0 <= covered and 0 <= base_covered <= base.size
     decreases text.size - at
 
-    anchor = anchors.guess(text, at)
+    anchor = indexed.anchors.guess(text, at)
     if not starts_alike(text, at, base, anchor) {
       at += 1
       continue
@@ -82,11 +92,12 @@ fn stretch(text: [u8], at: Size, base: [u8], from: Size, earliest: Size) -> Borr
 // Each slot has the number of an anchor. One that was never filled has 0, which is a harmless
 // guess, since every guess is compared with the text.
 type Anchors { slots: List<u32> }
+  claim not @slots.is_empty()
 
 fn Anchors.of(base: [u8]) -> Anchors {
   // Past 64 GiB, the base can only be reached by stretching.
   count = min(base.size / anchor_size, 1 << 32)
-  var anchors = Anchors { slots: List.filled(2 * count, u32(0)) }
+  var anchors = Anchors { slots: List.filled(max(2 * count, 1), u32(0)) }
 
   // The earliest anchor keeps a contested slot, since it has the most text after it to match.
   for number in reverse 0..count {

@@ -1,6 +1,8 @@
 import random
 import ./demo/prose
 
+fn ranges_of(text: [u8], base: [u8]) -> List<Borrowed> { borrowed_ranges(text, Base.of(copy base)) }
+
 fn rebuilt(text: [u8], base: [u8], ranges: [Borrowed]) -> List<u8> {
   var out = List<u8>()
   for range in ranges {
@@ -12,19 +14,19 @@ fn rebuilt(text: [u8], base: [u8], ranges: [Borrowed]) -> List<u8> {
 }
 
 fn new_bytes(text: [u8], base: [u8]) -> Int {
-  text.size - borrowed_ranges(text, base).sum(range => range.size)
+  text.size - ranges_of(text, base).sum(range => range.size)
 }
 
 test "an exact copy is one range" {
   var rng = random.new(1)
   text = each(prose.chapter(edit rng, 5000), List.filled(5000, u8(0)), "abc".bytes.repeat(999))
-  expect borrowed_ranges(text, text) == [Borrowed { at: 0, size: text.size, from: 0 }]
+  expect ranges_of(text, text) == [Borrowed { at: 0, size: text.size, from: 0 }]
 }
 
 test "text that has moved is still borrowed" {
   var rng = random.new(2)
   base = prose.chapter(edit rng, 1000)
-  expect borrowed_ranges(concat([base[601..], "#", base[..601]]), base)
+  expect ranges_of(concat([base[601..], "#", base[..601]]), base)
     == [Borrowed { at: 0, size: 399, from: 601 }, Borrowed { at: 400, size: 601, from: 0 }]
 }
 
@@ -32,26 +34,26 @@ test "a light revision costs little more than its edits" (seed: u32) {
   var rng = random.new(seed)
   base = prose.chapter(edit rng, 8000)
   text = prose.revised(edit rng, base, 10)
-  expect rebuilt(text, base, borrowed_ranges(text, base)) == text
+  expect rebuilt(text, base, ranges_of(text, base)) == text
   expect new_bytes(text, base) <= 10 * 20 + 300
 }
 
 test "unrelated and tiny texts borrow nothing" {
   var rng = random.new(3)
-  expect borrowed_ranges(rng.bytes(2000), rng.bytes(2000)).is_empty()
-  expect borrowed_ranges("", "some text that's long enough").is_empty()
-  expect borrowed_ranges("some text that's long enough", each("", "some text")).is_empty()
+  expect ranges_of(rng.bytes(2000), rng.bytes(2000)).is_empty()
+  expect ranges_of("", "some text that's long enough").is_empty()
+  expect ranges_of("some text that's long enough", each("", "some text")).is_empty()
 }
 
 test "a long run isn't chopped up by a short one that looks the same" {
   base = concat(["-".repeat(20), "title", "-".repeat(5000)])
   var text = copy base
   text[1000] = '+'
-  expect borrowed_ranges(text, base).size == 2
+  expect ranges_of(text, base).size == 2
 }
 
 test "repetitive texts are rebuilt exactly" (text_runs: List<u8>, base_runs: List<u8>) {
   text = text_runs.flat_map(run => List.filled(Int(run) / 4, run % 2))
   base = base_runs.flat_map(run => List.filled(Int(run) / 4, run % 2))
-  expect rebuilt(text, base, borrowed_ranges(text, base)) == text
+  expect rebuilt(text, base, ranges_of(text, base)) == text
 }

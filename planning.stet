@@ -10,7 +10,7 @@ import ./catalog { Catalog }
 import ./chains { Chains, Depths, FileId }
 import ./disk { blocks_for }
 import ./fingerprints { Fingerprint, Sample, Sketch }
-import ./matching { Borrowed }
+import ./matching { Base, Borrowed }
 import ./volume { Placement, Volume }
 
 // What the catalog should have for a file once it's placed.
@@ -40,6 +40,14 @@ type Planner {
   claim @stored.is_sound() and @changed < @stored.files.size
   claim @listed.lists_below(@stored.files.size) and @newly_listed.lists_below(@stored.files.size)
   claim is_settled(@stored.chains, @changed, @new_bases, @new_depths)
+
+// The long bases that a plan has compared with shorter texts. They're kept until it's finished, or
+// changing a book would read and index all of it again for each of its excerpts.
+type LongBases = Map<FileId, Base>
+
+spec fn Planner.agrees_with(self, long_bases: LongBases) -> Bool {
+  every id, base in long_bases { base.text == text_after(@stored, @changed, @new_text, id) }
+}
 
 type NewDepths = SpecMap<FileId, Size>
 
@@ -143,10 +151,10 @@ pub fn plan_change(
   claim stored.can_link(result.placements, result.depths)
 
   var planner = Planner { stored, listed, aim, changed, new_text }
-  var plan = Plan { placements: [], listings: [] }
+  var plan = Plan { placements: [], listings: [] }, long_bases = LongBases()
 
   // Its dependents are about to leave, so no chain ends at the changed file.
-  planner.place(edit plan, changed, new_text, 0)
+  planner.place(edit plan, edit long_bases, changed, new_text, 0)
 
   dependents = moving_order(stored, changed)
   prove dependents.all_distinct(id => id) and not dependents.has(changed)
@@ -159,10 +167,11 @@ pub fn plan_change(
       planner.new_bases.get(placement.id) == some(placement.base())
     }
 
+    invariant planner.agrees_with(long_bases)
     invariant every listing in plan.listings { listing.id < stored.files.size }
     invariant every i in done..dependents.size { not planner.new_bases.has(dependents[i]) }
 
-    planner.place(edit plan, id, stored.read_all(id), stored.chains.height(id))
+    planner.place(edit plan, edit long_bases, id, stored.read_all(id), stored.chains.height(id))
   }
 
   prove if not dependents.is_empty() { stored.chains.base(dependents[0]) == changed }
@@ -201,15 +210,25 @@ fn moving_order(stored: Volume, changed: FileId) -> List<FileId> {
 }
 
 // `height` is the length of the longest chain that will end at this file.
-fn Planner.place(edit self, edit plan: Plan, id: FileId, text: [u8], height: Size) {
+fn Planner.place(
+  edit self,
+  edit plan: Plan,
+  edit long_bases: LongBases,
+  id: FileId,
+  text: [u8],
+  height: Size,
+) {
+  proved require @agrees_with(long_bases)
   proved require text == text_after(@stored, @changed, @new_text, id)
   proved require is_moving(@stored.chains, @changed, id) and not @new_bases.has(id)
   proved require height == kept_height(@stored.chains, @changed, id)
+  claim @agrees_with(long_bases)
 
   max_depth = @stored.chains.max_depth
   samples = fingerprints.sample(text)
   sketch = Sketch.of(samples.map(found => found.fingerprint))
-  Choice { placement, depth, ranges } = @choose(id, text, samples, sketch, max_depth - height)
+  Choice { placement, depth, ranges } =
+    @choose(edit long_bases, id, text, samples, sketch, max_depth - height)
 
   // Borrowed text is already listed further up the chain, so a thousand copies of a chapter don't
   // crowd its fingerprints.
@@ -230,6 +249,7 @@ fn for_dead_end(fingerprint: Fingerprint) -> Fingerprint { ~fingerprint }
 // Returns the form that costs the fewest blocks, and of those the one with the shortest chain.
 fn Planner.choose(
   self,
+  edit long_bases: LongBases,
   id: FileId,
   text: [u8],
   samples: [Sample],
@@ -237,7 +257,9 @@ fn Planner.choose(
   deepest: Size,
 ) -> Choice {
   proved require text == text_after(@stored, @changed, @new_text, id)
+  proved require @agrees_with(long_bases)
   claim never panics except ["deep recursion"]
+  claim @agrees_with(long_bases)
   claim result.depth <= deepest
     and is_below(@stored.chains, @changed, @new_depths, result.placement.base(), result.depth)
   claim result.placement.id == id and result.placement.size == text.size
@@ -248,15 +270,16 @@ fn Planner.choose(
   var best: Choice? = none, fewest_blocks = blocks_for(text.size, block_size)
   similar = @similar_files(sketch)
   for candidate in @shortlist(similar, deepest) {
+    invariant @agrees_with(long_bases) and fewest_blocks <= blocks_for(text.size, block_size)
+    invariant if best is some(choice) {
+      choice.placement.is_worthwhile(block_size)
+        and is_true(choice.placement, @stored, @changed, @new_text)
+    }
+
     // Even an exact copy needs a block for its table.
     if fewest_blocks <= 1 { break }
 
-    ranges = if candidate.id == @changed {
-      matching.borrowed_ranges(text, @new_text)
-    } else {
-      matching.borrowed_ranges(text, @stored.read_all(candidate.id))
-    }
-
+    ranges = @compare(edit long_bases, text, candidate.id)
     placement = Placement.borrowing(id, text, candidate.id, ranges)
     blocks = blocks_for(placement.bytes.size, block_size)
 
@@ -276,6 +299,26 @@ fn Planner.choose(
   }
 
   best else Choice { placement: Placement.whole(id, text), depth: 0, ranges: [] }
+}
+
+// The ranges that a text can borrow from a file, once the change has been made.
+fn Planner.compare(self, edit long_bases: LongBases, text: [u8], id: FileId) -> List<Borrowed> {
+  spec base_text = text_after(@stored, @changed, @new_text, id)
+
+  proved require id < @stored.files.size and @agrees_with(long_bases)
+  claim never panics except ["deep recursion"]
+  claim @agrees_with(long_bases)
+  claim every range in result { matching.is_true_copy(range, text, base_text) }
+  claim every i in 1..result.size { result[i - 1].end() <= result[i].at }
+  claim if base_text.is_empty() { result.is_empty() }
+
+  base = long_bases.swap_remove(id) else {
+    Base.of(if id == @changed { copy @new_text } else { @stored.read_all(id) })
+  }
+
+  ranges = matching.borrowed_ranges(text, base)
+  if base.text.size > 2 * text.size { long_bases[id] = base }
+  ranges
 }
 
 // Counts the dead ends that have most of a text, and most of the part that it can't borrow. That

@@ -3,7 +3,12 @@ import ./demo/prose
 import ./matching
 
 fn borrowing(id: FileId, text: [u8], base: FileId, base_text: [u8]) -> Placement {
-  Placement.borrowing(id, text, base, matching.borrowed_ranges(text, base_text))
+  Placement.borrowing(
+    id,
+    text,
+    base,
+    matching.borrowed_ranges(text, matching.Base.of(copy base_text)),
+  )
 }
 
 test "every range reads back through a chain" {
