@@ -9,13 +9,22 @@ pub type FileId = Size
 // A read recurses once for each link, so this keeps it well within any stack.
 pub type MaxDepth = Int where 0 <= it <= 255
 
-type Node { base: FileId? = none, height: Size = 0, dependents: Set<FileId> = Set() }
+type Node {
+  base: FileId? = none,
+  height: Size = 0,
+  dependents: Set<FileId> = Set(),
+  // The dependents again, by height, so that finding the tallest doesn't take a visit to each.
+  levels: List<Set<FileId>> = [],
+}
 
 pub type Chains { pub readonly max_depth: MaxDepth, nodes: List<Node> }
   claim every id, node in @nodes {
     node.height <= @max_depth
       and if node.base is some(base) {
-        base < @nodes.size and node.height < @nodes[base].height and @nodes[base].dependents.has(id)
+        base < @nodes.size
+          and node.height < @nodes[base].height
+          and @nodes[base].dependents.has(id)
+          and @nodes[base].is_at_level(node.height, id)
       }
   }
   claim every id, node in @nodes {
@@ -115,6 +124,7 @@ pub fn Chains.link(
   // If the base borrows from this file, that has raised this file too.
   if @nodes[base].height <= @nodes[id].height { panic("a chain would be a loop") }
   @nodes[base].dependents.add(id)
+  @nodes[base].join_level(@nodes[id].height, id)
   @nodes[id].base = base
 }
 
@@ -136,7 +146,7 @@ fn Chains.raise(edit self, id: FileId, height: Size, depths: ProofOnly<Depths>) 
   if @nodes[id].height >= height { return }
   if height > @max_depth { panic("a chain would be too long") }
   if @nodes[id].base is some(base) { @raise(base, height + 1, depths) }
-  @nodes[id].height = max(@nodes[id].height, height)
+  @set_height(id, max(@nodes[id].height, height))
 }
 
 // Parts a file from its base, if it has one. The files that borrow from it still do.
@@ -146,6 +156,7 @@ pub fn Chains.unlink(edit self, id: FileId) {
 
   var at = @nodes[id].base.take() else return
   @nodes[at].dependents.swap_remove(id)
+  @nodes[at].leave_level(@nodes[id].height, id)
 
   // Each file up the chain sinks, unless another dependent holds it up.
   while @lower(at) {
@@ -165,21 +176,51 @@ fn Chains.lower(edit self, id: FileId) -> Bool {
   claim same_bases_except(none, old self, self) and none_rose(old self, self)
   claim if (old self).leaves_are_flat(id) { @leaves_are_flat(none) }
 
-  var height = 0
-  dependents = @nodes[id].dependents
-  for at in 0..dependents.size {
-    invariant every done in 0..at {
-      dependents.key_at(done) < @nodes.size and @nodes[dependents.key_at(done)].height < height
-    }
+  var height = if @nodes[id].dependents.is_empty() { 0 } else { @nodes[id].height }
+  while height > 0 and not @nodes[id].has_level(height - 1) {
+    invariant 0 <= height <= @nodes[id].height
+    invariant every other in @nodes[id].dependents { @nodes[other].height < height }
+    decreases height
 
-    height = max(height, @nodes[dependents.key_at(at)].height + 1)
-    if height >= @nodes[id].height { return false }
+    height -= 1
   }
 
   if height == @nodes[id].height { return false }
-  @nodes[id].height = height
+  @set_height(id, height)
   true
 }
+
+fn Chains.set_height(edit self, id: FileId, height: Size) {
+  proved require id < @size() and height <= @max_depth
+  proved require if @nodes[id].base is some(base) { height < @nodes[base].height }
+  proved require every other in @nodes[id].dependents { @nodes[other].height < height }
+  claim never panics
+  claim same_bases_except(none, old self, self) and same_dependents(old self, self)
+  claim every other, node in @nodes {
+    node.height == if other == id { height } else { (old @nodes)[other].height }
+  }
+
+  before = replace(edit @nodes[id].height, height)
+  if @nodes[id].base is some(base) {
+    @nodes[base].leave_level(before, id)
+    @nodes[base].join_level(height, id)
+  }
+}
+
+fn Node.has_level(self, height: Size) -> Bool {
+  height < @levels.size and not @levels[height].is_empty()
+}
+
+spec fn Node.is_at_level(self, height: Size, id: FileId) -> Bool {
+  height < @levels.size and @levels[height].has(id)
+}
+
+inline fn Node.join_level(edit self, height: MaxDepth, id: FileId) {
+  @levels.grow_to(height + 1, Set())
+  @levels[height].add(id)
+}
+
+inline fn Node.leave_level(edit self, height: Size, id: FileId) { @levels[height].swap_remove(id) }
 
 // The file that's this many links up the chain, if the chain is that long.
 pub spec fn Chains.ancestor(self, id: FileId, links: Int) -> FileId? {
