@@ -13,6 +13,9 @@ import ./fingerprints { Fingerprint, Sample, Sketch }
 import ./matching { Base, Borrowed }
 import ./volume { Placement, Volume }
 
+// Comparing a text with a base reads that through its whole chain, so only this many are tried.
+const most_compared = 4
+
 // What the catalog should have for a file once it's placed.
 pub data Listing { id: FileId, held: List<Fingerprint>, sketch: Sketch }
 
@@ -374,6 +377,7 @@ fn Planner.shortlist(self, similar: [Candidate], deepest: Size) -> List<Candidat
   proved require every candidate in similar { @is_assessed(candidate) }
   claim never panics
   claim every candidate in result { @is_assessed(candidate) and candidate.depth < deepest }
+  claim result.size <= most_compared
 
   var chosen = List<Candidate>()
   for candidate in similar {
