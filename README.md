@@ -53,9 +53,9 @@ a file that nothing borrows from always works.
 ## How it works
 1. A saved file's text is sampled by a rolling hash (fingerprints.stet), and the samples are looked
    up in a catalog of stored files (catalog.stet).
-2. The likeliest base at each depth is compared with it byte by byte (matching.stet). The form with
-   the fewest blocks wins, and then the shorter chain (planning.stet). A much copied text is kept
-   short of `max_depth`, so that its next copies can borrow from it.
+2. Up to four likely bases, at different depths, are compared with it byte by byte (matching.stet).
+   The form with the fewest blocks wins, and then the shorter chain (planning.stet). But a much
+   copied text is kept short of `max_depth`, so that its next copies can borrow from it.
 3. Differences are stored as a table of borrowed ranges, followed by the new bytes
    (differences.stet). A read finds its place in each table by binary search (volume.stet).
 4. When a base changes or goes, each file that borrowed from it is planned again in the same way.
@@ -106,7 +106,7 @@ A file system that stored every file whole would meet all of the claims. So thes
 - That `info` and `read_cost` report the real base, links and blocks, that a short read touches few
   blocks (tests/reading.tests), and that `names()` is sorted.
 - Speed, and the space that's saved on hundreds of megabytes (test/at_scale.stet), and how the time
-  grows with the disk (test/growth.stet).
+  grows with the disk (test/growth.stet) and with the depth (test/deep_chain.stet).
 
 tests/model.tests also checks the proved rules against a map of plain files, on disks that are small
 enough to fill. Its generated steps have three writers with drafts open at once, texts of up to about

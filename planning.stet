@@ -372,7 +372,8 @@ fn Planner.similar_files(self, sketch: Sketch) -> List<Candidate> {
 }
 
 // The bases that are worth comparing in full, shallowest first: the most similar at each depth
-// under `deepest`, if it's more similar than all the shallower ones.
+// under `deepest`, if it's more similar than all the shallower ones. If that's too many, it keeps
+// an even spread of them, from the shallowest to the most similar.
 fn Planner.shortlist(self, similar: [Candidate], deepest: Size) -> List<Candidate> {
   proved require every candidate in similar { @is_assessed(candidate) }
   claim never panics
@@ -387,7 +388,8 @@ fn Planner.shortlist(self, similar: [Candidate], deepest: Size) -> List<Candidat
     if candidate.depth < deepest and is_better { chosen.push(candidate) }
   }
 
-  chosen
+  if chosen.size <= most_compared { return chosen }
+  List.filled_by(most_compared, i => chosen[i * (chosen.size - 1) / (most_compared - 1)])
 }
 
 // Walks a file's chain as the plan has it so far. Returns none if that passes through a file that's
