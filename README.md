@@ -79,7 +79,8 @@ their lemmas are in proofs/.
   link that would make one. A read follows at most `max_depth` links.
 - **No block is lost or given to two files.** `used_blocks()` is the total of the files' blocks, is
   never over `block_count`, and is 0 when no file is left.
-- A `close`, `write` or `delete` that fails leaves the file system exactly as it was.
+- A `close`, `write` or `delete` that fails leaves the file system exactly as it was. Saving never
+  fails with `:missing`, and deleting only does if there's no such file.
 - If nothing borrows from a file, deleting it succeeds, and so does saving it if it would fit whole.
 - `open`, `close`, `write`, `delete` and the reads always end, and neither they nor `info` panic,
   with the exceptions below.

@@ -115,7 +115,9 @@ pub fn FileSystem.open(self, name: Str) -> Draft fails Problem {
 pub fn FileSystem.close(edit self, draft: Draft) fails Problem {
   claim never panics except [Volume.blocks_needed, "deep recursion"]
   claim terminates
-  claim if fails or not draft.needs_saving { identical(self, old self) }
+  claim never fails :missing(_)
+  claim if fails { identical(self, old self) }
+  claim if not draft.needs_saving { succeeds and identical(self, old self) }
   claim if succeeds and draft.needs_saving { @saved(draft.name) == draft.contents }
   claim @keeps_others(old self, draft.name)
   claim if not (old self).is_a_base(draft.name)
@@ -131,6 +133,7 @@ pub fn FileSystem.close(edit self, draft: Draft) fails Problem {
 pub fn FileSystem.write(edit self, name: Str, contents: [u8]) fails Problem {
   claim never panics except [Volume.blocks_needed, "deep recursion"]
   claim terminates
+  claim never fails :missing(_)
   claim if fails { identical(self, old self) }
   claim if succeeds { @saved(name) == contents }
   claim if not (old self).is_a_base(name) and (old self).has_room(name, contents.size) { succeeds }
@@ -155,8 +158,8 @@ pub fn FileSystem.delete(edit self, name: Str) fails Problem {
   claim if succeeds { @saved(name) is none }
   claim if not (old self).has(name) {
     fails :missing(_)
-  } else if not (old self).is_a_base(name) {
-    succeeds
+  } else {
+    succeeds or ((old self).is_a_base(name) and fails :disk_full(_))
   }
 
   claim @keeps_others(old self, name)
@@ -226,7 +229,7 @@ pub fn FileSystem.read_range(self, name: Str, at: Size, size: Size) -> List<u8> 
 pub fn FileSystem.read_cost(self, name: Str, at: Size, size: Size) -> ReadCost fails Problem {
   claim never panics except ["deep recursion"]
   claim terminates
-  claim if succeeds { result.links <= @max_depth() }
+  claim if @has(name) { succeeds and result.links <= @max_depth() } else { fails :missing(_) }
 
   id = @id_of(name)
   end = @volume.files[id].size
