@@ -218,7 +218,6 @@ fn Layout.set(self, edit bytes: [u8], row: Size, column: Column, number: Size) {
   claim never panics
   claim @cell(bytes, row, column) == number and @agree_before(old bytes, bytes, row, column)
 
-  proof offsets_rise(self, row, column, @piece_count, :end)
   at = @position(row, column)
   bytes[at..at + @width].copy_from(u64(number).le_bytes()[..@width])
 }

@@ -382,8 +382,6 @@ fn Planner.shortlist(self, similar: [Candidate], deepest: Size) -> List<Candidat
 
   var chosen = List<Candidate>()
   for candidate in similar {
-    invariant every kept in chosen { @is_assessed(kept) and kept.depth < deepest }
-
     is_better = chosen.last() is not some(last) or candidate.shared > last.shared
     if candidate.depth < deepest and is_better { chosen.push(candidate) }
   }

@@ -266,9 +266,6 @@ pub fn Volume.place_all(
   // The old blocks and links all go first, since the new ones may only fit without them.
   for done, placement in placements {
     invariant every i in 0..done { @is_blank(placements[i].id) }
-    invariant @files.size == old @files.size
-    invariant every id in 0..@files.size { includes(placements, id) or @keeps(old self, id) }
-    invariant chains.none_rose(old @chains, @chains)
     invariant every i in done..placements.size { @keeps(old self, placements[i].id) }
     invariant @disk.used == old @disk.used - blocks_freed(placements[..done], old @files)
 
@@ -280,7 +277,8 @@ pub fn Volume.place_all(
   for done, placement in placements {
     invariant every i in done..placements.size { @is_blank(placements[i].id) }
     invariant every i in 0..done { @has_placed(placements[i]) }
-    invariant @files.size == old @files.size
+
+    // No other file is touched.
     invariant every id in 0..@files.size { includes(placements, id) or @keeps(old self, id) }
     invariant @chains.fits(depths)
     invariant @disk.used + blocks_taken(placements[done..], @disk.block_size) == needed

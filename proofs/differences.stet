@@ -17,18 +17,6 @@ spec fn Layout.agree_before(self, before: [u8], after: [u8], row: Int, column: C
     }
 }
 
-proof fn offsets_rise(
-  layout: Layout,
-  row: Int,
-  column: Column,
-  later_row: Int,
-  later_column: Column,
-) {
-  require 0 <= row and is_earlier(row, column, later_row, later_column)
-  claim 0 <= layout.offset(row, column)
-  claim layout.offset(row, column) + layout.width <= layout.offset(later_row, later_column)
-}
-
 proof fn earlier_cells_stay(layout: Layout, before: [u8], after: [u8], row: Int, column: Column) {
   spec end = layout.offset(row, column)
 
