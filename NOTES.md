@@ -6,7 +6,19 @@
   `disk_full`, and nothing changes. Deleting a file that nothing borrows from always works. The
   other choice is to keep the deleted text on the disk, with no name, until there's room.
 - **What should happen when two writers have the same file open?** For now each has a private
-  draft, and the last changed draft to close wins.
+  draft, and the last changed draft to close wins, so the other writer's work is lost without a
+  warning. That also happens if an old draft is closed a second time, or if its only edit changed
+  nothing, such as appending no bytes. The other choice is to refuse a draft whose file has been
+  saved since it was opened.
+- **Should saving a file's same text again always fit?** For now it and its dependents choose their
+  bases afresh, which can take more blocks, so a full disk can refuse it. The other choice is to do
+  nothing when the text is the same, at the cost of a read on each save.
+- **Does saving many excerpts of a very large file have to be quick?** For now each save reads all of
+  its base, so 1,000 chapters of a 32 MB book take about 20 s in all. The other choice is to keep
+  the index of a large base in memory between saves.
+- **Does very repetitive text matter?** The matching is meant for prose. A table with only a few
+  different rows can take about a sixth of its size after 20 small edits, where one block would do.
+  The other choice is a slower search, with longer anchors.
 
 ## Rules that must always hold
 1. I read back exactly what I last saved, whichever range I ask for.
@@ -25,7 +37,8 @@
 - The table of borrowed ranges counts toward a file's blocks, so a file of one block is always whole.
   Names, block lists and the catalog are kept outside the blocks, and don't count.
 - A file only chooses a base when it's saved, or when its own base is saved or deleted.
-- The search is by samples, so it can miss a base, which only costs space.
+- The search is by samples, so it can miss a base or choose a worse one, which only costs space. About
+  one in 50 excerpts of 4 kB misses its book.
 - Nothing can borrow from a file at `max_depth`. So when such files keep storing the same text, the
   next one goes higher up the chain, or whole, and later copies borrow from it. That takes more
   blocks at first, and is skipped if they don't fit.

@@ -38,7 +38,7 @@ demo/main.stet is a longer example. Build it with `stet build demo/main.stet -o 
 |-|-|
 | `FileSystem.new(options)` | Makes an empty disk. The options are `block_size` (4096), `block_count` (no limit) and `max_depth` (3, and at most 255). |
 | `create(name)`, `open(name)` | Return a private draft, empty or with the file's contents. Edit it with `append`, `write_at`, `splice` and `truncate`. |
-| `close(draft)` | Saves the draft. One that's never closed is discarded. |
+| `close(draft)` | Saves the draft, each time that it's called. One that's never closed is discarded. |
 | `write(name, bytes)` | Creates or replaces a file in one call. |
 | `read(name)`, `read_range(name, at, size)` | Return a file's bytes. A range stops at the end of the file. |
 | `delete(name)` | Removes a file. |
@@ -62,9 +62,10 @@ a file that nothing borrows from always works.
    The whole plan is then applied, or refused if it doesn't fit.
 
 A save takes time in proportion to the sizes of the file, of the files that borrowed from it, and of
-the bases that they're compared with. So saving a short excerpt reads all of its book. On one core, test/at_scale.stet saves 10,000
-versions of 200 chapters (320 MB) in about half a second, in a seventh of the blocks, and reads 200
-bytes from one of them in about a microsecond.
+the bases that they're compared with. So saving a short excerpt reads all of its book. On one core,
+test/at_scale.stet saves 10,000 versions of 200 chapters (320 MB) in about a second, in a seventh of
+the blocks, and reads 200 bytes from one of them in about a microsecond. Long chains are much slower:
+at depth 245, reading or saving a 200 kB text that's edited at every link takes about 0.1 s.
 
 ## What's proved
 These hold for any options, and after any sequence of calls. The claims start in nearcopy.stet, and
@@ -99,11 +100,13 @@ their lemmas are in proofs/.
 A file system that stored every file whole would meet all of the claims. So these are left to tests:
 - That near copies are found, and that a good base is chosen (tests/borrowing.tests). That includes
   the samples, and the order of the catalog's lists.
-- That copies of any file soon become cheap, wherever it is in a chain (tests/space.tests).
+- That copies of any file soon become cheap, wherever it is in a chain, and that a book's excerpts
+  stay cheap when only a copy of it is left (tests/space.tests).
 - That the largest and then the tallest dependents move first, and can be found as bases afterward
   (tests/moving.tests).
-- That a change to a base, or a save that only fits as differences, is accepted when there's room,
-  and the numbers in a `disk_full`.
+- That a change to a base, or a save that only fits as differences, is usually accepted when there's
+  room, and the numbers in a `disk_full`. The planner places one file at a time, so it can miss an
+  arrangement that would fit.
 - That `info` and `read_cost` report the real base, links and blocks, that a short read touches few
   blocks (tests/reading.tests), and that `names()` is sorted.
 - Speed, and the space that's saved on hundreds of megabytes (test/at_scale.stet), and how the time
