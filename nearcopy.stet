@@ -118,6 +118,7 @@ pub fn FileSystem.close(edit self, draft: Draft) fails Problem {
   claim never fails :missing(_)
   claim if fails { identical(self, old self) }
   claim if not draft.needs_saving { succeeds and identical(self, old self) }
+  claim if (old self).saved(draft.name) == draft.contents { succeeds and identical(self, old self) }
   claim if succeeds and draft.needs_saving { @saved(draft.name) == draft.contents }
   claim @keeps_others(old self, draft.name)
   claim if not (old self).is_a_base(draft.name)
@@ -136,6 +137,7 @@ pub fn FileSystem.write(edit self, name: Str, contents: [u8]) fails Problem {
   claim never fails :missing(_)
   claim if fails { identical(self, old self) }
   claim if succeeds { @saved(name) == contents }
+  claim if (old self).saved(name) == contents { succeeds and identical(self, old self) }
   claim if not (old self).is_a_base(name) and (old self).has_room(name, contents.size) { succeeds }
   claim @keeps_others(old self, name)
 

@@ -13,9 +13,10 @@ type Files = Map<Text, List<u8>>
 type Writer = ann | bo | cy
 type Edit = append | write_at | splice | truncate
 
-// Each of the first five writes its first file, with text that's made from the others.
+// Each of the first six writes its first file, with text that's made from the files that it names.
 type Step =
   | fresh(Name)
+  | save_again(Name)
   | revise(Name, Name)
   | extend(Name, Name)
   | excerpt(Name, Name)
@@ -64,6 +65,7 @@ fn World.apply(edit self, step: Step) {
   size = @rng.below(300 * @scale)
   match step {
     :fresh(to) => @write(to, prose.chapter(edit @rng, size))
+    :save_again(to) => @write(to, copy (@model.get("{to}") else return))
     :revise(to, from) =>
       @write(to, prose.revised(edit @rng, copy @text_of(from), size % (4 * @scale)))
     :extend(to, from) => @write(to, @text_of(from) + prose.chapter(edit @rng, size))
@@ -140,7 +142,9 @@ fn World.attempt(
   call: fn(edit FileSystem) fails nearcopy.Problem,
 ) {
   before = @infos()
+  is_same_text = text is some(contents) and @model.get(name) == contents
   call(edit @fs) catch e {
+    expect not is_same_text
     match e {
       :missing(_) => expect text is none and not @model.has(name)
       :disk_full(shortage) => {
@@ -158,6 +162,7 @@ fn World.attempt(
     return
   }
 
+  if is_same_text { expect @infos() == before }
   if text is some(contents) {
     @model[name] = contents
   } else {
@@ -241,7 +246,7 @@ fn random_step(edit rng: Rng) -> Step {
   a = rng.below(name_count)
   b = rng.below(name_count)
   writer = Writer.all[rng.below(Writer.all.size)]
-  match rng.below(20) {
+  match rng.below(21) {
     0 => :fresh(a)
     1..=3 => :revise(a, b)
     4..=7 => :extend(a, b)
@@ -251,6 +256,7 @@ fn random_step(edit rng: Rng) -> Step {
     12 => :create(writer, a)
     13 | 14 => :open(writer, a)
     15..=17 => :change(writer, Edit.all[rng.below(Edit.all.size)], a)
+    18 => :save_again(a)
     else => :close(writer)
   }
 }
