@@ -10,9 +10,6 @@
   warning. That also happens if an old draft is closed a second time, or if its only edit changed
   nothing, such as appending no bytes. The other choice is to refuse a draft whose file has been
   saved since it was opened.
-- **Should saving a file's same text again always fit?** For now it and its dependents choose their
-  bases afresh, which can take more blocks, so a full disk can refuse it. The other choice is to do
-  nothing when the text is the same, at the cost of a read on each save.
 - **Does saving many excerpts of a very large file have to be quick?** For now each save reads all of
   its base, so 1,000 chapters of a 32 MB book take about 20 s in all. The other choice is to keep
   the index of a large base in memory between saves.
@@ -27,6 +24,7 @@
 4. Chains of borrowing never form a loop, and are never longer than the depth that I chose.
 5. A save or a delete that's refused changes nothing.
 6. No block is lost or given to two files: when I delete everything, the whole disk is free.
+7. Saving the text that a file already has always succeeds, and changes nothing.
 
 ## Other rules
 - A name is any text, compared byte for byte. There are no folders.
@@ -36,7 +34,7 @@
 - A file has at most one base. A whole file has depth 0, so a `max_depth` of 0 turns borrowing off.
 - The table of borrowed ranges counts toward a file's blocks, so a file of one block is always whole.
   Names, block lists and the catalog are kept outside the blocks, and don't count.
-- A file only chooses a base when it's saved, or when its own base is saved or deleted.
+- A file only chooses a base when it gets new text, or when its own base does or is deleted.
 - The search is by samples, so it can miss a base or choose a worse one, which only costs space. About
   one in 50 excerpts of 4 kB misses its book.
 - Nothing can borrow from a file at `max_depth`. So when such files keep storing the same text, the

@@ -39,7 +39,7 @@ demo/main.stet is a longer example. Build it with `stet build demo/main.stet -o 
 | `FileSystem.new(options)` | Makes an empty disk. The options are `block_size` (4096), `block_count` (no limit) and `max_depth` (3, and at most 255). |
 | `create(name)`, `open(name)` | Return a private draft, empty or with the file's contents. Edit it with `append`, `write_at`, `splice` and `truncate`. |
 | `close(draft)` | Saves the draft, each time that it's called. One that's never closed is discarded. |
-| `write(name, bytes)` | Creates or replaces a file in one call. |
+| `write(name, bytes)` | Creates or replaces a file in one call. If the file already has that text, nothing changes. |
 | `read(name)`, `read_range(name, at, size)` | Return a file's bytes. A range stops at the end of the file. |
 | `delete(name)` | Removes a file. |
 | `info(name)` | Returns a file's size, blocks, base and depth. |
@@ -75,6 +75,7 @@ their lemmas are in proofs/.
   `write` and `close` through the matched ranges, the table and the blocks, and back along the chain.
 - **Saving or deleting one file never changes another's contents,** even when that one has to move to
   a new base. Nor does it add or remove any other name.
+- **Saving the text that a file already has succeeds,** and leaves the file system exactly as it was.
 - **A file that's stored as differences takes at least one block fewer** than it would whole.
 - **No chain of borrowing is a loop or is longer than `max_depth`,** and the planner never proposes a
   link that would make one. A read follows at most `max_depth` links.

@@ -2,6 +2,7 @@
 
 pub module
 
+import xxh
 import ./catalog { Catalog }
 import ./chains { FileId }
 import ./disk
@@ -44,6 +45,8 @@ pub type FileSystem {
   catalog: Catalog,
   ids: Map<Text, FileId>,
   name_of: Map<FileId, Text>,
+  // These let a save see that its text is new without reading the old text through its chain.
+  checksums: Map<Text, u64> = Map(),
   // Empty files with no name. There's always one, so that a new file is just an edit of it.
   spare: List<FileId>,
 }
@@ -54,6 +57,7 @@ pub type FileSystem {
   claim every id in 0..@volume.files.size { @name_of.has(id) != @spare.has(id) }
   claim not @spare.is_empty() and @spare.all_distinct(id => id)
   claim every id in @spare { id < @volume.files.size and @volume.text(id).is_empty() }
+  claim every name, id in @ids { @checksums.get(name) == xxh.xxh64_spec(@volume.text(id), 0) }
   claim every method {
     @block_size() == (old self).block_size()
       and @max_depth() == (old self).max_depth()
@@ -130,7 +134,7 @@ pub fn FileSystem.close(edit self, draft: Draft) fails Problem {
 }
 
 // Creates a file, or replaces all of its contents. Any files that borrowed from it choose new
-// bases.
+// bases. If it already has this text, nothing changes.
 pub fn FileSystem.write(edit self, name: Str, contents: [u8]) fails Problem {
   claim never panics except [Volume.blocks_needed, "deep recursion"]
   claim terminates
@@ -141,14 +145,24 @@ pub fn FileSystem.write(edit self, name: Str, contents: [u8]) fails Problem {
   claim if not (old self).is_a_base(name) and (old self).has_room(name, contents.size) { succeeds }
   claim @keeps_others(old self, name)
 
-  if @ids.get(name) is some(id) { return change(edit @volume, edit @catalog, id, contents) }
+  checksum = xxh.xxh64(contents)
+  if @ids.get(name) is some(id) {
+    if @checksums.get(name) == checksum and @volume.read_all(id) == contents { return }
+    change(edit @volume, edit @catalog, id, contents)
+    @checksums[name] = checksum
+    return
+  }
 
   id = @spare.last() else panic("there's always a spare file")
   change(edit @volume, edit @catalog, id, contents)
+  @checksums[name] = checksum
   @ids[name] = id
   @name_of[id] = name
   @spare.pop()
   if @spare.is_empty() { @spare.push(@volume.add_empty_file()) }
+  prove every other in 0..(old self).volume.files.size {
+    @volume.text(other) == if other == id { contents } else { (old self).volume.text(other) }
+  }
 }
 
 // Removes a file. Any files that borrowed from it choose new bases. They may then need more blocks
@@ -169,6 +183,7 @@ pub fn FileSystem.delete(edit self, name: Str) fails Problem {
   id = @id_of(name)
   change(edit @volume, edit @catalog, id, [])
   @ids.swap_remove(name)
+  @checksums.swap_remove(name)
   @name_of.swap_remove(id)
   @spare.push(id)
 }

@@ -12,7 +12,14 @@ const most_slowdown = 90
 data TooSlow { cases: List<Text> }
 
 type Shape = anthology | copies | versions | letters
-type Change = edit_first | delete_first | save_all | delete_oldest_first | delete_newest_first
+
+type Change =
+  | edit_first
+  | delete_first
+  | edit_all
+  | save_all_again
+  | delete_oldest_first
+  | delete_newest_first
 
 // Each disk's files are numbered in the order that they were written.
 fn anthology(count: Size) -> FileSystem {
@@ -69,7 +76,8 @@ fn Change.apply(self, edit fs: FileSystem, count: Size) {
   match self {
     :edit_first => fs.write("0", concat(["A new title\n", fs.read("0")]))
     :delete_first => fs.delete("0")
-    :save_all => for n in 0..count { fs.write("{n}", fs.read("{n}")) }
+    :edit_all => for n in 0..count { fs.write("{n}", concat([fs.read("{n}"), "!"])) }
+    :save_all_again => for n in 0..count { fs.write("{n}", fs.read("{n}")) }
     :delete_oldest_first => for n in 0..count { fs.delete("{n}") }
     // The last two stay, so that a base keeps its tallest dependent while the others go.
     :delete_newest_first => for n in reverse 0..count - 2 { fs.delete("{n}") }
@@ -96,7 +104,7 @@ fn main() {
     large = shape.disk(scale)
     for change in Change.all {
       // Each save of an excerpt is compared with all of its book, as README.md says.
-      if shape is :anthology and change is :save_all { continue }
+      if shape is :anthology and change is :edit_all { continue }
 
       // Anything quicker is too short to time.
       short = max(change.best_time(small), 1ms)

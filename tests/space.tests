@@ -10,7 +10,7 @@ type Depth = Int where 1 <= it <= 4
 type Pages = Int where 1 <= it <= 8
 
 // `sequel` writes a file that starts with the last few pages of the latest one.
-type Step = sequel(Name, Pages, Pages) | save_again(Name) | delete(Name)
+type Step = sequel(Name, Pages, Pages) | save_again(Name) | touch_up(Name) | delete(Name)
 type History = List<Step> where it.size <= 12
 
 const page_size = 1000
@@ -26,6 +26,9 @@ fn disk_after(history: History, max_depth: Depth, edit rng: Rng) -> FileSystem {
         fs.write("{name}", latest)
       }
       :save_again(name) => if fs.has("{name}") { fs.write("{name}", fs.read("{name}")) }
+      :touch_up(name) => if fs.has("{name}") {
+        fs.write("{name}", concat([fs.read("{name}"), "!"]))
+      }
       :delete(name) => if fs.has("{name}") { fs.delete("{name}") }
     }
   }
