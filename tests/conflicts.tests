@@ -1,6 +1,6 @@
 // Several writers with drafts of one file.
 
-import nearcopy { FileSystem }
+import nearcopy { Draft, FileSystem }
 
 test "a late writer doesn't wipe out an earlier one's work" {
   var fs = FileSystem.new()
@@ -22,4 +22,93 @@ test "closing a draft again doesn't bring back its old text" {
   fs.write("ch", "new")
   fs.close(a)
   expect fs.read("ch") == "new".bytes
+}
+
+// There are few names and texts, so that writers often meet, agree, or change a text back.
+type Name = ch | notes
+type Word = empty | one | two
+type Writer = ann | bo | cy
+
+type Step =
+  | write(Name, Word)
+  | delete(Name)
+  | create(Writer, Name)
+  | open(Writer, Name)
+  | retype(Writer, Word)
+  | close(Writer)
+
+fn Word.bytes(self) -> [u8] {
+  if self is :empty { [] } else { @name.bytes }
+}
+
+// A writer is behind once their file has been created or given different text since they saw it.
+type Desk { draft: Draft, is_edited: Bool, is_behind: Bool = false }
+type Circle { fs: FileSystem, desks: List<Desk> }
+
+fn Circle.new() -> Circle {
+  var fs = FileSystem.new()
+  fs.write("ch", "one")
+  desks = List.filled(Writer.all.size, Desk { draft: fs.open("ch"), is_edited: false })
+  Circle { fs, desks }
+}
+
+fn Circle.text(self, name: Str) -> List<u8>? {
+  if @fs.has(name) { @fs.read(name) } else { none }
+}
+
+// Call this just before a file is saved.
+fn Circle.announce(edit self, name: Str, text: [u8]) {
+  if @text(name) == text { return }
+  for edit desk in @desks {
+    if desk.draft.name == name { desk.is_behind = true }
+  }
+}
+
+fn Circle.apply(edit self, step: Step) {
+  match step {
+    :write(file, word) => {
+      @announce(file.name, word.bytes())
+      @fs.write(file.name, word.bytes())
+    }
+    :delete(file) => if @fs.has(file.name) { @fs.delete(file.name) }
+    :create(writer, file) => @desks[Int(writer)] = Desk {
+      draft: @fs.create(file.name),
+      is_edited: true,
+    }
+    :open(writer, file) => if @fs.has(file.name) {
+      @desks[Int(writer)] = Desk { draft: @fs.open(file.name), is_edited: false }
+    }
+    :retype(writer, word) => {
+      edit desk = @desks[Int(writer)]
+      desk.draft.truncate(0)
+      desk.draft.append(word.bytes())
+      desk.is_edited = true
+    }
+    :close(writer) => @close(Int(writer))
+  }
+}
+
+fn Circle.close(edit self, at: Int) {
+  Desk { draft, is_edited, is_behind } = copy @desks[at]
+  before = @text(draft.name)
+  is_late = is_behind and before is some(text) and text != draft.contents
+  if not is_edited or is_late {
+    @fs.close(@desks[at].draft) catch _ {}
+    expect @text(draft.name) == before
+    return
+  }
+
+  @announce(draft.name, draft.contents)
+  @fs.close(@desks[at].draft)
+  expect @text(draft.name) == draft.contents
+  @desks[at].is_edited = false
+  @desks[at].is_behind = false
+}
+
+test "a close saves every edit, unless that would replace work that its writer hasn't seen" (
+  steps: List<Step>,
+) {
+  var circle = Circle.new()
+  for step in steps { circle.apply(step) }
+  for writer in Writer.all { circle.apply(:close(writer)) }
 }
