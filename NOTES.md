@@ -5,11 +5,6 @@
   from the deleted one have to keep their text somewhere. For now the delete is refused with
   `disk_full`, and nothing changes. Deleting a file that nothing borrows from always works. The
   other choice is to keep the deleted text on the disk, with no name, until there's room.
-- **What should happen when two writers have the same file open?** For now each has a private
-  draft, and the last changed draft to close wins, so the other writer's work is lost without a
-  warning. That also happens if an old draft is closed a second time, or if its only edit changed
-  nothing, such as appending no bytes. The other choice is to refuse a draft whose file has been
-  saved since it was opened.
 - **Does saving many excerpts of a very large file have to be quick?** For now each save reads all of
   its base, so 1,000 chapters of a 32 MB book take about 20 s in all. The other choice is to keep
   the index of a large base in memory between saves.
@@ -22,14 +17,13 @@
 2. Editing or deleting one file never changes another's contents.
 3. A file is stored as differences only when that saves at least one whole block.
 4. Chains of borrowing never form a loop, and are never longer than the depth that I chose.
-5. A save or a delete that's refused changes nothing.
+5. A save or a delete that's refused changes nothing, on the disk or in the draft.
 6. No block is lost or given to two files: when I delete everything, the whole disk is free.
 7. Saving the text that a file already has always succeeds, and changes nothing.
+8. Closing a draft never replaces saved text that the draft hasn't seen.
 
 ## Other rules
 - A name is any text, compared byte for byte. There are no folders.
-- Closing a draft that was opened and never edited does nothing. Closing an edited one saves it, even
-  if its file has been deleted in the meantime.
 - A draft can't have holes, so a write that starts past its end is refused.
 - A file has at most one base. A whole file has depth 0, so a `max_depth` of 0 turns borrowing off.
 - The table of borrowed ranges counts toward a file's blocks, so a file of one block is always whole.

@@ -16,7 +16,7 @@ fn main() {
   var draft = fs.create("for-tuesday.txt")
   draft.append(chapter)
   draft.splice(0, 6, "The start")
-  fs.close(draft)
+  fs.close(edit draft)
 
   info = fs.info("for-tuesday.txt")
   Console.print("{info.size} bytes in {info.blocks} block, based on {info.base else "nothing"}")
@@ -38,7 +38,7 @@ demo/main.stet is a longer example. Build it with `stet build demo/main.stet -o 
 |-|-|
 | `FileSystem.new(options)` | Makes an empty disk. The options are `block_size` (4096), `block_count` (no limit) and `max_depth` (3, and at most 255). |
 | `create(name)`, `open(name)` | Return a private draft, empty or with the file's contents. Edit it with `append`, `write_at`, `splice` and `truncate`. |
-| `close(draft)` | Saves the draft, each time that it's called. One that's never closed is discarded. |
+| `close(edit draft)` | Saves the draft if it has edits, unless that would wipe out another writer's work. You can go on to edit it and close it again. One that's never closed is discarded. |
 | `write(name, bytes)` | Creates or replaces a file in one call. If the file already has that text, nothing changes. |
 | `read(name)`, `read_range(name, at, size)` | Return a file's bytes. A range stops at the end of the file. |
 | `delete(name)` | Removes a file. |
@@ -46,9 +46,25 @@ demo/main.stet is a longer example. Build it with `stet build demo/main.stet -o 
 | `read_cost(name, at, size)` | Returns the links that a read follows and the blocks that it touches. |
 | `has(name)`, `names()`, `used_blocks()` | Describe the disk. |
 
-A call fails with `:missing` or `:disk_full`, and a draft's edit with `PastEnd`. **A delete can fail
-with `:disk_full` too,** if the files that borrowed from it need more room than it frees. Deleting
-a file that nothing borrows from always works.
+A call fails with `:missing`, `:conflict` or `:disk_full`, and a draft's edit with `PastEnd`. **A
+delete can fail with `:disk_full` too,** if the files that borrowed from it need more room than it
+frees. Deleting a file that nothing borrows from always works.
+
+## When two writers have the same file
+A draft has *seen* its file as it was when the draft was opened or created, or last closed
+successfully with edits. A new draft counts as edited, and so does an edit that changed no byte.
+The first row that fits says what `close` does:
+
+| When | `close` |
+|-|-|
+| The draft has no edits since it saw its file | Does nothing, even if the file has changed or gone. |
+| No file has its name now | Saves it. |
+| The file already has exactly the draft's text | Succeeds, and the draft has now seen the file. |
+| The file has been created or given different text since the draft saw it, even if that was changed back | Fails with `:conflict(name)`, however full the disk is. |
+| Otherwise | Saves it. |
+
+A file's moving to another base is no change. A draft that's refused, for a conflict or for room,
+keeps its text and still counts as edited.
 
 ## How it works
 1. A saved file's text is sampled by a rolling hash (fingerprints.stet), and the samples are looked
@@ -75,19 +91,25 @@ their lemmas are in proofs/.
   `write` and `close` through the matched ranges, the table and the blocks, and back along the chain.
 - **Saving or deleting one file never changes another's contents,** even when that one has to move to
   a new base. Nor does it add or remove any other name.
+- **Closing a draft on the disk that it came from never replaces text that it hasn't seen.** If a
+  close replaces a file's text, the file has had that text ever since the draft saw it. Any other
+  close of an edited draft over a different text fails with `:conflict`. A draft's own saves, saves
+  of the same text and changes to other files never make a conflict.
 - **Saving the text that a file already has succeeds,** and leaves the file system exactly as it was.
 - **A file that's stored as differences takes at least one block fewer** than it would whole.
 - **No chain of borrowing is a loop or is longer than `max_depth`,** and the planner never proposes a
   link that would make one. A read follows at most `max_depth` links.
 - **No block is lost or given to two files.** `used_blocks()` is the total of the files' blocks, is
   never over `block_count`, and is 0 when no file is left.
-- A `close`, `write` or `delete` that fails leaves the file system exactly as it was. Saving never
-  fails with `:missing`, and deleting only does if there's no such file.
-- If nothing borrows from a file, deleting it succeeds, and so does saving it if it would fit whole.
+- A `close`, `write` or `delete` that fails leaves the file system and the draft exactly as they
+  were. Saving never fails with `:missing`, and deleting only does if there's no such file. Only
+  `close` fails with `:conflict`.
+- If nothing borrows from a file, deleting it succeeds, and so does saving it if it would fit whole
+  and has no conflict.
 - `open`, `close`, `write`, `delete` and the reads always end, and neither they nor `info` panic,
   with the exceptions below.
 - `append`, `write_at`, `splice` and `truncate` change just the bytes that they're asked to. A draft
-  that they've changed is saved when it's closed, and one that was only opened isn't.
+  that they've changed counts as edited, and closing one that has no edits does nothing.
 
 ### Where the proofs stop
 - They assume that memory doesn't run out, and that Stet's standard library does what it claims. A
@@ -96,6 +118,8 @@ their lemmas are in proofs/.
   does both at the largest depth, which is 255.
 - The sum of the blocks that a change needs is checked for overflow at run time, before anything is
   changed. No texts that fit in memory could overflow it.
+- A disk numbers the saves that change it, and would panic after 2^63 of them, before anything is
+  changed. That's 292 years at a billion saves a second.
 
 ## What's only tested
 A file system that stored every file whole would meet all of the claims. So these are left to tests:

@@ -1,13 +1,20 @@
 // An open file. It's a private copy in memory, so nobody sees its edits until it's closed.
 
+// Identifies a save that created a file or gave it different text. A disk never repeats a number,
+// so a text that's changed back is a new revision. The checksum tells apart the revisions of
+// different disks, such as a disk and its copy, whose numbers may be the same.
+pub data Revision { number: Int, checksum: u64 }
+
 pub type Draft {
   pub readonly name: Text,
   pub readonly contents: List<u8>,
   pub readonly needs_saving: Bool,
+  // The revision that it was started from or last saved as, or none if there was no such file.
+  internal readonly seen: Revision?,
 }
   // No edit can be lost by leaving a draft unmarked.
   claim every method {
-    @name == old @name and (@needs_saving or identical(self, old self))
+    @name == old @name and @seen == old @seen and (@needs_saving or identical(self, old self))
   }
 
 // A write would have left a gap between the end of the draft and the new bytes.
@@ -17,10 +24,18 @@ PastEnd is Shown {
   fn text(self) -> Text { "can't write at byte {@at} of a draft of {@size} bytes" }
 }
 
-pub fn blank(name: Str) -> Draft { Draft { name, contents: [], needs_saving: true } }
+pub fn blank(name: Str, seen: Revision?) -> Draft {
+  Draft { name, contents: [], needs_saving: true, seen }
+}
 
-pub fn of_file(name: Str, take contents: List<u8>) -> Draft {
-  Draft { name, contents, needs_saving: false }
+pub fn of_file(name: Str, take contents: List<u8>, seen: Revision) -> Draft {
+  Draft { name, contents, needs_saving: false, seen }
+}
+
+// This isn't a method, since the package's users can call those.
+pub fn mark_saved(edit draft: Draft, revision: Revision) {
+  draft.needs_saving = false
+  draft.seen = revision
 }
 
 // Overwrites the bytes from `at` on, and grows the draft if they run past its end.

@@ -1,5 +1,5 @@
 test "a draft can be edited anywhere up to its end" {
-  var draft = blank("a")
+  var draft = blank("a", none)
   draft.append("one two")
   draft.write_at(0, "ONE")
   draft.write_at(4, "three")
@@ -14,7 +14,7 @@ test "a draft can be edited anywhere up to its end" {
 }
 
 test "every kind of edit makes a draft worth saving" {
-  var draft = of_file("a", copy "text".bytes)
+  var draft = of_file("a", copy "text".bytes, Revision { number: 1, checksum: 0 })
   match each(0..4) {
     0 => draft.append("!")
     1 => draft.truncate(1)

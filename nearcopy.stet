@@ -6,7 +6,7 @@ import xxh
 import ./catalog { Catalog }
 import ./chains { FileId }
 import ./disk
-import ./drafts
+import ./drafts { Revision }
 import ./planning
 import ./volume { Volume }
 
@@ -25,12 +25,13 @@ pub data Options {
   max_depth: MaxDepth = 3,
 }
 
-pub type Problem = missing(Text) | disk_full(Shortage)
+pub type Problem = missing(Text) | conflict(Text) | disk_full(Shortage)
 
 Problem is Shown {
   fn text(self) -> Text {
     match self {
       :missing(name) => "there's no file named {name}"
+      :conflict(name) => "{name} has changed since this draft was opened or last saved"
       :disk_full(shortage) =>
         "the files would need {shortage.needed} blocks, and block_count is {shortage.block_count}"
     }
@@ -45,8 +46,9 @@ pub type FileSystem {
   catalog: Catalog,
   ids: Map<Text, FileId>,
   name_of: Map<FileId, Text>,
-  // These let a save see that its text is new without reading the old text through its chain.
-  checksums: Map<Text, u64> = Map(),
+  revisions: Map<Text, Revision> = Map(),
+  // The number of the latest revision of any file, even one that has been deleted.
+  last_number: Int = 0,
   // Empty files with no name. There's always one, so that a new file is just an edit of it.
   spare: List<FileId>,
 }
@@ -57,7 +59,13 @@ pub type FileSystem {
   claim every id in 0..@volume.files.size { @name_of.has(id) != @spare.has(id) }
   claim not @spare.is_empty() and @spare.all_distinct(id => id)
   claim every id in @spare { id < @volume.files.size and @volume.text(id).is_empty() }
-  claim every name, id in @ids { @checksums.get(name) == xxh.xxh64_spec(@volume.text(id), 0) }
+  // Each file has a revision, with the checksum of its present text.
+  claim every name, revision in @revisions { @ids.has(name) and revision.number <= @last_number }
+  claim every name, id in @ids {
+    @revisions.get(name) is some(revision)
+      and revision.checksum == xxh.xxh64_spec(@volume.text(id), 0)
+  }
+  claim every method { @follows(old self) }
   claim every method {
     @block_size() == (old self).block_size()
       and @max_depth() == (old self).max_depth()
@@ -69,7 +77,30 @@ pub type FileSystem {
 pub spec fn FileSystem.saved(self, name: Str) -> [u8]? { @volume.text(try @ids.get(name)) }
 
 pub spec fn FileSystem.keeps_others(self, before: FileSystem, name: Str) -> Bool {
-  every other: Text { other == name or @saved(other) == before.saved(other) }
+  every other: Text {
+    other == name
+      or (@saved(other) == before.saved(other)
+        and @revisions.get(other) == before.revisions.get(other))
+  }
+}
+
+// This could be a later state of that disk: each file is either as it was, or has a newer revision
+// than any that the disk had then.
+pub spec fn FileSystem.follows(self, earlier: FileSystem) -> Bool {
+  earlier.last_number <= @last_number and every name, revision in @revisions {
+    revision.number > earlier.last_number
+      or (earlier.revisions.get(name) == revision and earlier.saved(name) == @saved(name))
+  }
+}
+
+// The draft has seen its file as it is now, or has seen that there's none.
+pub spec fn FileSystem.is_seen_by(self, draft: Draft) -> Bool {
+  draft.seen == @revisions.get(draft.name)
+}
+
+// Saving the draft would replace a different text, which it hasn't seen.
+pub spec fn FileSystem.conflicts_with(self, draft: Draft) -> Bool {
+  @saved(draft.name) is some(text) and text != draft.contents and not @is_seen_by(draft)
 }
 
 pub spec fn FileSystem.block_count(self) -> Size { @volume.disk.block_count }
@@ -95,11 +126,12 @@ pub fn FileSystem.new(options: Options = Options {}) -> FileSystem {
   FileSystem { volume: empty, catalog: Catalog.new(), ids: Map(), name_of: Map(), spare: [first] }
 }
 
-// Starts an empty draft. Closing it creates the file, or replaces one that has this name.
+// Starts an empty draft. Closing it creates the file, or replaces the one that has this name now.
 pub fn FileSystem.create(self, name: Str) -> Draft {
   claim result.name == name and result.contents.is_empty() and result.needs_saving
+  claim @is_seen_by(result)
 
-  drafts.blank(name)
+  drafts.blank(name, @revisions.get(name))
 }
 
 // Starts a draft from a file's contents.
@@ -111,59 +143,87 @@ pub fn FileSystem.open(self, name: Str) -> Draft fails Problem {
     result.name == name and @saved(name) == result.contents and not result.needs_saving
   }
 
-  drafts.of_file(name, @read(name))
+  claim if succeeds { @is_seen_by(result) }
+
+  drafts.of_file(name, @read(name), @revisions[name])
 }
 
-// Saves a draft under its name, unless it was only opened and never edited. If this fails, the
-// draft still has its contents, so you can make room and close it again.
-pub fn FileSystem.close(edit self, draft: Draft) fails Problem {
-  claim never panics except [Volume.blocks_needed, "deep recursion"]
+// Saves a draft under its name, if it has been edited since it was opened or last saved. This fails
+// with `conflict` rather than replace a different text that the draft hasn't seen. A draft that's
+// refused keeps its contents, so you can `write` them, or make room and close it again.
+pub fn FileSystem.close(edit self, edit draft: Draft) fails Problem {
+  spec name = (old draft).name
+  spec contents = (old draft).contents
+  spec is_edited = (old draft).needs_saving
+  spec is_late = is_edited and (old self).conflicts_with(old draft)
+
+  claim never panics except [Volume.blocks_needed, out_of_numbers, "deep recursion"]
   claim terminates
-  claim never fails :missing(_)
-  claim if fails { identical(self, old self) }
-  claim if not draft.needs_saving { succeeds and identical(self, old self) }
-  claim if (old self).saved(draft.name) == draft.contents { succeeds and identical(self, old self) }
-  claim if succeeds and draft.needs_saving { @saved(draft.name) == draft.contents }
-  claim @keeps_others(old self, draft.name)
-  claim if not (old self).is_a_base(draft.name)
-      and (old self).has_room(draft.name, draft.contents.size) {
+  claim draft.name == name and draft.contents == contents
+  claim if is_late {
+    fails :conflict(file) and file == name
+  } else {
+    succeeds or fails :disk_full(_)
+  }
+
+  claim if fails or not is_edited { identical(self, old self) and identical(draft, old draft) }
+  claim if not is_edited { succeeds }
+  claim if (old self).saved(name) == contents { succeeds and identical(self, old self) }
+  claim if succeeds and is_edited {
+    @saved(name) == contents and @is_seen_by(draft) and not draft.needs_saving
+  }
+
+  claim @keeps_others(old self, name)
+  claim if not is_late
+      and not (old self).is_a_base(name)
+      and (old self).has_room(name, contents.size) {
     succeeds
   }
 
-  if draft.needs_saving { @write(draft.name, draft.contents) }
+  if not draft.needs_saving { return }
+  is_behind = @revisions.get(draft.name) is some(latest) and draft.seen != latest
+  if is_behind and @read(draft.name) != draft.contents { fail :conflict(draft.name) }
+  @write(draft.name, draft.contents)
+  drafts.mark_saved(edit draft, @revisions[draft.name])
 }
 
-// Creates a file, or replaces all of its contents. Any files that borrowed from it choose new
-// bases. If it already has this text, nothing changes.
+// Creates a file, or replaces all of its contents, whoever wrote them. Any files that borrowed from
+// it choose new bases. If it already has this text, nothing changes.
 pub fn FileSystem.write(edit self, name: Str, contents: [u8]) fails Problem {
-  claim never panics except [Volume.blocks_needed, "deep recursion"]
+  claim never panics except [Volume.blocks_needed, out_of_numbers, "deep recursion"]
   claim terminates
-  claim never fails :missing(_)
+  claim succeeds or fails :disk_full(_)
   claim if fails { identical(self, old self) }
   claim if succeeds { @saved(name) == contents }
   claim if (old self).saved(name) == contents { succeeds and identical(self, old self) }
   claim if not (old self).is_a_base(name) and (old self).has_room(name, contents.size) { succeeds }
   claim @keeps_others(old self, name)
 
+  // The checksum spares an ordinary save from reading the old text through its chain.
   checksum = xxh.xxh64(contents)
+  if @revisions.get(name)?.checksum == checksum and @read(name) == contents { return }
+
+  number = @last_number.checked_add(1) else out_of_numbers()
   if @ids.get(name) is some(id) {
-    if @checksums.get(name) == checksum and @volume.read_all(id) == contents { return }
     change(edit @volume, edit @catalog, id, contents)
-    @checksums[name] = checksum
-    return
+  } else {
+    id = @spare.last() else panic("there's always a spare file")
+    change(edit @volume, edit @catalog, id, contents)
+    @ids[name] = id
+    @name_of[id] = name
+    @spare.pop()
+    if @spare.is_empty() { @spare.push(@volume.add_empty_file()) }
+    prove every other in 0..(old self).volume.files.size {
+      @volume.text(other) == if other == id { contents } else { (old self).volume.text(other) }
+    }
   }
 
-  id = @spare.last() else panic("there's always a spare file")
-  change(edit @volume, edit @catalog, id, contents)
-  @checksums[name] = checksum
-  @ids[name] = id
-  @name_of[id] = name
-  @spare.pop()
-  if @spare.is_empty() { @spare.push(@volume.add_empty_file()) }
-  prove every other in 0..(old self).volume.files.size {
-    @volume.text(other) == if other == id { contents } else { (old self).volume.text(other) }
-  }
+  @revisions[name] = Revision { number, checksum }
+  @last_number = number
 }
+
+// At a billion saves a second, it would take 292 years to get here.
+fn out_of_numbers() -> never { panic("the disk has run out of revision numbers") }
 
 // Removes a file. Any files that borrowed from it choose new bases. They may then need more blocks
 // than it frees, so this can fail with `disk_full`, though never for a file with no dependents.
@@ -183,7 +243,7 @@ pub fn FileSystem.delete(edit self, name: Str) fails Problem {
   id = @id_of(name)
   change(edit @volume, edit @catalog, id, [])
   @ids.swap_remove(name)
-  @checksums.swap_remove(name)
+  @revisions.swap_remove(name)
   @name_of.swap_remove(id)
   @spare.push(id)
 }
@@ -200,7 +260,7 @@ fn change(edit stored: Volume, edit listed: Catalog, id: FileId, contents: [u8])
   }
 
   claim if not (old stored).is_a_base(id) and (old stored).has_room(id, contents.size) { succeeds }
-  claim never fails :missing(_)
+  claim succeeds or fails :disk_full(_)
   claim listed.lists_below(stored.files.size)
   claim stored.is_sound() and stored.files.size == (old stored).files.size
   claim if succeeds {
@@ -301,4 +361,26 @@ pub fn FileSystem.used_blocks(self) -> Size {
 
 fn FileSystem.id_of(self, name: Str) -> FileId fails Problem {
   @ids.get(name) else fail :missing(name)
+}
+
+// The disk after each call follows the one before it, and so it follows all the earlier ones.
+pub proof fn follows_all_earlier(first: FileSystem, second: FileSystem, third: FileSystem) {
+  require second.follows(first) and third.follows(second)
+  claim third.follows(first)
+}
+
+// The rule itself, with no word of revisions: if a close may replace a file's text, then the file
+// has had the text that the draft saw at every moment since.
+pub proof fn only_seen_text_is_replaced(
+  draft: Draft,
+  at_first: FileSystem,
+  meanwhile: FileSystem,
+  at_close: FileSystem,
+) {
+  spec replaced = at_close.saved(draft.name)
+
+  require at_first.is_seen_by(draft) and meanwhile.follows(at_first) and at_close.follows(meanwhile)
+  require replaced is not none and replaced != draft.contents and not at_close.conflicts_with(draft)
+
+  claim at_first.saved(draft.name) == replaced and meanwhile.saved(draft.name) == replaced
 }

@@ -38,32 +38,31 @@ test "nobody sees a draft until it's closed" {
   var draft = fs.create("a")
   draft.append("hello")
   expect fs.open("a") fails :missing("a")
-  fs.close(draft)
+  fs.close(edit draft)
 
   draft = fs.open("a")
   draft.write_at(0, "j")
   expect fs.read("a") == "hello".bytes
-  fs.close(draft)
+  fs.close(edit draft)
   expect fs.read("a") == "jello".bytes
 }
 
-test "of several open drafts, the last edited one to close wins" {
+test "of several open drafts, the first edited one to close wins" {
   var fs = FileSystem.new()
   fs.write("a", "text")
-  var ann = fs.open("a"), bo = fs.open("a")
-  reader = fs.open("a")
+  var ann = fs.open("a"), bo = fs.open("a"), reader = fs.open("a")
   ann.append(" by Ann")
   bo.append(" by Bo")
-  fs.close(bo)
-  fs.close(ann)
-  fs.close(reader)
-  expect fs.read("a") == "text by Ann".bytes
+  fs.close(edit bo)
+  expect fs.close(edit ann) fails :conflict("a")
+  fs.close(edit reader)
+  expect fs.read("a") == "text by Bo".bytes
 
   fs.delete("a")
-  fs.close(reader)
+  fs.close(edit reader)
   expect not fs.has("a")
-  fs.close(bo)
-  expect fs.read("a") == "text by Bo".bytes
+  fs.close(edit ann)
+  expect fs.read("a") == "text by Ann".bytes
 }
 
 test "a draft that didn't fit can be closed once there's room" {
@@ -71,15 +70,16 @@ test "a draft that didn't fit can be closed once there's room" {
   fs.write("old", "old")
   var draft = fs.create("new")
   draft.append("new")
-  expect fs.close(draft) fails :disk_full(_)
+  expect fs.close(edit draft) fails :disk_full(_)
   fs.delete("old")
-  fs.close(draft)
+  fs.close(edit draft)
   expect fs.read("new") == "new".bytes
 }
 
 test "each problem says what went wrong" {
   shortage = Shortage { needed: 9, block_count: 8 }
   expect "{Problem.missing("a")}" == "there's no file named a"
+  expect "{Problem.conflict("a")}" == "a has changed since this draft was opened or last saved"
   expect "{Problem.disk_full(shortage)}" == "the files would need 9 blocks, and block_count is 8"
   expect "{PastEnd { at: 5, size: 3 }}" == "can't write at byte 5 of a draft of 3 bytes"
 }

@@ -29,7 +29,7 @@ fn main() {
   var draft = fs.create("bo-rewrite.txt")
   draft.append(prose.revised(edit rng, chapter, 40))
   draft.append(prose.chapter(edit rng, 4000))
-  fs.close(draft)
+  fs.close(edit draft)
 
   final = prose.revised(edit rng, draft.contents, 8)
   fs.write("FINAL.txt", final)

@@ -88,7 +88,7 @@ test "the copies of a lightly edited file borrow from its new text" {
   before = ["a", "b", "c"].map(name => fs.read(name))
   var draft = fs.open("base")
   draft.splice(0, 0, "A new first line, which moves everything else.\n")
-  fs.close(draft)
+  fs.close(edit draft)
   expect ["a", "b", "c"].map(name => fs.read(name)) == before
   expect ["a", "b", "c"].all(name => fs.info(name).base == "base") and fs.used_blocks() == 11
 }

@@ -7,10 +7,15 @@ test "a late writer doesn't wipe out an earlier one's work" {
   fs.write("ch", "one")
   var a = fs.open("ch"), b = fs.open("ch")
   a.append(" two")
-  fs.close(a)
+  fs.close(edit a)
   b.append(" three")
-  fs.close(b) catch _ {}
-  expect fs.read("ch") == "one two".bytes
+  expect fs.close(edit b) fails :conflict("ch")
+  expect fs.close(edit b) fails :conflict("ch")
+  expect fs.read("ch") == "one two".bytes and b.contents == "one three".bytes
+
+  fs.write("ch-b", b.contents)
+  fs.write("ch", b.contents)
+  expect fs.read("ch-b") == "one three".bytes and fs.read("ch") == "one three".bytes
 }
 
 test "closing a draft again doesn't bring back its old text" {
@@ -18,10 +23,16 @@ test "closing a draft again doesn't bring back its old text" {
   fs.write("ch", "one")
   var a = fs.open("ch")
   a.append(" two")
-  fs.close(a)
+  fs.close(edit a)
+  a.append(" three")
+  fs.close(edit a)
+  expect fs.read("ch") == "one two three".bytes
+
   fs.write("ch", "new")
-  fs.close(a)
+  fs.close(edit a)
   expect fs.read("ch") == "new".bytes
+  a.append("")
+  expect fs.close(edit a) fails :conflict("ch")
 }
 
 // There are few names and texts, so that writers often meet, agree, or change a text back.
@@ -93,13 +104,18 @@ fn Circle.close(edit self, at: Int) {
   before = @text(draft.name)
   is_late = is_behind and before is some(text) and text != draft.contents
   if not is_edited or is_late {
-    @fs.close(@desks[at].draft) catch _ {}
-    expect @text(draft.name) == before
+    if is_edited {
+      expect @fs.close(edit @desks[at].draft) fails :conflict(name) and name == draft.name
+    } else {
+      @fs.close(edit @desks[at].draft)
+    }
+
+    expect @text(draft.name) == before and @desks[at].draft == draft
     return
   }
 
   @announce(draft.name, draft.contents)
-  @fs.close(@desks[at].draft)
+  @fs.close(edit @desks[at].draft)
   expect @text(draft.name) == draft.contents
   @desks[at].is_edited = false
   @desks[at].is_behind = false

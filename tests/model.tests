@@ -30,8 +30,9 @@ type Step =
 type Steps = List<Step> where it.size <= 30
 type Depth = Int where 0 <= it <= 4
 
-// A real draft, and what it should have in it.
-type Desk { draft: Draft, name: Text, text: List<u8>, needs_saving: Bool }
+// A real draft, and what it should have in it. It's behind once its file has been created or given
+// different text since it saw it.
+type Desk { draft: Draft, name: Text, text: List<u8>, needs_saving: Bool, is_behind: Bool = false }
 
 // `scale` multiplies the size of every text.
 type World {
@@ -42,6 +43,7 @@ type World {
   desks: List<Desk>,
   rng: Rng,
   refusals: Int = 0,
+  conflicts: Int = 0,
 }
 
 fn World.new(options: Options, seed: Int, scale: Size = 1) -> World {
@@ -78,17 +80,29 @@ fn World.apply(edit self, step: Step) {
       passage = @text_of(from).last_items(2 * size).list()
       @desks[Int(writer)].change(kind, passage, edit @rng)
     }
-    :close(writer) => {
-      desk = copy @desks[Int(writer)]
-      if desk.needs_saving {
-        @attempt(desk.name, desk.text, (edit fs) => fs.close(desk.draft))
-      } else {
-        before = @infos()
-        @fs.close(desk.draft)
-        expect @infos() == before
-      }
+    :close(writer) => @close(writer)
+  }
+}
+
+fn World.close(edit self, writer: Writer) {
+  var desk = copy @desks[Int(writer)]
+  before = @infos()
+  if not desk.needs_saving {
+    @fs.close(edit desk.draft)
+    expect @infos() == before
+  } else if desk.is_behind and @model.get(desk.name) is some(text) and text != desk.text {
+    expect @fs.close(edit desk.draft) fails :conflict(_)
+    expect @infos() == before
+    @conflicts += 1
+  } else {
+    @attempt(desk.name, desk.text, (edit fs) => fs.close(edit desk.draft))
+    if @model.get(desk.name) == desk.text {
+      desk.needs_saving = false
+      desk.is_behind = false
     }
   }
+
+  @desks[Int(writer)] = desk
 }
 
 fn World.write(edit self, name: Name, text: List<u8>) {
@@ -147,6 +161,7 @@ fn World.attempt(
     expect not is_same_text
     match e {
       :missing(_) => expect text is none and not @model.has(name)
+      :conflict(file) => panic("{file} has no conflict")
       :disk_full(shortage) => {
         // Storing every file whole would always do, and so would deleting one with no dependents.
         var wanted = copy @model
@@ -165,6 +180,9 @@ fn World.attempt(
   if is_same_text { expect @infos() == before }
   if text is some(contents) {
     @model[name] = contents
+    for edit desk in @desks {
+      if desk.name == name and not is_same_text { desk.is_behind = true }
+    }
   } else {
     expect @model.swap_remove(name) is not none
   }
@@ -197,6 +215,7 @@ fn World.check(edit self) {
   expect @fs.used_blocks() == used and used <= @options.block_count
   for desk in @desks {
     expect desk.draft.name == desk.name and desk.draft.contents == desk.text
+    expect desk.draft.needs_saving == desk.needs_saving
   }
 }
 
@@ -275,6 +294,6 @@ test "a long run reaches the full depth and a full disk, and keeps every rule" {
     }
   }
 
-  expect deepest == max_depth and has_long_borrower and world.refusals > 0
+  expect deepest == max_depth and has_long_borrower and world.refusals > 0 and world.conflicts > 0
   world.delete_everything()
 }

@@ -22,6 +22,6 @@ test "a story can be saved again on a full disk, and no file moves" {
 
   var draft = fs.open("story")
   draft.append("")
-  fs.close(draft)
+  fs.close(edit draft)
   expect fs.used_blocks() == 26 and infos(fs) == before
 }
