@@ -102,14 +102,14 @@ their lemmas are in proofs/.
 - **No block is lost or given to two files.** `used_blocks()` is the total of the files' blocks, is
   never over `block_count`, and is 0 when no file is left.
 - A `close`, `write` or `delete` that fails leaves the file system and the draft exactly as they
-  were. Saving never fails with `:missing`, and deleting only does if there's no such file. Only
-  `close` fails with `:conflict`.
+  were. Saving never fails with `:missing`, and deleting only does if there's no such file.
+  Neither `write` nor `delete` fails with `:conflict`.
 - If nothing borrows from a file, deleting it succeeds, and so does saving it if it would fit whole
   and has no conflict.
 - `open`, `close`, `write`, `delete` and the reads always end, and neither they nor `info` panic,
   with the exceptions below.
-- `append`, `write_at`, `splice` and `truncate` change just the bytes that they're asked to. A draft
-  that they've changed counts as edited, and closing one that has no edits does nothing.
+- `append`, `write_at`, `splice` and `truncate` change just the bytes that they're asked to. The draft
+  then counts as edited, even if no byte changed. Closing one that has no edits does nothing.
 
 ### Where the proofs stop
 - They assume that memory doesn't run out, and that Stet's standard library does what it claims. A
@@ -134,6 +134,8 @@ A file system that stored every file whole would meet all of the claims. So thes
   arrangement that would fit.
 - That `info` and `read_cost` report the real base, links and blocks, that a short read touches few
   blocks (tests/reading.tests), and that `names()` is sorted.
+- That a draft which is closed on some other disk, such as a copy of its own, doesn't replace a
+  different text there (tests/conflicts.tests). That rests on a 64-bit checksum.
 - Speed, and the space that's saved on hundreds of megabytes (test/at_scale.stet), and how the time
   grows with the disk (test/growth.stet) and with the depth (test/deep_chain.stet).
 

@@ -43,7 +43,7 @@ pub fn Draft.write_at(edit self, at: Size, bytes: [u8]) fails PastEnd {
   spec before = old @contents
 
   claim fails == (at > before.size)
-  claim if fails { identical(self, old self) }
+  claim if fails { identical(self, old self) } else { @needs_saving }
   claim if succeeds {
     @contents == before[..at] + bytes + before[min(at + bytes.size, before.size)..]
   }
@@ -56,7 +56,7 @@ pub fn Draft.splice(edit self, at: Size, size: Size, bytes: [u8]) fails PastEnd 
   spec before = old @contents
 
   claim fails == (at > before.size)
-  claim if fails { identical(self, old self) }
+  claim if fails { identical(self, old self) } else { @needs_saving }
   claim if succeeds {
     @contents == before[..at] + bytes + before[min(at + size, before.size)..]
   }
@@ -73,7 +73,7 @@ pub fn Draft.splice(edit self, at: Size, size: Size, bytes: [u8]) fails PastEnd 
 }
 
 pub fn Draft.append(edit self, bytes: [u8]) {
-  claim @contents == old @contents + bytes
+  claim @contents == old @contents + bytes and @needs_saving
 
   @contents.extend(bytes)
   @needs_saving = true
@@ -81,7 +81,7 @@ pub fn Draft.append(edit self, bytes: [u8]) {
 
 // Keeps at most the first `size` bytes.
 pub fn Draft.truncate(edit self, size: Size) {
-  claim @contents == (old @contents).first_items(size)
+  claim @contents == (old @contents).first_items(size) and @needs_saving
 
   @contents.truncate(size)
   @needs_saving = true

@@ -1,6 +1,8 @@
 // Several writers with drafts of one file.
 
-import nearcopy { Draft, FileSystem }
+import nearcopy { Draft, FileSystem, Options }
+import random
+import /demo/prose
 
 test "a late writer doesn't wipe out an earlier one's work" {
   var fs = FileSystem.new()
@@ -33,6 +35,90 @@ test "closing a draft again doesn't bring back its old text" {
   expect fs.read("ch") == "new".bytes
   a.append("")
   expect fs.close(edit a) fails :conflict("ch")
+}
+
+test "of several new drafts of one name, only those that agree with the first are closed" {
+  var fs = FileSystem.new()
+  var a = fs.create("n"), b = fs.create("n"), c = fs.create("n")
+  a.append("a")
+  b.append("b")
+  c.append("a")
+  fs.close(edit a)
+  expect fs.close(edit b) fails :conflict("n")
+  fs.close(edit c)
+  c.append("c")
+  fs.close(edit c)
+  expect fs.read("n") == "ac".bytes
+
+  var blank = fs.create("n")
+  fs.close(edit blank)
+  expect fs.read("n").is_empty()
+}
+
+test "a text that's changed back is a conflict, but one that's saved again or deleted isn't" {
+  var fs = FileSystem.new()
+  fs.write("ch", "one")
+  var a = fs.open("ch"), b = fs.open("ch"), c = fs.open("ch")
+  a.append("!")
+  b.append("!")
+  c.append("!")
+  fs.write("ch", "one")
+  fs.close(edit a)
+  fs.write("ch", "one")
+  expect fs.close(edit b) fails :conflict("ch")
+
+  fs.delete("ch")
+  fs.close(edit c)
+  expect fs.read("ch") == "one!".bytes
+  fs.delete("ch")
+  fs.close(edit c)
+  expect not fs.has("ch")
+}
+
+test "a file that's deleted and then created with its old text is a conflict" {
+  var fs = FileSystem.new()
+  fs.write("ch", "one")
+  var a = fs.open("ch")
+  a.append("!")
+  fs.delete("ch")
+  fs.write("ch", "one")
+  expect fs.close(edit a) fails :conflict("ch")
+}
+
+test "a file's moving to another base isn't a conflict" {
+  var rng = random.new(1), fs = FileSystem.new()
+  chapter = prose.chapter(edit rng, 40_000)
+  fs.write("base", chapter)
+  fs.write("copy", chapter)
+  expect fs.info("copy").base == "base"
+
+  var a = fs.open("copy")
+  a.append("!")
+  fs.delete("base")
+  expect fs.info("copy").base is none
+  fs.close(edit a)
+  expect fs.read("copy") == concat([chapter, "!"])
+}
+
+test "a conflict comes before a full disk" {
+  var fs = FileSystem.new(Options { block_count: 1 })
+  fs.write("ch", "one")
+  var a = fs.open("ch")
+  a.append("x".repeat(5000))
+  expect fs.close(edit a) fails :disk_full(_)
+  fs.write("ch", "two")
+  expect fs.close(edit a) fails :conflict("ch")
+}
+
+test "a draft doesn't replace a different text on another disk, or on a copy of its own" {
+  var here = FileSystem.new()
+  if each(true, false) { here.write("ch", "one") }
+  var there = copy here
+  here.write("ch", "mine")
+  there.write("ch", "ours")
+  var a = here.open("ch")
+  a.append("!")
+  expect there.close(edit a) fails :conflict("ch")
 }
 
 // There are few names and texts, so that writers often meet, agree, or change a text back.
