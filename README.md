@@ -66,6 +66,25 @@ The first row that fits says what `close` does:
 A file's moving to another base is no change. A draft that's refused, for a conflict or for room,
 keeps its text and still counts as edited.
 
+### After a conflict
+Closing the draft again won't help, but `write` never has a conflict. This keeps both writers' work,
+by saving the refused text under a name that's free, and carrying on with that file:
+
+```stet
+fn close_or_keep(edit fs: FileSystem, edit draft: Draft) {
+  fs.close(edit draft) catch :conflict(name) {
+    var n = 2
+    while fs.has("{name} ({n})") { n += 1 }
+    fs.write("{name} ({n})", draft.contents)
+    draft = fs.open("{name} ({n})")
+  }
+}
+```
+
+To merge the two, `open` the file again, and make your edits in the new draft. To overwrite the other
+writer's work on purpose, call `fs.write(draft.name, draft.contents)`, and then close the draft
+before you edit it any more.
+
 ## How it works
 1. A saved file's text is sampled by a rolling hash (fingerprints.stet), and the samples are looked
    up in a catalog of stored files (catalog.stet).

@@ -121,6 +121,45 @@ test "a draft doesn't replace a different text on another disk, or on a copy of 
   expect there.close(edit a) fails :conflict("ch")
 }
 
+// This is README.md's example.
+fn close_or_keep(edit fs: FileSystem, edit draft: Draft) {
+  fs.close(edit draft) catch :conflict(name) {
+    var n = 2
+    while fs.has("{name} ({n})") { n += 1 }
+    fs.write("{name} ({n})", draft.contents)
+    draft = fs.open("{name} ({n})")
+  }
+}
+
+test "late writers can each keep their text under another name" {
+  var fs = FileSystem.new()
+  fs.write("ch", "one")
+  var drafts = List.filled(3, fs.open("ch"))
+  for n in 0..3 {
+    drafts[n].append(" by {n}")
+    close_or_keep(edit fs, edit drafts[n])
+  }
+
+  drafts[2].append("!")
+  close_or_keep(edit fs, edit drafts[2])
+  expect fs.names() == ["ch", "ch (2)", "ch (3)"]
+  expect fs.names().map(name => fs.read(name).utf8_lossy()) == ["one by 0", "one by 1", "one by 2!"]
+}
+
+test "a late writer can overwrite on purpose, and go on with the same draft" {
+  var fs = FileSystem.new()
+  var draft = fs.create("ch")
+  draft.append("mine")
+  fs.write("ch", "theirs")
+  expect fs.close(edit draft) fails :conflict("ch")
+
+  fs.write(draft.name, draft.contents)
+  fs.close(edit draft)
+  draft.append("!")
+  fs.close(edit draft)
+  expect fs.read("ch") == "mine!".bytes
+}
+
 // There are few names and texts, so that writers often meet, agree, or change a text back.
 type Name = ch | notes
 type Word = empty | one | two
