@@ -143,7 +143,7 @@ their lemmas are in proofs/.
 ## What's only tested
 A file system that stored every file whole would meet all of the claims. So these are left to tests:
 - That near copies are found, and that a good base is chosen (tests/borrowing.tests). That includes
-  the samples, and the order of the catalog's lists.
+  the samples, the order of the catalog's lists, and that a tie goes to the shorter chain.
 - That copies of any file soon become cheap, wherever it is in a chain, and that a book's excerpts
   stay cheap when only a copy of it is left (tests/space.tests).
 - That the largest and then the tallest dependents move first, and can be found as bases afterward

@@ -189,3 +189,38 @@ test "reviews that share only a heading and a quote from a long book all borrow 
 
   expect fs.names().filter(name => fs.info(name).base is none) == ["book"]
 }
+
+test "if two bases take the same blocks, the one with the shorter chain is chosen" {
+  var rng = random.new(17), fs = FileSystem.new()
+  var text = List<u8>()
+  for (name, added) in [("first", 40_000), ("second", 3000), ("third", 4500)] {
+    text.append(prose.chapter(edit rng, added))
+    fs.write(name, text)
+  }
+
+  expect fs.info("second").base == "first"
+  expect fs.info("third") == Info { size: 47_500, blocks: 2, base: "first", depth: 1 }
+}
+
+// Each version is the last one and some new text. "short" adds 3,000 bytes, and "last" then adds
+// either just few enough for those to fit in its blocks too, or enough that they'd take one more.
+test "a longer chain is chosen exactly when it saves a block, at any depth" {
+  depth = each(0, 1, 2)
+  blocks = each(1, 2, 3)
+  is_tie = each(true, false)
+  var rng = random.new(18), fs = FileSystem.new(Options { max_depth: depth + each(2, 3) })
+  var text = List<u8>()
+  for version in 0..=depth {
+    text.append(prose.chapter(edit rng, 20_000))
+    fs.write("{version}", text)
+  }
+
+  text.append(prose.chapter(edit rng, 3000))
+  fs.write("short", text)
+  expect fs.info("short").depth == depth + 1
+
+  text.append(prose.chapter(edit rng, blocks * fs.block_size() - if is_tie { 3100 } else { 2900 }))
+  fs.write("last", text)
+  expect fs.info("last").blocks == blocks
+  expect fs.info("last").base == if is_tie { "{depth}" } else { "short" }
+}
