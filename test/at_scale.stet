@@ -1,11 +1,12 @@
 // Times a busy shared disk and a few awkward ones, and checks that every file reads back and that
 // the disk stays small.
 
-import nearcopy { FileSystem }
+import nearcopy { Draft, FileSystem }
 import random
 import /demo/prose
 
 data Damaged { name: Text }
+data Overwritten { name: Text }
 data TooLarge { blocks: Int }
 
 fn timed<E>(title: Str, work: fn() fails E) fails E {
@@ -14,7 +15,8 @@ fn timed<E>(title: Str, work: fn() fails E) fails E {
   Console.print("  {title.pad_end(40)}{(Clock.monotonic() - start).ms()} ms")
 }
 
-// Saves the texts, reads them, edits the first, and then deletes them all, oldest first.
+// Saves the texts, reads them, saves them again, has two writers edit the first, and then deletes
+// them all, oldest first.
 fn exercise(title: Str, most_blocks: Int, texts: [List<u8>]) {
   var fs = FileSystem.new(), rng = random.new(1)
   names = List.filled_by(texts.size, i => "file {i}")
@@ -36,11 +38,24 @@ fn exercise(title: Str, most_blocks: Int, texts: [List<u8>]) {
     },
   )
 
-  edited = concat(["A new title\n", texts[0]])
-  timed("edit the first file", () => fs.write(names[0], edited))
+  used = fs.used_blocks()
+  timed("save the same texts again", () => for i, text in texts { fs.write(names[i], text) })
+  if fs.used_blocks() != used { fail TooLarge { blocks: fs.used_blocks() } }
+
+  var early = fs.open(names[0]), late = fs.open(names[0])
+  early.splice(0, 0, "A new title\n")
+  late.append("The end\n")
+  timed("edit the first file", () => fs.close(edit early))
+  timed("refuse a late draft of it", () => expect_conflict(edit fs, edit late))
+  verify(fs, names[..1], [concat(["A new title\n", texts[0]])])
   timed("delete the first file", () => fs.delete(names[0]))
   verify(fs, names[1..], texts[1..])
   timed("delete the rest, oldest first", () => for name in names[1..] { fs.delete(name) })
+}
+
+fn expect_conflict(edit fs: FileSystem, edit draft: Draft) {
+  fs.close(edit draft) catch :conflict(_) { return }
+  fail Overwritten { name: draft.name }
 }
 
 fn verify(fs: FileSystem, names: [Text], texts: [List<u8>]) {
