@@ -1,16 +1,7 @@
 # Notes
 
 ## Open questions
-- **What should happen when a delete needs more room than the disk has?** The files that borrowed
-  from the deleted one have to keep their text somewhere. For now the delete is refused with
-  `disk_full`, and nothing changes. Deleting a file that nothing borrows from always works. The
-  other choice is to keep the deleted text on the disk, with no name, until there's room.
-- **Does saving many excerpts of a very large file have to be quick?** For now each save reads all of
-  its base, so 1,000 chapters of a 32 MB book take about 20 s in all. The other choice is to keep
-  the index of a large base in memory between saves.
-- **Does very repetitive text matter?** The matching is meant for prose. A table with only a few
-  different rows can take about a sixth of its size after 20 small edits, where one block would do.
-  The other choice is a slower search, with longer anchors.
+There are none.
 
 ## Rules that must always hold
 1. I read back exactly what I last saved, whichever range I ask for.

@@ -46,9 +46,7 @@ demo/main.stet is a longer example. Build it with `stet build demo/main.stet -o 
 | `read_cost(name, at, size)` | Returns the links that a read follows and the blocks that it touches. |
 | `has(name)`, `names()`, `used_blocks()` | Describe the disk. |
 
-A call fails with `:missing`, `:conflict` or `:disk_full`, and a draft's edit with `PastEnd`. **A
-delete can fail with `:disk_full` too,** if the files that borrowed from it need more room than it
-frees. Deleting a file that nothing borrows from always works.
+A call fails with `:missing`, `:conflict` or `:disk_full`, and a draft's edit with `PastEnd`.
 
 ## When two writers have the same file
 A draft has *seen* its file as it was when the draft was opened or created, or last closed
@@ -85,6 +83,16 @@ To merge the two, `open` the file again, and make your edits in the new draft. T
 writer's work on purpose, call `fs.write(draft.name, draft.contents)`, and then close the draft
 before you edit it any more.
 
+## Limits
+- **A delete can fail with `:disk_full`,** and then nothing changes. That happens if the files that
+  borrowed from it need more room than the disk has, counting what it frees. Deleting a file that
+  nothing borrows from always works.
+- **Each save of an excerpt may read its whole book.** Saving 1,000 chapters of a 32 MB book takes
+  about 20 s in all.
+- **Very repetitive text may match poorly,** since the matching is meant for prose. A table with
+  only a few different rows can take about a sixth of its size after 20 small edits, where one block
+  would do.
+
 ## How it works
 1. A saved file's text is sampled by a rolling hash (fingerprints.stet), and the samples are looked
    up in a catalog of stored files (catalog.stet).
@@ -97,7 +105,7 @@ before you edit it any more.
    The whole plan is then applied, or refused if it doesn't fit.
 
 A save takes time in proportion to the sizes of the file, of the files that borrowed from it, and of
-the bases that they're compared with. So saving a short excerpt reads all of its book. On one core,
+the bases that they're compared with. Saving the same text again takes about one read. On one core,
 test/at_scale.stet saves 10,000 versions of 200 chapters (320 MB) in about a second, in a seventh of
 the blocks, and reads 200 bytes from one of them in about a microsecond. Long chains are much slower:
 at depth 245, reading or saving a 200 kB text that's edited at every link takes about 0.1 s.
