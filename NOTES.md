@@ -15,6 +15,8 @@ There are none.
 
 ## Other rules
 - A name is any text, compared byte for byte. There are no folders.
+- A draft can be closed on a disk that it didn't come from. If that has a file of its name, the close
+  can be a conflict even though the file has the text that the draft saw.
 - A draft can't have holes, so a write that starts past its end is refused.
 - A file has at most one base. A whole file has depth 0, so a `max_depth` of 0 turns borrowing off.
 - The table of borrowed ranges counts toward a file's blocks, so a file of one block is always whole.

@@ -161,8 +161,8 @@ A file system that stored every file whole would meet all of the claims. So thes
   arrangement that would fit.
 - That `info` and `read_cost` report the real base, links and blocks, that a short read touches few
   blocks (tests/reading.tests), and that `names()` is sorted.
-- That a draft which is closed on some other disk, such as a copy of its own, doesn't replace a
-  different text there (tests/conflicts.tests). That rests on a 64-bit checksum.
+- That a draft which is closed on some other disk, such as a copy of its own, doesn't replace text
+  there that it hasn't seen (tests/conflicts.tests). That rests on a 64-bit checksum.
 - Speed, and the space that's saved on hundreds of megabytes (test/at_scale.stet), and how the time
   grows with the disk (test/growth.stet) and with the depth (test/deep_chain.stet).
 
