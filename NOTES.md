@@ -12,11 +12,15 @@ There are none.
 6. No block is lost or given to two files: when I delete everything, the whole disk is free.
 7. Saving the text that a file already has always succeeds, and changes nothing.
 8. Closing a draft never replaces saved text that the draft hasn't seen.
+9. A disk's image always loads, and gives back exactly its files, stored as they were.
+10. Whatever bytes I load, I get either a refusal or a disk on which every rule holds.
+11. An image has nothing left over from what I deleted or replaced.
 
 ## Other rules
 - A name is any text, compared byte for byte. There are no folders.
 - A draft can be closed on a disk that it didn't come from. If that has a file of its name, the close
-  can be a conflict even though the file has the text that the draft saw.
+  can be a conflict even though the file has the text that the draft saw. But a loaded disk counts as
+  the draft's own, if the draft saw its file before the image was made.
 - A draft can't have holes, so a write that starts past its end is refused.
 - A file has at most one base. A whole file has depth 0, so a `max_depth` of 0 turns borrowing off.
 - The table of borrowed ranges counts toward a file's blocks, so a file of one block is always whole.
@@ -29,4 +33,11 @@ There are none.
   blocks at first, and is skipped if they don't fit.
 - A change is refused if the blocks in use afterward wouldn't fit. The blocks that it frees count as
   room. Saving a base can be refused for the room that its dependents would need.
-- A deleted file's bytes stay in its free blocks until those are reused, but no call can read them.
+- A deleted file's bytes stay in its free blocks until those are reused, but no call can read them,
+  and they aren't in an image.
+- An image shows how many saves have changed the disk, and which of them last changed each file,
+  since drafts need that. It doesn't show what the other saves were.
+- An image whose files don't fit its own capacity is a `bad_image`, whatever capacity I give.
+- An image can't count more than 2^56 saves, which only a forged one comes near. A disk that has
+  passed that starts again from 0 in its image, so that the image still loads. A draft from before
+  that image then counts as one from another disk.
