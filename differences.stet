@@ -18,7 +18,7 @@ import ./matching { Borrowed }
 type Column = end | new_end | from
 
 // What has to be known about a table before it can be read.
-pub type Layout { pub readonly piece_count: Size, width: Width }
+pub type Layout { pub readonly piece_count: Size, pub readonly width: Width }
 
 pub data Differences { layout: Layout, bytes: List<u8> }
 

@@ -7,6 +7,7 @@ import ./catalog { Catalog }
 import ./chains { FileId }
 import ./disk
 import ./drafts { Revision }
+import ./images { Entry, Image }
 import ./planning
 import ./volume { Volume }
 
@@ -357,6 +358,45 @@ pub fn FileSystem.used_blocks(self) -> Size {
   claim if @names().is_empty() { result == 0 }
 
   @volume.disk.used
+}
+
+// Turns the disk into bytes, from which `load` makes another like it. They have nothing of any
+// draft, or of what was deleted or replaced. FORMAT.md describes them.
+pub fn FileSystem.image(self) -> List<u8> { images.encode(@snapshot()) }
+
+// The files go in the order of their names, since their ids would show where others were deleted.
+fn FileSystem.snapshot(self) -> Image {
+  names = @names()
+  var positions = List<Size>.filled(@volume.files.size, 0)
+  for position, name in names { positions[@ids[name]] = position }
+
+  Image {
+    block_size: @block_size(),
+    block_count: @volume.disk.block_count,
+    max_depth: @max_depth(),
+    last_number: @number_in_image(@last_number),
+    entries: names.map(name => @entry(name, positions)),
+  }
+}
+
+fn FileSystem.entry(self, name: Str, positions: [Size]) -> Entry {
+  id = @ids[name]
+  Entry {
+    name,
+    number: @number_in_image(@revisions[name].number),
+    size: @volume.files[id].size,
+    form: match @volume.form(id) {
+      :whole => :whole
+      :differences(base, layout) => :differences(positions[base], layout)
+    },
+    bytes: @volume.stored_bytes(id),
+  }
+}
+
+// An image's numbers stop at 2^56, so that a forged one can't leave its disk about to run out. But
+// that disk can then pass 2^56, and its own image has to load, so there the count starts again.
+fn FileSystem.number_in_image(self, number: Int) -> Size {
+  if @last_number <= Size.largest() { number } else { 0 }
 }
 
 fn FileSystem.id_of(self, name: Str) -> FileId fails Problem {

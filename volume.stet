@@ -11,9 +11,11 @@ import ./matching { Borrowed }
 // the proofs have this, so it takes no memory.
 pub spec data Meaning { text: List<u8> = [], ranges: List<Borrowed> = [] }
 
-// A file has a layout exactly if it has a base.
+// A file has a layout exactly if it has a base. Its blocks hold `stored_size` bytes, and the rest
+// of the last one may be left over from any other file.
 pub data File {
   size: Size = 0,
+  stored_size: Size = 0,
   blocks: List<Block> = [],
   layout: Layout? = none,
   meaning: ProofOnly<Meaning> = proof_only(Meaning {}),
@@ -329,6 +331,7 @@ fn Volume.place(edit self, placement: Placement, depths: ProofOnly<Depths>) {
 
   var file = File {
     size: placement.size,
+    stored_size: placement.bytes.size,
     blocks: @disk.store(placement.bytes),
     meaning: placement.meaning,
   }
@@ -373,6 +376,20 @@ pub fn Volume.read_all(self, id: FileId) -> List<u8> {
   claim result == @text(id)
 
   @read(id, 0, @files[id].size)
+}
+
+// What a file has in its own blocks: its text if it's whole, and otherwise its differences.
+pub fn Volume.stored_bytes(self, id: FileId) -> List<u8> {
+  file = @files[id]
+  var out = List<u8>(), meter = Meter.off()
+  out.reserve_exact(file.stored_size)
+  @disk.read(file.blocks, 0, file.stored_size, edit out, edit meter)
+  out
+}
+
+pub fn Volume.form(self, id: FileId) -> Form {
+  layout = @files[id].layout else return :whole
+  :differences(@chains.base(id) else panic("a file with a layout has a base"), layout)
 }
 
 pub fn Volume.read_cost(self, id: FileId, from: Size, to: Size) -> ReadCost {
