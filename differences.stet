@@ -18,7 +18,7 @@ import ./matching { Borrowed }
 type Column = end | new_end | from
 
 // What has to be known about a table before it can be read.
-pub type Layout { pub readonly piece_count: Size, pub readonly width: Width }
+pub data Layout { piece_count: Size, width: Width }
 
 pub data Differences { layout: Layout, bytes: List<u8> }
 
@@ -134,6 +134,61 @@ pub fn encode(text: [u8], ranges: [Borrowed]) -> Differences {
   }
 
   Differences { layout, bytes }
+}
+
+// What's wrong with differences that came from outside, if they don't make a text of `size` bytes
+// from a base of `base_size`. This takes no time or memory for the text itself.
+pub fn Layout.flaw(self, bytes: [u8], size: Size, base_size: Size) -> Str? {
+  if @table_size() > bytes.size { return "a table is longer than its file's stored bytes" }
+  var end = 0, stored_end = @table_size()
+  for row in 0..@piece_count {
+    piece = @piece_in(bytes, row) else return "a table's numbers are out of order"
+    end = piece.end
+    stored_end = piece.stored_at + piece.middle - piece.start
+    if end > size or stored_end > bytes.size { return "a piece runs past its file's end" }
+    if piece.from + piece.end - piece.middle > base_size {
+      return "a borrowed range runs past its base's end"
+    }
+
+    // A table of empty pieces could make even a short read slow.
+    is_ending = row == @piece_count - 1 and piece.from == 0
+    if piece.middle == piece.end and not is_ending { return "a borrowed range is empty" }
+  }
+
+  if end < size or stored_end < bytes.size { "a table leaves out part of its file" } else { none }
+}
+
+// Undoes `encode`, for differences that have no flaw. Returns the text and the ranges.
+pub fn decode(layout: Layout, bytes: [u8], size: Size, base: [u8]) -> (List<u8>, List<Borrowed>) {
+  var text = List<u8>(), ranges = List<Borrowed>()
+  text.reserve_exact(size)
+  for row in 0..layout.piece_count {
+    Piece { start, middle, end, stored_at, from } =
+      layout.piece_in(bytes, row) else panic("the table has no flaw")
+    text.extend(bytes[stored_at..stored_at + middle - start])
+    text.extend(base[from..from + end - middle])
+    if middle < end {
+      ranges.push(Borrowed { at: middle, size: end - middle, from })
+    }
+  }
+
+  (text, ranges)
+}
+
+// A row of a table that isn't on the disk yet, or none if its numbers couldn't be a piece's.
+fn Layout.piece_in(self, bytes: [u8], row: Size) -> Piece? {
+  start = if row == 0 { 0 } else { try @get(bytes, row - 1, :end) }
+  new_start = if row == 0 { 0 } else { try @get(bytes, row - 1, :new_end) }
+  middle = start + (try @get(bytes, row, :new_end)) - new_start
+  end = try @get(bytes, row, :end)
+  if not (start <= middle <= end) { return none }
+  stored_at = try Size.of(@table_size() + new_start)
+  Piece { start, middle, end, stored_at, from: try @get(bytes, row, :from) }
+}
+
+fn Layout.get(self, bytes: [u8], row: Size, column: Column) -> Size? {
+  at = @position(row, column)
+  Size.of(bytes[at..at + @width].load_le64_padded())
 }
 
 // A table as it lies on the disk.

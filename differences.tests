@@ -43,3 +43,48 @@ test "each byte is traced to where it came from" (runs: List<Run>, tail: u8, blo
     }
   }
 }
+
+test "decoding undoes encoding" (runs: List<Run>, tail: u8) {
+  base = List.filled_by(70_300, i => u8(i % 241))
+  var text = List<u8>(), ranges = List<Borrowed>()
+  for run in runs.first_items(8) {
+    text.grow_by(run.new_size, 250)
+    range = Borrowed { at: text.size, size: Int(run.borrowed_size) + 1, from: run.from % 70_000 }
+    text.extend(base[range.from..][..range.size])
+    ranges.push(range)
+  }
+
+  text.grow_by(tail, 251)
+  Differences { layout, bytes } = encode(text, ranges)
+  expect layout.flaw(bytes, text.size, base.size) is none
+  expect decode(layout, bytes, text.size, base) == (text, ranges)
+}
+
+// Two pieces make a text of 9 bytes from a base of 10.
+fn flaw_of(bytes: [u8]) -> Text? { Layout { piece_count: 2, width: 1 }.flaw(bytes, 9, 10) }
+
+test flaw_of {
+  [8, 2, 4, 9, 3, 0, 'a', 'b', 'c']      => none
+  [8, 2, 4, 9, 2, 9, 'a', 'b']           => none
+  [8, 2, 4, 9, 3]                        => "a table is longer than its file's stored bytes"
+  [8, 2, 4, 7, 2, 0, 'a', 'b']           => "a table's numbers are out of order"
+  [8, 2, 4, 9, 1, 0, 'a', 'b']           => "a table's numbers are out of order"
+  [8, 2, 4, 9, 4, 0, 'a', 'b', 'c', 'd'] => "a table's numbers are out of order"
+  [8, 2, 4, 10, 3, 0, 'a', 'b', 'c']     => "a piece runs past its file's end"
+  [8, 2, 4, 9, 3, 0, 'a', 'b']           => "a piece runs past its file's end"
+  [8, 2, 5, 9, 3, 0, 'a', 'b', 'c']      => "a borrowed range runs past its base's end"
+  [2, 2, 0, 9, 3, 0, 'a', 'b', 'c']      => "a borrowed range is empty"
+  [8, 2, 4, 9, 3, 1, 'a', 'b', 'c']      => "a borrowed range is empty"
+  [7, 2, 4, 8, 3, 0, 'a', 'b', 'c']      => "a table leaves out part of its file"
+  [8, 2, 4, 9, 3, 0, 'a', 'b', 'c', 'd'] => "a table leaves out part of its file"
+}
+
+test "a cell that's too large for any file is a flaw" {
+  var bytes = List.filled(24, u8(0))
+  bytes.store_le64(0, 100)
+  layout = Layout { piece_count: 1, width: 8 }
+  expect layout.flaw(bytes, 100, 100) is none
+
+  bytes.store_le64(each(0, 8, 16), each(1 << 56, (1 << 56) + 1, 1 << 63, u64.max_value()))
+  expect layout.flaw(bytes, 100, 100) is not none
+}
