@@ -1,8 +1,10 @@
 // A disk's image: what it says about the files, and its bytes. FORMAT.md describes those.
 
 import crc
+import cursor { Cursor }
 import ./chains { MaxDepth }
-import ./disk { BlockSize }
+import ./differences { Layout }
+import ./disk { BlockSize, Width }
 import ./volume { Form }
 
 const signature = "nearcopy"
@@ -10,6 +12,7 @@ const version = 1
 
 // The signature, the version and the image's length come first, and its checksum comes last.
 const length_at = 16
+const header_size = 24
 const checksum_size = 8
 
 pub data Image {
@@ -23,6 +26,8 @@ pub data Image {
 // One file. `number` is that of its revision, a base is a position among the entries, and `bytes`
 // is what the file has in its blocks, without the rest of the last one.
 pub data Entry { name: Text, number: Size, size: Size, form: Form, bytes: List<u8> }
+
+pub data BadImage { reason: Text }
 
 pub fn encode(image: Image) -> List<u8> {
   var out = copy signature.bytes
@@ -70,3 +75,75 @@ fn put_bytes(edit out: List<u8>, bytes: [u8]) {
 }
 
 fn put_number(edit out: List<u8>, number: Size) { out.put_le64(u64(number)) }
+
+// Undoes `encode`. What it returns may still be forged, and describe no real disk.
+pub fn decode(bytes: [u8]) -> Image fails BadImage {
+  var input = cursor.new(unwrap(bytes))
+  image = read_contents(edit input)
+  if not input.is_at_end() { refuse("it has bytes after its last file") }
+  image
+}
+
+// Returns what's between the header and the checksum, if those two are right.
+fn unwrap(bytes: [u8]) -> [u8] fails BadImage {
+  if bytes.size < header_size + checksum_size { refuse("it's too short") }
+  if not bytes.starts_with(signature) { refuse("it doesn't start with \"{signature}\"") }
+  found = bytes.load_le64(signature.size)
+  if found != version {
+    refuse("its format is version {found}, and only {version} is known")
+  }
+
+  length = bytes.load_le64(length_at)
+  if length != u64(bytes.size) {
+    refuse("it has {bytes.size} bytes, and should have {length}")
+  }
+
+  end = bytes.size - checksum_size
+  if bytes.load_le64(end) != crc.crc64(0, bytes[..end]) { refuse("its checksum is wrong") }
+  bytes[header_size..end]
+}
+
+fn read_contents(edit input: Cursor) -> Image fails BadImage {
+  block_size = BlockSize.of(read_number(edit input)) else refuse("its blocks have no bytes")
+  block_count = read_number(edit input)
+  max_depth = MaxDepth.of(read_number(edit input)) else refuse("its greatest depth is too great")
+  last_number = read_number(edit input)
+  Image { block_size, block_count, max_depth, last_number, entries: read_entries(edit input) }
+}
+
+// The count may be forged, so no room is reserved for it.
+fn read_entries(edit input: Cursor) -> List<Entry> fails BadImage {
+  count = read_number(edit input)
+  var entries = List<Entry>()
+  for _ in 0..count { entries.push(read_entry(edit input)) }
+  entries
+}
+
+fn read_entry(edit input: Cursor) -> Entry fails BadImage {
+  name = read_bytes(edit input).into_text() else refuse("a name isn't UTF-8")
+  number = read_number(edit input)
+  size = read_number(edit input)
+  form = read_form(edit input)
+  Entry { name, number, size, form, bytes: read_bytes(edit input) }
+}
+
+fn read_form(edit input: Cursor) -> Form fails BadImage {
+  number = read_number(edit input)
+  if number == 0 { return :whole }
+  width = Width.of(number) else refuse("a table's cells are too wide")
+  piece_count = read_number(edit input)
+  :differences(read_number(edit input), Layout { piece_count, width })
+}
+
+fn read_bytes(edit input: Cursor) -> List<u8> fails BadImage {
+  size = read_number(edit input)
+  bytes = input.bytes(size) catch _ { refuse("a field runs past its end") }
+  copy bytes
+}
+
+fn read_number(edit input: Cursor) -> Size fails BadImage {
+  number = input.le64() catch _ { refuse("a field runs past its end") }
+  Size.of(number) else refuse("a number is over 2^56")
+}
+
+fn refuse(reason: Str) -> never fails BadImage { fail BadImage { reason } }
