@@ -2,9 +2,9 @@
 
 import crc
 import cursor { Cursor }
-import ./chains { MaxDepth }
+import ./chains { FileId, MaxDepth }
 import ./differences { Layout }
-import ./disk { BlockSize, Width }
+import ./disk { BlockSize, Width, blocks_for }
 import ./volume { Form }
 
 const signature = "nearcopy"
@@ -28,6 +28,58 @@ pub data Image {
 pub data Entry { name: Text, number: Size, size: Size, form: Form, bytes: List<u8> }
 
 pub data BadImage { reason: Text }
+
+pub fn Entry.base(self) -> FileId? {
+  if @form is :differences(base, _) { base } else { none }
+}
+
+// Refuses an image that describes a disk which breaks a rule, and otherwise returns how many blocks
+// its files take. This builds no text, so a forged size costs neither time nor memory.
+pub fn Image.check(self) -> Size fails BadImage {
+  var used = 0
+  for at, entry in @entries {
+    if at > 0 and entry.name <= @entries[at - 1].name {
+      refuse("a name is repeated or out of order")
+    }
+
+    @check_entry(entry)
+    if @depth(at) is none {
+      refuse("a chain is a loop, or is longer than the greatest depth")
+    }
+
+    used += blocks_for(entry.bytes.size, @block_size)
+    if used > @block_count { refuse("its files take more blocks than its capacity") }
+  }
+
+  used
+}
+
+fn Image.check_entry(self, entry: Entry) fails BadImage {
+  if entry.number > @last_number { refuse("a file's revision is later than the last one") }
+  match entry.form {
+    :whole => if entry.bytes.size != entry.size { refuse("a whole file has the wrong size") }
+    :differences(base, layout) => {
+      base_size = @entries.get(base)?.size else refuse("a base isn't one of its files")
+      if base_size == 0 { refuse("a base is empty") }
+      if layout.flaw(entry.bytes, entry.size, base_size) is some(flaw) { refuse(flaw) }
+      if blocks_for(entry.bytes.size, @block_size) >= blocks_for(entry.size, @block_size) {
+        refuse("a file's differences save no block")
+      }
+    }
+  }
+}
+
+// How many links there are from this file to the end of its chain, or none if that's too many.
+pub fn Image.depth(self, position: FileId) -> Size? {
+  var depth = 0, at = position
+  while @entries.get(at)?.base() is some(base) {
+    if depth == @max_depth { return none }
+    depth += 1
+    at = base
+  }
+
+  depth
+}
 
 pub fn encode(image: Image) -> List<u8> {
   var out = copy signature.bytes

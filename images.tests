@@ -49,3 +49,54 @@ test reason_if_forged {
   72, 255 => "a name isn't UTF-8"
   89, 9   => "a table's cells are too wide"
 }
+
+fn borrowing(name: Str, base: FileId) -> Entry {
+  Entry {
+    ..sample().entries[1],
+    name,
+    form: :differences(base, Layout { piece_count: 1, width: 1 }),
+  }
+}
+
+fn broken_rule(change: fn(edit Image)) -> Text {
+  var image = sample()
+  change(edit image)
+  _ = image.check() catch e { return e.reason }
+  "none"
+}
+
+test "a check counts the blocks, or says which rule is broken" {
+  expect sample().check() == 4
+  expect broken_rule((edit image) => image.entries[1].name = each("a", "", "B"))
+    == "a name is repeated or out of order"
+  expect broken_rule((edit image) => image.last_number = 1)
+    == "a file's revision is later than the last one"
+  expect broken_rule((edit image) => image.entries[0].size = each(8, 10))
+    == "a whole file has the wrong size"
+  expect broken_rule((edit image) => image.entries[1] = borrowing("b", 2))
+    == "a base isn't one of its files"
+  expect broken_rule((edit image) => image.entries[1].bytes = [9, 0, 1])
+    == "a borrowed range runs past its base's end"
+  expect broken_rule((edit image) => image.block_size = 9) == "a file's differences save no block"
+  expect broken_rule((edit image) => image.block_count = 3)
+    == "its files take more blocks than its capacity"
+  expect broken_rule((edit image) => {
+    image.entries[0] = Entry { name: "a", number: 1, size: 0, form: :whole, bytes: [] }
+  }) == "a base is empty"
+}
+
+test "a chain may be as long as the greatest depth, but no longer, and can't be a loop" {
+  var image = Image { ..sample(), block_count: 9, max_depth: 2 }
+  image.entries.push(borrowing("c", 1))
+  expect image.check() == 5 and List.filled_by(3, at => image.depth(at)) == [0, 1, 2]
+
+  match each(0..3) {
+    0 => image.max_depth = 1
+    1 => image.entries[2] = borrowing("c", 2)
+    else => image.entries[0] = borrowing("a", 2)
+  }
+
+  expect image.check() fails BadImage {
+    reason: "a chain is a loop, or is longer than the greatest depth",
+  }
+}
