@@ -8,6 +8,7 @@ import ./chains { FileId }
 import ./disk
 import ./drafts { Revision }
 import ./images { Entry, Image }
+import ./loading
 import ./planning
 import ./volume { Volume }
 
@@ -26,7 +27,7 @@ pub data Options {
   max_depth: MaxDepth = 3,
 }
 
-pub type Problem = missing(Text) | conflict(Text) | disk_full(Shortage)
+pub type Problem = missing(Text) | conflict(Text) | disk_full(Shortage) | bad_image(Text)
 
 Problem is Shown {
   fn text(self) -> Text {
@@ -35,6 +36,7 @@ Problem is Shown {
       :conflict(name) => "{name} has changed since this draft was opened or last saved"
       :disk_full(shortage) =>
         "the files would need {shortage.needed} blocks, and block_count is {shortage.block_count}"
+      :bad_image(reason) => "the image can't be loaded: {reason}"
     }
   }
 }
@@ -363,6 +365,37 @@ pub fn FileSystem.used_blocks(self) -> Size {
 // Turns the disk into bytes, from which `load` makes another like it. They have nothing of any
 // draft, or of what was deleted or replaced. FORMAT.md describes them.
 pub fn FileSystem.image(self) -> List<u8> { images.encode(@snapshot()) }
+
+// Makes a separate disk from an image, with each file stored as it was. It has the image's
+// capacity, unless you give another. Any bytes are safe to load, if their files fit in memory.
+pub fn FileSystem.load(image: [u8], block_count: Size? = none) -> FileSystem fails Problem {
+  described = images.decode(image) catch e { fail :bad_image(e.reason) }
+  needed = described.check() catch e { fail :bad_image(e.reason) }
+  capacity = block_count else described.block_count
+  if needed > capacity { fail :disk_full(Shortage { needed, block_count: capacity }) }
+  from_image(described, capacity)
+}
+
+fn from_image(image: Image, block_count: Size) -> FileSystem {
+  var loaded = loading.restore(image, block_count)
+  var ids = Map<Text, FileId>(), name_of = Map<FileId, Text>(), revisions = Map<Text, Revision>()
+  for id, entry in image.entries {
+    ids[entry.name] = id
+    name_of[id] = entry.name
+    revisions[entry.name] = Revision { number: entry.number, checksum: loaded.checksums[id] }
+  }
+
+  spare = loaded.stored.add_empty_file()
+  FileSystem {
+    volume: loaded.stored,
+    catalog: loaded.listed,
+    ids,
+    name_of,
+    revisions,
+    last_number: image.last_number,
+    spare: [spare],
+  }
+}
 
 // The files go in the order of their names, since their ids would show where others were deleted.
 fn FileSystem.snapshot(self) -> Image {

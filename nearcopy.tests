@@ -81,5 +81,6 @@ test "each problem says what went wrong" {
   expect "{Problem.missing("a")}" == "there's no file named a"
   expect "{Problem.conflict("a")}" == "a has changed since this draft was opened or last saved"
   expect "{Problem.disk_full(shortage)}" == "the files would need 9 blocks, and block_count is 8"
+  expect "{Problem.bad_image("it's too short")}" == "the image can't be loaded: it's too short"
   expect "{PastEnd { at: 5, size: 3 }}" == "can't write at byte 5 of a draft of 3 bytes"
 }

@@ -233,16 +233,20 @@ fn Planner.place(
   Choice { placement, depth, ranges } =
     @choose(edit long_bases, id, text, samples, sketch, max_depth - height)
 
-  // Borrowed text is already listed further up the chain, so a thousand copies of a chapter don't
-  // crowd its fingerprints.
-  own = fingerprints.not_borrowed(samples, ranges)
-  held = if depth < max_depth { own } else { own.map(for_dead_end) }
+  held = keys_for(samples, ranges, depth == max_depth)
   @newly_listed.set(id, held, sketch)
   @new_bases[id] = if placement.form is :differences(base, _) { base } else { none }
   @new_depths = proof_only(@new_depths.with_entry(id, depth))
   proof depths_stay(@stored.chains, @changed, old @new_depths, id, depth)
   plan.placements.push(placement)
   plan.listings.push(Listing { id, held, sketch })
+}
+
+// What a file is listed under. Borrowed text is already listed further up the chain, so a thousand
+// copies of a chapter don't crowd its fingerprints.
+pub fn keys_for(samples: [Sample], ranges: [Borrowed], is_dead_end: Bool) -> List<Fingerprint> {
+  own = fingerprints.not_borrowed(samples, ranges)
+  if is_dead_end { own.map(for_dead_end) } else { own }
 }
 
 // Dead ends are listed apart, so that they can't crowd the files that could be bases out of a

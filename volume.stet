@@ -289,11 +289,11 @@ pub fn Volume.place_all(
   }
 }
 
-spec fn Volume.is_blank(self, id: FileId) -> Bool {
+pub spec fn Volume.is_blank(self, id: FileId) -> Bool {
   id < @files.size and @files[id].blocks.is_empty() and @files[id].layout is none
 }
 
-spec fn Volume.has_files_of(self, before: Volume, except_for: FileId) -> Bool {
+pub spec fn Volume.has_files_of(self, before: Volume, except_for: FileId) -> Bool {
   @files.size == before.files.size
     and every id in 0..@files.size { id == except_for or @keeps(before, id) }
 }
@@ -314,7 +314,8 @@ fn Volume.clear(edit self, id: FileId) {
   }
 }
 
-fn Volume.place(edit self, placement: Placement, depths: ProofOnly<Depths>) {
+// Stores a file that has no blocks and no base yet.
+pub fn Volume.place(edit self, placement: Placement, depths: ProofOnly<Depths>) {
   require @files[placement.id].layout is none
   proved require @is_blank(placement.id) and placement.is_worthwhile(@disk.block_size)
   proved require placement.is_faithful() and @chains.fits(depths)

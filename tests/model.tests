@@ -162,6 +162,7 @@ fn World.attempt(
     match e {
       :missing(_) => expect text is none and not @model.has(name)
       :conflict(file) => panic("{file} has no conflict")
+      :bad_image(_) => panic("no image was loaded")
       :disk_full(shortage) => {
         // Storing every file whole would always do, and so would deleting one with no dependents.
         var wanted = copy @model
