@@ -121,6 +121,50 @@ test "a draft doesn't replace a different text on another disk, or on a copy of 
   expect there.close(edit a) fails :conflict("ch")
 }
 
+test "a draft from before an image is closed on the loaded disk by the same rules" {
+  var original = FileSystem.new()
+  original.write("a", "one")
+  original.write("b", "one")
+  var a = original.open("a"), b = original.open("b")
+  a.append("!")
+  b.append("!")
+  original.delete("b")
+
+  var loaded = FileSystem.load(original.image())
+  loaded.write("b", "one")
+  loaded.close(edit a)
+  expect loaded.read("a") == "one!".bytes
+  expect loaded.close(edit b) fails :conflict("b")
+}
+
+test "a text that's changed back is a conflict, whenever the image is made" {
+  var fs = FileSystem.new()
+  fs.write("ch", "one")
+  var a = fs.open("ch")
+  a.append("!")
+  when = each(0..3)
+  for step, text in ["two", "one", "one"] {
+    if step == when { fs = FileSystem.load(fs.image()) }
+    fs.write("ch", text)
+  }
+
+  expect fs.close(edit a) fails :conflict("ch")
+}
+
+test "a draft from after an image doesn't replace what the loaded disk has" {
+  var original = FileSystem.new()
+  original.write("ch", "one")
+  var loaded = FileSystem.load(original.image())
+  original.write("ch", "two")
+  var a = original.open("ch")
+  a.append("!")
+  expect loaded.close(edit a) fails :conflict("ch")
+  expect loaded.read("ch") == "one".bytes
+
+  loaded.write("ch", "six")
+  expect loaded.close(edit a) fails :conflict("ch")
+}
+
 // This is README.md's example.
 fn close_or_keep(edit fs: FileSystem, edit draft: Draft) {
   fs.close(edit draft) catch :conflict(name) {
@@ -172,6 +216,7 @@ type Step =
   | open(Writer, Name)
   | retype(Writer, Word)
   | close(Writer)
+  | reload
 
 fn Word.bytes(self) -> [u8] {
   if self is :empty { [] } else { @name.bytes }
@@ -221,6 +266,7 @@ fn Circle.apply(edit self, step: Step) {
       desk.is_edited = true
     }
     :close(writer) => @close(Int(writer))
+    :reload => @fs = FileSystem.load(@fs.image())
   }
 }
 
@@ -252,4 +298,28 @@ test "a close saves every edit, unless that would replace work that its writer h
   var circle = Circle.new()
   for step in steps { circle.apply(step) }
   for writer in Writer.all { circle.apply(:close(writer)) }
+}
+
+test "after two disks part, a draft of one only replaces the text that it saw" (
+  shared: List<Step>,
+  here: List<Step>,
+  there: List<Step>,
+) {
+  var original = Circle.new()
+  for step in shared { original.apply(step) }
+  var loaded = Circle { ..original, fs: FileSystem.load(original.fs.image()) }
+  for step in here { original.apply(step) }
+  for step in there { loaded.apply(step) }
+
+  for file in Name.all {
+    var draft = original.fs.create(file.name)
+    draft.append("late")
+    before = loaded.text(file.name)
+    loaded.fs.close(edit draft) catch :conflict(_) {
+      expect loaded.text(file.name) == before
+      continue
+    }
+
+    expect before is none or before == original.text(file.name)
+  }
 }

@@ -26,6 +26,7 @@ type Step =
   | open(Writer, Name)
   | change(Writer, Edit, Name)
   | close(Writer)
+  | reload
 
 type Steps = List<Step> where it.size <= 30
 type Depth = Int where 0 <= it <= 4
@@ -81,6 +82,26 @@ fn World.apply(edit self, step: Step) {
       @desks[Int(writer)].change(kind, passage, edit @rng)
     }
     :close(writer) => @close(writer)
+    :reload => @reload()
+  }
+}
+
+// Carries on with a disk that's loaded from the image. The model and the drafts stay as they are.
+fn World.reload(edit self) {
+  image = @fs.image()
+  names = @model.keys().sum(name => name.size + 100)
+  expect image.size <= @fs.used_blocks() * @options.block_size + 200 + names
+
+  before = @infos()
+  original = replace(edit @fs, FileSystem.load(image))
+  expect @infos() == before and @fs.image() == image
+
+  // These draws leave the steps' own as they'd be with no reload.
+  var rng = random.new(image.size)
+  for name, text in @model {
+    at = rng.below(text.size + 1)
+    size = rng.below(text.size + 1)
+    expect @fs.read_cost(name, at, size) == original.read_cost(name, at, size)
   }
 }
 
@@ -286,8 +307,10 @@ test "a long run reaches the full depth and a full disk, and keeps every rule" {
   (max_depth, scale) = each((1, 1), (2, 1), (3, 1), (3, 128))
   var world = World(Options { block_size: 32 * scale, block_count: 90, max_depth }, 1, scale)
   var rng = random.new(max_depth), deepest = 0, has_long_borrower = false
-  for _ in 0..2500 {
+  has_reloads = each(false, true)
+  for n in 0..2500 {
     world.apply(random_step(edit rng))
+    if has_reloads and n % 10 == 0 { world.reload() }
     world.check()
     for info in world.infos() {
       deepest = max(deepest, info.depth)
