@@ -25,7 +25,7 @@ pub data Image {
 
 // One file. `number` is that of its revision, a base is a position among the entries, and `bytes`
 // is what the file has in its blocks, without the rest of the last one.
-pub data Entry { name: Text, number: Size, size: Size, form: Form, bytes: List<u8> }
+pub data Entry { name: Str, number: Size, size: Size, form: Form, bytes: [u8] }
 
 pub data BadImage { reason: Text }
 
@@ -172,7 +172,7 @@ fn read_entries(edit input: Cursor) -> List<Entry> fails BadImage {
 }
 
 fn read_entry(edit input: Cursor) -> Entry fails BadImage {
-  name = read_bytes(edit input).into_text() else refuse("a name isn't UTF-8")
+  name = read_bytes(edit input).utf8() else refuse("a name isn't UTF-8")
   number = read_number(edit input)
   size = read_number(edit input)
   form = read_form(edit input)
@@ -187,10 +187,9 @@ fn read_form(edit input: Cursor) -> Form fails BadImage {
   :differences(read_number(edit input), Layout { piece_count, width })
 }
 
-fn read_bytes(edit input: Cursor) -> List<u8> fails BadImage {
+fn read_bytes(edit input: Cursor) -> [u8] fails BadImage {
   size = read_number(edit input)
-  bytes = input.bytes(size) catch _ { refuse("a field runs past its end") }
-  copy bytes
+  input.bytes(size) catch _ { refuse("a field runs past its end") }
 }
 
 fn read_number(edit input: Cursor) -> Size fails BadImage {

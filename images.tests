@@ -1,7 +1,7 @@
 fn sample() -> Image {
   form: Form = :differences(0, Layout { piece_count: 1, width: 1 })
   entries: List<Entry> = [
-    Entry { name: "a", number: 1, size: 9, form: :whole, bytes: copy "some text".bytes },
+    Entry { name: "a", number: 1, size: 9, form: :whole, bytes: "some text" },
     Entry { name: "b", number: 2, size: 9, form, bytes: [9, 0, 0] },
   ]
 

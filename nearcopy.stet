@@ -364,7 +364,12 @@ pub fn FileSystem.used_blocks(self) -> Size {
 
 // Turns the disk into bytes, from which `load` makes another like it. They have nothing of any
 // draft, or of what was deleted or replaced. FORMAT.md describes them.
-pub fn FileSystem.image(self) -> List<u8> { images.encode(@snapshot()) }
+pub fn FileSystem.image(self) -> List<u8> {
+  // The files go in the order of their names, since their ids would show where others were deleted.
+  names = @names()
+  stored = names.map(name => @volume.stored_bytes(@ids[name]))
+  images.encode(@describe(names, stored))
+}
 
 // Makes a separate disk from an image, with each file stored as it was. It has the image's
 // capacity, unless you give another. Any bytes are safe to load, if their files fit in memory.
@@ -397,9 +402,7 @@ fn from_image(image: Image, block_count: Size) -> FileSystem {
   }
 }
 
-// The files go in the order of their names, since their ids would show where others were deleted.
-fn FileSystem.snapshot(self) -> Image {
-  names = @names()
+fn FileSystem.describe(self, names: [Text], stored: [List<u8>]) -> Image {
   var positions = List<Size>.filled(@volume.files.size, 0)
   for position, name in names { positions[@ids[name]] = position }
 
@@ -408,11 +411,11 @@ fn FileSystem.snapshot(self) -> Image {
     block_count: @volume.disk.block_count,
     max_depth: @max_depth(),
     last_number: @number_in_image(@last_number),
-    entries: names.map(name => @entry(name, positions)),
+    entries: List.filled_by(names.size, at => @entry(names[at], stored[at], positions)),
   }
 }
 
-fn FileSystem.entry(self, name: Str, positions: [Size]) -> Entry {
+fn FileSystem.entry(self, name: Str, bytes: [u8], positions: [Size]) -> Entry {
   id = @ids[name]
   Entry {
     name,
@@ -422,7 +425,7 @@ fn FileSystem.entry(self, name: Str, positions: [Size]) -> Entry {
       :whole => :whole
       :differences(base, layout) => :differences(positions[base], layout)
     },
-    bytes: @volume.stored_bytes(id),
+    bytes,
   }
 }
 
