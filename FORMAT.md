@@ -18,10 +18,10 @@ then that many bytes. Fields follow one another with no padding.
 | Last revision | number | How many saves have created a file or given one different text |
 | File count | number | How many files follow |
 | Files | | Sorted by the bytes of their names, with a name before any longer one that it starts |
-| Checksum | 8 bytes | The CRC-64/XZ of all the earlier bytes, little-endian |
+| Checksum | 4 bytes | The CRC-32C of all the earlier bytes, little-endian |
 
-CRC-64/XZ has the polynomial 0x42F0E1EBA9EA3693, is reflected, and starts and ends by inverting
-every bit. For the ASCII text `123456789`, it's 0x995DC9BBDF1939FA.
+CRC-32C (Castagnoli) has the polynomial 0x1EDC6F41, is reflected, and starts and ends by inverting
+every bit. For the ASCII text `123456789`, it's 0xE3069283.
 
 ## A file
 | Field | Type | What it holds |
@@ -87,7 +87,7 @@ This disk has 100 blocks of 16 bytes, and a greatest depth of 3. It was given "a
 ```text
 6e 65 61 72 63 6f 70 79  nearcopy
 01 00 00 00 00 00 00 00  version 1
-dd 00 00 00 00 00 00 00  221 bytes
+d9 00 00 00 00 00 00 00  217 bytes
 10 00 00 00 00 00 00 00  blocks of 16 bytes
 64 00 00 00 00 00 00 00  a capacity of 100
 03 00 00 00 00 00 00 00  a greatest depth of 3
@@ -113,5 +113,5 @@ dd 00 00 00 00 00 00 00  221 bytes
 30 04 00                 end 48, new_end 4, from 0
 4f 68 21 20              Oh! and a space
 
-f4 69 1a aa af 43 b1 41  the checksum
+1b 80 61 90              the checksum
 ```

@@ -13,7 +13,7 @@ const version = 1
 // The signature, the version and the image's length come first, and its checksum comes last.
 const length_at = 16
 const header_size = 24
-const checksum_size = 8
+const checksum_size = 4
 
 pub data Image {
   block_size: BlockSize,
@@ -89,7 +89,7 @@ pub fn encode(image: Image) -> List<u8> {
   put_number(edit out, 0)
   put_contents(edit out, image)
   out.store_le64(length_at, u64(out.size + checksum_size))
-  out.put_le64(crc.crc64(0, out))
+  out.put_le32(crc.crc32c(0, out))
   out
 }
 
@@ -151,7 +151,7 @@ fn unwrap(bytes: [u8]) -> [u8] fails BadImage {
   }
 
   end = bytes.size - checksum_size
-  if bytes.load_le64(end) != crc.crc64(0, bytes[..end]) { refuse("its checksum is wrong") }
+  if bytes.load_le32(end) != crc.crc32c(0, bytes[..end]) { refuse("its checksum is wrong") }
   bytes[header_size..end]
 }
 

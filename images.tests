@@ -25,8 +25,8 @@ test "a refusal says what's wrong with the bytes" {
   expect reason([]) == "it's too short"
   expect reason(with_byte(0, 'N')) == "it doesn't start with \"nearcopy\""
   expect reason(with_byte(8, 2)) == "its format is version 2, and only 1 is known"
-  expect reason(encode(sample())[..100]) == "it has 100 bytes, and should have 182"
-  expect reason(concat([encode(sample()), "!"])) == "it has 183 bytes, and should have 182"
+  expect reason(encode(sample())[..100]) == "it has 100 bytes, and should have 178"
+  expect reason(concat([encode(sample()), "!"])) == "it has 179 bytes, and should have 178"
   expect reason(with_byte(72, 'A')) == "its checksum is wrong"
 }
 
@@ -34,7 +34,7 @@ test "a refusal says what's wrong with the bytes" {
 fn reason_if_forged(at: Size, byte: u8) -> Text {
   var bytes = with_byte(at, byte)
   end = bytes.size - checksum_size
-  bytes.store_le64(end, crc.crc64(0, bytes[..end]))
+  bytes.store_le32(end, crc.crc32c(0, bytes[..end]))
   reason(bytes)
 }
 

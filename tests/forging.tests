@@ -43,10 +43,10 @@ fn File.bytes(self) -> List<u8> {
 fn Forgery.bytes(self) -> List<u8> {
   body = numbers([@block_size, @capacity, @max_depth, @last_revision, @files.size])
     + @files.flat_map(file => file.bytes())
-  sealed(concat(["nearcopy", numbers([1, body.size + 32]), body]))
+  sealed(concat(["nearcopy", numbers([1, body.size + 28]), body]))
 }
 
-fn sealed(bytes: [u8]) -> List<u8> { concat([bytes, crc.crc64(0, bytes).le_bytes()]) }
+fn sealed(bytes: [u8]) -> List<u8> { concat([bytes, crc.crc32c(0, bytes).le_bytes()]) }
 
 const text = "The quick brown fox jumps over the lazy dog."
 
@@ -188,9 +188,9 @@ test "any byte can be forged, and the image is either bad or a sound disk" {
 
   image = Forgery { files: [ending, whole("b"), borrowing("c", 1)] }.bytes()
   expect_sound(FileSystem.load(image))
-  for at in 0..image.size - 8 {
+  for at in 0..image.size - 4 {
     for byte in [0, 1, 2, 3, 128, 255, image[at] +% 1, image[at] -% 1] {
-      var changed = copy image[..image.size - 8]
+      var changed = copy image[..image.size - 4]
       changed[at] = byte
       forged = sealed(changed)
       fs = FileSystem.load(forged) catch :bad_image(_) { continue }

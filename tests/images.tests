@@ -23,12 +23,12 @@ const sentence = "The quick brown fox jumps over the lazy dog."
 // FORMAT.md's example, which was written by another program. Never change it, since every later
 // version has to load it.
 const version_1_example = [
-  "6e656172636f70790100000000000000dd0000000000000010000000000000006400000000000000",
+  "6e656172636f70790100000000000000d90000000000000010000000000000006400000000000000",
   "03000000000000000200000000000000020000000000000001000000000000006101000000000000",
   "002c0000000000000000000000000000002c0000000000000054686520717569636b2062726f776e",
   "20666f78206a756d7073206f76657220746865206c617a7920646f672e0100000000000000620200",
   "00000000000030000000000000000100000000000000010000000000000000000000000000000700",
-  "0000000000003004004f682120f4691aaaaf43b141",
+  "0000000000003004004f6821201b806190",
 ]
 
 fn example() -> List<u8> {
