@@ -1,7 +1,7 @@
 # nearcopy
 
 A Stet package with a file system that notices when a new file resembles a stored one, and keeps
-only its differences. Its disk is simulated, in memory.
+only its differences. Its disk is simulated, in memory, and can be turned into bytes and back.
 
 Add it to your program with `stet add PATH/TO/THIS/FOLDER circle/nearcopy`, and then:
 
@@ -45,8 +45,11 @@ demo/main.stet is a longer example. Build it with `stet build demo/main.stet -o 
 | `info(name)` | Returns a file's size, blocks, base and depth. |
 | `read_cost(name, at, size)` | Returns the links that a read follows and the blocks that it touches. |
 | `has(name)`, `names()`, `used_blocks()` | Describe the disk. |
+| `image()` | Returns the disk as bytes, without its drafts. |
+| `FileSystem.load(image, block_count)` | Makes a separate disk from an image. It has the image's capacity if you leave out `block_count`. |
 
-A call fails with `:missing`, `:conflict` or `:disk_full`, and a draft's edit with `PastEnd`.
+A call fails with `:missing`, `:conflict`, `:disk_full` or `:bad_image`, and a draft's edit with
+`PastEnd`.
 
 ## When two writers have the same file
 A draft has *seen* its file as it was when the draft was opened or created, or last closed
@@ -83,7 +86,45 @@ To merge the two, `open` the file again, and make your edits in the new draft. T
 writer's work on purpose, call `fs.write(draft.name, draft.contents)`, and then close the draft
 before you edit it any more.
 
+## Keeping a disk
+An *image* has a disk's options, and each file just as it's stored. It's no larger than the blocks in
+use, plus 68 bytes, plus each file's name and 56 bytes. It has nothing of any text or name that was
+deleted or replaced, and the same disk always gives the same bytes. [FORMAT.md](FORMAT.md) describes
+it, and every later version will load it.
+
+This keeps one in a real file:
+
+```stet
+import io
+
+fn keep(fs: FileSystem, path: Path) { io.save(path, fs.image()) }
+
+fn resume(path: Path) -> FileSystem {
+  image = io.read(path) catch io.Error { reason: :missing, .. } { return FileSystem.new() }
+  FileSystem.load(image)
+}
+```
+
+`io.save` writes a new file beside the old one, syncs it, and only then renames it over the old one.
+So a crash leaves the previous image or the new one, and never a part. Don't write over the old file
+in place, and don't start a new disk after any failure but `:missing`, since keeping that would
+replace an image that may still be good.
+
+`load` fails with `:bad_image(reason)` if the image is damaged, is of an unknown version, or describes
+a disk that breaks a rule. Otherwise it fails with `:disk_full` if the blocks in use don't fit the
+capacity that you gave. An image isn't signed, so anyone can forge one that keeps the rules.
+
+A draft that saw its file before the image was made can be closed on the loaded disk, as if the
+original had carried on. One that only saw the original later may be refused with `:conflict`.
+
 ## Limits
+- **A good image can be too large to load.** A loaded disk takes `block_size` bytes of memory for each
+  block in use, and loading also holds the whole texts of a file and its base. It takes as long as
+  reading each base through its chain, and going once over every text. A tiny image can ask for more
+  than any machine has, by a huge block size or by ranges that are borrowed many times over. Then
+  `load` runs out of memory, which ends the program, or runs for as long as those texts take. It has
+  no limit of its own, so load a stranger's image in a process whose memory and time are limited. A
+  `:bad_image` or a `:disk_full` is found first, in time and memory that go by the image's own size.
 - **A delete can fail with `:disk_full`,** and then nothing changes. That happens if the files that
   borrowed from it need more room than the disk has, counting what it frees. Deleting a file that
   nothing borrows from always works.
