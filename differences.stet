@@ -81,6 +81,25 @@ pub spec fn Layout.spells(self, bytes: [u8], text: [u8], ranges: [Borrowed]) -> 
     and every row in 0..@piece_count { @row_spells(bytes, row, text, ranges) }
 }
 
+// This row is a piece of a text of `size` bytes, and stays within `bytes` and the base.
+spec fn Layout.row_fits(self, bytes: [u8], row: Int, size: Int, base_size: Int) -> Bool {
+  piece = @row_in(bytes, row)
+  piece.start <= piece.middle <= piece.end <= size
+    and piece.stored_at + piece.middle - piece.start <= bytes.size
+    and piece.from + piece.end - piece.middle <= base_size
+    and (piece.middle < piece.end or (row == @piece_count - 1 and piece.from == 0))
+}
+
+// These are FORMAT.md's rules for differences.
+pub spec fn Layout.is_flawless(self, bytes: [u8], size: Int, base_size: Int) -> Bool {
+  opaque
+
+  @table_end() <= bytes.size
+    and @row_in(bytes, @piece_count).start == size
+    and @row_in(bytes, @piece_count).stored_at == bytes.size
+    and every row in 0..@piece_count { @row_fits(bytes, row, size, base_size) }
+}
+
 pub fn encode(text: [u8], ranges: [Borrowed]) -> Differences {
   require every i, range in ranges {
     range.end() <= text.size and (i == 0 or ranges[i - 1].end() <= range.at)
@@ -139,9 +158,16 @@ pub fn encode(text: [u8], ranges: [Borrowed]) -> Differences {
 // What's wrong with differences that came from outside, if they don't make a text of `size` bytes
 // from a base of `base_size`. This takes no time or memory for the text itself.
 pub fn Layout.flaw(self, bytes: [u8], size: Size, base_size: Size) -> Str? {
+  claim never panics
+  claim (result is none) == @is_flawless(bytes, size, base_size)
+
   if @table_size() > bytes.size { return "a table is longer than its file's stored bytes" }
   var end = 0, stored_end = @table_size()
   for row in 0..@piece_count {
+    invariant end == @row_in(bytes, row).start and end <= size
+    invariant stored_end == @row_in(bytes, row).stored_at and stored_end <= bytes.size
+    invariant every done in 0..row { @row_fits(bytes, done, size, base_size) }
+
     piece = @piece_in(bytes, row) else return "a table's numbers are out of order"
     end = piece.end
     stored_end = piece.stored_at + piece.middle - piece.start
@@ -160,9 +186,22 @@ pub fn Layout.flaw(self, bytes: [u8], size: Size, base_size: Size) -> Str? {
 
 // Undoes `encode`, for differences that have no flaw. Returns the text and the ranges.
 pub fn decode(layout: Layout, bytes: [u8], size: Size, base: [u8]) -> (List<u8>, List<Borrowed>) {
+  proved require layout.is_flawless(bytes, size, base.size)
+  claim never panics
+  claim result.0.size == size and layout.spells(bytes, result.0, result.1)
+  claim every range in result.1 { matching.is_true_copy(range, result.0, base) }
+
   var text = List<u8>(), ranges = List<Borrowed>()
   text.reserve_exact(size)
   for row in 0..layout.piece_count {
+    invariant text.size == layout.row_in(bytes, row).start
+    invariant ranges.size == row or (row == layout.piece_count and ranges.size == row - 1)
+    invariant every range in ranges { matching.is_true_copy(range, text, base) }
+    invariant every done in 0..row { layout.row_spells(bytes, done, text, ranges) }
+
+    spec text_before = text
+    spec ranges_before = ranges
+    prove layout.row_fits(bytes, row, size, base.size)
     Piece { start, middle, end, stored_at, from } =
       layout.piece_in(bytes, row) else panic("the table has no flaw")
     text.extend(bytes[stored_at..stored_at + middle - start])
@@ -170,6 +209,9 @@ pub fn decode(layout: Layout, bytes: [u8], size: Size, base: [u8]) -> (List<u8>,
     if middle < end {
       ranges.push(Borrowed { at: middle, size: end - middle, from })
     }
+
+    proof rows_outlast_appending(layout, bytes, row, text_before, ranges_before, text, ranges)
+    prove layout.row_spells(bytes, row, text, ranges)
   }
 
   (text, ranges)
@@ -177,6 +219,21 @@ pub fn decode(layout: Layout, bytes: [u8], size: Size, base: [u8]) -> (List<u8>,
 
 // A row of a table that isn't on the disk yet, or none if its numbers couldn't be a piece's.
 fn Layout.piece_in(self, bytes: [u8], row: Size) -> Piece? {
+  spec stored = @row_in(bytes, row)
+
+  proved require row < @piece_count and @table_end() <= bytes.size
+  claim never panics
+  claim if result is some(piece) {
+    piece.start == stored.start
+      and piece.middle == stored.middle
+      and piece.end == stored.end
+      and piece.stored_at == stored.stored_at
+      and piece.from == stored.from
+      and piece.start <= piece.middle <= piece.end
+  } else {
+    not stored.is_in_range()
+  }
+
   start = if row == 0 { 0 } else { try @get(bytes, row - 1, :end) }
   new_start = if row == 0 { 0 } else { try @get(bytes, row - 1, :new_end) }
   middle = start + (try @get(bytes, row, :new_end)) - new_start
@@ -187,6 +244,13 @@ fn Layout.piece_in(self, bytes: [u8], row: Size) -> Piece? {
 }
 
 fn Layout.get(self, bytes: [u8], row: Size, column: Column) -> Size? {
+  spec number = @cell(bytes, row, column)
+
+  proved require row < @piece_count and @table_end() <= bytes.size
+  claim never panics
+  claim if result is some(size) { size == number } else { number > Size.largest() }
+
+  proof unfold @cell(bytes, row, column)
   at = @position(row, column)
   Size.of(bytes[at..at + @width].load_le64_padded())
 }

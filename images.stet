@@ -1,5 +1,7 @@
 // A disk's image: what it says about the files, and its bytes. FORMAT.md describes those.
 
+part proofs/images
+
 import crc
 import cursor { Cursor }
 import ./chains { FileId, MaxDepth }
@@ -33,11 +35,53 @@ pub fn Entry.base(self) -> FileId? {
   if @form is :differences(base, _) { base } else { none }
 }
 
+// These are FORMAT.md's rules.
+pub spec fn Image.is_valid(self) -> Bool {
+  @blocks() <= @block_count and every at in 0..@entries.size { @is_valid_at(at) }
+}
+
+pub spec fn Image.is_valid_at(self, at: Int) -> Bool {
+  0 <= at < @entries.size
+    and (at == 0 or @entries[at - 1].name < @entries[at].name)
+    and @allows(@entries[at])
+    and @links(at, @max_depth) <= @max_depth
+}
+
+pub spec fn Image.allows(self, entry: Entry) -> Bool {
+  entry.number <= @last_number and match entry.form {
+    :whole => entry.bytes.size == entry.size
+    :differences(base, layout) => base < @entries.size
+      and @entries[base].size > 0
+      and layout.is_flawless(entry.bytes, entry.size, @entries[base].size)
+      and entry.blocks(@block_size) * @block_size < entry.size
+  }
+}
+
+pub spec fn Entry.blocks(self, block_size: BlockSize) -> Int { @bytes.size.ceil_div(block_size) }
+
+pub spec fn Image.blocks(self) -> Int { @entries.sum(entry => entry.blocks(@block_size)) }
+
+// How many links the chain from this file has, or `most + 1` if it has more than `most`.
+pub spec fn Image.links(self, at: Int, most: Int) -> Int {
+  decreases max(most, 0)
+  claim result >= 0
+
+  base = @entries.get(at)?.base() else return 0
+  if most <= 0 { 1 } else { 1 + @links(base, most - 1) }
+}
+
 // Refuses an image that describes a disk which breaks a rule, and otherwise returns how many blocks
 // its files take. This builds no text, so a forged size costs neither time nor memory.
 pub fn Image.check(self) -> Size fails BadImage {
+  claim never panics
+  claim succeeds == @is_valid()
+  claim if succeeds { result == @blocks() }
+
   var used = 0
   for at, entry in @entries {
+    invariant used == @entries[..at].sum(done => done.blocks(@block_size)) and used <= @block_count
+    invariant every done in 0..at { @is_valid_at(done) }
+
     if at > 0 and entry.name <= @entries[at - 1].name {
       refuse("a name is repeated or out of order")
     }
@@ -55,6 +99,9 @@ pub fn Image.check(self) -> Size fails BadImage {
 }
 
 fn Image.check_entry(self, entry: Entry) fails BadImage {
+  claim never panics
+  claim succeeds == @allows(entry)
+
   if entry.number > @last_number { refuse("a file's revision is later than the last one") }
   match entry.form {
     :whole => if entry.bytes.size != entry.size { refuse("a whole file has the wrong size") }
@@ -71,8 +118,16 @@ fn Image.check_entry(self, entry: Entry) fails BadImage {
 
 // How many links there are from this file to the end of its chain, or none if that's too many.
 pub fn Image.depth(self, position: FileId) -> Size? {
+  spec links = @links(position, @max_depth)
+
+  claim never panics
+  claim if result is some(depth) { depth == links <= @max_depth } else { links > @max_depth }
+
   var depth = 0, at = position
   while @entries.get(at)?.base() is some(base) {
+    invariant 0 <= depth <= @max_depth and links == depth + @links(at, @max_depth - depth)
+    decreases @max_depth - depth
+
     if depth == @max_depth { return none }
     depth += 1
     at = base
@@ -130,6 +185,8 @@ fn put_number(edit out: List<u8>, number: Size) { out.put_le64(u64(number)) }
 
 // Undoes `encode`. What it returns may still be forged, and describe no real disk.
 pub fn decode(bytes: [u8]) -> Image fails BadImage {
+  claim never panics
+
   var input = cursor.new(unwrap(bytes))
   image = read_contents(edit input)
   if not input.is_at_end() { refuse("it has bytes after its last file") }

@@ -1,76 +1,201 @@
 // Puts an image's files on a new disk, just as they were stored, and lists them in a new catalog.
 
+part proofs/loading
+
 import xxh
 import ./catalog { Catalog }
 import ./chains { Depths, FileId }
 import ./differences
+import ./disk
 import ./fingerprints { Sketch }
 import ./images { Entry, Image }
 import ./matching { Borrowed }
 import ./planning { Listing }
 import ./volume { Meaning, Placement, Volume }
 
-// A file's id is its position in the image, and so is that of its text's checksum.
-pub data Loaded { stored: Volume, listed: Catalog, checksums: List<u64> }
+// A file's id is its position in the image. `checksums` are those of the texts.
+pub data Loaded { stored: Volume, listed: Catalog, checksums: Map<FileId, u64> }
 
-// The image has to have passed its check, and to fit in `block_count` blocks.
+// The files that have been stored so far are those with a checksum.
+type Loader {
+  image: read Image,
+  stored: Volume,
+  checksums: Map<FileId, u64> = Map(),
+  listings: List<Listing> = [],
+}
+  claim @image.is_valid() and @image.blocks() <= @stored.disk.block_count
+  claim has_shape_of(@stored, @image)
+    and @stored.is_sound()
+    and @stored.chains.fits(depths_in(@image))
+  claim every id in 0..@image.entries.size { @checksums.has(id) or @stored.is_blank(id) }
+  claim every id, checksum in @checksums { is_restored(@stored, @image, id, checksum) }
+  claim every id, _ in @checksums {
+    if @image.entries[id].base() is some(base) { @checksums.has(base) }
+  }
+  claim every listing in @listings { listing.id < @image.entries.size }
+
+pub spec fn has_shape_of(stored: Volume, image: Image) -> Bool {
+  stored.files.size == image.entries.size
+    and stored.disk.block_size == image.block_size
+    and stored.chains.max_depth == image.max_depth
+}
+
+// The file has been stored as its entry says, and `checksum` is that of its text.
+pub spec fn is_restored(stored: Volume, image: Image, id: FileId, checksum: u64) -> Bool {
+  id < image.entries.size
+    and id < stored.files.size
+    and stored.files[id].size == image.entries[id].size
+    and stored.files[id].stored_size == image.entries[id].bytes.size
+    and stored.chains.base(id) == image.entries[id].base()
+    and checksum == xxh.xxh64_spec(stored.text(id), 0)
+}
+
 pub fn restore(image: Image, block_count: Size) -> Loaded {
-  count = image.entries.size
-  depths = List.filled_by(count, id => image.depth(id) else panic("the chains were checked"))
-  evidence: ProofOnly<Depths> = proof_only(Depths { of: depths.map(depth => Int(depth)) })
-  var stored = Volume.new(image.block_size, block_count, image.max_depth)
-  for _ in 0..count { _ = stored.add_empty_file() }
+  proved require image.is_valid() and image.blocks() <= block_count
+  claim never panics except ["deep recursion"]
+  claim has_shape_of(result.stored, image) and result.stored.disk.block_count == block_count
+  claim result.stored.is_sound() and result.listed.lists_below(image.entries.size)
+  claim every id in 0..image.entries.size {
+    result.checksums.get(id) is some(checksum) and is_restored(result.stored, image, id, checksum)
+  }
 
-  // A base goes before its dependents, and those go together, so that it's only read once.
-  var order = List<FileId>.filled_by(count, id => id)
-  order.sort_by(id => (depths[id], image.entries[id].base() else 0))
-
-  var checksums = List.filled(count, u64(0)), listings = List<Listing>()
+  var loader = Loader { image, stored: blank_files(image, block_count) }
   var last_base: FileId? = none, base_text = List<u8>()
-  for id in order {
+  order = loading_order(image)
+  for done, id in order {
+    invariant identical(loader.image, image) and loader.stored.disk.block_count == block_count
+    invariant every i in 0..order.size { loader.checksums.has(order[i]) == (i < done) }
+    invariant if last_base is some(base) {
+      loader.checksums.has(base) and base_text == loader.stored.text(base)
+    }
+
     entry = image.entries[id]
-    is_dead_end = depths[id] == image.max_depth
-    (checksum, listing) = match entry.form {
-      :whole => put(edit stored, id, entry, entry.bytes, [], is_dead_end, evidence)
+    prove image.is_valid_at(id)
+    match entry.form {
+      :whole => loader.add(id, entry.bytes, [])
       :differences(base, layout) => {
+        prove loader.checksums.has(base)
         if last_base != base {
-          base_text = stored.read_all(base)
+          base_text = loader.stored.read_all(base)
           last_base = base
         }
 
         (text, ranges) = differences.decode(layout, entry.bytes, entry.size, base_text)
-        put(edit stored, id, entry, text, ranges, is_dead_end, evidence)
+        loader.add(id, text, ranges)
       }
     }
-
-    checksums[id] = checksum
-    listings.push(listing)
   }
 
-  // A lookup only sees a fingerprint's newest holders, so they're listed as they were saved.
-  var listed = Catalog.new()
-  listings.sort_by(listing => image.entries[listing.id].number)
-  for listing in listings { listed.set(listing.id, listing.held, listing.sketch) }
-  Loaded { stored, listed, checksums }
+  Loader { stored, checksums, listings, .. } = take loader
+  Loaded { stored, listed: catalog_of(image, listings), checksums }
 }
 
-// Stores a file that has this text. Returns the text's checksum, and what the catalog should have.
-fn put(
-  edit stored: Volume,
-  id: FileId,
-  entry: Entry,
-  text: [u8],
-  ranges: [Borrowed],
-  is_dead_end: Bool,
-  depths: ProofOnly<Depths>,
-) -> (u64, Listing) {
-  meaning: ProofOnly<Meaning> = proof_only(Meaning { text, ranges })
-  stored.place(
-    Placement { id, size: entry.size, form: entry.form, bytes: entry.bytes, meaning },
-    depths,
-  )
+fn blank_files(image: Image, block_count: Size) -> Volume {
+  proved require image.is_valid()
+  claim never panics
+  claim has_shape_of(result, image) and result.disk.block_count == block_count
+  claim result.is_sound() and result.chains.fits(depths_in(image))
+  claim every id in 0..image.entries.size { result.is_blank(id) }
 
+  var stored = Volume.new(image.block_size, block_count, image.max_depth)
+  for id in 0..image.entries.size {
+    invariant stored.files.size == id and every done in 0..id { stored.is_blank(done) }
+
+    _ = stored.add_empty_file()
+  }
+
+  prove every id in 0..image.entries.size {
+    stored.chains.height(id) == 0 and image.is_valid_at(id)
+  } by {
+    chains.leaf_is_flat(stored.chains, id)
+  }
+
+  stored
+}
+
+// A base goes before its dependents, and those go together, so that it's only read once.
+fn loading_order(image: Image) -> List<FileId> {
+  proved require image.is_valid()
+  claim never panics
+  claim result.all_distinct(id => id) and every id in result { id < image.entries.size }
+  claim every id in 0..image.entries.size { result.has(id) }
+  claim every at, id in result {
+    if image.entries[id].base() is some(base) { result[..at].has(base) }
+  }
+
+  prove every id in 0..image.entries.size { image.is_valid_at(id) }
+  depths = List.filled_by(image.entries.size, id => depth_of(image, id))
+  var order = List<FileId>.filled_by(image.entries.size, id => id)
+  prove every id in 0..image.entries.size { order[id] == id and order.has(id) }
+  order.sort_by(id => (depths[id], image.entries[id].base() else 0))
+  prove every id in 0..image.entries.size {
+    if image.entries[id].base() is some(base) { order.has(base) and depths[base] < depths[id] }
+  } by {
+    images.base_is_shallower(image, id)
+  }
+
+  prove every at in 0..order.size {
+    every earlier in 0..at { depths[order[earlier]] <= depths[order[at]] }
+  }
+
+  order
+}
+
+fn depth_of(image: Image, id: FileId) -> Size {
+  proved require image.is_valid_at(id)
+  claim never panics
+  claim result == image.links(id, image.max_depth)
+
+  image.depth(id) else panic("the chains have been checked")
+}
+
+// Stores a file whose entry stands for this text, and which borrows these ranges.
+fn Loader.add(edit self, id: FileId, text: [u8], ranges: [Borrowed]) {
+  proved require id < @image.entries.size and not @checksums.has(id)
+  proved require @image.entries[id].size == text.size
+  proved require match @image.entries[id].form {
+    :whole => text == @image.entries[id].bytes
+    :differences(base, layout) => @checksums.has(base)
+      and layout.spells(@image.entries[id].bytes, text, ranges)
+      and Meaning { text, ranges }.borrows_from(@stored.text(base))
+  }
+
+  claim never panics except ["deep recursion"]
+  claim identical(@image, old @image) and @stored.disk.block_count == old @stored.disk.block_count
+  claim every other: FileId {
+    @checksums.has(other) == (other == id or (old @checksums).has(other))
+  }
+
+  claim every other, _ in old @checksums { @stored.text(other) == (old @stored).text(other) }
+
+  entry = @image.entries[id]
+  prove @image.is_valid_at(id)
+  proof images.base_is_shallower(@image, id)
+  proof blank_file_has_room(@stored, @image, id)
   samples = fingerprints.sample(text)
   sketch = Sketch.of(samples.map(found => found.fingerprint))
-  (xxh.xxh64(text), Listing { id, held: planning.keys_for(samples, ranges, is_dead_end), sketch })
+  held = planning.keys_for(samples, ranges, depth_of(@image, id) == @image.max_depth)
+
+  meaning: ProofOnly<Meaning> = proof_only(Meaning { text, ranges })
+  placement = Placement { id, size: entry.size, form: entry.form, bytes: entry.bytes, meaning }
+  @stored.place(placement, proof_only(depths_in(@image)))
+  @checksums[id] = xxh.xxh64(text)
+  @listings.push(Listing { id, held, sketch })
+}
+
+// A lookup only sees a fingerprint's newest holders, so they're listed as they were saved.
+fn catalog_of(image: Image, take listings: List<Listing>) -> Catalog {
+  proved require every listing in listings { listing.id < image.entries.size }
+  claim never panics
+  claim result.lists_below(image.entries.size)
+
+  var listed = Catalog.new()
+  listings.sort_by(listing => image.entries[listing.id].number)
+  for listing in listings {
+    invariant listed.lists_below(image.entries.size)
+
+    listed.set(listing.id, listing.held, listing.sketch)
+  }
+
+  listed
 }

@@ -68,6 +68,7 @@ pub type FileSystem {
     @revisions.get(name) is some(revision)
       and revision.checksum == xxh.xxh64_spec(@volume.text(id), 0)
   }
+  claim @last_number >= 0 and every _, revision in @revisions { revision.number >= 0 }
   claim every method { @follows(old self) }
   claim every method {
     @block_size() == (old self).block_size()
@@ -374,6 +375,9 @@ pub fn FileSystem.image(self) -> List<u8> {
 // Makes a separate disk from an image, with each file stored as it was. It has the image's
 // capacity, unless you give another. Any bytes are safe to load, if their files fit in memory.
 pub fn FileSystem.load(image: [u8], block_count: Size? = none) -> FileSystem fails Problem {
+  claim never panics except ["deep recursion"]
+  claim terminates
+
   described = images.decode(image) catch e { fail :bad_image(e.reason) }
   needed = described.check() catch e { fail :bad_image(e.reason) }
   capacity = block_count else described.block_count
@@ -382,9 +386,24 @@ pub fn FileSystem.load(image: [u8], block_count: Size? = none) -> FileSystem fai
 }
 
 fn from_image(image: Image, block_count: Size) -> FileSystem {
+  proved require image.is_valid() and image.blocks() <= block_count
+  claim never panics except ["deep recursion"]
+
+  proof images.names_rise(image, image.entries.size)
   var loaded = loading.restore(image, block_count)
   var ids = Map<Text, FileId>(), name_of = Map<FileId, Text>(), revisions = Map<Text, Revision>()
   for id, entry in image.entries {
+    invariant every name, done in ids { done < id and image.entries[done].name == name }
+    invariant every done, name in name_of { done < id and image.entries[done].name == name }
+    invariant every name, _ in revisions { ids.has(name) }
+    invariant every done in 0..id {
+      ids.get(image.entries[done].name) == done
+        and name_of.has(done)
+        and revisions.get(image.entries[done].name) is some(revision)
+        and revision.number == image.entries[done].number
+        and revision.checksum == loaded.checksums[done]
+    }
+
     ids[entry.name] = id
     name_of[id] = entry.name
     revisions[entry.name] = Revision { number: entry.number, checksum: loaded.checksums[id] }

@@ -41,6 +41,10 @@ pub type Volume {
   // No file has more blocks than its whole text needs, so an empty one has none.
   claim every file in @files { (file.blocks.size - 1) * @disk.block_size < file.size }
 
+  claim every file in @files {
+    file.blocks.size == file.stored_size.ceil_div(@disk.block_size)
+  }
+
   // No block is lost, given to two files or twice to one, or free while a file has it.
   claim @disk.used == @files.sum(file => file.blocks.size)
   claim every file in @files {
@@ -181,6 +185,7 @@ pub spec fn Volume.moves_dependents(self, placements: [Placement], id: FileId) -
 pub spec fn Volume.has_placed(self, placement: Placement) -> Bool {
   placement.id < @files.size
     and @files[placement.id].meaning == placement.meaning
+    and @files[placement.id].stored_size == placement.bytes.size
     and @chains.base(placement.id) == placement.base()
 }
 
@@ -381,6 +386,9 @@ pub fn Volume.read_all(self, id: FileId) -> List<u8> {
 
 // What a file has in its own blocks: its text if it's whole, and otherwise its differences.
 pub fn Volume.stored_bytes(self, id: FileId) -> List<u8> {
+  require id < @files.size
+  claim never panics
+
   file = @files[id]
   var out = List<u8>(), meter = Meter.off()
   out.reserve_exact(file.stored_size)

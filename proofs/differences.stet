@@ -55,3 +55,18 @@ pub proof fn spells_with_padding(
 
   earlier_cells_stay(layout, bytes, padded, layout.piece_count, :end)
 }
+
+proof fn rows_outlast_appending(
+  layout: Layout,
+  bytes: [u8],
+  count: Int,
+  text: [u8],
+  ranges: [Borrowed],
+  longer_text: [u8],
+  more_ranges: [Borrowed],
+) {
+  require text.is_prefix_of(longer_text) and ranges.is_prefix_of(more_ranges)
+  require count <= ranges.size
+    and every row in 0..count { layout.row_spells(bytes, row, text, ranges) }
+  claim every row in 0..count { layout.row_spells(bytes, row, longer_text, more_ranges) }
+}
