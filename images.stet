@@ -136,7 +136,24 @@ pub fn Image.depth(self, position: FileId) -> Size? {
   depth
 }
 
+// The bytes have the right header and checksum.
+pub spec fn is_intact(bytes: [u8]) -> Bool {
+  end = bytes.size - checksum_size
+  header_size <= end
+    and bytes[..signature.size] == signature.bytes
+    and little_endian(bytes[signature.size..length_at]) == version
+    and little_endian(bytes[length_at..header_size]) == bytes.size
+    and little_endian(bytes[end..]) == crc.crc32c_of(0, bytes[..end])
+}
+
+pub spec fn is_encoding(bytes: [u8], image: Image) -> Bool {
+  is_intact(bytes) and bytes[header_size..bytes.size - checksum_size] == contents_bytes(image)
+}
+
 pub fn encode(image: Image) -> List<u8> {
+  claim never panics
+  claim is_encoding(result, image)
+
   var out = copy signature.bytes
   put_number(edit out, version)
 
@@ -144,20 +161,42 @@ pub fn encode(image: Image) -> List<u8> {
   put_number(edit out, 0)
   put_contents(edit out, image)
   out.store_le64(length_at, u64(out.size + checksum_size))
+  spec sealed = out
+  prove sealed[header_size..] == contents_bytes(image)
   out.put_le32(crc.crc32c(0, out))
+  prove out[..sealed.size] == sealed
+  proof loads_64(out, signature.size)
+  proof loads_64(out, length_at)
+  proof loads_32(out, sealed.size)
   out
 }
 
 fn put_contents(edit out: List<u8>, image: Image) {
+  claim never panics
+  claim out == old out + contents_bytes(image)
+
   put_number(edit out, image.block_size)
   put_number(edit out, image.block_count)
   put_number(edit out, image.max_depth)
   put_number(edit out, image.last_number)
-  put_number(edit out, image.entries.size)
-  for entry in image.entries { put_entry(edit out, entry) }
+  put_entries(edit out, image.entries)
+}
+
+fn put_entries(edit out: List<u8>, entries: [Entry]) {
+  claim never panics
+  claim out == old out + entries_bytes(entries)
+
+  put_number(edit out, entries.size)
+  for done, entry in entries {
+    invariant out == old out + number_bytes(entries.size) + entries[..done].flat_map(entry_bytes)
+
+    put_entry(edit out, entry)
+  }
 }
 
 fn put_entry(edit out: List<u8>, entry: Entry) {
+  claim out == old out + entry_bytes(entry)
+
   put_bytes(edit out, entry.name)
   put_number(edit out, entry.number)
   put_number(edit out, entry.size)
@@ -166,6 +205,8 @@ fn put_entry(edit out: List<u8>, entry: Entry) {
 }
 
 fn put_form(edit out: List<u8>, form: Form) {
+  claim out == old out + form_bytes(form)
+
   match form {
     :whole => put_number(edit out, 0)
     :differences(base, layout) => {
@@ -177,15 +218,25 @@ fn put_form(edit out: List<u8>, form: Form) {
 }
 
 fn put_bytes(edit out: List<u8>, bytes: [u8]) {
+  claim out == old out + string_bytes(bytes)
+
   put_number(edit out, bytes.size)
   out.extend(bytes)
 }
 
-fn put_number(edit out: List<u8>, number: Size) { out.put_le64(u64(number)) }
+fn put_number(edit out: List<u8>, number: Size) {
+  claim out == old out + number_bytes(number)
+
+  out.put_le64(u64(number))
+}
 
 // Undoes `encode`. What it returns may still be forged, and describe no real disk.
 pub fn decode(bytes: [u8]) -> Image fails BadImage {
   claim never panics
+  claim if succeeds { is_intact(bytes) }
+  claim every image: Image {
+    if is_encoding(bytes, image) { succeeds and result == image }
+  }
 
   var input = cursor.new(unwrap(bytes))
   image = read_contents(edit input)
@@ -195,6 +246,10 @@ pub fn decode(bytes: [u8]) -> Image fails BadImage {
 
 // Returns what's between the header and the checksum, if those two are right.
 fn unwrap(bytes: [u8]) -> [u8] fails BadImage {
+  claim never panics
+  claim succeeds == is_intact(bytes)
+  claim if succeeds { result == bytes[header_size..bytes.size - checksum_size] }
+
   if bytes.size < header_size + checksum_size { refuse("it's too short") }
   if not bytes.starts_with(signature) { refuse("it doesn't start with \"{signature}\"") }
   found = bytes.load_le64(signature.size)
@@ -213,6 +268,13 @@ fn unwrap(bytes: [u8]) -> [u8] fails BadImage {
 }
 
 fn read_contents(edit input: Cursor) -> Image fails BadImage {
+  claim never panics
+  claim every image: Image {
+    if (old input.rest).starts_with(contents_bytes(image)) {
+      succeeds and result == image and old input.rest == contents_bytes(image) + input.rest
+    }
+  }
+
   block_size = BlockSize.of(read_number(edit input)) else refuse("its blocks have no bytes")
   block_count = read_number(edit input)
   max_depth = MaxDepth.of(read_number(edit input)) else refuse("its greatest depth is too great")
@@ -222,13 +284,39 @@ fn read_contents(edit input: Cursor) -> Image fails BadImage {
 
 // The count may be forged, so no room is reserved for it.
 fn read_entries(edit input: Cursor) -> List<Entry> fails BadImage {
+  claim never panics
+  claim every written: List<Entry> {
+    if (old input.rest).starts_with(entries_bytes(written)) {
+      succeeds and result == written and old input.rest == entries_bytes(written) + input.rest
+    }
+  }
+
   count = read_number(edit input)
   var entries = List<Entry>()
-  for _ in 0..count { entries.push(read_entry(edit input)) }
+  for done in 0..count {
+    invariant every written: List<Entry> {
+      if (old input.rest).starts_with(entries_bytes(written)) {
+        count == written.size
+          and entries == written[..done]
+          and old input.rest
+            == number_bytes(count) + written[..done].flat_map(entry_bytes) + input.rest
+      }
+    }
+
+    entries.push(read_entry(edit input))
+  }
+
   entries
 }
 
 fn read_entry(edit input: Cursor) -> Entry fails BadImage {
+  claim never panics
+  claim every entry: Entry {
+    if (old input.rest).starts_with(entry_bytes(entry)) {
+      succeeds and result == entry and old input.rest == entry_bytes(entry) + input.rest
+    }
+  }
+
   name = read_bytes(edit input).utf8() else refuse("a name isn't UTF-8")
   number = read_number(edit input)
   size = read_number(edit input)
@@ -237,6 +325,13 @@ fn read_entry(edit input: Cursor) -> Entry fails BadImage {
 }
 
 fn read_form(edit input: Cursor) -> Form fails BadImage {
+  claim never panics
+  claim every form: Form {
+    if (old input.rest).starts_with(form_bytes(form)) {
+      succeeds and result == form and old input.rest == form_bytes(form) + input.rest
+    }
+  }
+
   number = read_number(edit input)
   if number == 0 { return :whole }
   width = Width.of(number) else refuse("a table's cells are too wide")
@@ -245,11 +340,25 @@ fn read_form(edit input: Cursor) -> Form fails BadImage {
 }
 
 fn read_bytes(edit input: Cursor) -> [u8] fails BadImage {
+  claim never panics
+  claim every bytes: List<u8> {
+    if (old input.rest).starts_with(string_bytes(bytes)) {
+      succeeds and result == bytes and old input.rest == string_bytes(bytes) + input.rest
+    }
+  }
+
   size = read_number(edit input)
   input.bytes(size) catch _ { refuse("a field runs past its end") }
 }
 
 fn read_number(edit input: Cursor) -> Size fails BadImage {
+  claim never panics
+  claim every written: Size {
+    if (old input.rest).starts_with(number_bytes(written)) {
+      succeeds and result == written and old input.rest == number_bytes(written) + input.rest
+    }
+  }
+
   number = input.le64() catch _ { refuse("a field runs past its end") }
   Size.of(number) else refuse("a number is over 2^56")
 }

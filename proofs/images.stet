@@ -1,6 +1,67 @@
-// Lemmas about an image's chains and names.
+// The bytes of each part of an image, and lemmas about damage to them and about chains and names.
 
 part of images
+
+spec fn number_bytes(number: Int) -> List<u8> {
+  opaque
+
+  claim result.size == 8
+
+  u64.wrap(number).le_bytes().list()
+}
+
+spec fn string_bytes(bytes: [u8]) -> List<u8> { number_bytes(bytes.size) + bytes }
+
+spec fn form_bytes(form: Form) -> List<u8> {
+  match form {
+    :whole => number_bytes(0)
+    :differences(base, layout) =>
+      number_bytes(layout.width) + number_bytes(layout.piece_count) + number_bytes(base)
+  }
+}
+
+spec fn entry_bytes(entry: Entry) -> List<u8> {
+  string_bytes(entry.name.bytes)
+    + number_bytes(entry.number)
+    + number_bytes(entry.size)
+    + form_bytes(entry.form)
+    + string_bytes(entry.bytes)
+}
+
+spec fn entries_bytes(entries: [Entry]) -> List<u8> {
+  number_bytes(entries.size) + entries.flat_map(entry_bytes)
+}
+
+spec fn contents_bytes(image: Image) -> List<u8> {
+  number_bytes(image.block_size)
+    + number_bytes(image.block_count)
+    + number_bytes(image.max_depth)
+    + number_bytes(image.last_number)
+    + entries_bytes(image.entries)
+}
+
+pub proof fn a_changed_byte_shows(bytes: [u8], at: Size, byte: u8) {
+  spec end = bytes.size - checksum_size
+  spec changed = bytes.with_item_at(at, byte)
+
+  require is_intact(bytes) and at < bytes.size and bytes[at] != byte
+
+  claim not is_intact(changed)
+
+  if at < end {
+    crc.crc32c_shows_change(0, bytes[..end], at, byte)
+    prove changed[..end] == bytes[..end].with_item_at(at, byte) and changed[end..] == bytes[end..]
+  } else {
+    little_endian_same(bytes[end..], changed[end..])
+    prove changed[..end] == bytes[..end] and changed[end..][at - end] != bytes[end..][at - end]
+  }
+}
+
+// So neither can an image's end go missing, nor anything be added to it.
+pub proof fn no_image_starts_another(shorter: [u8], longer: [u8]) {
+  require shorter.is_prefix_of(longer) and shorter.size < longer.size
+  claim not (is_intact(shorter) and is_intact(longer))
+}
 
 pub proof fn base_is_shallower(image: Image, at: Int) {
   spec links = image.links(at, image.max_depth)
