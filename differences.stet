@@ -81,13 +81,27 @@ pub spec fn Layout.spells(self, bytes: [u8], text: [u8], ranges: [Borrowed]) -> 
     and every row in 0..@piece_count { @row_spells(bytes, row, text, ranges) }
 }
 
+// Only the last piece may borrow nothing.
+spec fn Layout.row_borrows(self, bytes: [u8], row: Int) -> Bool {
+  piece = @row_in(bytes, row)
+  piece.middle < piece.end or (row == @piece_count - 1 and piece.from == 0)
+}
+
+// The bytes have no needless row, and nothing after the last piece's new bytes.
+pub spec fn Layout.is_tight(self, bytes: [u8]) -> Bool {
+  opaque
+
+  @row_in(bytes, @piece_count).stored_at == bytes.size
+    and every row in 0..@piece_count { @row_borrows(bytes, row) }
+}
+
 // This row is a piece of a text of `size` bytes, and stays within `bytes` and the base.
 spec fn Layout.row_fits(self, bytes: [u8], row: Int, size: Int, base_size: Int) -> Bool {
   piece = @row_in(bytes, row)
   piece.start <= piece.middle <= piece.end <= size
     and piece.stored_at + piece.middle - piece.start <= bytes.size
     and piece.from + piece.end - piece.middle <= base_size
-    and (piece.middle < piece.end or (row == @piece_count - 1 and piece.from == 0))
+    and @row_borrows(bytes, row)
 }
 
 // These are FORMAT.md's rules for differences.
@@ -107,6 +121,7 @@ pub fn encode(text: [u8], ranges: [Borrowed]) -> Differences {
 
   claim never panics
   claim result.layout.spells(result.bytes, text, ranges)
+  claim if every range in ranges { range.size > 0 } { result.layout.is_tight(result.bytes) }
   claim if ranges.is_empty() { result.bytes.size >= text.size }
 
   var largest = text.size, covered = 0
@@ -152,6 +167,7 @@ pub fn encode(text: [u8], ranges: [Borrowed]) -> Differences {
     prove layout.row_spells(bytes, row, text, ranges)
   }
 
+  proof rows_borrow(layout, bytes, text, ranges)
   Differences { layout, bytes }
 }
 
@@ -188,7 +204,9 @@ pub fn Layout.flaw(self, bytes: [u8], size: Size, base_size: Size) -> Str? {
 pub fn decode(layout: Layout, bytes: [u8], size: Size, base: [u8]) -> (List<u8>, List<Borrowed>) {
   proved require layout.is_flawless(bytes, size, base.size)
   claim never panics
-  claim result.0.size == size and layout.spells(bytes, result.0, result.1)
+  claim result.0.size == size
+    and layout.spells(bytes, result.0, result.1)
+    and layout.is_tight(bytes)
   claim every range in result.1 { matching.is_true_copy(range, result.0, base) }
 
   var text = List<u8>(), ranges = List<Borrowed>()

@@ -35,6 +35,10 @@ pub fn Entry.base(self) -> FileId? {
   if @form is :differences(base, _) { base } else { none }
 }
 
+pub spec fn Entry.layout(self) -> Layout? {
+  if @form is :differences(_, layout) { layout } else { none }
+}
+
 // These are FORMAT.md's rules.
 pub spec fn Image.is_valid(self) -> Bool {
   @blocks() <= @block_count and every at in 0..@entries.size { @is_valid_at(at) }

@@ -45,7 +45,8 @@ pub spec fn is_restored(stored: Volume, image: Image, id: FileId, checksum: u64)
   id < image.entries.size
     and id < stored.files.size
     and stored.files[id].size == image.entries[id].size
-    and stored.files[id].stored_size == image.entries[id].bytes.size
+    and stored.files[id].meaning.bytes == image.entries[id].bytes
+    and stored.files[id].layout == image.entries[id].layout()
     and stored.chains.base(id) == image.entries[id].base()
     and checksum == xxh.xxh64_spec(stored.text(id), 0)
 }
@@ -157,6 +158,7 @@ fn Loader.add(edit self, id: FileId, text: [u8], ranges: [Borrowed]) {
     :whole => text == @image.entries[id].bytes
     :differences(base, layout) => @checksums.has(base)
       and layout.spells(@image.entries[id].bytes, text, ranges)
+      and layout.is_tight(@image.entries[id].bytes)
       and Meaning { text, ranges }.borrows_from(@stored.text(base))
   }
 
@@ -176,7 +178,7 @@ fn Loader.add(edit self, id: FileId, text: [u8], ranges: [Borrowed]) {
   sketch = Sketch.of(samples.map(found => found.fingerprint))
   held = planning.keys_for(samples, ranges, depth_of(@image, id) == @image.max_depth)
 
-  meaning: ProofOnly<Meaning> = proof_only(Meaning { text, ranges })
+  meaning: ProofOnly<Meaning> = proof_only(Meaning { bytes: entry.bytes, text, ranges })
   placement = Placement { id, size: entry.size, form: entry.form, bytes: entry.bytes, meaning }
   @stored.place(placement, proof_only(depths_in(@image)))
   @checksums[id] = xxh.xxh64(text)

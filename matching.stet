@@ -22,7 +22,7 @@ pub fn Base.of(take text: List<u8>) -> Base {
 
 // Returns ranges in the text's order, which don't overlap there. What's between them is new.
 pub fn borrowed_ranges(text: [u8], indexed: Base) -> List<Borrowed> {
-  claim every range in result { is_true_copy(range, text, indexed.text) }
+  claim every range in result { is_true_copy(range, text, indexed.text) and range.size > 0 }
   claim every i in 1..result.size { result[i - 1].end() <= result[i].at }
   claim never panics
   claim terminates

@@ -315,7 +315,10 @@ fn Planner.compare(self, edit long_bases: LongBases, text: [u8], id: FileId) -> 
   proved require id < @stored.files.size and @agrees_with(long_bases)
   claim never panics except ["deep recursion"]
   claim @agrees_with(long_bases)
-  claim every range in result { matching.is_true_copy(range, text, base_text) }
+  claim every range in result {
+    matching.is_true_copy(range, text, base_text) and range.size > 0
+  }
+
   claim every i in 1..result.size { result[i - 1].end() <= result[i].at }
   claim if base_text.is_empty() { result.is_empty() }
 

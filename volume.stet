@@ -7,9 +7,9 @@ import ./differences { Layout, Table }
 import ./disk { Block, BlockSize, Disk, Meter, blocks_for }
 import ./matching { Borrowed }
 
-// What a file's blocks stand for: its text, and the ranges of it that are left to its base. Only
-// the proofs have this, so it takes no memory.
-pub spec data Meaning { text: List<u8> = [], ranges: List<Borrowed> = [] }
+// The bytes that a file was stored as, and what they stand for: its text, and the ranges of it that
+// are left to its base. Only the proofs have this, so it takes no memory.
+pub spec data Meaning { bytes: List<u8> = [], text: List<u8> = [], ranges: List<Borrowed> = [] }
 
 // A file has a layout exactly if it has a base. Its blocks hold `stored_size` bytes, and the rest
 // of the last one may be left over from any other file.
@@ -60,6 +60,23 @@ pub type Volume {
       and spells(file.layout, @disk.contents(file.blocks), file.meaning)
   }
 
+  // Its first `stored_size` bytes are all of that, and nothing else.
+  claim every file in @files {
+    file.stored_size == file.meaning.bytes.size
+      and file.meaning.bytes.is_prefix_of(@disk.contents(file.blocks))
+      and file.meaning.is_exact(file.layout)
+  }
+
+pub spec fn Meaning.is_exact(self, layout: Layout?) -> Bool {
+  opaque
+
+  if layout is some(shape) {
+    shape.spells(@bytes, @text, @ranges) and shape.is_tight(@bytes)
+  } else {
+    @bytes == @text
+  }
+}
+
 spec fn spells(layout: Layout?, bytes: [u8], meaning: Meaning) -> Bool {
   if layout is some(shape) {
     shape.spells(bytes, meaning.text, meaning.ranges)
@@ -109,7 +126,7 @@ pub data Shortage { needed: Int, block_count: Size }
 pub data ReadCost { links: Size, blocks: Size }
 
 pub fn Placement.whole(id: FileId, text: [u8]) -> Placement {
-  meaning: ProofOnly<Meaning> = proof_only(Meaning { text })
+  meaning: ProofOnly<Meaning> = proof_only(Meaning { bytes: text, text })
   Placement { id, size: text.size, form: :whole, bytes: copy text, meaning }
 }
 
@@ -119,7 +136,7 @@ pub fn Placement.borrowing(id: FileId, text: [u8], base: FileId, ranges: [Borrow
   }
 
   differences.Differences { layout, bytes } = differences.encode(text, ranges)
-  meaning: ProofOnly<Meaning> = proof_only(Meaning { text, ranges })
+  meaning: ProofOnly<Meaning> = proof_only(Meaning { bytes, text, ranges })
   Placement { id, size: text.size, form: :differences(base, layout), bytes, meaning }
 }
 
@@ -132,7 +149,10 @@ pub spec fn Placement.base(self) -> FileId? {
 }
 
 pub spec fn Placement.is_faithful(self) -> Bool {
-  @size == @meaning.text.size and spells(@layout(), @bytes, @meaning)
+  @size == @meaning.text.size
+    and spells(@layout(), @bytes, @meaning)
+    and @bytes == @meaning.bytes
+    and @meaning.is_exact(@layout())
 }
 
 pub spec fn Placement.is_worthwhile(self, block_size: BlockSize) -> Bool {
@@ -185,7 +205,7 @@ pub spec fn Volume.moves_dependents(self, placements: [Placement], id: FileId) -
 pub spec fn Volume.has_placed(self, placement: Placement) -> Bool {
   placement.id < @files.size
     and @files[placement.id].meaning == placement.meaning
-    and @files[placement.id].stored_size == placement.bytes.size
+    and @files[placement.id].layout == placement.layout()
     and @chains.base(placement.id) == placement.base()
 }
 
@@ -388,6 +408,7 @@ pub fn Volume.read_all(self, id: FileId) -> List<u8> {
 pub fn Volume.stored_bytes(self, id: FileId) -> List<u8> {
   require id < @files.size
   claim never panics
+  claim result == @files[id].meaning.bytes
 
   file = @files[id]
   var out = List<u8>(), meter = Meter.off()

@@ -70,3 +70,80 @@ proof fn rows_outlast_appending(
     and every row in 0..count { layout.row_spells(bytes, row, text, ranges) }
   claim every row in 0..count { layout.row_spells(bytes, row, longer_text, more_ranges) }
 }
+
+proof fn rows_borrow(layout: Layout, bytes: [u8], text: [u8], ranges: [Borrowed]) {
+  require layout.piece_count <= ranges.size + 1
+  require every row in 0..layout.piece_count { layout.row_spells(bytes, row, text, ranges) }
+  claim if every range in ranges { range.size > 0 } {
+    every row in 0..layout.piece_count { layout.row_borrows(bytes, row) }
+  }
+}
+
+// The bytes are these differences from this base, and make this text.
+pub spec fn Layout.makes(self, bytes: [u8], base: [u8], text: [u8]) -> Bool {
+  opaque
+
+  text.size == @row_in(bytes, @piece_count).start
+    and every row in 0..@piece_count { @row_makes(bytes, row, base, text) }
+}
+
+spec fn Layout.row_makes(self, bytes: [u8], row: Int, base: [u8], text: [u8]) -> Bool {
+  piece = @row_in(bytes, row)
+  piece.start <= piece.middle <= piece.end <= text.size
+    and appears_at(bytes, text[piece.start..piece.middle], piece.stored_at)
+    and appears_at(base, text[piece.middle..piece.end], piece.from)
+}
+
+pub proof fn true_differences_are_flawless(
+  layout: Layout,
+  bytes: [u8],
+  base: [u8],
+  text: [u8],
+  ranges: [Borrowed],
+) {
+  require layout.spells(bytes, text, ranges) and layout.is_tight(bytes)
+  require every range in ranges { matching.is_true_copy(range, text, base) }
+  claim layout.is_flawless(bytes, text.size, base.size) and layout.makes(bytes, base, text)
+
+  prove every row in 0..layout.piece_count {
+    layout.row_makes(bytes, row, base, text) and layout.row_fits(bytes, row, text.size, base.size)
+  } by {
+    unfold layout.row_spells(bytes, row, text, ranges)
+  }
+}
+
+pub proof fn differences_make_one_text(
+  layout: Layout,
+  bytes: [u8],
+  base: [u8],
+  one: [u8],
+  other: [u8],
+) {
+  require layout.makes(bytes, base, one) and layout.makes(bytes, base, other)
+  claim one == other
+
+  first_pieces_agree(layout, bytes, base, one, other, layout.piece_count)
+}
+
+proof fn first_pieces_agree(
+  layout: Layout,
+  bytes: [u8],
+  base: [u8],
+  one: [u8],
+  other: [u8],
+  count: Size,
+) {
+  spec end = layout.row_in(bytes, count).start
+
+  require every row in 0..count {
+    layout.row_makes(bytes, row, base, one) and layout.row_makes(bytes, row, base, other)
+  }
+
+  claim end <= one.size and end <= other.size and every at in 0..end { one[at] == other[at] }
+
+  if count > 0 {
+    first_pieces_agree(layout, bytes, base, one, other, count - 1)
+    prove layout.row_makes(bytes, count - 1, base, one)
+      and layout.row_makes(bytes, count - 1, base, other)
+  }
+}

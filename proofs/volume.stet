@@ -43,3 +43,30 @@ proof fn cleared_chains_fit(
     chains.leaf_is_flat(after.chains, id)
   }
 }
+
+// What a file was stored as gives its text, and would pass the checks on an image.
+pub proof fn stored_bytes_make_text(stored: Volume, id: FileId) {
+  spec file = stored.files[id]
+  spec bytes = file.meaning.bytes
+
+  require stored.is_sound() and id < stored.files.size
+
+  claim if file.layout is some(layout) {
+    stored.chains.base(id) is some(base)
+      and stored.files[base].size > 0
+      and layout.is_flawless(bytes, file.size, stored.files[base].size)
+      and layout.makes(bytes, stored.text(base), stored.text(id))
+  } else {
+    bytes == stored.text(id)
+  }
+
+  if file.layout is some(layout) and stored.chains.base(id) is some(base) {
+    differences.true_differences_are_flawless(
+      layout,
+      bytes,
+      stored.text(base),
+      stored.text(id),
+      file.meaning.ranges,
+    )
+  }
+}
