@@ -157,6 +157,7 @@ pub spec fn is_encoding(bytes: [u8], image: Image) -> Bool {
 pub fn encode(image: Image) -> List<u8> {
   claim never panics
   claim is_encoding(result, image)
+  claim result.size == 68 + entries_size(image.entries)
 
   var out = copy signature.bytes
   put_number(edit out, version)

@@ -2,9 +2,12 @@
 
 pub module
 
+part proofs/nearcopy
+
 import xxh
 import ./catalog { Catalog }
 import ./chains { FileId }
+import ./differences
 import ./disk
 import ./drafts { Revision }
 import ./images { Entry, Image }
@@ -118,6 +121,68 @@ pub spec fn FileSystem.is_a_base(self, name: Str) -> Bool {
 pub spec fn FileSystem.has_room(self, name: Str, size: Int) -> Bool {
   own = if @ids.get(name) is some(id) { @volume.files[id].blocks.size } else { 0 }
   size.ceil_div(@block_size()) <= @block_count() - @volume.disk.used + own
+}
+
+// These bytes are an image of this disk: they have its options and its files, and nothing else.
+pub spec fn FileSystem.has_image(self, bytes: [u8]) -> Bool {
+  any image: Image {
+    images.is_encoding(bytes, image)
+      and image.is_valid()
+      and image.block_count == @block_count()
+      and @is_described_by(image)
+  }
+}
+
+spec fn FileSystem.is_described_by(self, image: Image) -> Bool {
+  image.block_size == @block_size()
+    and image.max_depth == @max_depth()
+    and image.last_number == @number_in_image(@last_number)
+    and (every name, _ in @ids {
+      any entry in image.entries { entry.name == name }
+    })
+    and every entry in image.entries { @has_entry(entry, image.entries) }
+}
+
+spec fn FileSystem.has_entry(self, entry: Entry, entries: [Entry]) -> Bool {
+  id = @ids.get(entry.name) else return false
+  revision = @revisions.get(entry.name) else return false
+  file = @volume.files[id]
+  entry.number == @number_in_image(revision.number)
+    and entry.size == file.size
+    and entry.bytes == file.meaning.bytes
+    and entry.layout() == file.layout
+    and if entry.base() is some(base) {
+      base < entries.size and @ids.get(entries[base].name) == @volume.chains.base(id)
+    }
+}
+
+// The two disks have the same files, each with the same text, base, stored bytes and number of
+// blocks. Drafts can't tell them apart, unless the original has counted more than 2^56 saves.
+pub spec fn FileSystem.is_copy_of(self, original: FileSystem) -> Bool {
+  @block_size() == original.block_size()
+    and @max_depth() == original.max_depth()
+    and (every name: Text {
+      @saved(name) == original.saved(name) and @stores_like(original, name)
+    })
+    and if original.last_number <= Size.largest() {
+      @last_number == original.last_number
+        and every name: Text { @revisions.get(name) == original.revisions.get(name) }
+    }
+}
+
+spec fn FileSystem.stores_like(self, other: FileSystem, name: Str) -> Bool {
+  id = @ids.get(name) else return not other.ids.has(name)
+  other_id = other.ids.get(name) else return false
+  file = @volume.files[id]
+  other_file = other.volume.files[other_id]
+  file.meaning.bytes == other_file.meaning.bytes
+    and file.layout == other_file.layout
+    and file.blocks.size == other_file.blocks.size
+    and @base_name(id) == other.base_name(other_id)
+}
+
+spec fn FileSystem.base_name(self, id: FileId) -> Text? {
+  if id < @volume.files.size { @name_of.get(try @volume.chains.base(id)) } else { none }
 }
 
 pub fn FileSystem.new(options: Options = Options {}) -> FileSystem {
@@ -366,10 +431,18 @@ pub fn FileSystem.used_blocks(self) -> Size {
 // Turns the disk into bytes, from which `load` makes another like it. They have nothing of any
 // draft, or of what was deleted or replaced. FORMAT.md describes them.
 pub fn FileSystem.image(self) -> List<u8> {
+  claim never panics
+  claim terminates
+  claim @has_image(result)
+  claim result.size <= @used_blocks() * @block_size() + 68 + @names().sum(name => name.size + 56)
+
   // The files go in the order of their names, since their ids would show where others were deleted.
   names = @names()
   stored = names.map(name => @volume.stored_bytes(@ids[name]))
-  images.encode(@describe(names, stored))
+  image = @describe(names, stored)
+  proof description_is_valid(self, image)
+  proof images.size_is_bounded(image.entries, names, image.block_size)
+  images.encode(image)
 }
 
 // Makes a separate disk from an image, with each file stored as it was. It has the image's
@@ -377,17 +450,47 @@ pub fn FileSystem.image(self) -> List<u8> {
 pub fn FileSystem.load(image: [u8], block_count: Size? = none) -> FileSystem fails Problem {
   claim never panics except ["deep recursion"]
   claim terminates
+  claim succeeds or fails :bad_image(_) or fails :disk_full(_)
+  claim if not images.is_intact(image) { fails :bad_image(_) }
+  claim every original: FileSystem {
+    if original.has_image(image) {
+      capacity = block_count else original.block_count()
+      if original.volume.disk.used <= capacity {
+        succeeds and result.is_copy_of(original) and result.block_count() == capacity
+      } else {
+        fails :disk_full(shortage)
+          and shortage.needed == original.volume.disk.used
+          and shortage.block_count == capacity
+      }
+    }
+  }
 
   described = images.decode(image) catch e { fail :bad_image(e.reason) }
   needed = described.check() catch e { fail :bad_image(e.reason) }
+  prove every original: FileSystem {
+    if original.is_described_by(described) { original.volume.disk.used == needed }
+  } by {
+    images.names_rise(described, described.entries.size)
+    blocks_add_up(original, described)
+  }
+
   capacity = block_count else described.block_count
   if needed > capacity { fail :disk_full(Shortage { needed, block_count: capacity }) }
-  from_image(described, capacity)
+  loaded = from_image(described, capacity)
+  prove every original: FileSystem {
+    if original.is_described_by(described) { loaded.is_copy_of(original) }
+  } by {
+    one_image_means_one_disk(loaded, original, described)
+  }
+
+  loaded
 }
 
 fn from_image(image: Image, block_count: Size) -> FileSystem {
   proved require image.is_valid() and image.blocks() <= block_count
   claim never panics except ["deep recursion"]
+  claim result.is_described_by(image) and result.block_count() == block_count
+  claim result.last_number == image.last_number
 
   proof images.names_rise(image, image.entries.size)
   var loaded = loading.restore(image, block_count)
@@ -422,8 +525,32 @@ fn from_image(image: Image, block_count: Size) -> FileSystem {
 }
 
 fn FileSystem.describe(self, names: [Text], stored: [List<u8>]) -> Image {
+  proved require names.size == stored.size and names.all_distinct(name => name)
+  proved require every name, _ in @ids { names.has(name) }
+  proved require every at, name in names {
+    @ids.get(name) is some(id) and stored[at] == @volume.files[id].meaning.bytes
+  }
+
+  claim never panics
+  claim @is_described_by(result) and result.block_count == @block_count()
+  claim result.entries.size == names.size
+    and every at, name in names { result.entries[at].name == name }
+
   var positions = List<Size>.filled(@volume.files.size, 0)
-  for position, name in names { positions[@ids[name]] = position }
+  for position, name in names {
+    invariant positions.size == @volume.files.size
+    invariant every done in 0..position { positions[@ids[names[done]]] == done }
+
+    positions[@ids[name]] = position
+  }
+
+  prove every id in 0..@volume.files.size {
+    if @volume.chains.base(id) is some(base) { @name_of.has(base) }
+  } by {
+    volume.stored_bytes_make_text(@volume, id)
+  }
+
+  prove every id, name in @name_of { positions[id] < names.size and names[positions[id]] == name }
 
   Image {
     block_size: @block_size(),
@@ -435,6 +562,14 @@ fn FileSystem.describe(self, names: [Text], stored: [List<u8>]) -> Image {
 }
 
 fn FileSystem.entry(self, name: Str, bytes: [u8], positions: [Size]) -> Entry {
+  proved require @ids.has(name) and positions.size == @volume.files.size
+  claim never panics
+  claim result.name == name and result.bytes == bytes
+  claim result.number == @number_in_image(@revisions[name].number)
+  claim result.size == @volume.files[@ids[name]].size
+    and result.layout() == @volume.files[@ids[name]].layout
+  claim result.base() == @volume.chains.base(@ids[name]).map(base => positions[base])
+
   id = @ids[name]
   Entry {
     name,
@@ -478,4 +613,18 @@ pub proof fn only_seen_text_is_replaced(
   require replaced is not none and replaced != draft.contents and not at_close.conflicts_with(draft)
 
   claim at_first.saved(draft.name) == replaced and meanwhile.saved(draft.name) == replaced
+}
+
+// The rule itself: a disk's image always loads, and gives back its files as they were stored.
+pub proof fn every_image_loads(original: FileSystem) {
+  claim FileSystem.load(original.image()) returns loaded
+    and loaded.is_copy_of(original)
+    and loaded.block_count() == original.block_count()
+}
+
+// To a draft, the loaded disk is a later state of the original, with the same conflicts. So
+// `only_seen_text_is_replaced` holds across an image too.
+pub proof fn drafts_carry_on(original: FileSystem, loaded: FileSystem, draft: Draft) {
+  require loaded.is_copy_of(original) and original.last_number <= Size.largest()
+  claim loaded.follows(original) and loaded.conflicts_with(draft) == original.conflicts_with(draft)
 }

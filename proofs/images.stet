@@ -93,3 +93,17 @@ pub proof fn names_rise(image: Image, count: Int) {
     prove image.is_valid_at(count - 1)
   }
 }
+
+pub spec fn entries_size(entries: [Entry]) -> Int { entries.flat_map(entry_bytes).size }
+
+pub proof fn size_is_bounded(entries: [Entry], names: [Text], block_size: BlockSize) {
+  require names.size == entries.size and every at, name in names { entries[at].name == name }
+  claim entries_size(entries)
+    <= entries.sum(entry => entry.blocks(block_size)) * block_size
+      + names.sum(name => name.size + 56)
+
+  if entries.last() is some(last) {
+    size_is_bounded(entries[..entries.size - 1], names[..names.size - 1], block_size)
+    prove entry_bytes(last).size <= last.blocks(block_size) * block_size + last.name.size + 56
+  }
+}
