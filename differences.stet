@@ -167,7 +167,6 @@ pub fn encode(text: [u8], ranges: [Borrowed]) -> Differences {
     prove layout.row_spells(bytes, row, text, ranges)
   }
 
-  proof rows_borrow(layout, bytes, text, ranges)
   Differences { layout, bytes }
 }
 
@@ -180,9 +179,8 @@ pub fn Layout.flaw(self, bytes: [u8], size: Size, base_size: Size) -> Str? {
   if @table_size() > bytes.size { return "a table is longer than its file's stored bytes" }
   var end = 0, stored_end = @table_size()
   for row in 0..@piece_count {
-    invariant end == @row_in(bytes, row).start and end <= size
-    invariant stored_end == @row_in(bytes, row).stored_at and stored_end <= bytes.size
-    invariant every done in 0..row { @row_fits(bytes, done, size, base_size) }
+    // The rows so far make the start of the text, from the start of the new bytes.
+    invariant end == @row_in(bytes, row).start and stored_end == @row_in(bytes, row).stored_at
 
     piece = @piece_in(bytes, row) else return "a table's numbers are out of order"
     end = piece.end
@@ -214,12 +212,7 @@ pub fn decode(layout: Layout, bytes: [u8], size: Size, base: [u8]) -> (List<u8>,
   for row in 0..layout.piece_count {
     invariant text.size == layout.row_in(bytes, row).start
     invariant ranges.size == row or (row == layout.piece_count and ranges.size == row - 1)
-    invariant every range in ranges { matching.is_true_copy(range, text, base) }
-    invariant every done in 0..row { layout.row_spells(bytes, done, text, ranges) }
 
-    spec text_before = text
-    spec ranges_before = ranges
-    prove layout.row_fits(bytes, row, size, base.size)
     Piece { start, middle, end, stored_at, from } =
       layout.piece_in(bytes, row) else panic("the table has no flaw")
     text.extend(bytes[stored_at..stored_at + middle - start])
@@ -227,9 +220,6 @@ pub fn decode(layout: Layout, bytes: [u8], size: Size, base: [u8]) -> (List<u8>,
     if middle < end {
       ranges.push(Borrowed { at: middle, size: end - middle, from })
     }
-
-    proof rows_outlast_appending(layout, bytes, row, text_before, ranges_before, text, ranges)
-    prove layout.row_spells(bytes, row, text, ranges)
   }
 
   (text, ranges)
@@ -268,7 +258,6 @@ fn Layout.get(self, bytes: [u8], row: Size, column: Column) -> Size? {
   claim never panics
   claim if result is some(size) { size == number } else { number > Size.largest() }
 
-  proof unfold @cell(bytes, row, column)
   at = @position(row, column)
   Size.of(bytes[at..at + @width].load_le64_padded())
 }

@@ -84,7 +84,6 @@ pub fn Image.check(self) -> Size fails BadImage {
   var used = 0
   for at, entry in @entries {
     invariant used == @entries[..at].sum(done => done.blocks(@block_size)) and used <= @block_count
-    invariant every done in 0..at { @is_valid_at(done) }
 
     if at > 0 and entry.name <= @entries[at - 1].name {
       refuse("a name is repeated or out of order")

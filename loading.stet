@@ -193,11 +193,7 @@ fn catalog_of(image: Image, take listings: List<Listing>) -> Catalog {
 
   var listed = Catalog.new()
   listings.sort_by(listing => image.entries[listing.id].number)
-  for listing in listings {
-    invariant listed.lists_below(image.entries.size)
-
-    listed.set(listing.id, listing.held, listing.sketch)
-  }
+  for listing in listings { listed.set(listing.id, listing.held, listing.sketch) }
 
   listed
 }

@@ -470,7 +470,6 @@ pub fn FileSystem.load(image: [u8], block_count: Size? = none) -> FileSystem fai
   prove every original: FileSystem {
     if original.is_described_by(described) { original.volume.disk.used == needed }
   } by {
-    images.names_rise(described, described.entries.size)
     blocks_add_up(original, described)
   }
 

@@ -56,29 +56,6 @@ pub proof fn spells_with_padding(
   earlier_cells_stay(layout, bytes, padded, layout.piece_count, :end)
 }
 
-proof fn rows_outlast_appending(
-  layout: Layout,
-  bytes: [u8],
-  count: Int,
-  text: [u8],
-  ranges: [Borrowed],
-  longer_text: [u8],
-  more_ranges: [Borrowed],
-) {
-  require text.is_prefix_of(longer_text) and ranges.is_prefix_of(more_ranges)
-  require count <= ranges.size
-    and every row in 0..count { layout.row_spells(bytes, row, text, ranges) }
-  claim every row in 0..count { layout.row_spells(bytes, row, longer_text, more_ranges) }
-}
-
-proof fn rows_borrow(layout: Layout, bytes: [u8], text: [u8], ranges: [Borrowed]) {
-  require layout.piece_count <= ranges.size + 1
-  require every row in 0..layout.piece_count { layout.row_spells(bytes, row, text, ranges) }
-  claim if every range in ranges { range.size > 0 } {
-    every row in 0..layout.piece_count { layout.row_borrows(bytes, row) }
-  }
-}
-
 // The bytes are these differences from this base, and make this text.
 pub spec fn Layout.makes(self, bytes: [u8], base: [u8], text: [u8]) -> Bool {
   opaque
@@ -107,8 +84,6 @@ pub proof fn true_differences_are_flawless(
 
   prove every row in 0..layout.piece_count {
     layout.row_makes(bytes, row, base, text) and layout.row_fits(bytes, row, text.size, base.size)
-  } by {
-    unfold layout.row_spells(bytes, row, text, ranges)
   }
 }
 
@@ -143,7 +118,5 @@ proof fn first_pieces_agree(
 
   if count > 0 {
     first_pieces_agree(layout, bytes, base, one, other, count - 1)
-    prove layout.row_makes(bytes, count - 1, base, one)
-      and layout.row_makes(bytes, count - 1, base, other)
   }
 }

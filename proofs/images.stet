@@ -48,13 +48,7 @@ pub proof fn a_changed_byte_shows(bytes: [u8], at: Size, byte: u8) {
 
   claim not is_intact(changed)
 
-  if at < end {
-    crc.crc32c_shows_change(0, bytes[..end], at, byte)
-    prove changed[..end] == bytes[..end].with_item_at(at, byte) and changed[end..] == bytes[end..]
-  } else {
-    little_endian_same(bytes[end..], changed[end..])
-    prove changed[..end] == bytes[..end] and changed[end..][at - end] != bytes[end..][at - end]
-  }
+  if at < end { crc.crc32c_shows_change(0, bytes[..end], at, byte) }
 }
 
 // So neither can an image's end go missing, nor anything be added to it.
@@ -88,10 +82,7 @@ pub proof fn names_rise(image: Image, count: Int) {
     every earlier in 0..at { image.entries[earlier].name < image.entries[at].name }
   }
 
-  if count > 0 {
-    names_rise(image, count - 1)
-    prove image.is_valid_at(count - 1)
-  }
+  if count > 0 { names_rise(image, count - 1) }
 }
 
 pub spec fn entries_size(entries: [Entry]) -> Int { entries.flat_map(entry_bytes).size }
@@ -104,6 +95,5 @@ pub proof fn size_is_bounded(entries: [Entry], names: [Text], block_size: BlockS
 
   if entries.last() is some(last) {
     size_is_bounded(entries[..entries.size - 1], names[..names.size - 1], block_size)
-    prove entry_bytes(last).size <= last.blocks(block_size) * block_size + last.name.size + 56
   }
 }

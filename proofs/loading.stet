@@ -13,25 +13,4 @@ proof fn blank_file_has_room(stored: Volume, image: Image, id: FileId) {
   }
 
   claim stored.disk.used + image.entries[id].blocks(image.block_size) <= image.blocks()
-
-  room_among_first(stored.files, image.entries, image.block_size, id)
-}
-
-proof fn room_among_first(
-  files: [volume.File],
-  entries: [Entry],
-  block_size: disk.BlockSize,
-  id: FileId,
-) {
-  spec room = entries.sum(entry => entry.blocks(block_size)) - files.sum(file => file.blocks.size)
-
-  require files.size == entries.size
-  require every other, file in files { file.blocks.size <= entries[other].blocks(block_size) }
-
-  claim room
-    >= if id < files.size { entries[id].blocks(block_size) - files[id].blocks.size } else { 0 }
-
-  if files.size > 0 {
-    room_among_first(files[..files.size - 1], entries[..files.size - 1], block_size, id)
-  }
 }

@@ -19,14 +19,8 @@ proof fn description_is_valid(fs: FileSystem, image: Image) {
 
   blocks_add_up(fs, image)
   prove every at in 0..image.entries.size { image.is_valid_at(at) } by {
-    prove fs.has_entry(image.entries[at], image.entries)
     volume.stored_bytes_make_text(fs.volume, fs.id_at(image, at))
     chain_is_short(fs, image, at, image.max_depth)
-    prove if image.entries[at].base() is some(base) {
-      fs.has_entry(image.entries[base], image.entries)
-    }
-
-    prove image.allows(image.entries[at])
   }
 }
 
@@ -39,7 +33,6 @@ proof fn chain_is_short(fs: FileSystem, image: Image, at: Size, most: Int) {
 
   decreases max(most, 0)
 
-  prove fs.has_entry(image.entries[at], image.entries)
   if most > 0 and image.entries[at].base() is some(base) {
     chain_is_short(fs, image, base, most - 1)
   }
@@ -53,14 +46,6 @@ proof fn blocks_add_up(fs: FileSystem, image: Image) {
 
   claim image.blocks() == fs.volume.disk.used
 
-  prove every at, entry in image.entries {
-    fs.has_entry(entry, image.entries)
-      and fs.name_of.get(ids[at]) == entry.name
-      and counts[ids[at]] == entry.blocks(image.block_size)
-  }
-
-  prove every id, _ in fs.name_of { ids.has(id) }
-  prove every id in 0..counts.size { ids.has(id) or counts[id] == 0 }
   sum_by_ids(image.entries, image.block_size, ids, counts)
 }
 
@@ -95,7 +80,6 @@ proof fn one_image_means_one_disk(loaded: FileSystem, original: FileSystem, imag
         loaded.revisions.get(entry.name) == original.revisions.get(entry.name)
       }
   } by {
-    prove loaded.has_entry(entry, image.entries) and original.has_entry(entry, image.entries)
     texts_agree(loaded, original, image, at)
   }
 
