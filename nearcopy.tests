@@ -1,3 +1,7 @@
+import random
+import ./demo/prose
+import ./fingerprints
+
 test "a file reads back until it's replaced or deleted" {
   var fs = FileSystem.new(Options { block_size: 4 })
   fs.write("b", "the first draft")
@@ -83,4 +87,33 @@ test "each problem says what went wrong" {
   expect "{Problem.disk_full(shortage)}" == "the files would need 9 blocks, and block_count is 8"
   expect "{Problem.bad_image("it's too short")}" == "the image can't be loaded: it's too short"
   expect "{PastEnd { at: 5, size: 3 }}" == "can't write at byte 5 of a draft of 3 bytes"
+}
+
+fn FileSystem.holders(self, key: u64) -> List<Text> {
+  var names = List<Text>()
+  @catalog.each_holder(key, id => names.push(@name_of[id]))
+  names
+}
+
+// A slip here would only cost space, so no claim would catch it.
+test "a loaded disk's catalog has the same lists, if no file has moved" {
+  var rng = random.new(1), original = FileSystem.new(Options { block_size: 256, max_depth: 2 })
+  letterhead = prose.chapter(edit rng, 200)
+  for n in 0..20 {
+    var text = letterhead + prose.chapter(edit rng, 1800)
+    for part in 0..3 {
+      original.write("{n} {part}", text)
+      text.append(prose.chapter(edit rng, 1000))
+    }
+  }
+
+  expect original.names().any(name => original.info(name).depth == 2)
+  loaded = FileSystem.load(original.image())
+  for name in original.names() {
+    for found in fingerprints.sample(original.read(name)) {
+      for key in [found.fingerprint, ~found.fingerprint] {
+        expect loaded.holders(key) == original.holders(key)
+      }
+    }
+  }
 }

@@ -108,6 +108,16 @@ test "an image that breaks a rule is bad, whatever the capacity" {
   expect FileSystem.load(forgery.bytes(), each(none, 0, 1000)) fails :bad_image(_)
 }
 
+test "the longest chain loads, and one more link is bad" {
+  chain =
+    List.filled_by(257, n => if n == 0 { whole("000") } else { borrowing(n.zero_pad(3), n - 1) })
+  forgery = Forgery { files: chain, capacity: 1000, max_depth: 255 }
+  expect FileSystem.load(forgery.bytes()) fails :bad_image(_)
+
+  fs = FileSystem.load(Forgery { ..forgery, files: chain[..256].list() }.bytes())
+  expect fs.info("255").depth == 255 and fs.read("255") == text.bytes
+}
+
 test "a forged size is refused before any memory is spent on it" {
   huge = File { ..borrowing("b", 0, 1 << 50), width: 8 }
   expect FileSystem.load(Forgery { files: [whole("a"), huge] }.bytes()) fails :bad_image(_)
