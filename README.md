@@ -144,6 +144,8 @@ original had carried on. One that only saw the original later may be refused wit
    (differences.stet). A read finds its place in each table by binary search (volume.stet).
 4. When a base changes or goes, each file that borrowed from it is planned again in the same way.
    The whole plan is then applied, or refused if it doesn't fit.
+5. An image has each file's stored bytes (images.stet). Loading checks all of it, and then puts the
+   files back, bases first, and samples them again for the catalog (loading.stet).
 
 A save takes time in proportion to the sizes of the file, of the files that borrowed from it, and of
 the bases that they're compared with. Saving the same text again takes about one read. On one core,
@@ -151,9 +153,13 @@ test/at_scale.stet saves 10,000 versions of 200 chapters (320 MB) in about a sec
 the blocks, and reads 200 bytes from one of them in about a microsecond. Long chains are much slower:
 at depth 245, reading or saving a 200 kB text that's edited at every link takes about 0.1 s.
 
+Loading an image takes about as long as saving its files did if they're whole, and less if they're
+near copies. For those 10,000 versions, test/large_images.stet makes one in about 10 ms, and loads it
+in about 0.3 s.
+
 ## What's proved
-These hold for any options, and after any sequence of calls. The claims start in nearcopy.stet, and
-their lemmas are in proofs/.
+These hold for any options, and after any sequence of calls on a new or a loaded disk. The claims
+start in nearcopy.stet, and their lemmas are in proofs/.
 
 - **A file reads back as it was last saved,** whole, in any range or as a draft. The proof goes from
   `write` and `close` through the matched ranges, the table and the blocks, and back along the chain.
@@ -169,13 +175,23 @@ their lemmas are in proofs/.
   link that would make one. A read follows at most `max_depth` links.
 - **No block is lost or given to two files.** `used_blocks()` is the total of the files' blocks, is
   never over `block_count`, and is 0 when no file is left.
+- **A disk's image always loads, and gives back its files as they were stored:** the same options,
+  names and texts, and for each file the same base, stored bytes and number of blocks. With a new
+  capacity it loads just if the blocks in use fit, and otherwise `:disk_full` has those two numbers.
+- **Any bytes load as a refusal, or as a disk on which all of these rules hold.** An image with one
+  changed byte, a missing end or anything added to its end is a `:bad_image`, whatever the capacity.
+- **An image has nothing left over.** Besides its header and checksum, it has only the options, the
+  count of saves, and each present file's name, revision number, size and text or differences. Its
+  size is within the bound above.
+- A draft has a conflict on a newly loaded disk just if it had one on the original when the image was
+  made. One that saw its file before then never replaces text there that it hasn't seen.
 - A `close`, `write` or `delete` that fails leaves the file system and the draft exactly as they
   were. Saving never fails with `:missing`, and deleting only does if there's no such file.
   Neither `write` nor `delete` fails with `:conflict`.
 - If nothing borrows from a file, deleting it succeeds, and so does saving it if it would fit whole
   and has no conflict.
-- `open`, `close`, `write`, `delete` and the reads always end, and neither they nor `info` panic,
-  with the exceptions below.
+- `open`, `close`, `write`, `delete`, `image`, `load` and the reads always end, and neither they nor
+  `info` panic, with the exceptions below.
 - `append`, `write_at`, `splice` and `truncate` change just the bytes that they're asked to. The draft
   then counts as edited, even if no byte changed. Closing one that has no edits does nothing.
 
@@ -187,7 +203,9 @@ their lemmas are in proofs/.
 - The sum of the blocks that a change needs is checked for overflow at run time, before anything is
   changed. No texts that fit in memory could overflow it.
 - A disk numbers the saves that change it, and would panic after 2^63 of them, before anything is
-  changed. That's 292 years at a billion saves a second.
+  changed. That's 292 years at a billion saves a second, and a loaded disk starts at 2^56 at most.
+  What's proved about drafts and images leaves out an original that has counted more than 2^56 saves,
+  which in practice takes a forged image. NOTES.md says what happens then.
 
 ## What's only tested
 A file system that stored every file whole would meet all of the claims. So these are left to tests:
@@ -202,11 +220,18 @@ A file system that stored every file whole would meet all of the claims. So thes
   arrangement that would fit.
 - That `info` and `read_cost` report the real base, links and blocks, that a short read touches few
   blocks (tests/reading.tests), and that `names()` is sorted.
-- That a draft which is closed on some other disk, such as a copy of its own, doesn't replace text
-  there that it hasn't seen (tests/conflicts.tests). That rests on a 64-bit checksum.
+- That a draft which is closed on some other disk doesn't replace text there that it hasn't seen
+  (tests/conflicts.tests). That includes a copy of its own, and a disk that's loaded from an image
+  which was made before the draft saw its file. It rests on a 64-bit checksum, which tells texts
+  apart unless someone has crafted one to match.
+- That images follow FORMAT.md, and that a forged one which breaks a rule there is a `:bad_image`
+  (tests/forging.tests). That a loaded disk gives the same image again, and its reads have the same
+  costs (tests/model.tests). That a power cut leaves the old image or the new (tests/keeping.tests).
+- That a loaded disk finds near copies and saves about as much space, and how long loading takes
+  (test/large_images.stet).
 - Speed, and the space that's saved on hundreds of megabytes (test/at_scale.stet), and how the time
   grows with the disk (test/growth.stet) and with the depth (test/deep_chain.stet).
 
 tests/model.tests also checks the proved rules against a map of plain files, on disks that are small
 enough to fill. Its generated steps have three writers with drafts open at once, texts of up to about
-200 kB, and blocks of 1 byte to 8 kB.
+200 kB, blocks of 1 byte to 8 kB, and the disk being loaded from its image at any point.

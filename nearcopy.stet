@@ -451,6 +451,7 @@ pub fn FileSystem.load(image: [u8], block_count: Size? = none) -> FileSystem fai
   claim never panics except ["deep recursion"]
   claim terminates
   claim succeeds or fails :bad_image(_) or fails :disk_full(_)
+  claim if succeeds { result.last_number <= Size.largest() }
   claim if not images.is_intact(image) { fails :bad_image(_) }
   claim every original: FileSystem {
     if original.has_image(image) {
