@@ -1,20 +1,24 @@
 # Notes
 
 ## Open questions
-There are none.
+- What should a smaller depth do to files that are deeper than it? The ticket doesn't say, and rules
+  4 and 9 don't let them stay. So they're stored again at once, and if they wouldn't fit, the change
+  is refused with `disk_full` and the disk keeps its old depth.
 
 ## Rules that must always hold
 1. I read back exactly what I last saved, whichever range I ask for.
 2. Editing or deleting one file never changes another's contents.
 3. A file is stored as differences only when that saves at least one whole block.
-4. Chains of borrowing never form a loop, and are never longer than the depth that I chose.
-5. A save or a delete that's refused changes nothing, on the disk or in the draft.
+4. Chains of borrowing never form a loop, and are never longer than the depth that I last chose.
+5. A save, a delete or a change of depth that's refused changes nothing, on the disk or in the draft.
 6. No block is lost or given to two files: when I delete everything, the whole disk is free.
 7. Saving the text that a file already has always succeeds, and changes nothing.
 8. Closing a draft never replaces saved text that the draft hasn't seen.
 9. A disk's image always loads, and gives back exactly its files, stored as they were.
 10. Whatever bytes I load, I get either a refusal or a disk on which every rule holds.
 11. An image has nothing left over from what I deleted or replaced.
+12. Changing the greatest depth never changes a file's name or text.
+13. Changing the greatest depth never gives a draft a conflict, and never takes one away.
 
 ## Other rules
 - A name is any text, compared byte for byte. There are no folders.
@@ -25,7 +29,12 @@ There are none.
 - A file has at most one base. A whole file has depth 0, so a `max_depth` of 0 turns borrowing off.
 - The table of borrowed ranges counts toward a file's blocks, so a file of one block is always whole.
   Names, block lists and the catalog are kept outside the blocks, and don't count.
-- A file only chooses a base when it gets new text, or when its own base does or is deleted.
+- A file only chooses a base when it gets new text, when its own base does or is deleted, or when
+  `max_depth` is lowered to less than its depth.
+- A change of depth isn't a save, and gives no file a new revision. Every file that's within the new
+  depth stays stored as it is, even if moving it would have made room for the deeper ones.
+- After a change of depth, any file that's shallower than the new `max_depth` can be a base, even if
+  it was saved at the old one or while borrowing was off.
 - The search is by samples, so it can miss a base or choose a worse one, which only costs space. About
   one in 50 excerpts of 4 kB misses its book.
 - Nothing can borrow from a file at `max_depth`. So when such files keep storing the same text, the
