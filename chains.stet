@@ -128,6 +128,20 @@ pub fn Chains.link(
   @nodes[id].base = base
 }
 
+// The same links under another limit. As with `link`, it's the caller's job to see that they fit.
+pub fn Chains.with_max_depth(
+  self,
+  max_depth: MaxDepth,
+  depths: ProofOnly<Depths> = unknown_depths(),
+) -> Chains {
+  var relinked = Chains { max_depth, nodes: List.filled(@nodes.size, Node {}) }
+  for id, node in @nodes {
+    if node.base is some(base) { relinked.link(id, base, depths) }
+  }
+
+  relinked
+}
+
 // Makes a file at least this high, after making room above it.
 fn Chains.raise(edit self, id: FileId, height: Size, depths: ProofOnly<Depths>) {
   proved require id < @size() and @fits(depths) and height + depths.of[id] <= @max_depth

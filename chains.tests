@@ -4,7 +4,7 @@ import tasks
 const file_count = 6
 
 type Id = Int where 0 <= it < file_count
-type Step = link(Id, Id) | unlink(Id)
+type Step = link(Id, Id) | unlink(Id) | set_limit(Limit)
 type Limit = Int where 0 <= it <= 4
 
 fn unlinked(max_depth: MaxDepth) -> Chains {
@@ -28,7 +28,7 @@ test "it allows every link that a plain list of bases allows" (steps: List<Step>
       :link(id, base) => {
         var proposed = copy bases
         proposed[id] = base
-        if ids.any(other => above(proposed, other).size > limit) { continue }
+        if ids.any(other => above(proposed, other).size > chains.max_depth) { continue }
         bases = proposed
         chains.unlink(id)
         chains.link(id, base)
@@ -36,6 +36,11 @@ test "it allows every link that a plain list of bases allows" (steps: List<Step>
       :unlink(id) => {
         bases[id] = none
         chains.unlink(id)
+      }
+      :set_limit(max_depth) => {
+        if ids.any(id => above(bases, id).size > max_depth) { continue }
+        chains = chains.with_max_depth(max_depth)
+        expect chains.max_depth == max_depth
       }
     }
 
