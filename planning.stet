@@ -7,7 +7,7 @@ part proofs/planning
 
 import splitmix
 import ./catalog { Catalog }
-import ./chains { Chains, Depths, FileId }
+import ./chains { Chains, Depths, FileId, MaxDepth }
 import ./disk { blocks_for }
 import ./fingerprints { Fingerprint, Sample, Sketch }
 import ./matching { Base, Borrowed }
@@ -33,16 +33,20 @@ type Planner {
   stored: read Volume,
   listed: read Catalog,
   aim: Aim,
-  changed: FileId,
-  new_text: [u8],
-  // These two describe the files that have been placed so far, and override the two above.
+  // The limit that the plan keeps to.
+  max_depth: MaxDepth,
+  // Each of these is placed anew, and so are all of its dependents.
+  uprooted: Set<FileId>,
+  changed: FileId? = none,
+  new_text: [u8] = [],
+  // These two describe the files that have been placed so far, and override `stored` and `listed`.
   new_bases: Map<FileId, FileId?> = Map(),
   newly_listed: Catalog = Catalog.new(),
   new_depths: ProofOnly<NewDepths> = proof_only(SpecMap<FileId, Size>()),
 }
-  claim @stored.is_sound() and @changed < @stored.files.size
+  claim @stored.is_sound()
   claim @listed.lists_below(@stored.files.size) and @newly_listed.lists_below(@stored.files.size)
-  claim is_settled(@stored.chains, @changed, @new_bases, @new_depths)
+  claim is_settled(@stored.chains, @uprooted, @new_bases, @new_depths)
 
 // The long bases that a plan has compared with shorter texts. They're kept until it's finished, or
 // changing a book would read and index all of it again for each of its excerpts.
@@ -54,66 +58,71 @@ spec fn Planner.agrees_with(self, long_bases: LongBases) -> Bool {
 
 type NewDepths = SpecMap<FileId, Size>
 
-spec fn is_moving(links: Chains, changed: FileId, id: FileId) -> Bool {
-  id < links.size() and (id == changed or links.base(id) == changed)
+spec fn is_moving(links: Chains, uprooted: Set<FileId>, id: FileId) -> Bool {
+  id < links.size() and (uprooted.has(id) or (links.base(id) is some(base) and uprooted.has(base)))
 }
 
 // A file's depth in the plan so far, or -1 if its chain has a file that's waiting for its place.
-spec fn planned_depth(links: Chains, changed: FileId, placed: NewDepths, id: FileId) -> Int {
+spec fn planned_depth(links: Chains, uprooted: Set<FileId>, placed: NewDepths, id: FileId) -> Int {
   decreases if id < links.size() { links.max_depth - links.height(id) } else { 0 }
   claim result >= -1
 
   if placed.get(id) is some(depth) { return depth }
-  if id >= links.size() or is_moving(links, changed, id) { return -1 }
+  if id >= links.size() or is_moving(links, uprooted, id) { return -1 }
   base = links.base(id) else return 0
-  above = planned_depth(links, changed, placed, base)
+  above = planned_depth(links, uprooted, placed, base)
   if above < 0 { -1 } else { above + 1 }
 }
 
 // The tallest chain that will end at a file, before any others are linked to it.
-spec fn kept_height(links: Chains, changed: FileId, id: FileId) -> Int {
-  if id == changed or id >= links.size() { 0 } else { links.height(id) }
+spec fn kept_height(links: Chains, uprooted: Set<FileId>, id: FileId) -> Int {
+  if uprooted.has(id) or id >= links.size() { 0 } else { links.height(id) }
 }
 
 // Each file that has been placed is one link below its new base, with room for what's below it.
 spec fn is_settled(
   links: Chains,
-  changed: FileId,
+  uprooted: Set<FileId>,
   bases: Map<FileId, FileId?>,
   placed: NewDepths,
 ) -> Bool {
   (every id: FileId { bases.has(id) == placed.has(id) }) and every id, depth in placed {
-    is_moving(links, changed, id)
-      and depth + kept_height(links, changed, id) <= links.max_depth
-      and is_below(links, changed, placed, bases.get(id) else none, depth)
+    is_moving(links, uprooted, id)
+      and depth + kept_height(links, uprooted, id) <= links.max_depth
+      and is_below(links, uprooted, placed, bases.get(id) else none, depth)
   }
 }
 
 spec fn is_below(
   links: Chains,
-  changed: FileId,
+  uprooted: Set<FileId>,
   placed: NewDepths,
   base: FileId?,
   depth: Int,
 ) -> Bool {
   if base is some(id) {
-    depth >= 1 and planned_depth(links, changed, placed, id) == depth - 1
+    depth >= 1 and planned_depth(links, uprooted, placed, id) == depth - 1
   } else {
     depth == 0
   }
 }
 
 spec fn Planner.depth_of(self, id: FileId) -> Int {
-  planned_depth(@stored.chains, @changed, @new_depths, id)
+  planned_depth(@stored.chains, @uprooted, @new_depths, id)
 }
 
 // A file's text once the change has been made.
-pub spec fn text_after(stored: Volume, changed: FileId, new_text: [u8], id: FileId) -> [u8] {
-  if id == changed { new_text } else { stored.text(id) }
+pub spec fn text_after(stored: Volume, changed: FileId?, new_text: [u8], id: FileId) -> [u8] {
+  if changed == id { new_text } else { stored.text(id) }
 }
 
 // The placement has its file's text, and borrows only what its base is going to have.
-pub spec fn is_true(placement: Placement, stored: Volume, changed: FileId, new_text: [u8]) -> Bool {
+pub spec fn is_true(
+  placement: Placement,
+  stored: Volume,
+  changed: FileId?,
+  new_text: [u8],
+) -> Bool {
   placement.is_faithful()
     and placement.meaning.text == text_after(stored, changed, new_text, placement.id)
     and if placement.base() is some(base) {
@@ -153,7 +162,16 @@ pub fn plan_change(
   // No link that it proposes would make a loop or too long a chain.
   claim stored.can_link(result.placements, result.depths)
 
-  var planner = Planner { stored, listed, aim, changed, new_text }
+  var planner = Planner {
+    stored,
+    listed,
+    aim,
+    max_depth: stored.chains.max_depth,
+    uprooted: Set.of([changed]),
+    changed,
+    new_text,
+  }
+
   var plan = Plan { placements: [], listings: [] }, long_bases = LongBases()
 
   // Its dependents are about to leave, so no chain ends at the changed file.
@@ -223,21 +241,20 @@ fn Planner.place(
 ) {
   proved require @agrees_with(long_bases)
   proved require text == text_after(@stored, @changed, @new_text, id)
-  proved require is_moving(@stored.chains, @changed, id) and not @new_bases.has(id)
-  proved require height == kept_height(@stored.chains, @changed, id)
+  proved require is_moving(@stored.chains, @uprooted, id) and not @new_bases.has(id)
+  proved require height == kept_height(@stored.chains, @uprooted, id)
   claim @agrees_with(long_bases)
 
-  max_depth = @stored.chains.max_depth
   samples = fingerprints.sample(text)
   sketch = Sketch.of(samples.map(found => found.fingerprint))
   Choice { placement, depth, ranges } =
-    @choose(edit long_bases, id, text, samples, sketch, max_depth - height)
+    @choose(edit long_bases, id, text, samples, sketch, @max_depth - height)
 
-  held = keys_for(samples, ranges, depth == max_depth)
+  held = keys_for(samples, ranges, depth == @max_depth)
   @newly_listed.set(id, held, sketch)
   @new_bases[id] = if placement.form is :differences(base, _) { base } else { none }
   @new_depths = proof_only(@new_depths.with_entry(id, depth))
-  proof depths_stay(@stored.chains, @changed, old @new_depths, id, depth)
+  proof depths_stay(@stored.chains, @uprooted, old @new_depths, id, depth)
   plan.placements.push(placement)
   plan.listings.push(Listing { id, held, sketch })
 }
@@ -268,7 +285,7 @@ fn Planner.choose(
   claim never panics except ["deep recursion"]
   claim @agrees_with(long_bases)
   claim result.depth <= deepest
-    and is_below(@stored.chains, @changed, @new_depths, result.placement.base(), result.depth)
+    and is_below(@stored.chains, @uprooted, @new_depths, result.placement.base(), result.depth)
   claim result.placement.id == id and result.placement.size == text.size
   claim result.placement.is_worthwhile(@stored.disk.block_size)
   claim is_true(result.placement, @stored, @changed, @new_text)
@@ -292,7 +309,7 @@ fn Planner.choose(
 
     // A dead end is charged for as many future copies as it has twins already. Each of them would
     // need these blocks again, where one would do if it could borrow from this file.
-    is_dead_end = candidate.depth + 1 == @stored.chains.max_depth
+    is_dead_end = candidate.depth + 1 == @max_depth
     copies = if is_dead_end and @aim is :cheap_copies {
       @count_twins(similar, sketch, Sketch.of(fingerprints.not_borrowed(samples, ranges)))
     } else {
@@ -323,7 +340,7 @@ fn Planner.compare(self, edit long_bases: LongBases, text: [u8], id: FileId) -> 
   claim if base_text.is_empty() { result.is_empty() }
 
   base = long_bases.swap_remove(id) else {
-    Base.of(if id == @changed { copy @new_text } else { @stored.read_all(id) })
+    Base.of(if @changed == id { copy @new_text } else { @stored.read_all(id) })
   }
 
   ranges = matching.borrowed_ranges(text, base)
@@ -335,7 +352,7 @@ fn Planner.compare(self, edit long_bases: LongBases, text: [u8], id: FileId) -> 
 // part may have very few samples, so a majority of only one or two doesn't count.
 fn Planner.count_twins(self, similar: [Candidate], all: Sketch, own: Sketch) -> Size {
   similar.count(other => {
-    other.depth == @stored.chains.max_depth
+    other.depth == @max_depth
       and 2 * other.shared > all.fingerprints.size
       and 2 * @count_shared(other.id, own) > own.fingerprints.size + 2
   })
@@ -412,8 +429,10 @@ fn Planner.assess(self, id: FileId, sketch: Sketch) -> Candidate? {
     invariant @depth_of(id) == if @depth_of(at) < 0 { -1 } else { @depth_of(at) + depth }
 
     base = @new_bases.get(at) else {
-      if at == @changed or @stored.chains.base(at) == @changed { return none }
-      @stored.chains.base(at)
+      // A dependent of an uprooted file is waiting even if that has been placed.
+      kept = @stored.chains.base(at)
+      if @uprooted.has(at) or (kept is some(above) and @uprooted.has(above)) { return none }
+      kept
     }
 
     at = base else return Candidate { id, depth, shared: @count_shared(id, sketch) }

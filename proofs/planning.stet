@@ -7,45 +7,51 @@ spec fn room_above(links: Chains, id: FileId) -> Int {
 }
 
 // Placing a file changes no depth that was already known.
-proof fn depths_stay(links: Chains, changed: FileId, placed: NewDepths, new: FileId, depth: Size) {
-  require is_moving(links, changed, new) and not placed.has(new)
+proof fn depths_stay(
+  links: Chains,
+  uprooted: Set<FileId>,
+  placed: NewDepths,
+  new: FileId,
+  depth: Size,
+) {
+  require is_moving(links, uprooted, new) and not placed.has(new)
   claim every id: FileId {
-    if planned_depth(links, changed, placed, id) >= 0 {
-      planned_depth(links, changed, placed.with_entry(new, depth), id)
-        == planned_depth(links, changed, placed, id)
+    if planned_depth(links, uprooted, placed, id) >= 0 {
+      planned_depth(links, uprooted, placed.with_entry(new, depth), id)
+        == planned_depth(links, uprooted, placed, id)
     }
   } by {
-    depth_stays(links, changed, placed, new, depth, id)
+    depth_stays(links, uprooted, placed, new, depth, id)
   }
 }
 
 proof fn depth_stays(
   links: Chains,
-  changed: FileId,
+  uprooted: Set<FileId>,
   placed: NewDepths,
   new: FileId,
   depth: Size,
   id: FileId,
 ) {
-  spec known = planned_depth(links, changed, placed, id)
+  spec known = planned_depth(links, uprooted, placed, id)
 
-  require is_moving(links, changed, new) and not placed.has(new)
+  require is_moving(links, uprooted, new) and not placed.has(new)
 
   claim if known >= 0 {
-    planned_depth(links, changed, placed.with_entry(new, depth), id) == known
+    planned_depth(links, uprooted, placed.with_entry(new, depth), id) == known
   }
 
   decreases room_above(links, id)
 
   if id < links.size() and links.base(id) is some(base) {
-    depth_stays(links, changed, placed, new, depth, base)
+    depth_stays(links, uprooted, placed, new, depth, base)
   }
 }
 
 proof fn depth_leaves_room(planner: Planner, id: FileId) {
   spec links = planner.stored.chains
 
-  claim planner.depth_of(id) + kept_height(links, planner.changed, id) <= links.max_depth
+  claim planner.depth_of(id) + kept_height(links, planner.uprooted, id) <= links.max_depth
   claim if planner.depth_of(id) >= 0 { id < links.size() }
 
   decreases room_above(planner.stored.chains, id)
@@ -55,7 +61,7 @@ proof fn depth_leaves_room(planner: Planner, id: FileId) {
 
 spec fn Planner.is_finished(self) -> Bool {
   every id in 0..@stored.files.size {
-    if is_moving(@stored.chains, @changed, id) { @new_bases.has(id) }
+    if is_moving(@stored.chains, @uprooted, id) { @new_bases.has(id) }
   }
 }
 
@@ -83,16 +89,18 @@ proof fn finished_plan_can_link(planner: Planner, placements: [Placement]) {
   }
 
   require every id in 0..stored.files.size {
-    if is_moving(stored.chains, planner.changed, id) { volume.includes(placements, id) }
+    if is_moving(stored.chains, planner.uprooted, id) { volume.includes(placements, id) }
   }
 
   claim stored.can_link(placements, depths)
 
-  prove planner.is_finished() and stored.moves_dependents(placements, planner.changed)
+  prove planner.is_finished()
+    and (every id in planner.uprooted { stored.moves_dependents(placements, id) })
   prove every id in 0..stored.files.size {
     depths.of[id] == planner.depth_of(id)
       and 0 <= depths.of[id]
-      and depths.of[id] + kept_height(stored.chains, planner.changed, id) <= stored.chains.max_depth
+      and depths.of[id] + kept_height(stored.chains, planner.uprooted, id)
+        <= stored.chains.max_depth
   } by {
     depth_is_known(planner, id)
     depth_leaves_room(planner, id)
