@@ -74,10 +74,9 @@ pub type FileSystem {
   claim @last_number >= 0 and every _, revision in @revisions { revision.number >= 0 }
   claim every method { @follows(old self) }
   claim every method {
-    @block_size() == (old self).block_size()
-      and @max_depth() == (old self).max_depth()
-      and @block_count() == (old self).block_count()
+    @block_size() == (old self).block_size() and @block_count() == (old self).block_count()
   }
+  claim every method except [set_max_depth] { @max_depth() == (old self).max_depth() }
 
 // What was last saved under a name, or none if there's no such file. The claims on `write` and
 // `delete` say how that changes, and those on the reads say that they return it.
@@ -345,6 +344,41 @@ fn change(edit stored: Volume, edit listed: Catalog, id: FileId, contents: [u8])
   }
 
   stored.place_all(plan.placements, plan.depths) catch shortage { fail :disk_full(shortage) }
+  for listing in plan.listings { listed.set(listing.id, listing.held, listing.sketch) }
+}
+
+// Gives the disk a new greatest depth. Any files that are deeper choose new bases, and the rest
+// stay stored as they are. Those that move may need more blocks, so this can fail with `disk_full`.
+pub fn FileSystem.set_max_depth(edit self, max_depth: MaxDepth) fails Problem {
+  if max_depth == @max_depth() { return }
+  oldest_first = @oldest_first()
+  change_depth(edit @volume, edit @catalog, oldest_first, max_depth)
+}
+
+// Every id, in the order that the texts were saved. The spare ones are at the start.
+fn FileSystem.oldest_first(self) -> List<FileId> {
+  var numbers = List.filled(@volume.files.size, 0)
+  for name, id in @ids { numbers[id] = @revisions[name].number }
+  List<FileId>.filled_by(numbers.size, id => id).sorted_by(id => numbers[id])
+}
+
+fn change_depth(
+  edit stored: Volume,
+  edit listed: Catalog,
+  oldest_first: [FileId],
+  max_depth: MaxDepth,
+) fails Problem {
+  // Either aim can take fewer blocks in all, so a refusal has the smaller of their two numbers.
+  plan = planning.plan_max_depth(
+    stored, listed, oldest_first, max_depth, :cheap_copies,
+  ) catch first {
+    planning.plan_max_depth(stored, listed, oldest_first, max_depth, :fewest_blocks) catch second {
+      fail :disk_full(if first.needed < second.needed { first } else { second })
+    }
+  }
+
+  stored.place_all(plan.placements, plan.depths) catch shortage { fail :disk_full(shortage) }
+  stored.set_max_depth(max_depth, plan.depths)
   for listing in plan.listings { listed.set(listing.id, listing.held, listing.sketch) }
 }
 

@@ -1,4 +1,5 @@
-// Decides how to store a file's new text, and where the files that borrowed from it should go.
+// Decides how to store a file's new text, and where the files that borrowed from it should go. It
+// also finds places for the files that a new max_depth would leave too deep.
 //
 // Planning changes nothing. So every file can still be read through its old chain while it's being
 // planned, and a plan that doesn't fit on the disk is simply dropped.
@@ -8,10 +9,10 @@ part proofs/planning
 import splitmix
 import ./catalog { Catalog }
 import ./chains { Chains, Depths, FileId, MaxDepth }
-import ./disk { blocks_for }
+import ./disk { BlockSize, blocks_for }
 import ./fingerprints { Fingerprint, Sample, Sketch }
 import ./matching { Base, Borrowed }
-import ./volume { Placement, Volume }
+import ./volume { Placement, Shortage, Volume }
 
 // Comparing a text with a base reads that through its whole chain, so only this many are tried.
 const most_compared = 4
@@ -51,6 +52,9 @@ type Planner {
 // The long bases that a plan has compared with shorter texts. They're kept until it's finished, or
 // changing a book would read and index all of it again for each of its excerpts.
 type LongBases = Map<FileId, Base>
+
+// A plan for a new max_depth may meet every book on the disk, so it only keeps about this many.
+const most_long_bases = 16
 
 spec fn Planner.agrees_with(self, long_bases: LongBases) -> Bool {
   every id, base in long_bases { base.text == text_after(@stored, @changed, @new_text, id) }
@@ -228,6 +232,48 @@ fn moving_order(stored: Volume, changed: FileId) -> List<FileId> {
   })
 
   dependents
+}
+
+// Places the files that are deeper than `max_depth`, and no others, or fails if they wouldn't fit.
+// `oldest_first` has every file, in the order that their texts were saved.
+pub fn plan_max_depth(
+  stored: Volume,
+  listed: Catalog,
+  oldest_first: [FileId],
+  max_depth: MaxDepth,
+  aim: Aim,
+) -> Plan fails Shortage {
+  too_deep = deeper_than(stored, oldest_first, max_depth)
+  var planner = Planner { stored, listed, aim, max_depth, uprooted: Set.of(too_deep) }
+  var plan = Plan { placements: [], listings: [] }, long_bases = LongBases()
+  block_count = stored.disk.block_count
+  var needed: Int = stored.disk.used - too_deep.sum(id => stored.files[id].blocks.size)
+  for id in too_deep {
+    // Its dependents are too deep as well, so no chain ends at it yet.
+    planner.place(edit plan, edit long_bases, id, stored.read_all(id), 0)
+    needed = add_blocks(needed, plan.placements[plan.placements.size - 1], stored.disk.block_size)
+
+    // A disk's texts can be far larger than memory. So once the plan doesn't fit, it only counts.
+    if needed > block_count { plan.placements.clear() }
+    if long_bases.size > most_long_bases { long_bases.clear() }
+  }
+
+  if needed > block_count { fail Shortage { needed, block_count } }
+  plan.depths = proof_only(planner.all_depths())
+  plan
+}
+
+// The largest go first, as in `moving_order`. Those of roughly one size keep their order, since a
+// version is most like the ones that were saved just before it.
+fn deeper_than(stored: Volume, oldest_first: [FileId], max_depth: MaxDepth) -> List<FileId> {
+  var ids = oldest_first.filter(id => stored.chains.depth(id) > max_depth)
+  ids.sort_by(id => -u64(stored.files[id].size).bit_width())
+  ids
+}
+
+// This only overflows after 2^63 blocks have been planned.
+pub fn add_blocks(total: Int, placement: Placement, block_size: BlockSize) -> Int {
+  total + blocks_for(placement.bytes.size, block_size)
 }
 
 // `height` is the length of the longest chain that will end at this file.

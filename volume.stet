@@ -314,6 +314,11 @@ pub fn Volume.place_all(
   }
 }
 
+// No file may be deeper than the new limit.
+pub fn Volume.set_max_depth(edit self, max_depth: MaxDepth, depths: ProofOnly<Depths>) {
+  @chains = @chains.with_max_depth(max_depth, depths)
+}
+
 pub spec fn Volume.is_blank(self, id: FileId) -> Bool {
   id < @files.size and @files[id].blocks.is_empty() and @files[id].layout is none
 }
