@@ -66,6 +66,15 @@ pub fn Catalog.each_holder(self, fingerprint: Fingerprint, visit: fn(FileId)) {
   }
 }
 
+// The fingerprints that a file is listed under.
+pub fn Catalog.held(self, file: FileId) -> List<Fingerprint> {
+  positions = @entries_of.get(file) else return []
+  positions.map(position => @entries[position].fingerprint)
+}
+
+// This is none for a file that isn't listed.
+pub fn Catalog.sketch(self, file: FileId) -> read Sketch? { @sketches.get(file) }
+
 // How many fingerprints a file has in common with this sketch. One that isn't listed has none.
 pub fn Catalog.count_shared(self, file: FileId, sketch: Sketch) -> Size {
   if @sketches.get(file) is some(listed) { listed.count_shared(sketch) } else { 0 }

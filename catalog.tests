@@ -16,6 +16,7 @@ test "it agrees with a plain list of pairs" (listings: List<Listing>) {
     for fingerprint in held { pairs.insert(0, (fingerprint, listing.file)) }
 
     for n in 0..5 {
+      expect catalog.held(n).reversed() == pairs.filter(pair => pair.1 == n).map(pair => pair.0)
       expect holders(catalog, u64(n)) == pairs.filter(pair => pair.0 == u64(n)).map(pair => pair.1)
     }
   }

@@ -74,7 +74,7 @@ pub fn Sketch.count_shared(self, other: Sketch) -> Size {
   }
 }
 
-fn Sketch.has(self, wanted: Fingerprint) -> Bool {
+pub fn Sketch.has(self, wanted: Fingerprint) -> Bool {
   @fingerprints.get(@fingerprints.partition_point(fingerprint => fingerprint < wanted)) == wanted
 }
 

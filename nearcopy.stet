@@ -368,18 +368,21 @@ fn change_depth(
   oldest_first: [FileId],
   max_depth: MaxDepth,
 ) fails Problem {
+  var kept = planning.relisted(stored, listed, oldest_first, max_depth)
+
   // Either aim can take fewer blocks in all, so a refusal has the smaller of their two numbers.
   plan = planning.plan_max_depth(
     stored, listed, oldest_first, max_depth, :cheap_copies,
   ) catch first {
-    planning.plan_max_depth(stored, listed, oldest_first, max_depth, :fewest_blocks) catch second {
+    planning.plan_max_depth(stored, kept, oldest_first, max_depth, :fewest_blocks) catch second {
       fail :disk_full(if first.needed < second.needed { first } else { second })
     }
   }
 
   stored.place_all(plan.placements, plan.depths) catch shortage { fail :disk_full(shortage) }
   stored.set_max_depth(max_depth, plan.depths)
-  for listing in plan.listings { listed.set(listing.id, listing.held, listing.sketch) }
+  for listing in plan.listings { kept.set(listing.id, listing.held, listing.sketch) }
+  listed = kept
 }
 
 pub fn FileSystem.read(self, name: Str) -> List<u8> fails Problem {

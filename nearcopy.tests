@@ -95,8 +95,14 @@ fn FileSystem.holders(self, key: u64) -> List<Text> {
   names
 }
 
-// A slip here would only cost space, so no claim would catch it.
-test "a loaded disk's catalog has the same lists, if no file has moved" {
+// Every key that a file could be listed under, as a dead end or not.
+fn FileSystem.all_keys(self) -> List<u64> {
+  samples = @names().flat_map(name => fingerprints.sample(@read(name)))
+  samples.flat_map(found => [found.fingerprint, ~found.fingerprint].list())
+}
+
+// Twenty chains of two links, whose files all start alike.
+fn letters() -> FileSystem {
   var rng = random.new(1), original = FileSystem.new(Options { block_size: 256, max_depth: 2 })
   letterhead = prose.chapter(edit rng, 200)
   for n in 0..20 {
@@ -108,12 +114,32 @@ test "a loaded disk's catalog has the same lists, if no file has moved" {
   }
 
   expect original.names().any(name => original.info(name).depth == 2)
+  original
+}
+
+fn expect_loads_with_same_lists(original: FileSystem) {
   loaded = FileSystem.load(original.image())
-  for name in original.names() {
-    for found in fingerprints.sample(original.read(name)) {
-      for key in [found.fingerprint, ~found.fingerprint] {
-        expect loaded.holders(key) == original.holders(key)
-      }
-    }
+  for key in original.all_keys() { expect loaded.holders(key) == original.holders(key) }
+}
+
+// A slip here would only cost space, so no claim would catch it.
+test "a loaded disk's catalog has the same lists, if no file has moved" {
+  expect_loads_with_same_lists(letters())
+}
+
+test "a change of depth lists each file just as loading it would" {
+  var fs = letters()
+  for _ in 0..3 {
+    fs.set_max_depth(each(2, 3, 255))
+    expect_loads_with_same_lists(fs)
+  }
+}
+
+test "so does one that moves files, though those then count as the newest" {
+  var fs = letters()
+  fs.set_max_depth(1)
+  loaded = FileSystem.load(fs.image())
+  for key in fs.all_keys() {
+    expect loaded.holders(key).sorted() == fs.holders(key).sorted()
   }
 }

@@ -313,8 +313,30 @@ pub fn keys_for(samples: [Sample], ranges: [Borrowed], is_dead_end: Bool) -> Lis
 }
 
 // Dead ends are listed apart, so that they can't crowd the files that could be bases out of a
-// lookup.
+// lookup. Doing this twice gives the fingerprint back.
 fn for_dead_end(fingerprint: Fingerprint) -> Fingerprint { ~fingerprint }
+
+// The catalog for another max_depth, which changes which files are dead ends. It leaves out those
+// that are too deep, since they'll be listed as they're placed.
+pub fn relisted(
+  stored: Volume,
+  listed: Catalog,
+  oldest_first: [FileId],
+  max_depth: MaxDepth,
+) -> Catalog {
+  var kept = Catalog.new()
+  for id in oldest_first {
+    depth = stored.chains.depth(id)
+    if depth <= max_depth and listed.sketch(id) is some(sketch) {
+      // A file's depth may have changed since it was listed, so only its sketch can tell how that
+      // was.
+      own = listed.held(id).map(key => if sketch.has(key) { key } else { for_dead_end(key) })
+      kept.set(id, if depth == max_depth { own.map(for_dead_end) } else { own }, sketch)
+    }
+  }
+
+  kept
+}
 
 // Returns the form that costs the fewest blocks, and of those the one with the shortest chain.
 fn Planner.choose(
