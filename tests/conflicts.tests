@@ -217,6 +217,7 @@ type Step =
   | retype(Writer, Word)
   | close(Writer)
   | reload
+  | set_depth(u8)
 
 fn Word.bytes(self) -> [u8] {
   if self is :empty { [] } else { @name.bytes }
@@ -267,6 +268,7 @@ fn Circle.apply(edit self, step: Step) {
     }
     :close(writer) => @close(Int(writer))
     :reload => @fs = FileSystem.load(@fs.image())
+    :set_depth(max_depth) => @fs.set_max_depth(Int(max_depth))
   }
 }
 

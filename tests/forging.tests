@@ -183,6 +183,15 @@ test "any tables that keep the rules give the texts that the format says" (seed:
   expect_sound(fs)
 }
 
+test "such tables keep their texts under any other depth" (seed: Int, depth: u8) {
+  var rng = random.new(seed)
+  (forgery, texts) = tangle(edit rng)
+  var fs = FileSystem.load(forgery.bytes())
+  fs.set_max_depth(Int(depth) % 7)
+  expect fs.names().map(name => fs.read(name)) == texts
+  expect_sound(fs)
+}
+
 test "any byte can be forged, and the image is either bad or a sound disk" {
   ending = File {
     name: "a",

@@ -27,6 +27,7 @@ type Step =
   | change(Writer, Edit, Name)
   | close(Writer)
   | reload
+  | set_depth(Depth)
 
 type Steps = List<Step> where it.size <= 30
 type Depth = Int where 0 <= it <= 4
@@ -45,6 +46,9 @@ type World {
   rng: Rng,
   refusals: Int = 0,
   conflicts: Int = 0,
+  // These two count what changes of depth have done.
+  moves: Int = 0,
+  depth_refusals: Int = 0,
 }
 
 fn World.new(options: Options, seed: Int, scale: Size = 1) -> World {
@@ -83,6 +87,35 @@ fn World.apply(edit self, step: Step) {
     }
     :close(writer) => @close(writer)
     :reload => @reload()
+    :set_depth(max_depth) => @set_depth(max_depth)
+  }
+}
+
+// The model and the drafts stay as they are here too, and so does each file that's within the
+// depth.
+fn World.set_depth(edit self, max_depth: Depth) {
+  image = @fs.image()
+  before = @infos()
+  @fs.set_max_depth(max_depth) catch :disk_full(shortage) {
+    expect before.any(info => info.depth > max_depth)
+
+    // Storing the deeper files whole would always do.
+    most = before.sum(info => if info.depth > max_depth {
+      info.size.ceil_div(@options.block_size)
+    } else {
+      info.blocks
+    })
+
+    expect @options.block_count < shortage.needed and shortage.needed <= most
+    expect @fs.image() == image
+    @depth_refusals += 1
+    return
+  }
+
+  if max_depth == @options.max_depth { expect @fs.image() == image }
+  @options.max_depth = max_depth
+  for at, info in @infos() {
+    if before[at].depth <= max_depth { expect info == before[at] } else { @moves += 1 }
   }
 }
 
@@ -216,6 +249,7 @@ fn World.whole_blocks(self, text: [u8]) -> Int { text.chunks(@options.block_size
 
 fn World.check(edit self) {
   expect @fs.names() == @model.keys().sorted()
+  expect @fs.max_depth() == @options.max_depth and @fs.block_size() == @options.block_size
   var used = 0
   for name, text in @model {
     expect @fs.read(name) == text
@@ -319,5 +353,18 @@ test "a long run reaches the full depth and a full disk, and keeps every rule" {
   }
 
   expect deepest == max_depth and has_long_borrower and world.refusals > 0 and world.conflicts > 0
+  world.delete_everything()
+}
+
+test "so does a long run whose depth keeps changing" {
+  set_time_limit(120s)
+  var world = World(Options { block_size: 32, block_count: 90 }, 2), rng = random.new(2)
+  for n in 0..2500 {
+    world.apply(if n % 20 == 0 { :set_depth(rng.below(5)) } else { random_step(edit rng) })
+    if n % 60 < 2 { world.reload() }
+    world.check()
+  }
+
+  expect world.moves > 0 and world.depth_refusals > 0 and world.conflicts > 0
   world.delete_everything()
 }

@@ -10,7 +10,13 @@ type Depth = Int where 1 <= it <= 4
 type Pages = Int where 1 <= it <= 8
 
 // `sequel` writes a file that starts with the last few pages of the latest one.
-type Step = sequel(Name, Pages, Pages) | save_again(Name) | touch_up(Name) | delete(Name)
+type Step =
+  | sequel(Name, Pages, Pages)
+  | save_again(Name)
+  | touch_up(Name)
+  | delete(Name)
+  | set_depth(Depth)
+
 type History = List<Step> where it.size <= 12
 
 const page_size = 1000
@@ -30,6 +36,7 @@ fn disk_after(history: History, max_depth: Depth, edit rng: Rng) -> FileSystem {
         fs.write("{name}", concat([fs.read("{name}"), "!"]))
       }
       :delete(name) => if fs.has("{name}") { fs.delete("{name}") }
+      :set_depth(depth) => fs.set_max_depth(depth)
     }
   }
 
@@ -114,4 +121,43 @@ test "a book's excerpts stay cheap when it goes, as long as a copy of it stays" 
 
   // The copy's two edits can cost each file that now borrows from it a little.
   expect fs.used_blocks() <= before + 2 * fs.names().size
+}
+
+fn drafts_of_a_chapter(max_depth: nearcopy.MaxDepth, seed: Int) -> FileSystem {
+  var rng = random.new(seed), fs = FileSystem.new(Options { max_depth })
+  var text = prose.chapter(edit rng, 40 * page_size)
+  for n in 0..200 {
+    fs.write("{n}", text)
+    text = prose.revised(edit rng, text, 20)
+  }
+
+  fs
+}
+
+// Whole files would take 2,000 blocks. The files that stay are where the old depth put them, which
+// costs a little.
+test "a smaller depth leaves about as much space as a disk that always had it" {
+  set_time_limit(120s)
+  (before, after) = each((8, 1), (8, 3), (255, 2), (2, 1))
+  seed = each(1, 2)
+  var fs = drafts_of_a_chapter(before, seed)
+  if each(false, true) { fs = FileSystem.load(fs.image()) }
+  fs.set_max_depth(after)
+  expect fs.used_blocks() * 100 <= drafts_of_a_chapter(after, seed).used_blocks() * 125
+}
+
+test "a book that's too deep is placed before its excerpts, even if they were saved first" {
+  var rng = random.new(1), fs = FileSystem.new(Options { block_size: 1000, max_depth: 3 })
+  start = prose.chapter(edit rng, 30_000)
+  middle = start + prose.chapter(edit rng, 30_000)
+  book = middle[30_000..] + prose.chapter(edit rng, 100_000)
+  fs.write("start", start)
+  fs.write("middle", middle)
+  fs.write("book", book)
+  for n in 0..10 { fs.write("{n}", book.chunk(3 + n, 10_000)) }
+  fs.write("book", concat([book, "!"]))
+  expect fs.info("book").depth == 2
+
+  fs.set_max_depth(1)
+  expect fs.info("book").base is none and fs.used_blocks() <= 210
 }
