@@ -11,7 +11,7 @@ const most_slowdown = 90
 
 data TooSlow { cases: List<Text> }
 
-type Shape = anthology | copies | versions | letters
+type Shape = anthology | sequels | copies | versions | letters
 
 type Change =
   | edit_first
@@ -20,6 +20,8 @@ type Change =
   | save_all_again
   | delete_oldest_first
   | delete_newest_first
+  | lower_depth
+  | raise_depth
 
 // Each disk's files are numbered in the order that they were written.
 fn anthology(count: Size) -> FileSystem {
@@ -27,6 +29,19 @@ fn anthology(count: Size) -> FileSystem {
   book = prose.chapter(edit rng, count * 16_000)
   fs.write("0", book)
   for n in 1..=count { fs.write("{n}", book.chunk(n - 1, 16_000)) }
+  fs
+}
+
+// Each excerpt has been added to, and then copied. At a depth of 1, the copy has to use the book.
+fn sequels(count: Size) -> FileSystem {
+  var rng = random.new(5), fs = FileSystem.new(Options { block_size: 256 })
+  book = prose.chapter(edit rng, count * 16_000)
+  fs.write("0", book)
+  for n in 0..count {
+    text = book.chunk(n, 16_000) + prose.chapter(edit rng, 1000)
+    for k in 1..=2 { fs.write("{2 * n + k}", text) }
+  }
+
   fs
 }
 
@@ -66,6 +81,7 @@ fn letters(count: Size) -> FileSystem {
 fn Shape.disk(self, times: Size) -> FileSystem {
   match self {
     :anthology => anthology(30 * times)
+    :sequels => sequels(60 * times)
     :copies => copies(3000 * times)
     :versions => versions(200 * times)
     :letters => letters(200 * times)
@@ -81,6 +97,8 @@ fn Change.apply(self, edit fs: FileSystem, count: Size) {
     :delete_oldest_first => for n in 0..count { fs.delete("{n}") }
     // The last two stay, so that a base keeps its tallest dependent while the others go.
     :delete_newest_first => for n in reverse 0..count - 2 { fs.delete("{n}") }
+    :lower_depth => fs.set_max_depth(1)
+    :raise_depth => fs.set_max_depth(255)
   }
 }
 
@@ -105,6 +123,7 @@ fn main() {
     for change in Change.all {
       // Each save of an excerpt is compared with all of its book, as README.md says.
       if shape is :anthology and change is :edit_all { continue }
+      if shape is :sequels and change is not :lower_depth { continue }
 
       // Anything quicker is too short to time.
       short = max(change.best_time(small), 1ms)
