@@ -371,9 +371,7 @@ fn change_depth(
   var kept = planning.relisted(stored, listed, oldest_first, max_depth)
 
   // Either aim can take fewer blocks in all, so a refusal has the smaller of their two numbers.
-  plan = planning.plan_max_depth(
-    stored, listed, oldest_first, max_depth, :cheap_copies,
-  ) catch first {
+  plan = planning.plan_max_depth(stored, kept, oldest_first, max_depth, :cheap_copies) catch first {
     planning.plan_max_depth(stored, kept, oldest_first, max_depth, :fewest_blocks) catch second {
       fail :disk_full(if first.needed < second.needed { first } else { second })
     }

@@ -150,3 +150,20 @@ test "a refusal has the fewest blocks that would do" {
   enough.set_max_depth(1)
   expect enough.used_blocks() == needed
 }
+
+// A lookup only sees the newest few files that are listed under a passage.
+test "files that are waiting to move don't hide an older base from one another" {
+  var rng = random.new(3), fs = FileSystem.new(Options { block_size: 1000 })
+  quote = prose.chapter(edit rng, 12_000)
+  fs.write("quote", quote)
+  for n in 0..20 {
+    essay = prose.chapter(edit rng, 18_000)
+    fs.write("start {n}", essay[..4000])
+    fs.write("essay {n}", essay)
+    fs.write("quoting {n}", essay + quote + prose.chapter(edit rng, 25_000))
+  }
+
+  expect fs.info("quoting 0").depth == 2
+  fs.set_max_depth(1)
+  expect fs.info("quoting 0").base == "quote"
+}
