@@ -47,6 +47,14 @@ pub spec fn Chains.fits(self, depths: Depths) -> Bool {
   }
 }
 
+// Every present link leads to a shallower file, and none is deeper than this limit.
+pub spec fn Chains.are_within(self, max_depth: MaxDepth, depths: Depths) -> Bool {
+  depths.of.size == @nodes.size and every id, node in @nodes {
+    0 <= depths.of[id] <= max_depth
+      and if node.base is some(base) { depths.of[base] < depths.of[id] }
+  }
+}
+
 // A file that nothing borrows from has no height. That's false partway through a link or an unlink,
 // so it can't be one of the type's claims.
 pub spec fn Chains.leaves_are_flat(self, except_for: FileId?) -> Bool {
@@ -90,12 +98,13 @@ pub fn Chains.dependents(self, id: FileId) -> List<FileId> {
 // How many links there are from this file to one that's stored whole.
 pub fn Chains.depth(self, id: FileId) -> Size {
   require id < @size()
-  claim result <= @max_depth
+  claim result <= @max_depth and result == @links_above(id)
   claim @ancestor(id, result) is some(root) and @base(root) is none
 
   var depth = 0, at = id
   while @nodes[at].base is some(base) {
     invariant at < @nodes.size and depth <= @nodes[at].height and @ancestor(id, depth) == at
+    invariant @links_above(id) == depth + @links_above(at)
     decreases @max_depth - depth
 
     depth += 1
@@ -134,8 +143,19 @@ pub fn Chains.with_max_depth(
   max_depth: MaxDepth,
   depths: ProofOnly<Depths> = unknown_depths(),
 ) -> Chains {
+  proved require @are_within(max_depth, depths)
+  claim never panics except ["deep recursion"]
+  claim result.max_depth == max_depth and result.size() == @size() and result.leaves_are_flat(none)
+  claim every id in 0..@size() { result.base(id) == @base(id) }
+
   var relinked = Chains { max_depth, nodes: List.filled(@nodes.size, Node {}) }
   for id, node in @nodes {
+    invariant relinked.max_depth == max_depth and relinked.size() == @size()
+    invariant relinked.fits(depths) and relinked.leaves_are_flat(none)
+    invariant every other in 0..@size() {
+      relinked.base(other) == if other < id { @base(other) } else { none }
+    }
+
     if node.base is some(base) { relinked.link(id, base, depths) }
   }
 
@@ -241,6 +261,14 @@ pub spec fn Chains.ancestor(self, id: FileId, links: Int) -> FileId? {
   if links <= 0 { return id }
   below = try @ancestor(id, links - 1)
   if below < @nodes.size { @nodes[below].base } else { none }
+}
+
+// A file's depth, for the claims.
+pub spec fn Chains.links_above(self, id: FileId) -> Int {
+  decreases if id < @nodes.size { @max_depth - @nodes[id].height } else { 0 }
+  claim 0 <= result <= if id < @nodes.size { @max_depth - @nodes[id].height } else { 0 }
+
+  if id < @nodes.size and @nodes[id].base is some(base) { 1 + @links_above(base) } else { 0 }
 }
 
 pub spec fn same_bases_except(id: FileId?, before: Chains, after: Chains) -> Bool {

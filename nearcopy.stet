@@ -122,6 +122,15 @@ pub spec fn FileSystem.has_room(self, name: Str, size: Int) -> Bool {
   size.ceil_div(@block_size()) <= @block_count() - @volume.disk.used + own
 }
 
+// The disk could hold every file that's deeper than this whole, beside the others as they are.
+pub spec fn FileSystem.has_room_within(self, max_depth: MaxDepth) -> Bool {
+  @volume.has_room_within(max_depth)
+}
+
+pub spec fn FileSystem.depth(self, name: Str) -> Int {
+  if @ids.get(name) is some(id) { @volume.chains.links_above(id) } else { 0 }
+}
+
 // These bytes are an image of this disk: they have its options and its files, and nothing else.
 pub spec fn FileSystem.has_image(self, bytes: [u8]) -> Bool {
   any image: Image {
@@ -350,6 +359,23 @@ fn change(edit stored: Volume, edit listed: Catalog, id: FileId, contents: [u8])
 // Gives the disk a new greatest depth. Any files that are deeper choose new bases, and the rest
 // stay stored as they are. Those that move may need more blocks, so this can fail with `disk_full`.
 pub fn FileSystem.set_max_depth(edit self, max_depth: MaxDepth) fails Problem {
+  claim never panics except [Volume.blocks_needed, planning.add_blocks, "deep recursion"]
+  claim terminates
+  claim if succeeds { @max_depth() == max_depth } else { fails :disk_full(_) }
+  claim if fails or max_depth == (old self).max_depth() { identical(self, old self) }
+  claim if max_depth >= (old self).max_depth() or (old self).has_room_within(max_depth) { succeeds }
+  claim every name: Text { @saved(name) == (old self).saved(name) }
+
+  // It isn't a save, so no draft can tell that it happened.
+  claim identical(@revisions, old @revisions) and @last_number == old @last_number
+  claim every draft: Draft { @conflicts_with(draft) == (old self).conflicts_with(draft) }
+
+  claim every name: Text {
+    if max_depth >= (old self).max_depth() or (old self).depth(name) <= max_depth {
+      @stores_like(old self, name)
+    }
+  }
+
   if max_depth == @max_depth() { return }
   oldest_first = @oldest_first()
   change_depth(edit @volume, edit @catalog, oldest_first, max_depth)
@@ -357,6 +383,9 @@ pub fn FileSystem.set_max_depth(edit self, max_depth: MaxDepth) fails Problem {
 
 // Every id, in the order that the texts were saved. The spare ones are at the start.
 fn FileSystem.oldest_first(self) -> List<FileId> {
+  claim never panics
+  claim planning.has_each_file(result, @volume)
+
   var numbers = List.filled(@volume.files.size, 0)
   for name, id in @ids { numbers[id] = @revisions[name].number }
   List<FileId>.filled_by(numbers.size, id => id).sorted_by(id => numbers[id])
@@ -368,6 +397,26 @@ fn change_depth(
   oldest_first: [FileId],
   max_depth: MaxDepth,
 ) fails Problem {
+  proved require stored.is_sound() and planning.has_each_file(oldest_first, stored)
+  claim never panics except [Volume.blocks_needed, planning.add_blocks, "deep recursion"]
+  claim terminates
+  claim if fails {
+    identical(stored, old stored) and identical(listed, old listed)
+  }
+
+  claim if succeeds {
+    stored.chains.max_depth == max_depth and listed.lists_below(stored.files.size)
+  } else {
+    fails :disk_full(_)
+  }
+
+  claim if (old stored).is_within(max_depth) or (old stored).has_room_within(max_depth) { succeeds }
+  claim stored.is_sound() and stored.files.size == (old stored).files.size
+  claim every id in 0..stored.files.size { stored.text(id) == (old stored).text(id) }
+  claim every id in 0..stored.files.size {
+    if (old stored).chains.links_above(id) <= max_depth { stored.keeps(old stored, id) }
+  }
+
   var kept = planning.relisted(stored, listed, oldest_first, max_depth)
 
   // Either aim can take fewer blocks in all, so a refusal has the smaller of their two numbers.

@@ -48,6 +48,7 @@ type Planner {
   claim @stored.is_sound()
   claim @listed.lists_below(@stored.files.size) and @newly_listed.lists_below(@stored.files.size)
   claim is_settled(@stored.chains, @uprooted, @new_bases, @new_depths)
+  claim every _, depth in @new_depths { depth <= @max_depth }
 
 // The long bases that a plan has compared with shorter texts. They're kept until it's finished, or
 // changing a book would read and index all of it again for each of its excerpts.
@@ -234,6 +235,12 @@ fn moving_order(stored: Volume, changed: FileId) -> List<FileId> {
   dependents
 }
 
+pub spec fn has_each_file(ids: [FileId], stored: Volume) -> Bool {
+  ids.all_distinct(id => id)
+    and (every id in ids { id < stored.files.size })
+    and every id in 0..stored.files.size { ids.has(id) }
+}
+
 // Places the files that are deeper than `max_depth`, and no others, or fails if they wouldn't fit.
 // `oldest_first` has every file, in the order that their texts were saved.
 pub fn plan_max_depth(
@@ -243,12 +250,56 @@ pub fn plan_max_depth(
   max_depth: MaxDepth,
   aim: Aim,
 ) -> Plan fails Shortage {
+  proved require stored.is_sound() and listed.lists_below(stored.files.size)
+  proved require has_each_file(oldest_first, stored)
+  claim never panics except [add_blocks, "deep recursion"]
+  claim if stored.is_within(max_depth) or stored.has_room_within(max_depth) { succeeds }
+  claim if succeeds {
+    (every listing in result.listings { listing.id < stored.files.size })
+      and (every placement in result.placements { placement.is_worthwhile(stored.disk.block_size) })
+      and (every placement in result.placements { is_true(placement, stored, none, []) })
+      and result.placements.all_distinct(placement => placement.id)
+      and stored.used_after(result.placements) <= stored.disk.block_count
+  }
+
+  claim if succeeds {
+    every id in 0..stored.files.size {
+      volume.includes(result.placements, id) == (stored.chains.links_above(id) > max_depth)
+    }
+  }
+
+  // No link that it proposes would make a loop, and it leaves no chain too long.
+  claim if succeeds {
+    stored.can_link(result.placements, result.depths)
+      and every depth in result.depths.of { depth <= max_depth }
+  }
+
   too_deep = deeper_than(stored, oldest_first, max_depth)
+  prove if not too_deep.is_empty() { max_depth < stored.chains.links_above(too_deep[0]) }
   var planner = Planner { stored, listed, aim, max_depth, uprooted: Set.of(too_deep) }
   var plan = Plan { placements: [], listings: [] }, long_bases = LongBases()
   block_count = stored.disk.block_count
+  proof volume.blocks_of_some(stored, too_deep, max_depth)
   var needed: Int = stored.disk.used - too_deep.sum(id => stored.files[id].blocks.size)
-  for id in too_deep {
+  spec staying = needed
+  for done, id in too_deep {
+    invariant staying <= needed <= staying + too_deep[..done].sum(id => stored.whole_blocks(id))
+    invariant if needed <= block_count {
+      plan.placements.size == done
+        and (every i in 0..done { plan.placements[i].id == too_deep[i] })
+        and needed == staying + volume.blocks_taken(plan.placements, stored.disk.block_size)
+    }
+
+    invariant every placement in plan.placements { is_true(placement, stored, none, []) }
+    invariant every placement in plan.placements { placement.is_worthwhile(stored.disk.block_size) }
+    invariant every placement in plan.placements {
+      planner.new_bases.get(placement.id) == some(placement.base())
+    }
+
+    invariant planner.agrees_with(long_bases)
+    invariant every listing in plan.listings { listing.id < stored.files.size }
+    invariant every i in done..too_deep.size { not planner.new_bases.has(too_deep[i]) }
+
     // Its dependents are too deep as well, so no chain ends at it yet.
     planner.place(edit plan, edit long_bases, id, stored.read_all(id), 0)
     needed = add_blocks(needed, plan.placements[plan.placements.size - 1], stored.disk.block_size)
@@ -259,6 +310,13 @@ pub fn plan_max_depth(
   }
 
   if needed > block_count { fail Shortage { needed, block_count } }
+  proof volume.blocks_freed_by_id(stored, plan.placements, too_deep)
+  prove every id in too_deep { volume.includes(plan.placements, id) }
+  proof finished_plan_can_link(planner, plan.placements)
+  prove every id in 0..stored.files.size { planner.depth_of(id) <= max_depth } by {
+    shallow_file_keeps_depth(planner, id)
+  }
+
   plan.depths = proof_only(planner.all_depths())
   plan
 }
@@ -266,6 +324,17 @@ pub fn plan_max_depth(
 // The largest go first, as in `moving_order`. Those of roughly one size keep their order, since a
 // version is most like the ones that were saved just before it.
 fn deeper_than(stored: Volume, oldest_first: [FileId], max_depth: MaxDepth) -> List<FileId> {
+  proved require has_each_file(oldest_first, stored)
+  claim never panics
+  claim result.all_distinct(id => id)
+  claim every id in result {
+    id < stored.files.size and stored.chains.links_above(id) > max_depth
+  }
+
+  claim every id in 0..stored.files.size {
+    if stored.chains.links_above(id) > max_depth { result.has(id) }
+  }
+
   var ids = oldest_first.filter(id => stored.chains.depth(id) > max_depth)
   ids.sort_by(id => -u64(stored.files[id].size).bit_width())
   ids
@@ -289,6 +358,7 @@ fn Planner.place(
   proved require text == text_after(@stored, @changed, @new_text, id)
   proved require is_moving(@stored.chains, @uprooted, id) and not @new_bases.has(id)
   proved require height == kept_height(@stored.chains, @uprooted, id)
+  proved require height <= @max_depth <= @stored.chains.max_depth
   claim @agrees_with(long_bases)
 
   samples = fingerprints.sample(text)
@@ -324,8 +394,14 @@ pub fn relisted(
   oldest_first: [FileId],
   max_depth: MaxDepth,
 ) -> Catalog {
+  proved require every id in oldest_first { id < stored.files.size }
+  claim never panics
+  claim result.lists_below(stored.files.size)
+
   var kept = Catalog.new()
   for id in oldest_first {
+    invariant kept.lists_below(stored.files.size)
+
     depth = stored.chains.depth(id)
     if depth <= max_depth and listed.sketch(id) is some(sketch) {
       // A file's depth may have changed since it was listed, so only its sketch can tell how that

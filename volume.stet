@@ -196,6 +196,26 @@ pub spec fn Volume.has_room(self, id: FileId, size: Int) -> Bool {
     and @disk.used - @files[id].blocks.size + size.ceil_div(@disk.block_size) <= @disk.block_count
 }
 
+// No file is deeper than this.
+pub spec fn Volume.is_within(self, max_depth: MaxDepth) -> Bool {
+  every id in 0..@files.size { @chains.links_above(id) <= max_depth }
+}
+
+pub spec fn Volume.whole_blocks(self, id: Int) -> Int {
+  if 0 <= id < @files.size { @files[id].size.ceil_div(@disk.block_size) } else { 0 }
+}
+
+// The most blocks that a file could need under this limit.
+spec fn Volume.blocks_within(self, id: Int, max_depth: MaxDepth) -> Int {
+  if id < 0 or id >= @files.size { return 0 }
+  if @chains.links_above(id) > max_depth { @whole_blocks(id) } else { @files[id].blocks.size }
+}
+
+// The disk could hold every file that's deeper than this whole, beside the others as they are.
+pub spec fn Volume.has_room_within(self, max_depth: MaxDepth) -> Bool {
+  range_list(0, @files.size).sum(id => @blocks_within(id, max_depth)) <= @disk.block_count
+}
+
 pub spec fn Volume.moves_dependents(self, placements: [Placement], id: FileId) -> Bool {
   every other in 0..@files.size {
     if @chains.base(other) == id { includes(placements, other) }
@@ -234,11 +254,11 @@ pub fn Volume.add_empty_file(edit self) -> FileId {
   @files.size - 1
 }
 
-spec fn blocks_taken(placements: [Placement], block_size: BlockSize) -> Int {
+pub spec fn blocks_taken(placements: [Placement], block_size: BlockSize) -> Int {
   placements.sum(placement => placement.bytes.size.ceil_div(block_size))
 }
 
-spec fn blocks_freed(placements: [Placement], files: [File]) -> Int {
+pub spec fn blocks_freed(placements: [Placement], files: [File]) -> Int {
   placements.sum(placement => if placement.id < files.size {
     files[placement.id].blocks.size
   } else {
@@ -316,6 +336,12 @@ pub fn Volume.place_all(
 
 // No file may be deeper than the new limit.
 pub fn Volume.set_max_depth(edit self, max_depth: MaxDepth, depths: ProofOnly<Depths>) {
+  proved require @chains.are_within(max_depth, depths)
+  claim never panics except ["deep recursion"]
+  claim @chains.max_depth == max_depth
+  claim identical(@disk, old @disk) and identical(@files, old @files)
+  claim every id in 0..@files.size { @chains.base(id) == (old @chains).base(id) }
+
   @chains = @chains.with_max_depth(max_depth, depths)
 }
 

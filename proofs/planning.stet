@@ -106,3 +106,18 @@ proof fn finished_plan_can_link(planner: Planner, placements: [Placement]) {
     depth_leaves_room(planner, id)
   }
 }
+
+// When just the files that are too deep move, the others stay as deep as they were.
+proof fn shallow_file_keeps_depth(planner: Planner, id: FileId) {
+  spec links = planner.stored.chains
+
+  require every other in planner.uprooted { links.links_above(other) > planner.max_depth }
+
+  claim if id < links.size() and links.links_above(id) <= planner.max_depth {
+    planner.depth_of(id) == links.links_above(id)
+  }
+
+  decreases room_above(planner.stored.chains, id)
+
+  if id < links.size() and links.base(id) is some(base) { shallow_file_keeps_depth(planner, base) }
+}

@@ -70,3 +70,50 @@ pub proof fn stored_bytes_make_text(stored: Volume, id: FileId) {
     )
   }
 }
+
+// `ids` are the files that are deeper than `max_depth`.
+pub proof fn blocks_of_some(stored: Volume, ids: [FileId], max_depth: MaxDepth) {
+  spec counts = stored.files.map(file => Int(file.blocks.size))
+  spec wanted = range_list(0, stored.files.size).map(id => stored.blocks_within(id, max_depth))
+
+  require ids.all_distinct(id => id)
+  require every id in ids {
+    id < stored.files.size and stored.chains.links_above(id) > max_depth
+  }
+
+  require every id in 0..stored.files.size {
+    if stored.chains.links_above(id) > max_depth { ids.has(id) }
+  }
+
+  claim ids.sum(id => stored.files[id].blocks.size) <= stored.disk.used
+  claim stored.has_room_within(max_depth)
+    == (stored.disk.used
+        - ids.sum(id => stored.files[id].blocks.size)
+        + ids.sum(id => stored.whole_blocks(id))
+      <= stored.disk.block_count)
+
+  sums_differ_at(ids, counts, wanted)
+}
+
+// Two lists that only differ at these places.
+proof fn sums_differ_at(ids: [FileId], one: [Int], other: [Int]) {
+  require one.size == other.size
+    and ids.all_distinct(id => id)
+    and every id in ids { id < one.size }
+  require every id in 0..one.size { one[id] >= 0 and (ids.has(id) or one[id] == other[id]) }
+  claim 0 <= one.sum() - ids.sum(id => one[id]) == other.sum() - ids.sum(id => other[id])
+
+  if ids.last() is some(last) {
+    sums_differ_at(ids[..ids.size - 1], one.with_item_at(last, 0), other.with_item_at(last, 0))
+  }
+}
+
+pub proof fn blocks_freed_by_id(stored: Volume, placements: [Placement], ids: [FileId]) {
+  require placements.size == ids.size
+  require every at, id in ids { id < stored.files.size and placements[at].id == id }
+  claim blocks_freed(placements, stored.files) == ids.sum(id => stored.files[id].blocks.size)
+
+  if not ids.is_empty() {
+    blocks_freed_by_id(stored, placements[..ids.size - 1], ids[..ids.size - 1])
+  }
+}
