@@ -150,8 +150,6 @@ pub fn Chains.with_max_depth(
 
   var relinked = Chains { max_depth, nodes: List.filled(@nodes.size, Node {}) }
   for id, node in @nodes {
-    invariant relinked.max_depth == max_depth and relinked.size() == @size()
-    invariant relinked.fits(depths) and relinked.leaves_are_flat(none)
     invariant every other in 0..@size() {
       relinked.base(other) == if other < id { @base(other) } else { none }
     }

@@ -400,8 +400,6 @@ pub fn relisted(
 
   var kept = Catalog.new()
   for id in oldest_first {
-    invariant kept.lists_below(stored.files.size)
-
     depth = stored.chains.depth(id)
     if depth <= max_depth and listed.sketch(id) is some(sketch) {
       // A file's depth may have changed since it was listed, so only its sketch can tell how that

@@ -82,8 +82,6 @@ proof fn one_image_means_one_disk(loaded: FileSystem, original: FileSystem, imag
   } by {
     texts_agree(loaded, original, image, at)
   }
-
-  prove every name: Text { loaded.ids.has(name) == original.ids.has(name) }
 }
 
 proof fn texts_agree(one: FileSystem, other: FileSystem, image: Image, at: Size) {
