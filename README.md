@@ -45,6 +45,7 @@ demo/main.stet is a longer example. Build it with `stet build demo/main.stet -o 
 | `info(name)` | Returns a file's size, blocks, base and depth. |
 | `read_cost(name, at, size)` | Returns the links that a read follows and the blocks that it touches. |
 | `has(name)`, `names()`, `used_blocks()` | Describe the disk. |
+| `set_max_depth(depth)` | Gives the disk a new greatest depth, from 0 to 255, which `max_depth()` then returns. |
 | `image()` | Returns the disk as bytes, without its drafts. |
 | `FileSystem.load(image, block_count)` | Makes a separate disk from an image. It has the image's capacity if you leave out `block_count`. |
 
@@ -85,6 +86,18 @@ fn close_or_keep(edit fs: FileSystem, edit draft: Draft) {
 To merge the two, `open` the file again, and make your edits in the new draft. To overwrite the other
 writer's work on purpose, call `fs.write(draft.name, draft.contents)`, and then close the draft
 before you edit it any more.
+
+## Changing the greatest depth
+`fs.set_max_depth(8)` works on a new disk or a loaded one, and later saves, deletes and images go by
+it. It isn't a save, so open drafts carry on as before. Files that are already stored can be bases as
+far as the new depth allows, even if they were saved with borrowing turned off.
+
+- **A larger depth** always succeeds, and leaves every file stored as it is. The same depth changes
+  nothing.
+- **A smaller depth** stores again each file that's deeper than it, on a shorter chain or whole, and
+  leaves the others as they are. That usually takes more blocks. If they don't fit, it fails with
+  `:disk_full`, which says how many it needed, and the disk stays as it was, with its old depth. You
+  can then delete some files, or `load` an image of it with more capacity, and try again.
 
 ## Keeping a disk
 An *image* has a disk's options, and each file just as it's stored. It's no larger than the blocks in
@@ -128,6 +141,9 @@ original had carried on. One that only saw the original later may be refused wit
 - **A delete can fail with `:disk_full`,** and then nothing changes. That happens if the files that
   borrowed from it need more room than the disk has, counting what it frees. Deleting a file that
   nothing borrows from always works.
+- **A smaller depth can need far more blocks,** since at 0 every copy is whole. A disk with no
+  capacity takes them all from memory, and about as much again while the files move. One with a
+  capacity keeps no more than would fit, besides an index of under a tenth of the texts that move.
 - **Each save of an excerpt may read its whole book.** Saving 1,000 chapters of a 32 MB book takes
   about 20 s in all.
 - **Very repetitive text may match poorly,** since the matching is meant for prose. A table with
@@ -144,7 +160,9 @@ original had carried on. One that only saw the original later may be refused wit
    (differences.stet). A read finds its place in each table by binary search (volume.stet).
 4. When a base changes or goes, each file that borrowed from it is planned again in the same way.
    The whole plan is then applied, or refused if it doesn't fit.
-5. An image has each file's stored bytes (images.stet). Loading checks all of it, and then puts the
+5. A new greatest depth is planned in the same way, for the files that are deeper than it, largest
+   first. The catalog is made again, since it keeps the files at `max_depth` apart.
+6. An image has each file's stored bytes (images.stet). Loading checks all of it, and then puts the
    files back, bases first, and samples them again for the catalog (loading.stet).
 
 A save takes time in proportion to the sizes of the file, of the files that borrowed from it, and of
@@ -156,6 +174,10 @@ at depth 245, reading or saving a 200 kB text that's edited at every link takes 
 Loading an image takes about as long as saving its files did if they're whole, and less if they're
 near copies. For those 10,000 versions, test/large_images.stet makes one in about 10 ms, and loads it
 in about 0.3 s.
+
+Changing their depth takes about 10 ms if no file moves, and about a second if nearly all do
+(test/new_depths.stet). Moving a file takes once or twice as long as reading it and saving it on a
+new disk.
 
 ## What's proved
 These hold for any options, and after any sequence of calls on a new or a loaded disk. The claims
@@ -169,6 +191,11 @@ start in nearcopy.stet, and their lemmas are in proofs/.
   close replaces a file's text, the file has had that text ever since the draft saw it. Any other
   close of an edited draft over a different text fails with `:conflict`. A draft's own saves, saves
   of the same text and changes to other files never make a conflict.
+- **Changing the greatest depth never changes a file's name or text, and never gives a draft a
+  conflict or takes one away.** The disk then has the new depth. A file that's within it keeps its
+  base, stored bytes and number of blocks, and the same depth leaves the file system exactly as it
+  was. It succeeds if the depth is no smaller, or if the deeper files would fit whole, and only fails
+  with `:disk_full`. No other call changes the depth, and none changes the block size or capacity.
 - **Saving the text that a file already has succeeds,** and leaves the file system exactly as it was.
 - **A file that's stored as differences takes at least one block fewer** than it would whole.
 - **No chain of borrowing is a loop or is longer than `max_depth`,** and the planner never proposes a
@@ -185,13 +212,13 @@ start in nearcopy.stet, and their lemmas are in proofs/.
   size is within the bound above.
 - A draft has a conflict on a newly loaded disk just if it had one on the original when the image was
   made. One that saw its file before then never replaces text there that it hasn't seen.
-- A `close`, `write` or `delete` that fails leaves the file system and the draft exactly as they
-  were. Saving never fails with `:missing`, and deleting only does if there's no such file.
-  Neither `write` nor `delete` fails with `:conflict`.
+- A `close`, `write`, `delete` or `set_max_depth` that fails leaves the file system and the draft
+  exactly as they were. Saving never fails with `:missing`, and deleting only does if there's no such
+  file. Neither `write` nor `delete` fails with `:conflict`.
 - If nothing borrows from a file, deleting it succeeds, and so does saving it if it would fit whole
   and has no conflict.
-- `open`, `close`, `write`, `delete`, `image`, `load` and the reads always end, and neither they nor
-  `info` panic, with the exceptions below.
+- `open`, `close`, `write`, `delete`, `set_max_depth`, `image`, `load` and the reads always end, and
+  neither they nor `info` panic, with the exceptions below.
 - `append`, `write_at`, `splice` and `truncate` change just the bytes that they're asked to. The draft
   then counts as edited, even if no byte changed. Closing one that has no edits does nothing.
 
@@ -201,7 +228,7 @@ start in nearcopy.stet, and their lemmas are in proofs/.
 - They don't cover running out of stack. Reading and linking recurse once for each link, and a test
   does both at the largest depth, which is 255.
 - The sum of the blocks that a change needs is checked for overflow at run time, before anything is
-  changed. No texts that fit in memory could overflow it.
+  changed. It would take 2^63 blocks to overflow it.
 - A disk numbers the saves that change it, and would panic after 2^63 of them, before anything is
   changed. That's 292 years at a billion saves a second, and a loaded disk starts at 2^56 at most.
   What's proved about drafts and images leaves out an original that has counted more than 2^56 saves,
@@ -218,6 +245,9 @@ A file system that stored every file whole would meet all of the claims. So thes
 - That a change to a base, or a save that only fits as differences, is usually accepted when there's
   room, and the numbers in a `disk_full`. The planner places one file at a time, so it can miss an
   arrangement that would fit.
+- That stored files are found as bases after a change of depth, and the numbers when one is refused
+  (tests/depths.tests). That a smaller depth takes about as much space as a disk that always had it
+  (tests/space.tests), though it too can miss an arrangement that would fit.
 - That `info` and `read_cost` report the real base, links and blocks, that a short read touches few
   blocks (tests/reading.tests), and that `names()` is sorted.
 - That a draft which is closed on some other disk doesn't replace text there that it hasn't seen
@@ -230,8 +260,10 @@ A file system that stored every file whole would meet all of the claims. So thes
 - That a loaded disk finds near copies and saves about as much space, and how long loading takes
   (test/large_images.stet).
 - Speed, and the space that's saved on hundreds of megabytes (test/at_scale.stet), and how the time
-  grows with the disk (test/growth.stet) and with the depth (test/deep_chain.stet).
+  grows with the disk (test/growth.stet) and with the depth (test/deep_chain.stet). How long a change
+  of depth takes (test/new_depths.stet).
 
 tests/model.tests also checks the proved rules against a map of plain files, on disks that are small
 enough to fill. Its generated steps have three writers with drafts open at once, texts of up to about
-200 kB, blocks of 1 byte to 8 kB, and the disk being loaded from its image at any point.
+200 kB, blocks of 1 byte to 8 kB, and the disk being loaded from its image or given a new depth at any
+point.
