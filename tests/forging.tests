@@ -118,6 +118,15 @@ test "the longest chain loads, and one more link is bad" {
   expect fs.info("255").depth == 255 and fs.read("255") == text.bytes
 }
 
+test "the longest chain can be given any smaller depth" {
+  chain =
+    List.filled_by(256, n => if n == 0 { whole("000") } else { borrowing(n.zero_pad(3), n - 1) })
+  var fs = FileSystem.load(Forgery { files: chain, capacity: 10_000, max_depth: 255 }.bytes())
+  fs.set_max_depth(each(254, 128, 1, 0))
+  expect_holds(fs, Map.of(fs.names(), name => (copy name, copy text.bytes)))
+  expect fs.names().size == 256
+}
+
 test "a forged size is refused before any memory is spent on it" {
   huge = File { ..borrowing("b", 0, 1 << 50), width: 8 }
   expect FileSystem.load(Forgery { files: [whole("a"), huge] }.bytes()) fails :bad_image(_)
