@@ -143,7 +143,7 @@ original had carried on. One that only saw the original later may be refused wit
   nothing borrows from always works.
 - **A smaller depth can need far more blocks,** since at 0 every copy is whole. A disk with no
   capacity takes them all from memory, and about as much again while the files move. One with a
-  capacity keeps no more than would fit, besides an index of under a tenth of the texts that move.
+  capacity keeps no more than would fit, besides the catalog's samples of the files that move.
 - **Each save of an excerpt may read its whole book.** Saving 1,000 chapters of a 32 MB book takes
   about 20 s in all.
 - **Very repetitive text may match poorly,** since the matching is meant for prose. A table with
