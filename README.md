@@ -189,34 +189,35 @@ start in nearcopy.stet, and their lemmas are in proofs/.
   a new base. Nor does it add or remove any other name.
 - **Closing a draft on the disk that it came from never replaces text that it hasn't seen.** If a
   close replaces a file's text, the file has had that text ever since the draft saw it. Any other
-  close of an edited draft over a different text fails with `:conflict`. A draft's own saves, saves
-  of the same text and changes to other files never make a conflict.
+  close of an edited draft over a different text fails with `:conflict`. Its own earlier closes never
+  give it a conflict. Nor do changes to other files, or saving the text that the file already has.
 - **Changing the greatest depth never changes a file's name or text, and never gives a draft a
-  conflict or takes one away.** The disk then has the new depth. A file that's within it keeps its
-  base, stored bytes and number of blocks, and the same depth leaves the file system exactly as it
-  was. It succeeds if the depth is no smaller, or if the deeper files would fit whole, and only fails
-  with `:disk_full`. No other call changes the depth, and none changes the block size or capacity.
+  conflict or takes one away.** If it succeeds, the disk has the new depth, and every file that was
+  within that depth is stored as it was. Giving the depth that the disk already has changes nothing.
+  No other call changes the depth, and none changes the block size or capacity.
 - **Saving the text that a file already has succeeds,** and leaves the file system exactly as it was.
 - **A file that's stored as differences takes at least one block fewer** than it would whole.
-- **No chain of borrowing is a loop or is longer than `max_depth`,** and the planner never proposes a
-  link that would make one. A read follows at most `max_depth` links.
+- **No chain of borrowing is a loop or is longer than `max_depth`.** So a read follows at most
+  `max_depth` links.
 - **No block is lost or given to two files.** `used_blocks()` is the total of the files' blocks, is
   never over `block_count`, and is 0 when no file is left.
 - **A disk's image always loads, and gives back its files as they were stored:** the same options,
   names and texts, and for each file the same base, stored bytes and number of blocks. With a new
-  capacity it loads just if the blocks in use fit, and otherwise `:disk_full` has those two numbers.
+  capacity it loads if the blocks in use fit, and otherwise fails with a `:disk_full` that has those
+  two numbers.
 - **Any bytes load as a refusal, or as a disk on which all of these rules hold.** An image with one
   changed byte, a missing end or anything added to its end is a `:bad_image`, whatever the capacity.
 - **An image has nothing left over.** Besides its header and checksum, it has only the options, the
   count of saves, and each present file's name, revision number, size and text or differences. Its
   size is within the bound above.
-- A draft has a conflict on a newly loaded disk just if it had one on the original when the image was
-  made. One that saw its file before then never replaces text there that it hasn't seen.
+- A newly loaded disk gives drafts the same conflicts as the original did when the image was made. A
+  draft that saw its file before then never replaces text on the loaded disk that it hasn't seen.
 - A `close`, `write`, `delete` or `set_max_depth` that fails leaves the file system and the draft
   exactly as they were. Saving never fails with `:missing`, and deleting only does if there's no such
-  file. Neither `write` nor `delete` fails with `:conflict`.
+  file. Only `close` fails with `:conflict`, and `set_max_depth` only fails with `:disk_full`.
 - If nothing borrows from a file, deleting it succeeds, and so does saving it if it would fit whole
-  and has no conflict.
+  and has no conflict. A larger depth succeeds, and so does a smaller one if the files that are too
+  deep would fit whole. Other changes may be refused even though there's a way to fit them.
 - `open`, `close`, `write`, `delete`, `set_max_depth`, `image`, `load` and the reads always end, and
   neither they nor `info` panic, with the exceptions below.
 - `append`, `write_at`, `splice` and `truncate` change just the bytes that they're asked to. The draft
@@ -225,14 +226,16 @@ start in nearcopy.stet, and their lemmas are in proofs/.
 ### Where the proofs stop
 - They assume that memory doesn't run out, and that Stet's standard library does what it claims. A
   block takes `block_size` bytes of memory, however little is in it.
+- They assume that the numbers you pass are in range. A negative position or size, or a depth over
+  255, panics at your call, and isn't a failure that you can catch. So check a user's numbers first.
 - They don't cover running out of stack. Reading and linking recurse once for each link, and a test
   does both at the largest depth, which is 255.
 - The sum of the blocks that a change needs is checked for overflow at run time, before anything is
   changed. It would take 2^63 blocks to overflow it.
 - A disk numbers the saves that change it, and would panic after 2^63 of them, before anything is
   changed. That's 292 years at a billion saves a second, and a loaded disk starts at 2^56 at most.
-  What's proved about drafts and images leaves out an original that has counted more than 2^56 saves,
-  which in practice takes a forged image. NOTES.md says what happens then.
+- What's proved about drafts on a loaded disk leaves out an original that has counted more than 2^56
+  saves, which in practice takes a forged image. NOTES.md says what happens then.
 
 ## What's only tested
 A file system that stored every file whole would meet all of the claims. So these are left to tests:
