@@ -66,3 +66,63 @@ README.md or NOTES.md allows each of these, but they could hurt a user.
 
 1,000 excerpts of a 32 MB book took 6 s to save, which is within what README.md says. I didn't try a
 crafted checksum or 2^56 saves, since the ticket lets those two limits stay.
+
+## 2027-01-09, a second review, of c38b3d1
+I found no lost or wrong text within a disk. There are two more bugs, one of space and one of memory.
+The code hasn't changed since the review above, and I didn't try its bugs again. Texts and options are
+as they are there.
+
+### What I tried
+- 25 exact copies of each of 16,296 files, on 1,500 disks of prose that was cut and pasted at random.
+  Unless it was at `max_depth`, the last copy never took more than 2 blocks.
+- Copies of padded, ruled and repetitive files, beside the files that they came from.
+- Six kinds of history of up to 4,000 versions, at depths 1, 3 and 8, each deleted and edited from
+  both ends. The slowest took 12 s, and none grew the disk by more than 5% on the way.
+- 4,000 snapshots of a text that grows from 10 MB to 14 MB, and a working file with daily backups.
+- README.md's `close_or_keep`, `keep` and `resume`, from another project and on real files: through a
+  link, cut short, empty, doubled, a folder, and two runs at once.
+- Chains of about 200 links that are loaded and lowered inside tasks, and the memory that loading takes.
+
+### Bugs
+**1. Exact copies of a file never become cheap, at any depth, if it only differs from its base by
+repetitive text or a few edits to a table.**
+- Input: write 40,000 bytes of prose as "chapter". Write it again as "orig", followed by 5,000 lines of
+  `All work and no play makes Jack a dull boy.` That takes 64 blocks, and "orig" is at depth 1. Write
+  the text of "orig" under 1,000 more names.
+- Right: about 1,064 blocks, since each copy can borrow all of "orig". README.md says that "copies of
+  any file soon become cheap, wherever it is in a chain". The disk does take 1,064 if "chapter" was
+  never written, or if the lines are replaced by as much prose.
+- Seen: every copy takes 54 blocks, and the disk 54,064. With `block_count: 2000`, the 36th copy is
+  refused with `disk_full`. Depths of 2, 8 and 255 are no better, and nor is a loaded disk.
+- With 500 ruled lines of 72 underscores in their place, it's 9,019 blocks for 1,019. With 1,000,000
+  zeros and 200 copies, it's 49,255 for 455.
+- No line has to be repeated. Write 50,000 lines of `{"id": N, "name": "member N", "active": true}`,
+  with N from 0, and then `prose.revised` of that with 20 edits: 668 blocks. 100 exact copies of the
+  revised file take 14 blocks each, where 1 would do. Of seeds 1 to 10, three gave 14 to 26 blocks.
+- This isn't the earlier bug 1, since "orig" isn't at `max_depth`. Nor is it README.md's limit on
+  matching repetitive text, since these are exact copies, and the first example's match perfectly
+  when "orig" is alone.
+
+**2. Loading takes many times the memory that README.md says it does.**
+- Input: write one text of 10,000,000 bytes under 5,000 names, and keep the image, which is 10 MB. Load
+  it in a new process.
+- Right: about 70 MB. README.md says that a loaded disk takes `block_size` bytes for each block in
+  use, which is 30 MB here, and that loading also holds the texts of a file and its base. It tells
+  users to limit the memory of a process that loads, and this is all that they have to go by. The
+  process that saved the files and made the image peaked at 67 MB.
+- Seen: a peak of 458 MB. 2,000 copies with 100 edits each have 18 MB of blocks, and peak at 349 MB.
+  300,000 notes of 100 bytes with `block_size: 128` have 38 MB of blocks, and peak at 1,025 MB. Those
+  two disks take most of that before they're loaded too: 222 MB and 941 MB.
+
+### For the owner to decide
+- **Backing up a file after each save takes quadratic time.** Start with 400,000 bytes. 1,000 times
+  over, add 200 bytes, write the text as "novel", and then write it as "backup N". That takes 182 s,
+  and the last save of "novel" takes 0.4 s. Writing each backup just *before* "novel" takes 3 s in all,
+  though 2,121 blocks for 1,147. README.md allows it, since a save pays for every file that borrowed
+  from it, but this is an ordinary way to work. Of this list, I'd mend this first.
+- **Two runs that use README.md's `resume` and `keep` on one path lose one's files, with no warning.**
+  The later `keep` wins, and there's no conflict. It happened in 41 of 50 tries. The disk is a shared
+  one, so should README.md warn of that, or show how to take turns?
+- **A greater depth buys little for a long history.** 2,000 snapshots of a text that grows from 1 MB to
+  5 MB take 60,702 blocks at depth 1, 45,618 at depth 3 and 43,620 at depth 8, though each adds only
+  half a block. At depth 3, deleting the third snapshot then frees over 13,000 of them.
