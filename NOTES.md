@@ -1,9 +1,7 @@
 # Notes
 
 ## Open questions
-- What should a smaller depth do to files that are deeper than it? The ticket doesn't say, and rules
-  4 and 9 don't let them stay. So they're stored again at once, and if they wouldn't fit, the change
-  is refused with `disk_full` and the disk keeps its old depth.
+None.
 
 ## Rules that must always hold
 1. I read back exactly what I last saved, whichever range I ask for.
@@ -31,6 +29,8 @@
   Names, block lists and the catalog are kept outside the blocks, and don't count.
 - A file only chooses a base when it gets new text, when its own base does or is deleted, or when
   `max_depth` is lowered to less than its depth.
+- A smaller depth stores the deeper files again at once. If they wouldn't fit, it's refused with
+  `disk_full`, and the disk keeps its old depth.
 - A change of depth isn't a save, and gives no file a new revision. Every file that's within the new
   depth stays stored as it is, even if moving it would have made room for the deeper ones.
 - After a change of depth, any file that's shallower than the new `max_depth` can be a base, even if
