@@ -1,7 +1,7 @@
 // What exact copies cost.
 
 import nearcopy { FileSystem, Options }
-import random
+import random { Rng }
 import /demo/prose
 
 fn blocks_of_copy(edit fs: FileSystem, name: Str, text: [u8]) -> Size {
@@ -37,4 +37,80 @@ test "each copy of an edited table takes one block" {
   fs.write("members", members)
   fs.write("revised", revised)
   for n in 0..20 { expect blocks_of_copy(edit fs, "copy {n}", revised) == 1 }
+}
+
+type Name = Int where 0 <= it < 5
+type Depth = Int where 0 <= it <= 4
+type Pages = Int where 0 <= it <= 12
+type Filler = prose | zeros | ruled_lines | rows
+
+// `add_to` and `revise` write their first file, from the text of their second.
+type Step =
+  | add_to(Name, Name, Filler, Pages)
+  | revise(Name, Name)
+  | delete(Name)
+  | set_depth(Depth)
+  | reload
+
+type History = List<Step> where it.size <= 16
+
+const page_size = 500
+
+fn Filler.text(self, size: Size, edit rng: Rng) -> List<u8> {
+  match self {
+    :prose => prose.chapter(edit rng, size)
+    :zeros => List.filled(size, u8(0))
+    :ruled_lines => List.filled_by(size, at => if at % 73 == 72 { '\n' } else { '_' })
+    :rows =>
+      List.filled_by(size / 25, n => "member {n.zero_pad(4)} is active;\n").join("").into_bytes()
+  }
+}
+
+fn disk_after(history: History, options: Options, edit rng: Rng) -> FileSystem {
+  var fs = FileSystem.new(options)
+  var latest = prose.chapter(edit rng, 20 * page_size)
+  fs.write("first", latest)
+  for step in history {
+    match step {
+      :add_to(to, from, filler, pages) => {
+        if fs.has("{from}") { latest = fs.read("{from}") }
+        latest.append(filler.text(pages * page_size, edit rng))
+        fs.write("{to}", latest)
+      }
+      :revise(to, from) => {
+        if fs.has("{from}") { latest = fs.read("{from}") }
+        latest = prose.revised(edit rng, latest, 10)
+        fs.write("{to}", latest)
+      }
+      :delete(name) => if fs.has("{name}") { fs.delete("{name}") }
+      :set_depth(depth) => fs.set_max_depth(depth)
+      :reload => fs = FileSystem.load(fs.image())
+    }
+  }
+
+  fs
+}
+
+test "a copy of any file that's short of the greatest depth takes one block" (
+  history: History,
+  max_depth: Depth,
+  seed: u8,
+) {
+  set_time_limit(120s)
+  var rng = random.new(seed)
+  var fs = disk_after(history, Options { block_size: 100, max_depth }, edit rng)
+  for name in fs.names() {
+    depth = fs.info(name).depth
+    if depth == fs.max_depth() { continue }
+    expect blocks_of_copy(edit fs, "copy of {name}", fs.read(name)) == 1
+    expect fs.info("copy of {name}").depth <= depth + 1
+  }
+}
+
+// A table of one piece takes three bytes here.
+test "so does a copy of a text that's too short to be sampled" {
+  var fs = FileSystem.new(Options { block_size: 3 })
+  text = "abcdefghij".repeat(4)[..each(1..=40)]
+  fs.write("first", text)
+  expect blocks_of_copy(edit fs, "copy", text) == 1
 }
