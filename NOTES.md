@@ -35,8 +35,10 @@ None.
   depth stays stored as it is, even if moving it would have made room for the deeper ones.
 - After a change of depth, any file that's shallower than the new `max_depth` can be a base, even if
   it was saved at the old one or while borrowing was off.
-- The search is by samples, so it can miss a base or choose a worse one, which only costs space. About
-  one in 50 excerpts of 4 kB misses its book.
+- An exact copy takes one block if a file that's shallower than `max_depth` has its text, whatever
+  that is. (With blocks of under 24 bytes, its table of one row can need more.)
+- The search for near copies is by samples, so it can miss a base or choose a worse one, which only
+  costs space. About one in 50 excerpts of 4 kB misses its book.
 - Nothing can borrow from a file at `max_depth`. So when such files keep storing the same text, the
   next one goes higher up the chain, or whole, and later copies borrow from it. That takes more
   blocks at first, and is skipped if they don't fit.

@@ -3,6 +3,7 @@
 
 import ./chains { FileId }
 import ./fingerprints { Fingerprint, Sketch }
+import ./twins { Twins }
 
 // A lookup stops after this many holders, or a letterhead that's in every file would make each save
 // visit the whole disk.
@@ -17,6 +18,7 @@ pub type Catalog {
   newest: Map<Fingerprint, Size>,
   entries_of: Map<FileId, List<Size>>,
   sketches: Map<FileId, Sketch>,
+  pub twins: Twins = Twins.new(),
 }
   // Every stored position is in range. That the lists are in order is only tested.
   claim every entry in @entries {
@@ -32,7 +34,7 @@ spec fn is_within(position: Size?, count: Int) -> Bool { position is not some(at
 
 // It has never listed a file whose id is `count` or more.
 pub spec fn Catalog.lists_below(self, count: Int) -> Bool {
-  every entry in @entries { entry.file < count }
+  @twins.lists_below(count) and every entry in @entries { entry.file < count }
 }
 
 pub fn Catalog.new() -> Catalog {

@@ -181,8 +181,10 @@ fn Loader.add(edit self, id: FileId, text: [u8], ranges: [Borrowed]) {
   meaning: ProofOnly<Meaning> = proof_only(Meaning { bytes: entry.bytes, text, ranges })
   placement = Placement { id, size: entry.size, form: entry.form, bytes: entry.bytes, meaning }
   @stored.place(placement, proof_only(depths_in(@image)))
-  @checksums[id] = xxh.xxh64(text)
-  @listings.push(Listing { id, held, sketch })
+  checksum = xxh.xxh64(text)
+  @checksums[id] = checksum
+  tag = planning.tag_for(placement, checksum, @image.block_size)
+  @listings.push(Listing { id, held, sketch, tag })
 }
 
 // A lookup only sees a fingerprint's newest holders, so they're listed as they were saved.
@@ -193,7 +195,7 @@ fn catalog_of(image: Image, take listings: List<Listing>) -> Catalog {
 
   var listed = Catalog.new()
   listings.sort_by(listing => image.entries[listing.id].number)
-  for listing in listings { listed.set(listing.id, listing.held, listing.sketch) }
+  for listing in listings { listing.enter(edit listed) }
 
   listed
 }

@@ -30,7 +30,13 @@ pub fn borrowed_ranges(text: [u8], indexed: Base) -> List<Borrowed> {
 
   base = indexed.text[..]
   var ranges = List<Borrowed>()
-  if base.size < anchor_size { return ranges }
+  if base.size < anchor_size {
+    if text == base and not text.is_empty() {
+      ranges.push(Borrowed { at: 0, size: text.size, from: 0 })
+    }
+
+    return ranges
+  }
 
   var at = 0, covered = 0, base_covered = 0
   while at + anchor_size <= text.size {

@@ -353,7 +353,7 @@ fn change(edit stored: Volume, edit listed: Catalog, id: FileId, contents: [u8])
   }
 
   stored.place_all(plan.placements, plan.depths) catch shortage { fail :disk_full(shortage) }
-  for listing in plan.listings { listed.set(listing.id, listing.held, listing.sketch) }
+  for listing in plan.listings { listing.enter(edit listed) }
 }
 
 // Gives the disk a new greatest depth. Any files that are deeper choose new bases, and the rest
@@ -428,7 +428,7 @@ fn change_depth(
 
   stored.place_all(plan.placements, plan.depths) catch shortage { fail :disk_full(shortage) }
   stored.set_max_depth(max_depth, plan.depths)
-  for listing in plan.listings { kept.set(listing.id, listing.held, listing.sketch) }
+  for listing in plan.listings { listing.enter(edit kept) }
   listed = kept
 }
 

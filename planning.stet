@@ -7,18 +7,32 @@
 part proofs/planning
 
 import splitmix
+import xxh
 import ./catalog { Catalog }
 import ./chains { Chains, Depths, FileId, MaxDepth }
 import ./disk { BlockSize, blocks_for }
 import ./fingerprints { Fingerprint, Sample, Sketch }
 import ./matching { Base, Borrowed }
+import ./twins { Tag }
 import ./volume { Placement, Shortage, Volume }
 
-// Comparing a text with a base reads that through its whole chain, so only this many are tried.
+// Comparing a text with a base reads that through its whole chain, so only this many similar
+// files are tried.
 const most_compared = 4
 
 // What the catalog should have for a file once it's placed.
-pub data Listing { id: FileId, held: List<Fingerprint>, sketch: Sketch }
+pub data Listing { id: FileId, held: List<Fingerprint>, sketch: Sketch, tag: Tag? }
+
+// Replaces all that a catalog has for the file.
+pub fn Listing.enter(self, edit listed: Catalog) {
+  claim never panics
+  claim every count: Size {
+    if @id < count and (old listed).lists_below(count) { listed.lists_below(count) }
+  }
+
+  listed.set(@id, @held, @sketch)
+  listed.twins.set(@id, @tag)
+}
 
 pub data Plan {
   placements: List<Placement>,
@@ -137,6 +151,9 @@ pub spec fn is_true(
 
 // `shared` counts the fingerprints that a text has in common with this file.
 data Candidate { id: FileId, depth: Size, shared: Size }
+
+// `count` files at this depth have the same checksum as a text, and this is one of them.
+data Twin { id: FileId, depth: Size, count: Size }
 
 data Choice { placement: Placement, depth: Size, ranges: List<Borrowed> }
 
@@ -363,16 +380,19 @@ fn Planner.place(
 
   samples = fingerprints.sample(text)
   sketch = Sketch.of(samples.map(found => found.fingerprint))
+  checksum = xxh.xxh64(text)
   Choice { placement, depth, ranges } =
-    @choose(edit long_bases, id, text, samples, sketch, @max_depth - height)
+    @choose(edit long_bases, id, text, samples, sketch, checksum, @max_depth - height)
 
   held = keys_for(samples, ranges, depth == @max_depth)
-  @newly_listed.set(id, held, sketch)
-  @new_bases[id] = if placement.form is :differences(base, _) { base } else { none }
+  tag = tag_for(placement, checksum, @stored.disk.block_size)
+  listing = Listing { id, held, sketch, tag }
+  listing.enter(edit @newly_listed)
+  @new_bases[id] = placement.base()
   @new_depths = proof_only(@new_depths.with_entry(id, depth))
   proof depths_stay(@stored.chains, @uprooted, old @new_depths, id, depth)
   plan.placements.push(placement)
-  plan.listings.push(Listing { id, held, sketch })
+  plan.listings.push(listing)
 }
 
 // What a file is listed under. Borrowed text is already listed further up the chain, so a thousand
@@ -380,6 +400,12 @@ fn Planner.place(
 pub fn keys_for(samples: [Sample], ranges: [Borrowed], is_dead_end: Bool) -> List<Fingerprint> {
   own = fingerprints.not_borrowed(samples, ranges)
   if is_dead_end { own.map(for_dead_end) } else { own }
+}
+
+// A text of one block has no tag, since its copies are whole anyway.
+pub fn tag_for(placement: Placement, checksum: u64, block_size: BlockSize) -> Tag? {
+  if placement.size <= block_size { return none }
+  Tag { checksum, base: placement.base() }
 }
 
 // Dead ends are listed apart, so that they can't crowd the files that could be bases out of a
@@ -401,15 +427,22 @@ pub fn relisted(
   var kept = Catalog.new()
   for id in oldest_first {
     depth = stored.chains.depth(id)
-    if depth <= max_depth and listed.sketch(id) is some(sketch) {
-      // A file's depth may have changed since it was listed, so only its sketch can tell how that
-      // was.
-      own = listed.held(id).map(key => if sketch.has(key) { key } else { for_dead_end(key) })
-      kept.set(id, if depth == max_depth { own.map(for_dead_end) } else { own }, sketch)
+    if depth <= max_depth {
+      listing_again(listed, id, depth == max_depth).enter(edit kept)
     }
   }
 
   kept
+}
+
+// What the catalog has for a file now, as a dead end or not.
+fn listing_again(listed: Catalog, id: FileId, is_dead_end: Bool) -> Listing {
+  sketch = listed.sketch(id) else Sketch.of([])
+
+  // A file's depth may have changed since it was listed, so only its sketch can tell how that was.
+  own = listed.held(id).map(key => if sketch.has(key) { key } else { for_dead_end(key) })
+  held = if is_dead_end { own.map(for_dead_end) } else { own }
+  Listing { id, held, sketch, tag: listed.twins.tag(id) }
 }
 
 // Returns the form that costs the fewest blocks, and of those the one with the shortest chain.
@@ -420,6 +453,7 @@ fn Planner.choose(
   text: [u8],
   samples: [Sample],
   sketch: Sketch,
+  checksum: u64,
   deepest: Size,
 ) -> Choice {
   proved require text == text_after(@stored, @changed, @new_text, id)
@@ -435,7 +469,8 @@ fn Planner.choose(
   block_size = @stored.disk.block_size
   var best: Choice? = none, fewest_blocks = blocks_for(text.size, block_size)
   similar = @similar_files(sketch)
-  for candidate in @shortlist(similar, deepest) {
+  twins = @twins_of(checksum)
+  for candidate in @with_twin(@shortlist(similar, deepest), twins, deepest) {
     invariant @agrees_with(long_bases) and fewest_blocks <= blocks_for(text.size, block_size)
     invariant if best is some(choice) {
       choice.placement.is_worthwhile(block_size)
@@ -556,12 +591,52 @@ fn Planner.shortlist(self, similar: [Candidate], deepest: Size) -> List<Candidat
   List.filled_by(most_compared, i => chosen[i * (chosen.size - 1) / (most_compared - 1)])
 }
 
-// Walks a file's chain as the plan has it so far. Returns none if that passes through a file that's
-// still waiting for its place. The file that's being placed is one, which rules out a loop.
+// The files that have their places and a text with this checksum, by depth.
+fn Planner.twins_of(self, checksum: u64) -> List<Twin> {
+  claim never panics
+  claim every twin in result {
+    twin.id < @stored.files.size and twin.depth == @depth_of(twin.id)
+  }
+
+  // Apart from the changed file, a group either stays where it is or moves as a whole.
+  staying =
+    @listed.twins.groups(checksum, @changed).filter(group => not @new_bases.has(group.member))
+  groups = staying + @newly_listed.twins.groups(checksum, none)
+  groups.filter_map(group => Twin {
+    id: group.member,
+    depth: try @depth(group.member),
+    count: group.count,
+  })
+}
+
+// Adds the shallowest twin to a shortlist, after any file that's as shallow.
+fn Planner.with_twin(
+  self,
+  take chosen: List<Candidate>,
+  twins: [Twin],
+  deepest: Size,
+) -> List<Candidate> {
+  twin = twins.min_by(twin => twin.depth) else return chosen
+  if twin.depth < deepest and not chosen.any(candidate => candidate.id == twin.id) {
+    chosen.push(Candidate { id: twin.id, depth: twin.depth, shared: 0 })
+    chosen.sort_by(candidate => candidate.depth)
+  }
+
+  chosen
+}
+
 fn Planner.assess(self, id: FileId, sketch: Sketch) -> Candidate? {
   proved require id < @stored.files.size
+
+  Candidate { id, depth: try @depth(id), shared: @count_shared(id, sketch) }
+}
+
+// Walks a file's chain as the plan has it so far. Returns none if that passes through a file that's
+// still waiting for its place. The file that's being placed is one, which rules out a loop.
+fn Planner.depth(self, id: FileId) -> Size? {
+  proved require id < @stored.files.size
   claim never panics
-  claim if result is some(candidate) { candidate.id == id and candidate.depth == @depth_of(id) }
+  claim if result is some(depth) { depth == @depth_of(id) }
 
   proof depth_leaves_room(self, id)
   var at = id
@@ -577,7 +652,7 @@ fn Planner.assess(self, id: FileId, sketch: Sketch) -> Candidate? {
       kept
     }
 
-    at = base else return Candidate { id, depth, shared: @count_shared(id, sketch) }
+    at = base else return depth
   }
 
   panic("a planned chain is within max_depth")

@@ -144,7 +144,7 @@ pub spec fn Placement.layout(self) -> Layout? {
   if @form is :differences(_, layout) { layout } else { none }
 }
 
-pub spec fn Placement.base(self) -> FileId? {
+pub fn Placement.base(self) -> FileId? {
   if @form is :differences(base, _) { base } else { none }
 }
 
