@@ -114,3 +114,33 @@ test "so does a copy of a text that's too short to be sampled" {
   fs.write("first", text)
   expect blocks_of_copy(edit fs, "copy", text) == 1
 }
+
+// Each sitting adds to the last one's text, under a new name. Returns the whole text.
+fn write_in_sittings(edit fs: FileSystem, sizes: [Size], edit rng: Rng) -> List<u8> {
+  var text = List<u8>()
+  for n, size in sizes {
+    text.append(prose.chapter(edit rng, size))
+    fs.write("sitting {n}", text)
+  }
+
+  text
+}
+
+test "copies of a large file at the greatest depth become cheap" {
+  set_time_limit(120s)
+  var rng = random.new(1), fs = FileSystem.new(Options { block_count: 2000 })
+  text = write_in_sittings(edit fs, [300_000, 300_000, 300_000, 20_000], edit rng)
+  before = fs.used_blocks()
+  for n in 0..1000 { fs.write("copy {n}", text) }
+  expect fs.used_blocks() - before <= 1675 and fs.info("copy 999").blocks == 1
+}
+
+test "copies stay cheap when a smaller depth leaves their text at the greatest" {
+  set_time_limit(120s)
+  var rng = random.new(1), fs = FileSystem.new(Options { max_depth: 8 })
+  text = write_in_sittings(edit fs, [400_000, 20_000], edit rng)
+  for n in 0..1000 { fs.write("copy {n}", text) }
+  expect fs.used_blocks() == 1103
+  fs.set_max_depth(1)
+  expect fs.used_blocks() <= 1412
+}
