@@ -144,3 +144,24 @@ test "copies stay cheap when a smaller depth leaves their text at the greatest" 
   fs.set_max_depth(1)
   expect fs.used_blocks() <= 1412
 }
+
+test "many copies of any file take a block each and three times its text, even at a new depth" (
+  history: History,
+  max_depth: Depth,
+  later_depth: Depth,
+  seed: u8,
+) {
+  set_time_limit(120s)
+  var rng = random.new(seed)
+  var fs = disk_after(history, Options { block_size: 100, max_depth }, edit rng)
+  if fs.max_depth() == 0 { fs.set_max_depth(1) }
+  deepest = fs.names().max_by(name => fs.info(name).depth) else panic("the first file stays")
+  text = fs.read(deepest)
+  names = List.filled_by(150, n => "copy {n}")
+  most = names.size + 3 * text.size.ceil_div(fs.block_size())
+
+  for name in names { fs.write(name, text) }
+  expect names.sum(name => fs.info(name).blocks) <= most
+  fs.set_max_depth(max(later_depth, 1))
+  expect names.sum(name => fs.info(name).blocks) <= most
+}
