@@ -41,7 +41,8 @@ None.
   costs space. About one in 50 excerpts of 4 kB misses its book.
 - Nothing can borrow from a file at `max_depth`. So when such files keep storing the same text, the
   next one goes higher up the chain, or whole, and later copies borrow from it. That takes more
-  blocks at first, and is skipped if they don't fit.
+  blocks at first, and is skipped if they don't fit. With room to spare, any number of exact copies
+  take at most a block each, plus three times the blocks of their text when it's whole.
 - A change is refused if the blocks in use afterward wouldn't fit. The blocks that it frees count as
   room. Saving a base can be refused for the room that its dependents would need.
 - A deleted file's bytes stay in its free blocks until those are reused, but no call can read them,

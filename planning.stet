@@ -484,18 +484,24 @@ fn Planner.choose(
     placement = Placement.borrowing(id, text, candidate.id, ranges)
     blocks = blocks_for(placement.bytes.size, block_size)
 
-    // A dead end is charged for as many future copies as it has twins already. Each of them would
-    // need these blocks again, where one would do if it could borrow from this file.
-    is_dead_end = candidate.depth + 1 == @max_depth
-    copies = if is_dead_end and @aim is :cheap_copies {
-      @count_twins(similar, sketch, Sketch.of(fingerprints.not_borrowed(samples, ranges)))
-    } else {
-      0
+    // A file that's as deep as it can be is charged for as many future copies as there are at that
+    // depth already. Each of them would need these blocks again, where one would do if it could
+    // borrow from this file. So they never waste more in all than the text takes whole.
+    depth = candidate.depth + 1
+    var copies: i128 = 0
+    if depth == deepest and @aim is :cheap_copies {
+      copies = twins.sum(twin => if twin.depth == depth { i128(twin.count) } else { 0 })
+      if depth == @max_depth {
+        own = Sketch.of(fingerprints.not_borrowed(samples, ranges))
+        copies = max(copies, @count_near_twins(similar, sketch, own))
+      }
     }
 
-    if i128(blocks) + i128(copies) * i128(max(blocks - 1, 0)) < fewest_blocks {
+    // This is `blocks + copies * (blocks - 1) < fewest_blocks`, with no product to overflow.
+    if blocks < fewest_blocks
+        and (blocks <= 1 or copies <= (fewest_blocks - blocks - 1) / (blocks - 1)) {
       fewest_blocks = blocks
-      best = Choice { placement, depth: candidate.depth + 1, ranges }
+      best = Choice { placement, depth, ranges }
     }
   }
 
@@ -527,7 +533,7 @@ fn Planner.compare(self, edit long_bases: LongBases, text: [u8], id: FileId) -> 
 
 // Counts the dead ends that have most of a text, and most of the part that it can't borrow. That
 // part may have very few samples, so a majority of only one or two doesn't count.
-fn Planner.count_twins(self, similar: [Candidate], all: Sketch, own: Sketch) -> Size {
+fn Planner.count_near_twins(self, similar: [Candidate], all: Sketch, own: Sketch) -> Size {
   similar.count(other => {
     other.depth == @max_depth
       and 2 * other.shared > all.fingerprints.size
