@@ -66,3 +66,37 @@ test "an anthology can be renamed on a full disk, though its chapters borrow fro
   fs.delete("old name")
   expect fs.used_blocks() == 220
 }
+
+// The blurb is too short to borrow, so it's a base that could save the book one block.
+fn book_and_parts(book: [u8], sequel_count: Size, options: Options) -> FileSystem {
+  var rng = random.new(6), fs = FileSystem.new(options)
+  fs.write("book", book)
+  for n in 0..25 {
+    var text = copy book.chunk(n, 40_000)
+    if sequel_count == 0 { fs.write("part {n}", text) }
+    for sequel in 0..sequel_count {
+      text.append(prose.chapter(edit rng, 10_000))
+      fs.write("part {n}, {sequel}", text)
+    }
+  }
+
+  fs.write("blurb", book[..4000])
+  fs
+}
+
+test "fixing one letter of a book takes no more blocks, though it could borrow from its blurb" {
+  (sequel_count, options, blocks) = each(
+    (0, Options { max_depth: 1, block_count: 400 }, 271),
+    (0, Options { max_depth: 1 }, 271),
+    (3, Options {}, 471),
+  )
+
+  var rng = random.new(7)
+  var book = prose.chapter(edit rng, 1_000_000)
+  var fs = book_and_parts(book, sequel_count, options)
+  expect fs.used_blocks() == blocks
+
+  book[500_000] = '#'
+  fs.write("book", book)
+  expect fs.used_blocks() <= blocks and fs.read("book") == book
+}
