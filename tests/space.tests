@@ -161,3 +161,46 @@ test "a book that's too deep is placed before its excerpts, even if they were sa
   fs.set_max_depth(1)
   expect fs.info("book").base is none and fs.used_blocks() <= 210
 }
+
+// Up to a third of the book, and how many times it's then continued.
+data Serial { first_page: Pages, pages: Pages, sequel_count: Depth }
+
+type Serials = List<Serial> where it.size <= 6
+
+// What happens to the book. In all but the first case, it has an exact copy.
+type Fate = fixed | fixed_and_copied | deleted | replaced
+
+// The quote is saved with borrowing off, so that it's a base which the book isn't using.
+test "a file doesn't gain a few blocks from a quote at a greater price for those that need it" (
+  serials: Serials,
+  quoted: Pages,
+  max_depth: Depth,
+  fate: Fate,
+  seed: u8,
+) {
+  set_time_limit(120s)
+  var rng = random.new(seed), fs = FileSystem.new(Options { block_size: 200, max_depth: 0 })
+  var book = prose.chapter(edit rng, 36 * page_size)
+  fs.write("book", book)
+  fs.write("quote", book[..quoted * page_size / 2])
+  fs.set_max_depth(max_depth)
+  for n, serial in serials {
+    var text = copy book[3 * serial.first_page * page_size..][..(serial.pages + 4) * page_size]
+    for sequel in 0..serial.sequel_count {
+      fs.write("{n}, {sequel}", text)
+      text.append(prose.chapter(edit rng, page_size))
+    }
+  }
+
+  if fate is not :fixed { fs.write("copy", book) }
+  before = fs.used_blocks()
+  book[rng.below(book.size)] = '#'
+  match fate {
+    :fixed | :fixed_and_copied => fs.write("book", book)
+    :deleted => fs.delete("book")
+    :replaced => fs.write("book", "gone")
+  }
+
+  // The new letter can cost each file that has the old one a block.
+  expect fs.used_blocks() <= before + fs.names().size
+}
