@@ -54,6 +54,8 @@ type Planner {
   uprooted: Set<FileId>,
   changed: FileId? = none,
   new_text: [u8] = [],
+  // The changed file and its first dependent, which the other dependents are likeliest to need.
+  leaders: List<FileId> = [],
   // These two describe the files that have been placed so far, and override `stored` and `listed`.
   new_bases: Map<FileId, FileId?> = Map(),
   newly_listed: Catalog = Catalog.new(),
@@ -157,6 +159,31 @@ data Twin { id: FileId, depth: Size, count: Size }
 
 data Choice { placement: Placement, depth: Size, ranges: List<Borrowed> }
 
+// Where a plan puts a file, and how many more blocks it takes there than it has now.
+data Move { id: FileId, depth: Size, height: Size, growth: Int }
+
+// One way to make a change. The moves are in the order that the files were placed.
+data Attempt { plan: Plan, moves: List<Move> }
+
+// How many links some files have to leave free below them, for files that are placed later.
+type Rooms = Map<FileId, Size>
+
+// The plan gives a file its new text, and moves just that file and its dependents.
+pub spec fn Plan.makes_change(self, stored: Volume, changed: FileId, new_text: [u8]) -> Bool {
+  (every listing in @listings { listing.id < stored.files.size })
+    and (every placement in @placements { placement.is_worthwhile(stored.disk.block_size) })
+    and (every placement in @placements { is_true(placement, stored, changed, new_text) })
+    and (every id in 0..stored.files.size {
+      volume.includes(@placements, id) == (id == changed or stored.chains.base(id) == changed)
+    })
+    and @placements.all_distinct(placement => placement.id)
+    and (if not stored.is_a_base(changed) and stored.has_room(changed, new_text.size) {
+      stored.used_after(@placements) <= stored.disk.block_count
+    })
+    // No link that it proposes would make a loop or too long a chain.
+    and stored.can_link(@placements, @depths)
+}
+
 pub fn plan_change(
   stored: Volume,
   listed: Catalog,
@@ -168,22 +195,61 @@ pub fn plan_change(
     and changed < stored.files.size
     and listed.lists_below(stored.files.size)
   claim never panics except ["deep recursion"]
-  claim every listing in result.listings { listing.id < stored.files.size }
-  claim every placement in result.placements { placement.is_worthwhile(stored.disk.block_size) }
-  claim every placement in result.placements { is_true(placement, stored, changed, new_text) }
-  claim every id in 0..stored.files.size {
-    volume.includes(result.placements, id) == (id == changed or stored.chains.base(id) == changed)
+  claim result.makes_change(stored, changed, new_text)
+
+  var rooms = Rooms()
+  var best = attempt_change(stored, listed, changed, new_text, aim, rooms)
+
+  // If one of the two leaders is too deep for the rest to borrow from it, it's tried higher up, and
+  // the fewest blocks in all win.
+  for position in 0..min(2, best.moves.size) {
+    var moves = copy best.moves
+    for room in 1..=stored.chains.max_depth {
+      leader = in_the_way(moves, position, room, stored.chains.max_depth) else continue
+      var more = copy rooms
+      more[leader] = room
+      other = attempt_change(stored, listed, changed, new_text, aim, more)
+      moves = other.moves
+      if other.growth() <= best.growth() {
+        best = other
+        rooms = more
+      }
+    }
   }
 
-  claim result.placements.all_distinct(placement => placement.id)
+  best.plan
+}
 
-  claim if not stored.is_a_base(changed) and stored.has_room(changed, new_text.size) {
-    stored.used_after(result.placements) <= stored.disk.block_count
+fn Attempt.growth(self) -> i128 { @moves.sum(move => i128(move.growth)) }
+
+// The file that was placed at this position, if a later one has grown which would have needed
+// `room` links below it. A dependent only counts if it grew too, by taking over some of the text.
+fn in_the_way(moves: [Move], position: Size, room: Size, max_depth: MaxDepth) -> FileId? {
+  leader = try moves.get(position)
+  if leader.depth + room <= max_depth or (position > 0 and leader.growth <= 0) { return none }
+  if moves[position + 1..].any(move => move.height + 1 == room and move.growth > 0) {
+    leader.id
+  } else {
+    none
   }
+}
 
-  // No link that it proposes would make a loop or too long a chain.
-  claim stored.can_link(result.placements, result.depths)
+fn attempt_change(
+  stored: Volume,
+  listed: Catalog,
+  changed: FileId,
+  new_text: [u8],
+  aim: Aim,
+  rooms: Rooms,
+) -> Attempt {
+  proved require stored.is_sound()
+    and changed < stored.files.size
+    and listed.lists_below(stored.files.size)
+  proved require every _, room in rooms { room <= stored.chains.max_depth }
+  claim never panics except ["deep recursion"]
+  claim result.plan.makes_change(stored, changed, new_text)
 
+  dependents = moving_order(stored, changed)
   var planner = Planner {
     stored,
     listed,
@@ -192,14 +258,17 @@ pub fn plan_change(
     uprooted: Set.of([changed]),
     changed,
     new_text,
+    leaders: [changed].list() + dependents.first_items(1),
   }
 
   var plan = Plan { placements: [], listings: [] }, long_bases = LongBases()
 
   // Its dependents are about to leave, so no chain ends at the changed file.
-  planner.place(edit plan, edit long_bases, changed, new_text, 0)
+  var moves = List<Move>()
+  moves.push(
+    planner.place(edit plan, edit long_bases, changed, new_text, rooms.get(changed) else 0)
+  )
 
-  dependents = moving_order(stored, changed)
   prove dependents.all_distinct(id => id) and not dependents.has(changed)
   for done, id in dependents {
     invariant plan.placements.size == done + 1 and plan.placements[0].id == changed
@@ -214,7 +283,9 @@ pub fn plan_change(
     invariant every listing in plan.listings { listing.id < stored.files.size }
     invariant every i in done..dependents.size { not planner.new_bases.has(dependents[i]) }
 
-    planner.place(edit plan, edit long_bases, id, stored.read_all(id), stored.chains.height(id))
+    height = stored.chains.height(id)
+    room = max(height, rooms.get(id) else 0)
+    moves.push(planner.place(edit plan, edit long_bases, id, stored.read_all(id), room))
   }
 
   prove if not dependents.is_empty() { stored.chains.base(dependents[0]) == changed }
@@ -225,7 +296,7 @@ pub fn plan_change(
 
   proof finished_plan_can_link(planner, plan.placements)
   plan.depths = proof_only(planner.all_depths())
-  plan
+  Attempt { plan, moves }
 }
 
 // A file can only borrow from those that were placed before it. So the largest dependents go first,
@@ -318,7 +389,7 @@ pub fn plan_max_depth(
     invariant every i in done..too_deep.size { not planner.new_bases.has(too_deep[i]) }
 
     // Its dependents are too deep as well, so no chain ends at it yet.
-    planner.place(edit plan, edit long_bases, id, stored.read_all(id), 0)
+    _ = planner.place(edit plan, edit long_bases, id, stored.read_all(id), 0)
     needed = add_blocks(needed, plan.placements[plan.placements.size - 1], stored.disk.block_size)
 
     // A disk's texts can be far larger than memory. So once the plan doesn't fit, it only counts.
@@ -362,27 +433,27 @@ pub fn add_blocks(total: Int, placement: Placement, block_size: BlockSize) -> In
   total + blocks_for(placement.bytes.size, block_size)
 }
 
-// `height` is the length of the longest chain that will end at this file.
+// Leaves `room` links below the file, which is enough for the chains that will end at it.
 fn Planner.place(
   edit self,
   edit plan: Plan,
   edit long_bases: LongBases,
   id: FileId,
   text: [u8],
-  height: Size,
-) {
+  room: Size,
+) -> Move {
   proved require @agrees_with(long_bases)
   proved require text == text_after(@stored, @changed, @new_text, id)
   proved require is_moving(@stored.chains, @uprooted, id) and not @new_bases.has(id)
-  proved require height == kept_height(@stored.chains, @uprooted, id)
-  proved require height <= @max_depth <= @stored.chains.max_depth
+  proved require room >= kept_height(@stored.chains, @uprooted, id)
+  proved require room <= @max_depth <= @stored.chains.max_depth
   claim @agrees_with(long_bases)
 
   samples = fingerprints.sample(text)
   sketch = Sketch.of(samples.map(found => found.fingerprint))
   checksum = xxh.xxh64(text)
   Choice { placement, depth, ranges } =
-    @choose(edit long_bases, id, text, samples, sketch, checksum, @max_depth - height)
+    @choose(edit long_bases, id, text, samples, sketch, checksum, @max_depth - room)
 
   held = keys_for(samples, ranges, depth == @max_depth)
   tag = tag_for(placement, checksum, @stored.disk.block_size)
@@ -391,8 +462,10 @@ fn Planner.place(
   @new_bases[id] = placement.base()
   @new_depths = proof_only(@new_depths.with_entry(id, depth))
   proof depths_stay(@stored.chains, @uprooted, old @new_depths, id, depth)
+  growth = blocks_for(placement.bytes.size, @stored.disk.block_size) - @stored.files[id].blocks.size
   plan.placements.push(placement)
   plan.listings.push(listing)
+  Move { id, depth, height: @stored.chains.height(id), growth }
 }
 
 // What a file is listed under. Borrowed text is already listed further up the chain, so a thousand
@@ -470,7 +543,7 @@ fn Planner.choose(
   var best: Choice? = none, fewest_blocks = blocks_for(text.size, block_size)
   similar = @similar_files(sketch)
   twins = @twins_of(checksum)
-  for candidate in @with_twin(@shortlist(similar, deepest), twins, deepest) {
+  for candidate in @bases_to_try(similar, twins, deepest) {
     invariant @agrees_with(long_bases) and fewest_blocks <= blocks_for(text.size, block_size)
     invariant if best is some(choice) {
       choice.placement.is_worthwhile(block_size)
@@ -615,20 +688,41 @@ fn Planner.twins_of(self, checksum: u64) -> List<Twin> {
   })
 }
 
-// Adds the shallowest twin to a shortlist, after any file that's as shallow.
-fn Planner.with_twin(
+// The shortlist, and two files that the samples may have undersold: the shallowest twin, and the
+// first leader that's similar at all. A book is sampled more thinly than another of its excerpts.
+fn Planner.bases_to_try(
   self,
-  take chosen: List<Candidate>,
+  similar: [Candidate],
   twins: [Twin],
   deepest: Size,
 ) -> List<Candidate> {
-  twin = twins.min_by(twin => twin.depth) else return chosen
-  if twin.depth < deepest and not chosen.any(candidate => candidate.id == twin.id) {
-    chosen.push(Candidate { id: twin.id, depth: twin.depth, shared: 0 })
-    chosen.sort_by(candidate => candidate.depth)
+  proved require every candidate in similar { @is_assessed(candidate) }
+  proved require every twin in twins {
+    twin.id < @stored.files.size and twin.depth == @depth_of(twin.id)
   }
 
+  claim never panics
+  claim every candidate in result { @is_assessed(candidate) and candidate.depth < deepest }
+
+  var chosen = @shortlist(similar, deepest)
+  if twins.min_by(twin => twin.depth) is some(twin) {
+    add_candidate(edit chosen, Candidate { id: twin.id, depth: twin.depth, shared: 0 }, deepest)
+  }
+
+  for leader in @leaders {
+    candidate = similar.first_where(other => other.id == leader) else continue
+    add_candidate(edit chosen, candidate, deepest)
+    break
+  }
+
+  chosen.sort_by(candidate => candidate.depth)
   chosen
+}
+
+fn add_candidate(edit chosen: List<Candidate>, candidate: Candidate, deepest: Size) {
+  if candidate.depth < deepest and not chosen.any(other => other.id == candidate.id) {
+    chosen.push(candidate)
+  }
 }
 
 fn Planner.assess(self, id: FileId, sketch: Sketch) -> Candidate? {
