@@ -124,9 +124,43 @@ pub fn encode(text: [u8], ranges: [Borrowed]) -> Differences {
   claim if every range in ranges { range.size > 0 } { result.layout.is_tight(result.bytes) }
   claim if ranges.is_empty() { result.bytes.size >= text.size }
 
-  var largest = text.size, covered = 0
+  runs =
+    List.filled_by(ranges.size + 1, n => text[run_start(ranges, n)..run_end(ranges, n, text.size)])
+  encode_runs(text.size, ranges, runs, proof_only(text))
+}
+
+// A text has a run of new bytes before each of its borrowed ranges, and one after the last.
+pub fn run_start(ranges: [Borrowed], n: Size) -> Int {
+  if n == 0 { 0 } else { ranges[n - 1].end() }
+}
+
+pub fn run_end(ranges: [Borrowed], n: Size, size: Size) -> Size {
+  if n < ranges.size { ranges[n].at } else { size }
+}
+
+// Encodes a text from just its runs of new bytes.
+pub fn encode_runs(
+  size: Size,
+  ranges: [Borrowed],
+  runs: [[u8]],
+  text: ProofOnly<List<u8>>,
+) -> Differences {
+  proved require text.size == size
+  proved require every i, range in ranges {
+    range.end() <= size and (i == 0 or ranges[i - 1].end() <= range.at)
+  }
+
+  proved require runs.size == ranges.size + 1
+    and every n, run in runs { run == text[run_start(ranges, n)..run_end(ranges, n, size)] }
+
+  claim never panics
+  claim result.layout.spells(result.bytes, text, ranges)
+  claim if every range in ranges { range.size > 0 } { result.layout.is_tight(result.bytes) }
+  claim if ranges.is_empty() { result.bytes.size >= size }
+
+  var largest = size, covered = 0
   for done, range in ranges {
-    invariant text.size <= largest <= 1 << 56 and every i in 0..done { ranges[i].from <= largest }
+    invariant size <= largest <= 1 << 56 and every i in 0..done { ranges[i].from <= largest }
     invariant covered == if done == 0 { 0 } else { ranges[done - 1].end() }
 
     largest = max(largest, range.from)
@@ -134,15 +168,15 @@ pub fn encode(text: [u8], ranges: [Borrowed]) -> Differences {
   }
 
   layout = Layout {
-    piece_count: ranges.size + Int(covered < text.size),
+    piece_count: ranges.size + Int(covered < size),
     width: max(u64(largest).bit_width().ceil_div(8), 1),
   }
 
   var bytes = List.filled(layout.table_size(), u8(0)), start = 0
   for row in 0..layout.piece_count {
-    invariant start == layout.row_in(bytes, row).start and start <= text.size
+    invariant start == layout.row_in(bytes, row).start and start <= size
     invariant start
-      == if row == 0 { 0 } else if row <= ranges.size { ranges[row - 1].end() } else { text.size }
+      == if row == 0 { 0 } else if row <= ranges.size { ranges[row - 1].end() } else { size }
     invariant bytes.size == layout.row_in(bytes, row).stored_at
       and bytes.size <= layout.table_end() + start
 
@@ -152,13 +186,9 @@ pub fn encode(text: [u8], ranges: [Borrowed]) -> Differences {
     spec before = bytes
 
     // The last piece may borrow nothing.
-    range = if row < ranges.size {
-      ranges[row]
-    } else {
-      Borrowed { at: text.size, size: 0, from: 0 }
-    }
+    range = if row < ranges.size { ranges[row] } else { Borrowed { at: size, size: 0, from: 0 } }
 
-    bytes.extend(text[start..range.at])
+    bytes.extend(runs[row])
     start = range.end()
     layout.set(edit bytes, row, :end, range.end())
     layout.set(edit bytes, row, :new_end, bytes.size - layout.table_size())

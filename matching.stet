@@ -68,6 +68,56 @@ pub fn borrowed_ranges(text: [u8], indexed: Base) -> List<Borrowed> {
   ranges
 }
 
+// A text borrows `ranges` from a middle text, which borrows `onward` from a base. Returns what the
+// text can borrow from that base directly, without looking at any of the three.
+pub fn composed(ranges: [Borrowed], onward: [Borrowed]) -> List<Borrowed> {
+  proved require are_in_order(ranges) and are_in_order(onward)
+  proved require every range in ranges {
+    range.end() <= 1 << 56 and range.from + range.size <= 1 << 56
+  }
+
+  proved require every range in onward {
+    range.end() <= 1 << 56 and range.from + range.size <= 1 << 56
+  }
+
+  claim never panics
+  claim are_in_order(result)
+  claim every part in result { part.size > 0 and is_part_of_both(part, ranges, onward) }
+
+  var parts = List<Borrowed>()
+  for range in ranges {
+    for next in onward[onward.partition_point(other => other.end() <= range.from)..] {
+      start = max(range.from, next.at)
+      end = min(range.from + range.size, next.end())
+      if start >= end { break }
+      parts.push(Borrowed {
+        at: range.at + start - range.from,
+        size: end - start,
+        from: next.from + start - next.at,
+      })
+    }
+  }
+
+  parts
+}
+
+spec fn is_part_of_both(part: Borrowed, ranges: [Borrowed], onward: [Borrowed]) -> Bool {
+  any range in ranges {
+    any next in onward {
+      middle = range.from + part.at - range.at
+      range.at <= part.at
+        and part.end() <= range.end()
+        and next.at <= middle
+        and middle + part.size <= next.end()
+        and part.from == next.from + middle - next.at
+    }
+  }
+}
+
+pub spec fn are_in_order(ranges: [Borrowed]) -> Bool {
+  every i in 1..ranges.size { ranges[i - 1].end() <= ranges[i].at }
+}
+
 pub spec fn is_true_copy(range: Borrowed, text: [u8], base: [u8]) -> Bool {
   range.at + range.size <= text.size
     and range.from + range.size <= base.size

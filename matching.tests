@@ -57,3 +57,16 @@ test "repetitive texts are rebuilt exactly" (text_runs: List<u8>, base_runs: Lis
   base = base_runs.flat_map(run => List.filled(Int(run) / 4, run % 2))
   expect rebuilt(text, base, ranges_of(text, base)) == text
 }
+
+test "composed ranges rebuild a text from its base's base" (seed: u32) {
+  var rng = random.new(seed)
+  base = prose.chapter(edit rng, 3000)
+  middle = prose.revised(edit rng, base[1000..] + base[..1000], 5)
+  text = prose.revised(edit rng, middle[500..] + middle[..2000], 5)
+  ranges = composed(ranges_of(text, middle), ranges_of(middle, base))
+  expect rebuilt(text, base, ranges) == text
+
+  // It can have each of the middle text's edits twice.
+  expect text.size - ranges.sum(range => range.size)
+    <= new_bytes(text, middle) + 2 * new_bytes(middle, base)
+}

@@ -4,7 +4,7 @@
 // Planning changes nothing. So every file can still be read through its old chain while it's being
 // planned, and a plan that doesn't fit on the disk is simply dropped.
 
-part proofs/planning
+part crowds, proofs/planning
 
 import splitmix
 import xxh
@@ -160,7 +160,7 @@ data Twin { id: FileId, depth: Size, count: Size }
 data Choice { placement: Placement, depth: Size, ranges: List<Borrowed> }
 
 // Where a plan puts a file, and how many more blocks it takes there than it has now.
-data Move { id: FileId, depth: Size, height: Size, growth: Int }
+data Move { id: FileId, base: FileId?, depth: Size, height: Size, growth: Int }
 
 // One way to make a change. The moves are in the order that the files were placed.
 data Attempt { plan: Plan, moves: List<Move> }
@@ -269,6 +269,7 @@ fn attempt_change(
     planner.place(edit plan, edit long_bases, changed, new_text, rooms.get(changed) else 0)
   )
 
+  var crowd = planner.crowd(edit long_bases, changed, plan.listings[0].sketch, dependents)
   prove dependents.all_distinct(id => id) and not dependents.has(changed)
   for done, id in dependents {
     invariant plan.placements.size == done + 1 and plan.placements[0].id == changed
@@ -285,7 +286,13 @@ fn attempt_change(
 
     height = stored.chains.height(id)
     room = max(height, rooms.get(id) else 0)
-    moves.push(planner.place(edit plan, edit long_bases, id, stored.read_all(id), room))
+    move = planner.carry_over(edit plan, crowd, id, room) else {
+      placed = planner.place(edit plan, edit long_bases, id, stored.read_all(id), room)
+      planner.follow(edit crowd, edit long_bases, placed)
+      placed
+    }
+
+    moves.push(move)
   }
 
   prove if not dependents.is_empty() { stored.chains.base(dependents[0]) == changed }
@@ -457,15 +464,27 @@ fn Planner.place(
 
   held = keys_for(samples, ranges, depth == @max_depth)
   tag = tag_for(placement, checksum, @stored.disk.block_size)
-  listing = Listing { id, held, sketch, tag }
+  @settle(edit plan, placement, depth, Listing { id, held, sketch, tag })
+}
+
+// Adds a file's place to the plan.
+fn Planner.settle(
+  edit self,
+  edit plan: Plan,
+  take placement: Placement,
+  depth: Size,
+  take listing: Listing,
+) -> Move {
+  id = placement.id
   listing.enter(edit @newly_listed)
-  @new_bases[id] = placement.base()
+  base = placement.base()
+  @new_bases[id] = base
   @new_depths = proof_only(@new_depths.with_entry(id, depth))
   proof depths_stay(@stored.chains, @uprooted, old @new_depths, id, depth)
   growth = blocks_for(placement.bytes.size, @stored.disk.block_size) - @stored.files[id].blocks.size
   plan.placements.push(placement)
   plan.listings.push(listing)
-  Move { id, depth, height: @stored.chains.height(id), growth }
+  Move { id, base, depth, height: @stored.chains.height(id), growth }
 }
 
 // What a file is listed under. Borrowed text is already listed further up the chain, so a thousand

@@ -448,6 +448,52 @@ pub fn Volume.stored_bytes(self, id: FileId) -> List<u8> {
   out
 }
 
+// The ranges that a file has from its base.
+pub fn Volume.borrowed(self, id: FileId) -> List<Borrowed> {
+  proved require @is_sound() and id < @files.size
+  claim never panics
+  claim matching.are_in_order(result)
+  claim every range in result {
+    @chains.base(id) is some(base) and matching.is_true_copy(range, @text(id), @text(base))
+  }
+
+  file = @files[id]
+  layout = file.layout else return []
+  pieces = Table { device: @disk, blocks: file.blocks, layout }
+  proof table_is_readable(pieces, file.meaning)
+  var ranges = List<Borrowed>(), meter = Meter.off()
+  for row in 0..layout.piece_count {
+    proof row_is_true(pieces, row, file.meaning, @text(@chains.base(id) else 0))
+    piece = pieces.piece(row, edit meter)
+    if piece.middle < piece.end {
+      ranges.push(Borrowed { at: piece.middle, size: piece.end - piece.middle, from: piece.from })
+    }
+  }
+
+  ranges
+}
+
+// A file's present text as differences from another base. It only reads what isn't in the ranges.
+pub fn Volume.rebased(self, id: FileId, base: FileId, ranges: [Borrowed]) -> Placement {
+  proved require @is_sound() and id < @files.size and matching.are_in_order(ranges)
+  proved require every range in ranges { range.size > 0 and range.end() <= @files[id].size }
+  claim never panics except ["deep recursion"]
+  claim result.id == id and result.base() == base and result.is_faithful()
+  claim result.meaning.text == @text(id) and result.meaning.ranges == ranges
+
+  size = @files[id].size
+  runs = List.filled_by(ranges.size + 1, n => {
+    from = differences.run_start(ranges, n)
+    to = differences.run_end(ranges, n, size)
+    if from == to { List<u8>() } else { @read(id, from, to) }
+  })
+
+  differences.Differences { layout, bytes } =
+    differences.encode_runs(size, ranges, runs.map(run => run[..]), proof_only(@text(id)))
+  meaning: ProofOnly<Meaning> = proof_only(Meaning { bytes, text: @text(id), ranges })
+  Placement { id, size, form: :differences(base, layout), bytes, meaning }
+}
+
 pub fn Volume.form(self, id: FileId) -> Form {
   layout = @files[id].layout else return :whole
   :differences(@chains.base(id) else panic("a file with a layout has a base"), layout)
