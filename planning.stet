@@ -162,11 +162,14 @@ data Choice { placement: Placement, depth: Size, ranges: List<Borrowed> }
 // Where a plan puts a file, and how many more blocks it takes there than it has now.
 data Move { id: FileId, base: FileId?, depth: Size, height: Size, growth: Int }
 
-// One way to make a change. The moves are in the order that the files were placed.
-data Attempt { plan: Plan, moves: List<Move> }
+// One way to make a change, and how many more blocks it takes than are in use now.
+data Attempt { plan: Plan, growth: i128 }
 
-// How many links some files have to leave free below them, for files that are placed later.
-type Rooms = Map<FileId, Size>
+// How many links the two leaders have to leave free below them, for files that are placed later.
+data Rooms { changed: MaxDepth = 0, first: MaxDepth = 0 }
+
+// The depths of the leaders that may yet be tried higher up.
+data LeaderDepths { changed: Size?, first: Size? = none }
 
 // The plan gives a file its new text, and moves just that file and its dependents.
 pub spec fn Plan.makes_change(self, stored: Volume, changed: FileId, new_text: [u8]) -> Bool {
@@ -197,43 +200,11 @@ pub fn plan_change(
   claim never panics except ["deep recursion"]
   claim result.makes_change(stored, changed, new_text)
 
-  var rooms = Rooms()
-  var best = attempt_change(stored, listed, changed, new_text, aim, rooms)
-
-  // If one of the two leaders is too deep for the rest to borrow from it, it's tried higher up, and
-  // the fewest blocks in all win.
-  for position in 0..min(2, best.moves.size) {
-    var moves = copy best.moves
-    for room in 1..=stored.chains.max_depth {
-      leader = in_the_way(moves, position, room, stored.chains.max_depth) else continue
-      var more = copy rooms
-      more[leader] = room
-      other = attempt_change(stored, listed, changed, new_text, aim, more)
-      moves = other.moves
-      if other.growth() <= best.growth() {
-        best = other
-        rooms = more
-      }
-    }
-  }
-
-  best.plan
+  attempt_change(stored, listed, changed, new_text, aim, Rooms {}).plan
 }
 
-fn Attempt.growth(self) -> i128 { @moves.sum(move => i128(move.growth)) }
-
-// The file that was placed at this position, if a later one has grown which would have needed
-// `room` links below it. A dependent only counts if it grew too, by taking over some of the text.
-fn in_the_way(moves: [Move], position: Size, room: Size, max_depth: MaxDepth) -> FileId? {
-  leader = try moves.get(position)
-  if leader.depth + room <= max_depth or (position > 0 and leader.growth <= 0) { return none }
-  if moves[position + 1..].any(move => move.height + 1 == room and move.growth > 0) {
-    leader.id
-  } else {
-    none
-  }
-}
-
+// A leader may go so deep that a later file can't borrow from it. If that file grows, a rival plan
+// is made with the leader higher up, and this one is dropped as soon as it takes as many blocks.
 fn attempt_change(
   stored: Volume,
   listed: Catalog,
@@ -245,9 +216,10 @@ fn attempt_change(
   proved require stored.is_sound()
     and changed < stored.files.size
     and listed.lists_below(stored.files.size)
-  proved require every _, room in rooms { room <= stored.chains.max_depth }
+  proved require rooms.changed <= stored.chains.max_depth and rooms.first <= stored.chains.max_depth
   claim never panics except ["deep recursion"]
   claim result.plan.makes_change(stored, changed, new_text)
+  decreases 512 - rooms.changed - rooms.first
 
   dependents = moving_order(stored, changed)
   var planner = Planner {
@@ -264,11 +236,9 @@ fn attempt_change(
   var plan = Plan { placements: [], listings: [] }, long_bases = LongBases()
 
   // Its dependents are about to leave, so no chain ends at the changed file.
-  var moves = List<Move>()
-  moves.push(
-    planner.place(edit plan, edit long_bases, changed, new_text, rooms.get(changed) else 0)
-  )
-
+  own = planner.place(edit plan, edit long_bases, changed, new_text, rooms.changed)
+  var growth = i128(own.growth), rival: Attempt? = none
+  var leaders = LeaderDepths { changed: if rooms.first == 0 { own.depth } else { none } }
   var crowd = planner.crowd(edit long_bases, changed, plan.listings[0].sketch, dependents)
   prove dependents.all_distinct(id => id) and not dependents.has(changed)
   for done, id in dependents {
@@ -285,14 +255,23 @@ fn attempt_change(
     invariant every i in done..dependents.size { not planner.new_bases.has(dependents[i]) }
 
     height = stored.chains.height(id)
-    room = max(height, rooms.get(id) else 0)
+    room = if done == 0 { max(height, rooms.first) } else { height }
     move = planner.carry_over(edit plan, crowd, id, room) else {
       placed = planner.place(edit plan, edit long_bases, id, stored.read_all(id), room)
       planner.follow(edit crowd, edit long_bases, placed)
       placed
     }
 
-    moves.push(move)
+    growth += move.growth
+    if leaders.raise_for(move, rooms, planner.max_depth) is some(higher) {
+      other = attempt_change(stored, listed, changed, new_text, aim, higher)
+      if rival is not some(best) or other.growth < best.growth { rival = other }
+    }
+
+    if rival is some(best) and best.growth <= growth { return best }
+
+    // The first dependent only leads if it grew, by taking over some of the text.
+    if done == 0 and move.growth > 0 { leaders.first = move.depth }
   }
 
   prove if not dependents.is_empty() { stored.chains.base(dependents[0]) == changed }
@@ -303,7 +282,25 @@ fn attempt_change(
 
   proof finished_plan_can_link(planner, plan.placements)
   plan.depths = proof_only(planner.all_depths())
-  Attempt { plan, moves }
+  Attempt { plan, growth }
+}
+
+// The rooms for a rival plan, if this dependent has grown and a leader was too deep for it. Each
+// leader is only tried once, since the rival makes rivals of its own.
+fn LeaderDepths.raise_for(edit self, move: Move, rooms: Rooms, max_depth: MaxDepth) -> Rooms? {
+  room = move.height + 1
+  if move.growth <= 0 { return none }
+  if @changed is some(depth) and depth + room > max_depth {
+    @changed = none
+    return Rooms { changed: room }
+  }
+
+  if @first is some(depth) and depth + room > max_depth {
+    @first = none
+    return Rooms { ..rooms, first: room }
+  }
+
+  none
 }
 
 // A file can only borrow from those that were placed before it. So the largest dependents go first,
