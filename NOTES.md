@@ -31,7 +31,8 @@ None.
   `max_depth` is lowered to less than its depth.
 - Dependents that have more than 8 times their base's text are a *crowd*. Each of those follows the
   base's new text, or the first of them to move, if that takes it no more blocks than it has. It
-  doesn't look for a better base then, or a shorter chain.
+  doesn't look for a better base then, or a shorter chain. A base that keeps most of its text stays
+  high enough for its crowd, unless the save only fits another way.
 - A smaller depth stores the deeper files again at once. If they wouldn't fit, it's refused with
   `disk_full`, and the disk keeps its old depth.
 - A change of depth isn't a save, and gives no file a new revision. Every file that's within the new

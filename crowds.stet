@@ -15,24 +15,22 @@ data Route { base: FileId, ranges: List<Borrowed> }
 // `old_text` is none if the dependents aren't a crowd, and then there are no routes.
 data Crowd {
   old_text: List<u8>? = none,
-  new_sketch: Sketch = Sketch.of([]),
   routes: List<Route> = [],
   has_successor: Bool = false,
+  // The file has kept most of its old text, so the crowd is likely to stay with it.
+  is_staying: Bool = false,
 }
 
-// The first route leads to the file's new text. The file has to have been placed.
-fn Planner.crowd(
-  self,
-  edit long_bases: LongBases,
-  changed: FileId,
-  new_sketch: Sketch,
-  dependents: [FileId],
-) -> Crowd {
-  size = dependents.sum(id => i128(@stored.files[id].size))
-  if size <= crowd_size * i128(@stored.files[changed].size) { return Crowd {} }
+// The first route leads to the file's new text.
+fn Planner.crowd(self, edit long_bases: LongBases, changed: FileId, dependents: [FileId]) -> Crowd {
+  size = @stored.files[changed].size
+  if dependents.sum(id => i128(@stored.files[id].size)) <= crowd_size * i128(size) {
+    return Crowd {}
+  }
 
-  var crowd = Crowd { old_text: @stored.read_all(changed), new_sketch }
+  var crowd = Crowd { old_text: @stored.read_all(changed) }
   if not @new_text.is_empty() { @add_route(edit crowd, edit long_bases, changed) }
+  crowd.is_staying = crowd.routes.any(route => 2 * borrowed_size(route.ranges) > size)
   crowd
 }
 
@@ -60,7 +58,8 @@ fn Planner.carry_over(edit self, edit plan: Plan, crowd: Crowd, id: FileId, room
   var listing = listing_again(@listed, id, false)
 
   // A search could make it smaller, if the changed file has taken in some of its own text.
-  is_taken_in = listing.held.any(key => crowd.new_sketch.has(key))
+  new_sketch = plan.listings[0].sketch
+  is_taken_in = listing.held.any(key => new_sketch.has(key))
   if is_taken_in and @stored.files[id].blocks.size > 1 { return none }
 
   borrowed = @stored.borrowed(id)
@@ -83,7 +82,9 @@ fn along(stored: Volume, id: FileId, borrowed: [Borrowed], route: Route) -> Plac
   ranges = matching.composed(borrowed, route.ranges)
 
   // This spares reading a text that the base has little of.
-  if file.size - ranges.sum(range => i128(range.size)) > capacity { return none }
+  if file.size - borrowed_size(ranges) > capacity { return none }
   placement = stored.rebased(id, route.base, ranges)
   if placement.bytes.size <= capacity { placement } else { none }
 }
+
+fn borrowed_size(ranges: [Borrowed]) -> i128 { ranges.sum(range => i128(range.size)) }

@@ -235,11 +235,19 @@ fn attempt_change(
 
   var plan = Plan { placements: [], listings: [] }, long_bases = LongBases()
 
-  // Its dependents are about to leave, so no chain ends at the changed file.
-  own = planner.place(edit plan, edit long_bases, changed, new_text, rooms.changed)
+  var crowd = planner.crowd(edit long_bases, changed, dependents)
+
+  // Its dependents are about to leave, so no chain has to end at the changed file. But it keeps
+  // room for a crowd, since finding out at every save what they'd take elsewhere would be too slow.
+  own_room = if crowd.is_staying and aim is :cheap_copies {
+    stored.chains.height(changed)
+  } else {
+    rooms.changed
+  }
+
+  own = planner.place(edit plan, edit long_bases, changed, new_text, own_room)
   var growth = i128(own.growth), rival: Attempt? = none
   var leaders = LeaderDepths { changed: if rooms.first == 0 { own.depth } else { none } }
-  var crowd = planner.crowd(edit long_bases, changed, plan.listings[0].sketch, dependents)
   prove dependents.all_distinct(id => id) and not dependents.has(changed)
   for done, id in dependents {
     invariant plan.placements.size == done + 1 and plan.placements[0].id == changed

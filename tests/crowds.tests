@@ -123,3 +123,17 @@ test "a crowd gets smaller when its base takes in its text" {
   fs.write("chapter", fs.read("chapter") + endings.join([]))
   expect fs.used_blocks() == 49 + 20
 }
+
+// At a depth of 1, the chapter can only borrow from the spare if its crowd does too.
+test "a base stays high enough for its crowd, unless that doesn't fit" {
+  (block_count, base) = each((41, none), (40, some("spare")))
+  var rng = random.new(2), fs = FileSystem.new(Options { block_count, max_depth: 0 })
+  chapter = prose.chapter(edit rng, 10 * fs.block_size())
+  for name in ["chapter", "spare"] { fs.write(name, chapter) }
+  fs.set_max_depth(1)
+  for n in 0..20 { fs.write("{n}", chapter) }
+  expect dependent_count(fs, "chapter") == 20
+
+  fs.write("chapter", concat([chapter, "!"]))
+  expect fs.info("chapter").base == base
+}
