@@ -33,6 +33,8 @@ None.
   base's new text, or the first of them to move, if that takes it no more blocks than it has. It
   doesn't look for a better base then, or a shorter chain. A base that keeps most of its text stays
   high enough for its crowd, unless the save only fits another way.
+- When more than 64 of a crowd move, they go under one of their own, as far as the depth allows and
+  it costs them no blocks. So a moved file's chain can be longer than a new file's would be.
 - A smaller depth stores the deeper files again at once. If they wouldn't fit, it's refused with
   `disk_full`, and the disk keeps its old depth.
 - A change of depth isn't a save, and gives no file a new revision. Every file that's within the new

@@ -9,50 +9,85 @@ part of planning
 // A crowd has more than this many times the text of its base.
 const crowd_size = 8
 
+// Dependents of one height are *gathered* under one of their own, their heir, once they outnumber
+// the ones that move before them by this many. The next change then moves the heir alone. Heirs are
+// gathered in turn, so a file that's saved again and again keeps few dependents.
+const most_ungathered = 64
+
 // The ranges that the changed file's old text can borrow from a new base.
 data Route { base: FileId, ranges: List<Borrowed> }
 
-// `old_text` is none if the dependents aren't a crowd, and then there are no routes.
+// The routes are tried in order.
 data Crowd {
-  old_text: List<u8>? = none,
-  routes: List<Route> = [],
-  has_successor: Bool = false,
+  old_text: List<u8>,
+  routes: List<Route>,
   // The file has kept most of its old text, so the crowd is likely to stay with it.
-  is_staying: Bool = false,
+  is_staying: Bool,
+  count_by_height: Map<Size, Int>,
+  has_successor: Bool = false,
+  has_heir: Bool = false,
 }
 
-// The first route leads to the file's new text.
-fn Planner.crowd(self, edit long_bases: LongBases, changed: FileId, dependents: [FileId]) -> Crowd {
+// Returns none if the dependents aren't a crowd. The first route leads to the file's new text.
+fn Planner.crowd(
+  self,
+  edit long_bases: LongBases,
+  changed: FileId,
+  dependents: [FileId],
+) -> Crowd? {
   size = @stored.files[changed].size
-  if dependents.sum(id => i128(@stored.files[id].size)) <= crowd_size * i128(size) {
-    return Crowd {}
+  if dependents.sum(id => i128(@stored.files[id].size)) <= crowd_size * i128(size) { return none }
+
+  old_text = @stored.read_all(changed)
+  var routes = List<Route>(), count_by_height = Map<Size, Int>()
+  if not @new_text.is_empty() { routes.push(@route(edit long_bases, old_text, changed)) }
+  is_staying = routes.any(route => 2 * borrowed_size(route.ranges) > size)
+  for id in dependents { count_by_height.increment(@stored.chains.height(id)) }
+  Crowd { old_text, routes, is_staying, count_by_height }
+}
+
+// Places one of a crowd, after `done` others, and adds any route that it opens for the rest.
+fn Planner.place_in_crowd(
+  edit self,
+  edit plan: Plan,
+  edit long_bases: LongBases,
+  edit crowd: Crowd,
+  id: FileId,
+  room: Size,
+  done: Size,
+) -> Move {
+  carried = @carry_over(edit plan, crowd.routes, id, room)
+  move = carried else @place(edit plan, edit long_bases, id, @stored.read_all(id), room)
+
+  // The first that has to search, and ends up elsewhere, shows the rest where to go. If it grew, it
+  // has taken over some of the text that they need.
+  successor = if move.growth <= 0 and move.base is some(base) { base } else { id }
+  if carried is none and not crowd.has_successor and @changed != successor {
+    crowd.routes.push(@route(edit long_bases, crowd.old_text, successor))
+    crowd.has_successor = true
   }
 
-  var crowd = Crowd { old_text: @stored.read_all(changed) }
-  if not @new_text.is_empty() { @add_route(edit crowd, edit long_bases, changed) }
-  crowd.is_staying = crowd.routes.any(route => 2 * borrowed_size(route.ranges) > size)
-  crowd
+  is_due = crowd.count_by_height.get(move.height) is some(count) and count > done + most_ungathered
+  if is_due and not crowd.has_heir and move.depth + move.height < @max_depth {
+    crowd.routes.insert(0, @route(edit long_bases, crowd.old_text, id))
+    crowd.has_heir = true
+  }
+
+  move
 }
 
-// The first dependent that has to search, and ends up elsewhere, shows the others where to go.
-fn Planner.follow(self, edit crowd: Crowd, edit long_bases: LongBases, move: Move) {
-  // If it grew, it has taken over some of the text that they need.
-  successor = if move.growth <= 0 and move.base is some(base) { base } else { move.id }
-  if crowd.has_successor or @changed == successor { return }
-  @add_route(edit crowd, edit long_bases, successor)
-  crowd.has_successor = true
-}
-
-fn Planner.add_route(self, edit crowd: Crowd, edit long_bases: LongBases, base: FileId) {
-  old_text = crowd.old_text else return
-  ranges = @compare(edit long_bases, old_text, base)
-  crowd.routes.push(Route { base, ranges })
+fn Planner.route(self, edit long_bases: LongBases, old_text: [u8], base: FileId) -> Route {
+  Route { base, ranges: @compare(edit long_bases, old_text, base) }
 }
 
 // Moves a dependent along the first route on which it takes no more blocks than it does now.
-fn Planner.carry_over(edit self, edit plan: Plan, crowd: Crowd, id: FileId, room: Size) -> Move? {
-  if crowd.routes.is_empty() { return none }
-
+fn Planner.carry_over(
+  edit self,
+  edit plan: Plan,
+  routes: [Route],
+  id: FileId,
+  room: Size,
+) -> Move? {
   // It keeps its listing. That leaves out any text that it can no longer borrow, but only until
   // there's enough of that to need another block.
   var listing = listing_again(@listed, id, false)
@@ -63,7 +98,7 @@ fn Planner.carry_over(edit self, edit plan: Plan, crowd: Crowd, id: FileId, room
   if is_taken_in and @stored.files[id].blocks.size > 1 { return none }
 
   borrowed = @stored.borrowed(id)
-  for route in crowd.routes {
+  for route in routes {
     depth = 1 + (@depth(route.base) else continue)
     if depth + room > @max_depth { continue }
     placement = along(@stored, id, borrowed, route) else continue

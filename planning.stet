@@ -239,7 +239,7 @@ fn attempt_change(
 
   // Its dependents are about to leave, so no chain has to end at the changed file. But it keeps
   // room for a crowd, since finding out at every save what they'd take elsewhere would be too slow.
-  own_room = if crowd.is_staying and aim is :cheap_copies {
+  own_room = if crowd?.is_staying == true and aim is :cheap_copies {
     stored.chains.height(changed)
   } else {
     rooms.changed
@@ -264,10 +264,10 @@ fn attempt_change(
 
     height = stored.chains.height(id)
     room = if done == 0 { max(height, rooms.first) } else { height }
-    move = planner.carry_over(edit plan, crowd, id, room) else {
-      placed = planner.place(edit plan, edit long_bases, id, stored.read_all(id), room)
-      planner.follow(edit crowd, edit long_bases, placed)
-      placed
+    move = if edit crowd is some(many) {
+      planner.place_in_crowd(edit plan, edit long_bases, edit many, id, room, done)
+    } else {
+      planner.place(edit plan, edit long_bases, id, stored.read_all(id), room)
     }
 
     growth += move.growth

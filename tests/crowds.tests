@@ -137,3 +137,18 @@ test "a base stays high enough for its crowd, unless that doesn't fit" {
   fs.write("chapter", concat([chapter, "!"]))
   expect fs.info("chapter").base == base
 }
+
+test "a file that's backed up after each save keeps few dependents, and its backups stay small" {
+  set_time_limit(120s)
+  var rng = random.new(3), fs = FileSystem.new(Options { block_size: 512, max_depth: each(3, 8) })
+  var text = prose.chapter(edit rng, 5000)
+  for n in 0..2000 {
+    text.append(prose.chapter(edit rng, 2))
+    fs.write("novel", text)
+    fs.write("backup {n}", text)
+    if n % 50 == 0 { expect dependent_count(fs, "novel") <= 150 }
+  }
+
+  expect fs.used_blocks() == 2000 + text.size.ceil_div(512)
+  for n in 0..2000 { expect fs.read("backup {n}") == text[..5002 + 2 * n] }
+}
