@@ -1,0 +1,75 @@
+// Checks that old whole copies can be cleared out quickly from under the new ones that borrow from
+// them, whichever go first.
+
+import nearcopy { FileSystem, MaxDepth, Options }
+import random
+import /demo/prose
+
+const count = 3000
+const most_slowdown = 3
+
+data Damaged { name: Text }
+data TooSlow { cases: List<Text> }
+data TooLarge { blocks: Size }
+
+// With `revised`, each file has a few edits of its own.
+type Copies = exact | revised
+
+// Returns the disk, and the texts of its new files.
+fn Copies.disk(self, max_depth: MaxDepth) -> (FileSystem, List<List<u8>>) {
+  var rng = random.new(1), fs = FileSystem.new(Options { max_depth: 0 })
+  text = prose.chapter(edit rng, 40_000)
+  for n in 0..count {
+    fs.write("old {n}", prose.revised(edit rng, text, if self is :revised { 5 } else { 0 }))
+  }
+
+  fs.set_max_depth(max_depth)
+  texts = List.filled_by(count, _ => match self {
+    :exact => copy text
+    :revised => prose.revised(edit rng, text, 5)
+  })
+
+  for n, new_text in texts { fs.write("new {n}", new_text) }
+  (fs, texts)
+}
+
+// Returns the best of three times, or gives up once one is far over `limit`.
+fn clear(before: FileSystem, texts: [List<u8>], numbers: [Int], limit: Duration) -> Duration {
+  var best = 1h, fs = FileSystem.new()
+  for _ in 0..3 {
+    fs = before
+    start = Clock.monotonic()
+    for n in numbers {
+      fs.delete("old {n}")
+      if Clock.monotonic() - start > limit * 10 { return min(best, limit * 10) }
+    }
+
+    best = min(best, Clock.monotonic() - start)
+  }
+
+  if fs.used_blocks() > count + 9 { fail TooLarge { blocks: fs.used_blocks() } }
+  for n, text in texts {
+    if fs.read("new {n}") != text { fail Damaged { name: "new {n}" } }
+  }
+
+  best
+}
+
+fn main() {
+  var too_slow = List<Text>()
+  numbers = List.filled_by(count, n => n)
+  for copies in Copies.all {
+    for max_depth in [3] {
+      (fs, texts) = copies.disk(max_depth)
+      oldest_first = clear(fs, texts, numbers, 1h)
+      newest_first = clear(fs, texts, numbers.reversed(), oldest_first * most_slowdown)
+      title = "{copies.name}, at depth {max_depth}"
+      Console.print(
+        "{title.pad_end(24)}{oldest_first.ms()} ms oldest first, {newest_first.ms()} ms newest first"
+      )
+      if newest_first > oldest_first * most_slowdown { too_slow.push(title) }
+    }
+  }
+
+  if not too_slow.is_empty() { fail TooSlow { cases: too_slow } }
+}
