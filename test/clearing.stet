@@ -12,21 +12,24 @@ data Damaged { name: Text }
 data TooSlow { cases: List<Text> }
 data TooLarge { blocks: Size }
 
-// With `revised`, each file has a few edits of its own.
-type Copies = exact | revised
+// With `revised`, each file has a few edits of its own. With `drifting`, each old one is made from
+// the last. With `excerpts`, the new ones are different halves of the text.
+type Copies = exact | revised | drifting | excerpts
 
 // Returns the disk, and the texts of its new files.
 fn Copies.disk(self, max_depth: MaxDepth) -> (FileSystem, List<List<u8>>) {
   var rng = random.new(1), fs = FileSystem.new(Options { max_depth: 0 })
-  text = prose.chapter(edit rng, 40_000)
+  var text = prose.chapter(edit rng, 40_000)
   for n in 0..count {
+    if self is :drifting { text = prose.revised(edit rng, text, 1) }
     fs.write("old {n}", prose.revised(edit rng, text, if self is :revised { 5 } else { 0 }))
   }
 
   fs.set_max_depth(max_depth)
-  texts = List.filled_by(count, _ => match self {
+  texts = List.filled_by(count, n => match self {
     :exact => copy text
-    :revised => prose.revised(edit rng, text, 5)
+    :revised | :drifting => prose.revised(edit rng, text, 5)
+    :excerpts => copy text[n * 6..][..20_000]
   })
 
   for n, new_text in texts { fs.write("new {n}", new_text) }
@@ -47,7 +50,9 @@ fn clear(before: FileSystem, texts: [List<u8>], numbers: [Int], limit: Duration)
     best = min(best, Clock.monotonic() - start)
   }
 
-  if fs.used_blocks() > count + 9 { fail TooLarge { blocks: fs.used_blocks() } }
+  // One whole text is enough, but it takes a few halves to cover the others.
+  whole_blocks = if texts[0].size > 20_000 { 9 } else { 20 }
+  if fs.used_blocks() > count + whole_blocks { fail TooLarge { blocks: fs.used_blocks() } }
   for n, text in texts {
     if fs.read("new {n}") != text { fail Damaged { name: "new {n}" } }
   }
@@ -59,7 +64,7 @@ fn main() {
   var too_slow = List<Text>()
   numbers = List.filled_by(count, n => n)
   for copies in Copies.all {
-    for max_depth in [3] {
+    for max_depth in [1, 3] {
       (fs, texts) = copies.disk(max_depth)
       oldest_first = clear(fs, texts, numbers, 1h)
       newest_first = clear(fs, texts, numbers.reversed(), oldest_first * most_slowdown)
