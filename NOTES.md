@@ -45,6 +45,8 @@ None.
   that is. (With blocks of under 24 bytes, its table of one row can need more.)
 - The search for near copies is by samples, so it can miss a base or choose a worse one, which only
   costs space. About one in 50 excerpts of 4 kB misses its book.
+- If more than 16 files hold a passage, the search only sees the newest 16. It sees the oldest 16
+  instead when one of the newest is being changed, so that files don't move to the next one to go.
 - Nothing can borrow from a file at `max_depth`. So when such files keep storing the same text, the
   next one goes higher up the chain, or whole, and later copies borrow from it. That takes more
   blocks at first, and is skipped if they don't fit. With room to spare, any number of exact copies

@@ -1,4 +1,4 @@
-// Looks up the files that hold a fingerprint. Each fingerprint has a doubly linked list of them, so
+// Looks up the files that hold a fingerprint. Each fingerprint has a doubly linked ring of them, so
 // that adding or removing a file costs the same however many others share its text.
 
 import ./chains { FileId }
@@ -9,8 +9,8 @@ import ./twins { Twins }
 // visit the whole disk.
 const holders_per_lookup = 16
 
-// `newer` and `older` are positions in `Catalog.entries`.
-type Entry { fingerprint: Fingerprint, file: FileId, newer: Size?, older: Size? }
+// `newer` and `older` are positions in `Catalog.entries`. The oldest entry comes after the newest.
+type Entry { fingerprint: Fingerprint, file: FileId, newer: Size, older: Size }
 
 pub type Catalog {
   entries: List<Entry>,
@@ -21,16 +21,12 @@ pub type Catalog {
   pub twins: Twins = Twins.new(),
 }
   // Every stored position is in range. That the lists are in order is only tested.
-  claim every entry in @entries {
-    is_within(entry.newer, @entries.size) and is_within(entry.older, @entries.size)
-  }
+  claim every entry in @entries { entry.newer < @entries.size and entry.older < @entries.size }
   claim every position in @vacant { position < @entries.size }
   claim every _, position in @newest { position < @entries.size }
   claim every _, positions in @entries_of {
     every position in positions { position < @entries.size }
   }
-
-spec fn is_within(position: Size?, count: Int) -> Bool { position is not some(at) or at < count }
 
 // It has never listed a file whose id is `count` or more.
 pub spec fn Catalog.lists_below(self, count: Int) -> Bool {
@@ -61,10 +57,31 @@ pub fn Catalog.set(edit self, file: FileId, held: [Fingerprint], sketch: Sketch)
 
 // Visits the files that were most recently listed under a fingerprint, newest first.
 pub fn Catalog.each_holder(self, fingerprint: Fingerprint, visit: fn(FileId)) {
-  var position = @newest.get(fingerprint) else return
+  newest = @newest.get(fingerprint) else return
+  @walk(newest, false, visit)
+}
+
+// The same, unless that would visit `changed`. Files tend to be changed in order, so its neighbors
+// may be next, and this visits the oldest holders instead.
+pub fn Catalog.each_holder_far_from(
+  self,
+  changed: FileId?,
+  fingerprint: Fingerprint,
+  visit: fn(FileId),
+) {
+  newest = @newest.get(fingerprint) else return
+  var is_near = false
+  @walk(newest, false, file => if changed == file { is_near = true })
+  @walk(if is_near { @entries[newest].newer } else { newest }, is_near, visit)
+}
+
+fn Catalog.walk(self, start: Size, is_oldest_first: Bool, visit: fn(FileId)) {
+  var position = start
   for _ in 0..holders_per_lookup {
-    visit(@entries[position].file)
-    position = @entries[position].older else return
+    entry = @entries[position]
+    visit(entry.file)
+    position = if is_oldest_first { entry.newer } else { entry.older }
+    if position == start { return }
   }
 }
 
@@ -90,10 +107,13 @@ fn Catalog.add(edit self, fingerprint: Fingerprint, file: FileId) -> Size {
   }
 
   position = @vacant.pop() else @entries.size
-  older = @newest.put(fingerprint, position)
-  if older is some(next) { @entries[next].newer = position }
+  var entry = Entry { fingerprint, file, newer: position, older: position }
+  if @newest.put(fingerprint, position) is some(older) {
+    entry.older = older
+    entry.newer = replace(edit @entries[older].newer, position)
+    @entries[entry.newer].older = position
+  }
 
-  entry = Entry { fingerprint, file, newer: none, older }
   if position == @entries.size { @entries.push(entry) } else { @entries[position] = entry }
   position
 }
@@ -107,13 +127,12 @@ fn Catalog.remove(edit self, position: Size) {
   }
 
   entry = @entries[position]
-  if entry.older is some(older) { @entries[older].newer = entry.newer }
-  if entry.newer is some(newer) {
-    @entries[newer].older = entry.older
-  } else if entry.older is some(older) {
-    @newest[entry.fingerprint] = older
-  } else {
+  @entries[entry.older].newer = entry.newer
+  @entries[entry.newer].older = entry.older
+  if entry.older == position {
     @newest.swap_remove(entry.fingerprint)
+  } else if @newest.get(entry.fingerprint) == position {
+    @newest[entry.fingerprint] = entry.older
   }
 
   @vacant.push(position)

@@ -32,3 +32,12 @@ test "a lookup stops early, but older holders come back as newer ones go" {
   for file in 2..100 { catalog.set(file, [], Sketch.of([])) }
   expect holders(catalog, 7) == [1, 0]
 }
+
+test "a lookup turns to the oldest holders if the changed file is among the newest" {
+  var catalog = Catalog.new(), files = List<FileId>()
+  for file in 0..100 { catalog.set(file, [7], Sketch.of([])) }
+  changed: FileId? = each(none, 0, 83, 84, 99)
+  catalog.each_holder_far_from(changed, 7, file => files.push(file))
+  is_near = changed is some(file) and file >= 84
+  expect files == List.filled_by(16, i => if is_near { i } else { 99 - i })
+}

@@ -662,7 +662,7 @@ fn Planner.similar_files(self, sketch: Sketch) -> List<Candidate> {
       holders.add(id)
     })
 
-    @listed.each_holder(key, id => {
+    @listed.each_holder_far_from(@changed, key, id => {
       invariant @are_stored(holders)
 
       if not @new_bases.has(id) { holders.add(id) }

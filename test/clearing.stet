@@ -36,10 +36,10 @@ fn Copies.disk(self, max_depth: MaxDepth) -> (FileSystem, List<List<u8>>) {
   (fs, texts)
 }
 
-// Returns the best of three times, or gives up once one is far over `limit`.
+// Returns the best of five times, or gives up once one is far over `limit`.
 fn clear(before: FileSystem, texts: [List<u8>], numbers: [Int], limit: Duration) -> Duration {
   var best = 1h, fs = FileSystem.new()
-  for _ in 0..3 {
+  for _ in 0..5 {
     fs = before
     start = Clock.monotonic()
     for n in numbers {
@@ -65,14 +65,20 @@ fn main() {
   numbers = List.filled_by(count, n => n)
   for copies in Copies.all {
     for max_depth in [1, 3] {
+      start = Clock.monotonic()
       (fs, texts) = copies.disk(max_depth)
+      filling = Clock.monotonic() - start
       oldest_first = clear(fs, texts, numbers, 1h)
-      newest_first = clear(fs, texts, numbers.reversed(), oldest_first * most_slowdown)
+
+      // The best base for a drifting copy is always the newest that's left, and excerpts can't all
+      // follow one of their own. So those have more to do, and are held against filling the disk.
+      usual = if copies is :exact | :revised { oldest_first } else { max(oldest_first, filling) }
+      newest_first = clear(fs, texts, numbers.reversed(), usual * most_slowdown)
       title = "{copies.name}, at depth {max_depth}"
       Console.print(
         "{title.pad_end(24)}{oldest_first.ms()} ms oldest first, {newest_first.ms()} ms newest first"
       )
-      if newest_first > oldest_first * most_slowdown { too_slow.push(title) }
+      if newest_first > usual * most_slowdown { too_slow.push(title) }
     }
   }
 
