@@ -28,6 +28,23 @@ data Crowd {
   has_heir: Bool = false,
 }
 
+// The route's ranges are true of the changed file's old text, and of what its base is going to
+// have.
+spec fn Planner.is_open(self, route: Route, old_text: [u8]) -> Bool {
+  route.base < @stored.files.size
+    and matching.are_true_copies(
+      route.ranges,
+      old_text,
+      text_after(@stored, @changed, @new_text, route.base),
+    )
+}
+
+spec fn Planner.can_move(self, crowd: Crowd) -> Bool {
+  @changed is some(changed)
+    and crowd.old_text == @stored.text(changed)
+    and every route in crowd.routes { @is_open(route, crowd.old_text) }
+}
+
 // Returns none if the dependents aren't a crowd. The first route leads to the file's new text.
 fn Planner.crowd(
   self,
@@ -35,6 +52,11 @@ fn Planner.crowd(
   changed: FileId,
   dependents: [FileId],
 ) -> Crowd? {
+  proved require @agrees_with(long_bases) and @changed == changed and changed < @stored.files.size
+  proved require every id in dependents { id < @stored.files.size }
+  claim never panics except ["deep recursion"]
+  claim @agrees_with(long_bases) and if result is some(crowd) { @can_move(crowd) }
+
   size = @stored.files[changed].size
   if dependents.sum(id => i128(@stored.files[id].size)) <= crowd_size * i128(size) { return none }
 
@@ -46,54 +68,57 @@ fn Planner.crowd(
   Crowd { old_text, routes, is_staying, count_by_height }
 }
 
-// Places one of a crowd, after `done` others, and adds any route that it opens for the rest.
-fn Planner.place_in_crowd(
-  edit self,
-  edit plan: Plan,
-  edit long_bases: LongBases,
+// Adds any routes that a dependent's move opens for the rest. `done` others moved before it.
+fn Planner.open_routes(
+  self,
   edit crowd: Crowd,
-  id: FileId,
-  room: Size,
+  edit long_bases: LongBases,
+  move: Move,
+  has_searched: Bool,
   done: Size,
-) -> Move {
-  carried = @carry_over(edit plan, crowd.routes, id, room)
-  move = carried else @place(edit plan, edit long_bases, id, @stored.read_all(id), room)
+) {
+  proved require @agrees_with(long_bases) and @can_move(crowd)
+  proved require move.id < @stored.files.size
+    and if move.base is some(base) { base < @stored.files.size }
+  claim never panics except ["deep recursion"]
+  claim @agrees_with(long_bases) and @can_move(crowd)
 
   // The first that has to search, and ends up elsewhere, shows the rest where to go. If it grew, it
   // has taken over some of the text that they need.
-  successor = if move.growth <= 0 and move.base is some(base) { base } else { id }
-  if carried is none and not crowd.has_successor and @changed != successor {
+  successor = if move.growth <= 0 and move.base is some(base) { base } else { move.id }
+  if has_searched and not crowd.has_successor and @changed != successor {
     crowd.routes.push(@route(edit long_bases, crowd.old_text, successor))
     crowd.has_successor = true
   }
 
   is_due = crowd.count_by_height.get(move.height) is some(count) and count > done + most_ungathered
   if is_due and not crowd.has_heir and move.depth + move.height < @max_depth {
-    crowd.routes.insert(0, @route(edit long_bases, crowd.old_text, id))
+    crowd.routes.insert(0, @route(edit long_bases, crowd.old_text, move.id))
     crowd.has_heir = true
   }
-
-  move
 }
 
 fn Planner.route(self, edit long_bases: LongBases, old_text: [u8], base: FileId) -> Route {
+  proved require base < @stored.files.size and @agrees_with(long_bases)
+  claim never panics except ["deep recursion"]
+  claim @agrees_with(long_bases) and @is_open(result, old_text)
+
   Route { base, ranges: @compare(edit long_bases, old_text, base) }
 }
 
-// Moves a dependent along the first route on which it takes no more blocks than it does now.
-fn Planner.carry_over(
-  edit self,
-  edit plan: Plan,
-  routes: [Route],
-  id: FileId,
-  room: Size,
-) -> Move? {
+// A dependent's spot along the first route on which it takes no more blocks than it does now.
+fn Planner.carry_over(self, routes: [Route], new_sketch: Sketch, id: FileId, room: Size) -> Spot? {
+  proved require id < @stored.files.size and @changed != id
+  proved require @stored.chains.base(id) is some(base)
+    and every route in routes { @is_open(route, @stored.text(base)) }
+  claim never panics except ["deep recursion"]
+  claim if result is some(spot) { @can_take(spot, id, room) }
+
   // It keeps its listing. That leaves out any text that it can no longer borrow, but only until
   // there's enough of that to need another block.
   var listing = listing_again(@listed, id, false)
 
   // A search could make it smaller, if the changed file has taken in some of its own text.
-  new_sketch = plan.listings[0].sketch
   is_taken_in = listing.held.any(key => new_sketch.has(key))
   if is_taken_in and @stored.files[id].blocks.size > 1 { return none }
 
@@ -101,24 +126,44 @@ fn Planner.carry_over(
   for route in routes {
     depth = 1 + (@depth(route.base) else continue)
     if depth + room > @max_depth { continue }
-    placement = along(@stored, id, borrowed, route) else continue
+    placement = @along(route, id, borrowed) else continue
     if depth == @max_depth { listing.held = listing.held.map(for_dead_end) }
     listing.tag = listing.tag.map(tag => Tag { ..tag, base: route.base })
-    return @settle(edit plan, placement, depth, listing)
+    return Spot { placement, depth, listing }
   }
 
   none
 }
 
 // A dependent's differences from a route's base, if they'd fit in the blocks that it has now.
-fn along(stored: Volume, id: FileId, borrowed: [Borrowed], route: Route) -> Placement? {
-  file = stored.files[id]
-  capacity = file.blocks.size * stored.disk.block_size
+fn Planner.along(self, route: Route, id: FileId, borrowed: [Borrowed]) -> Placement? {
+  proved require id < @stored.files.size and @changed != id
+  proved require @stored.chains.base(id) is some(base)
+    and @is_open(route, @stored.text(base))
+    and matching.are_true_copies(borrowed, @stored.text(id), @stored.text(base))
+  claim never panics except ["deep recursion"]
+  claim if result is some(placement) {
+    placement.id == id
+      and placement.base() == route.base
+      and placement.is_worthwhile(@stored.disk.block_size)
+      and is_true(placement, @stored, @changed, @new_text)
+  }
+
+  file = @stored.files[id]
+  capacity = file.blocks.size * @stored.disk.block_size
   ranges = matching.composed(borrowed, route.ranges)
+  proof matching.composed_is_true(
+    borrowed,
+    route.ranges,
+    ranges,
+    @stored.text(id),
+    @stored.text(@stored.chains.base(id) else 0),
+    text_after(@stored, @changed, @new_text, route.base),
+  )
 
   // This spares reading a text that the base has little of.
   if file.size - borrowed_size(ranges) > capacity { return none }
-  placement = stored.rebased(id, route.base, ranges)
+  placement = @stored.rebased(id, route.base, ranges)
   if placement.bytes.size <= capacity { placement } else { none }
 }
 

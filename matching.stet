@@ -85,8 +85,21 @@ pub fn composed(ranges: [Borrowed], onward: [Borrowed]) -> List<Borrowed> {
   claim every part in result { part.size > 0 and is_part_of_both(part, ranges, onward) }
 
   var parts = List<Borrowed>()
-  for range in ranges {
-    for next in onward[onward.partition_point(other => other.end() <= range.from)..] {
+  for done, range in ranges {
+    invariant are_in_order(parts)
+      and if parts.last() is some(last) { done > 0 and last.end() <= ranges[done - 1].end() }
+
+    first = onward.partition_point(other => other.end() <= range.from)
+    for n in first..onward.size {
+      invariant are_in_order(parts)
+        and if parts.last() is some(last) {
+          last.end() <= range.at
+            or (n > first
+              and last.end() <= range.end()
+              and last.end() <= range.at + onward[n - 1].end() - range.from)
+        }
+
+      next = onward[n]
       start = max(range.from, next.at)
       end = min(range.from + range.size, next.end())
       if start >= end { break }
@@ -101,7 +114,7 @@ pub fn composed(ranges: [Borrowed], onward: [Borrowed]) -> List<Borrowed> {
   parts
 }
 
-spec fn is_part_of_both(part: Borrowed, ranges: [Borrowed], onward: [Borrowed]) -> Bool {
+pub spec fn is_part_of_both(part: Borrowed, ranges: [Borrowed], onward: [Borrowed]) -> Bool {
   any range in ranges {
     any next in onward {
       middle = range.from + part.at - range.at
@@ -116,6 +129,23 @@ spec fn is_part_of_both(part: Borrowed, ranges: [Borrowed], onward: [Borrowed]) 
 
 pub spec fn are_in_order(ranges: [Borrowed]) -> Bool {
   every i in 1..ranges.size { ranges[i - 1].end() <= ranges[i].at }
+}
+
+pub spec fn are_true_copies(ranges: [Borrowed], text: [u8], base: [u8]) -> Bool {
+  are_in_order(ranges) and every range in ranges { is_true_copy(range, text, base) }
+}
+
+pub proof fn composed_is_true(
+  ranges: [Borrowed],
+  onward: [Borrowed],
+  parts: [Borrowed],
+  text: [u8],
+  middle: [u8],
+  base: [u8],
+) {
+  require are_true_copies(ranges, text, middle) and are_true_copies(onward, middle, base)
+  require every part in parts { is_part_of_both(part, ranges, onward) }
+  claim every part in parts { is_true_copy(part, text, base) }
 }
 
 pub spec fn is_true_copy(range: Borrowed, text: [u8], base: [u8]) -> Bool {

@@ -159,6 +159,9 @@ data Twin { id: FileId, depth: Size, count: Size }
 
 data Choice { placement: Placement, depth: Size, ranges: List<Borrowed> }
 
+// A place that a file could be given.
+data Spot { placement: Placement, depth: Size, listing: Listing }
+
 // Where a plan puts a file, and how many more blocks it takes there than it has now.
 data Move { id: FileId, base: FileId?, depth: Size, height: Size, growth: Int }
 
@@ -219,6 +222,7 @@ fn attempt_change(
   proved require rooms.changed <= stored.chains.max_depth and rooms.first <= stored.chains.max_depth
   claim never panics except ["deep recursion"]
   claim result.plan.makes_change(stored, changed, new_text)
+  claim terminates
   decreases 512 - rooms.changed - rooms.first
 
   dependents = moving_order(stored, changed)
@@ -239,13 +243,10 @@ fn attempt_change(
 
   // Its dependents are about to leave, so no chain has to end at the changed file. But it keeps
   // room for a crowd, since finding out at every save what they'd take elsewhere would be too slow.
-  own_room = if crowd?.is_staying == true and aim is :cheap_copies {
-    stored.chains.height(changed)
-  } else {
-    rooms.changed
-  }
-
-  own = planner.place(edit plan, edit long_bases, changed, new_text, own_room)
+  keeps_crowd = crowd?.is_staying == true and aim is :cheap_copies
+  own_room = max(rooms.changed, if keeps_crowd { stored.chains.height(changed) } else { 0 })
+  own_spot = planner.search(edit long_bases, changed, new_text, own_room)
+  own = planner.settle(edit plan, own_spot)
   var growth = i128(own.growth), rival: Attempt? = none
   var leaders = LeaderDepths { changed: if rooms.first == 0 { own.depth } else { none } }
   prove dependents.all_distinct(id => id) and not dependents.has(changed)
@@ -261,17 +262,39 @@ fn attempt_change(
     invariant planner.agrees_with(long_bases)
     invariant every listing in plan.listings { listing.id < stored.files.size }
     invariant every i in done..dependents.size { not planner.new_bases.has(dependents[i]) }
+    invariant not plan.listings.is_empty() and if crowd is some(many) { planner.can_move(many) }
+    invariant if done == 0 and stored.has_room(changed, new_text.size) {
+      stored.used_after(plan.placements) <= stored.disk.block_count
+    }
+
+    invariant if rival is some(best) { best.plan.makes_change(stored, changed, new_text) }
+    invariant -(done + 1) * (1 << 56) <= growth <= (done + 1) * (1 << 56)
+
+    // So each rival leaves more room than this plan does.
+    invariant if leaders.changed is some(depth) {
+      rooms.first == 0 and depth + rooms.changed <= planner.max_depth
+    }
+
+    invariant if leaders.first is some(depth) { depth + rooms.first <= planner.max_depth }
 
     height = stored.chains.height(id)
     room = if done == 0 { max(height, rooms.first) } else { height }
-    move = if edit crowd is some(many) {
-      planner.place_in_crowd(edit plan, edit long_bases, edit many, id, room, done)
+    carried = if crowd is some(many) {
+      planner.carry_over(many.routes, plan.listings[0].sketch, id, room)
     } else {
-      planner.place(edit plan, edit long_bases, id, stored.read_all(id), room)
+      none
+    }
+
+    has_searched = carried is none
+    spot = carried else planner.search(edit long_bases, id, stored.read_all(id), room)
+    move = planner.settle(edit plan, spot)
+    if edit crowd is some(many) {
+      planner.open_routes(edit many, edit long_bases, move, has_searched, done)
     }
 
     growth += move.growth
     if leaders.raise_for(move, rooms, planner.max_depth) is some(higher) {
+      // allow(deep-input): each rival raises one of two leaders, and max_depth limits that.
       other = attempt_change(stored, listed, changed, new_text, aim, higher)
       if rival is not some(best) or other.growth < best.growth { rival = other }
     }
@@ -401,7 +424,8 @@ pub fn plan_max_depth(
     invariant every i in done..too_deep.size { not planner.new_bases.has(too_deep[i]) }
 
     // Its dependents are too deep as well, so no chain ends at it yet.
-    _ = planner.place(edit plan, edit long_bases, id, stored.read_all(id), 0)
+    spot = planner.search(edit long_bases, id, stored.read_all(id), 0)
+    _ = planner.settle(edit plan, spot)
     needed = add_blocks(needed, plan.placements[plan.placements.size - 1], stored.disk.block_size)
 
     // A disk's texts can be far larger than memory. So once the plan doesn't fit, it only counts.
@@ -445,21 +469,22 @@ pub fn add_blocks(total: Int, placement: Placement, block_size: BlockSize) -> In
   total + blocks_for(placement.bytes.size, block_size)
 }
 
-// Leaves `room` links below the file, which is enough for the chains that will end at it.
-fn Planner.place(
-  edit self,
-  edit plan: Plan,
-  edit long_bases: LongBases,
-  id: FileId,
-  text: [u8],
-  room: Size,
-) -> Move {
-  proved require @agrees_with(long_bases)
+// The file can be placed here, with `room` links left below it.
+spec fn Planner.can_take(self, spot: Spot, id: FileId, room: Int) -> Bool {
+  spot.placement.id == id
+    and spot.listing.id == id
+    and spot.depth + room <= @max_depth
+    and is_below(@stored.chains, @uprooted, @new_depths, spot.placement.base(), spot.depth)
+    and spot.placement.is_worthwhile(@stored.disk.block_size)
+    and is_true(spot.placement, @stored, @changed, @new_text)
+}
+
+// Finds a file's best spot that leaves `room` links below it, for the chains that will end at it.
+fn Planner.search(self, edit long_bases: LongBases, id: FileId, text: [u8], room: Size) -> Spot {
+  proved require @agrees_with(long_bases) and room <= @max_depth
   proved require text == text_after(@stored, @changed, @new_text, id)
-  proved require is_moving(@stored.chains, @uprooted, id) and not @new_bases.has(id)
-  proved require room >= kept_height(@stored.chains, @uprooted, id)
-  proved require room <= @max_depth <= @stored.chains.max_depth
-  claim @agrees_with(long_bases)
+  claim never panics except ["deep recursion"]
+  claim @agrees_with(long_bases) and @can_take(result, id, room)
 
   samples = fingerprints.sample(text)
   sketch = Sketch.of(samples.map(found => found.fingerprint))
@@ -469,17 +494,21 @@ fn Planner.place(
 
   held = keys_for(samples, ranges, depth == @max_depth)
   tag = tag_for(placement, checksum, @stored.disk.block_size)
-  @settle(edit plan, placement, depth, Listing { id, held, sketch, tag })
+  Spot { placement, depth, listing: Listing { id, held, sketch, tag } }
 }
 
 // Adds a file's place to the plan.
-fn Planner.settle(
-  edit self,
-  edit plan: Plan,
-  take placement: Placement,
-  depth: Size,
-  take listing: Listing,
-) -> Move {
+fn Planner.settle(edit self, edit plan: Plan, take spot: Spot) -> Move {
+  proved require is_moving(@stored.chains, @uprooted, spot.listing.id)
+    and not @new_bases.has(spot.listing.id)
+  proved require @can_take(
+    spot,
+    spot.listing.id,
+    kept_height(@stored.chains, @uprooted, spot.listing.id),
+  )
+  proved require @max_depth <= @stored.chains.max_depth
+
+  Spot { placement, depth, listing } = take spot
   id = placement.id
   listing.enter(edit @newly_listed)
   base = placement.base()
