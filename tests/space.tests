@@ -171,14 +171,7 @@ type Serials = List<Serial> where it.size <= 6
 type Fate = fixed | fixed_and_copied | deleted | replaced
 
 // The quote is saved with borrowing off, so that it's a base which the book isn't using.
-test "a file doesn't gain a few blocks from a quote at a greater price for those that need it" (
-  serials: Serials,
-  quoted: Pages,
-  max_depth: Depth,
-  fate: Fate,
-  seed: u8,
-) {
-  set_time_limit(120s)
+fn expect_no_loss(serials: [Serial], quoted: Pages, max_depth: Depth, fate: Fate, seed: u8) {
   var rng = random.new(seed), fs = FileSystem.new(Options { block_size: 200, max_depth: 0 })
   var book = prose.chapter(edit rng, 36 * page_size)
   fs.write("book", book)
@@ -203,4 +196,26 @@ test "a file doesn't gain a few blocks from a quote at a greater price for those
 
   // The new letter can cost each file that has the old one a block.
   expect fs.used_blocks() <= before + fs.names().size
+}
+
+test "a file doesn't gain a few blocks from a quote at a greater price for those that need it" (
+  serials: Serials,
+  quoted: Pages,
+  max_depth: Depth,
+  fate: Fate,
+  seed: u8,
+) {
+  set_time_limit(120s)
+  expect_no_loss(serials, quoted, max_depth, fate, seed)
+}
+
+// The last sequel is whole, and has more of the other excerpts' samples than the book does.
+test "an excerpt is compared with its book, even if another excerpt looks more like it" {
+  serials = [(4, 3), (1, 3), (1, 4)].map(((pages, sequel_count)) => Serial {
+    first_page: 1,
+    pages,
+    sequel_count,
+  })
+
+  expect_no_loss(serials, 1, 1, each(Fate.all), 3)
 }
