@@ -219,3 +219,28 @@ test "an excerpt is compared with its book, even if another excerpt looks more l
 
   expect_no_loss(serials, 1, 1, each(Fate.all), 3)
 }
+
+// The book is at depth 2, under two drafts of its opening, and its excerpts are at depth 3.
+test "nor does a book that's too deep gain a few blocks at a greater price for its excerpts" (
+  excerpts: Excerpts,
+  opening: Pages,
+  seed: u8,
+) {
+  set_time_limit(120s)
+  var rng = random.new(seed), fs = FileSystem.new(Options { block_size: 200 })
+  book = prose.chapter(edit rng, 60 * page_size)
+  fs.write("opening", book[..opening * page_size])
+  fs.write("more", book[..(opening + 4) * page_size])
+  fs.write("book", book)
+  for n, excerpt in excerpts {
+    fs.write(
+      "{n}",
+      book[(12 + 4 * excerpt.first_page) * page_size..][..(excerpt.pages + 8) * page_size],
+    )
+  }
+
+  // It would do to store the book whole.
+  most = fs.used_blocks() - fs.info("book").blocks + book.size / fs.block_size()
+  fs.set_max_depth(1)
+  expect fs.used_blocks() <= most
+}
