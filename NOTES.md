@@ -53,6 +53,8 @@ None.
   take at most a block each, plus three times the blocks of their text when it's whole.
 - A saved file stays higher up its chain than would be cheapest for itself, if that takes no more
   blocks once its dependents are counted. So does the first of them to move, for the sake of the rest.
+  A file that a smaller depth moves only goes to `max_depth` if it gains more there than its
+  dependents are likely to lose.
 - A change is refused if the blocks in use afterward wouldn't fit. The blocks that it frees count as
   room. Saving a base can be refused for the room that its dependents would need.
 - A deleted file's bytes stay in its free blocks until those are reused, but no call can read them,

@@ -481,7 +481,7 @@ spec fn Planner.can_take(self, spot: Spot, id: FileId, room: Int) -> Bool {
 
 // Finds a file's best spot that leaves `room` links below it, for the chains that will end at it.
 fn Planner.search(self, edit long_bases: LongBases, id: FileId, text: [u8], room: Size) -> Spot {
-  proved require @agrees_with(long_bases) and room <= @max_depth
+  proved require id < @stored.files.size and @agrees_with(long_bases) and room <= @max_depth
   proved require text == text_after(@stored, @changed, @new_text, id)
   claim never panics except ["deep recursion"]
   claim @agrees_with(long_bases) and @can_take(result, id, room)
@@ -583,7 +583,7 @@ fn Planner.choose(
   deepest: Size,
 ) -> Choice {
   proved require text == text_after(@stored, @changed, @new_text, id)
-  proved require @agrees_with(long_bases)
+  proved require id < @stored.files.size and @agrees_with(long_bases)
   claim never panics except ["deep recursion"]
   claim @agrees_with(long_bases)
   claim result.depth <= deepest
@@ -610,22 +610,26 @@ fn Planner.choose(
     placement = Placement.borrowing(id, text, candidate.id, ranges)
     blocks = blocks_for(placement.bytes.size, block_size)
 
-    // A file that's as deep as it can be is charged for as many future copies as there are at that
-    // depth already. Each of them would need these blocks again, where one would do if it could
-    // borrow from this file. So they never waste more in all than the text takes whole.
     depth = candidate.depth + 1
-    var copies: i128 = 0
-    if depth == deepest and @aim is :cheap_copies {
-      copies = twins.sum(twin => if twin.depth == depth { i128(twin.count) } else { 0 })
-      if depth == @max_depth {
-        own = Sketch.of(fingerprints.not_borrowed(samples, ranges))
-        copies = max(copies, @count_near_twins(similar, sketch, own))
-      }
+    if blocks >= fewest_blocks { continue }
+
+    // A file that's as deep as it can be is charged for the blocks that others will need because
+    // they can't borrow from it.
+    var charge: i128 = 0
+    if depth == deepest and blocks > 1 and @aim is :cheap_copies {
+      own = Sketch.of(fingerprints.not_borrowed(samples, ranges))
+      near_twins = if depth == @max_depth { @count_near_twins(similar, sketch, own) } else { 0 }
+
+      // It expects as many more copies as there are at that depth already, and each would need its
+      // blocks again. So they never waste more in all than the text takes whole.
+      exact_twins = twins.sum(twin => if twin.depth == depth { i128(twin.count) } else { 0 })
+
+      // More copies than blocks can't change the answer, but could overflow the product.
+      copies = min(max(exact_twins, near_twins), fewest_blocks)
+      charge = max(copies * i128(blocks - 1), min(@owed_to_dependents(id), i128(blocks - 1)))
     }
 
-    // This is `blocks + copies * (blocks - 1) < fewest_blocks`, with no product to overflow.
-    if blocks < fewest_blocks
-        and (blocks <= 1 or copies <= (fewest_blocks - blocks - 1) / (blocks - 1)) {
+    if i128(blocks) + charge < fewest_blocks {
       fewest_blocks = blocks
       best = Choice { placement, depth, ranges }
     }
@@ -655,6 +659,16 @@ fn Planner.compare(self, edit long_bases: LongBases, text: [u8], id: FileId) -> 
   ranges = matching.borrowed_ranges(text, base)
   if base.text.size > 2 * text.size { long_bases[id] = base }
   ranges
+}
+
+// The blocks that a file's dependents save by borrowing from it, if it's too deep and so are they.
+// In a change of text, they either stay below it or have a rival plan.
+fn Planner.owed_to_dependents(self, id: FileId) -> i128 {
+  if @changed is not none { return 0 }
+  @stored.chains.dependents(id).sum(other => {
+    file = @stored.files[other]
+    i128(blocks_for(file.size, @stored.disk.block_size) - file.blocks.size)
+  })
 }
 
 // Counts the dead ends that have most of a text, and most of the part that it can't borrow. That

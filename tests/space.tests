@@ -240,7 +240,10 @@ test "nor does a book that's too deep gain a few blocks at a greater price for i
   }
 
   // It would do to store the book whole.
-  most = fs.used_blocks() - fs.info("book").blocks + book.size / fs.block_size()
+  before = fs.info("book")
+  most = fs.used_blocks() - before.blocks + book.size / fs.block_size()
   fs.set_max_depth(1)
-  expect fs.used_blocks() <= most
+
+  // If the samples missed its best base, it wasn't too deep, and has to stay as it is.
+  expect if before.depth > 1 { fs.used_blocks() <= most } else { fs.info("book") == before }
 }
