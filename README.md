@@ -131,13 +131,14 @@ A draft that saw its file before the image was made can be closed on the loaded 
 original had carried on. One that only saw the original later may be refused with `:conflict`.
 
 ## Limits
-- **A good image can be too large to load.** A loaded disk takes `block_size` bytes of memory for each
-  block in use, and loading also holds the whole texts of a file and its base. It takes as long as
-  reading each base through its chain, and going once over every text. A tiny image can ask for more
-  than any machine has, by a huge block size or by ranges that are borrowed many times over. Then
-  `load` runs out of memory, which ends the program, or runs for as long as those texts take. It has
-  no limit of its own, so load a stranger's image in a process whose memory and time are limited. A
-  `:bad_image` or a `:disk_full` is found first, in time and memory that go by the image's own size.
+- **A good image can be too large to load.** A loaded disk takes `block_size` bytes of memory for
+  each block in use, besides its catalog. Loading also holds the whole texts of a file and its base,
+  and the samples of every file, which can be many times the blocks. It takes as long as reading each
+  base through its chain, and going once over every text. A tiny image can ask for more than any
+  machine has, by a huge block size or by ranges that are borrowed many times over. Then `load` runs
+  out of memory, which ends the program, or runs for as long as those texts take. It has no limit of
+  its own, so load a stranger's image in a process whose memory and time are limited. A `:bad_image`
+  or a `:disk_full` is found first, in time and memory that go by the image's own size.
 - **A delete can fail with `:disk_full`,** and then nothing changes. That happens if the files that
   borrowed from it need more room than the disk has, counting what it frees. Deleting a file that
   nothing borrows from always works.
@@ -148,28 +149,38 @@ original had carried on. One that only saw the original later may be refused wit
   about 20 s in all.
 - **Very repetitive text may match poorly,** since the matching is meant for prose. A table with
   only a few different rows can take about a sixth of its size after 20 small edits, where one block
-  would do.
+  would do. Exact copies don't depend on the matching.
+- **A save still visits every file that borrows directly from it.** Backups are gathered under one
+  another, which keeps those few, but that needs two free links below the saved file. Without them,
+  as at depth 1, each backup adds from 1 to 30 microseconds to a save, by the size of its table.
+- **A new file doesn't know what will want to borrow from it.** At depth 1, a book that's saved after
+  its blurb borrows a block from that, and its chapters are then whole.
 
 ## How it works
 1. A saved file's text is sampled by a rolling hash (fingerprints.stet), and the samples are looked
-   up in a catalog of stored files (catalog.stet).
-2. Up to four likely bases, at different depths, are compared with it byte by byte (matching.stet).
-   The form with the fewest blocks wins, and then the shorter chain (planning.stet). But a much
-   copied text is kept short of `max_depth`, so that its next copies can borrow from it.
+   up in a catalog of stored files (catalog.stet). Its checksum finds the files that have exactly
+   that text (twins.stet).
+2. A few likely bases, at different depths, are compared with it byte by byte (matching.stet). The
+   form with the fewest blocks wins, and then the shorter chain (planning.stet). But a much copied
+   text is kept short of `max_depth`, so that its next copies can borrow from it.
 3. Differences are stored as a table of borrowed ranges, followed by the new bytes
    (differences.stet). A read finds its place in each table by binary search (volume.stet).
 4. When a base changes or goes, each file that borrowed from it is planned again in the same way.
-   The whole plan is then applied, or refused if it doesn't fit.
+   If some grow because the base has gone too deep for them, it's tried higher up. A crowd of them
+   has its tables carried over to a new base instead, with no search, and a large one is gathered
+   under one of its own (crowds.stet). The whole plan is then applied, or refused if it doesn't fit.
 5. A new greatest depth is planned in the same way, for the files that are deeper than it, largest
    first. The catalog is made again, since it keeps the files at `max_depth` apart.
 6. An image has each file's stored bytes (images.stet). Loading checks all of it, and then puts the
    files back, bases first, and samples them again for the catalog (loading.stet).
 
 A save takes time in proportion to the sizes of the file, of the files that borrowed from it, and of
-the bases that they're compared with. Saving the same text again takes about one read. On one core,
-test/at_scale.stet saves 10,000 versions of 200 chapters (320 MB) in about a second, in a seventh of
-the blocks, and reads 200 bytes from one of them in about a microsecond. Long chains are much slower:
-at depth 245, reading or saving a 200 kB text that's edited at every link takes about 0.1 s.
+the bases that they're compared with, though a crowd only counts by its stored bytes. Saving a
+growing novel and a backup of it 1,000 times takes about a second (test/backups.stet). Saving the
+same text again takes about one read. On one core, test/at_scale.stet saves 10,000 versions of 200
+chapters (320 MB) in about a second, in a seventh of the blocks, and reads 200 bytes from one of them
+in about a microsecond. Long chains are much slower: at depth 245, reading or saving a 200 kB text
+that's edited at every link takes about 0.1 s.
 
 Loading an image takes about as long as saving its files did if they're whole, and less if they're
 near copies. For those 10,000 versions, test/large_images.stet makes one in about 10 ms, and loads it
@@ -229,7 +240,7 @@ start in nearcopy.stet, and their lemmas are in proofs/.
 - They assume that the numbers you pass are in range. A negative position or size, or a depth over
   255, panics at your call, and isn't a failure that you can catch. So check a user's numbers first.
 - They don't cover running out of stack. Reading and linking recurse once for each link, and a test
-  does both at the largest depth, which is 255.
+  does both at the largest depth, which is 255. Planning can recurse up to twice for each link.
 - The sum of the blocks that a change needs is checked for overflow at run time, before anything is
   changed. It would take 2^63 blocks to overflow it.
 - A disk numbers the saves that change it, and would panic after 2^63 of them, before anything is
@@ -241,8 +252,14 @@ start in nearcopy.stet, and their lemmas are in proofs/.
 A file system that stored every file whole would meet all of the claims. So these are left to tests:
 - That near copies are found, and that a good base is chosen (tests/borrowing.tests). That includes
   the samples, the order of the catalog's lists, and that a tie goes to the shorter chain.
-- That copies of any file soon become cheap, wherever it is in a chain, and that a book's excerpts
-  stay cheap when only a copy of it is left (tests/space.tests).
+- That an exact copy takes one block if a file that's short of `max_depth` has its text, and that any
+  number of them take at most a block each plus three times the text (tests/copies.tests). A text
+  that's crafted to have another's checksum could make its copies take more.
+- That near copies of prose soon become cheap, wherever it is in a chain, that a book's excerpts stay
+  cheap when only a copy of it is left, and that a file doesn't gain a few blocks at a greater price
+  for those that borrow from it (tests/space.tests).
+- That a crowd stays small, and can still be found, when it's carried over or gathered
+  (tests/crowds.tests). The claims above cover its texts and chains.
 - That the largest and then the tallest dependents move first, and can be found as bases afterward
   (tests/moving.tests).
 - That a change to a base, or a save that only fits as differences, is usually accepted when there's
@@ -264,7 +281,8 @@ A file system that stored every file whole would meet all of the claims. So thes
   (test/large_images.stet).
 - Speed, and the space that's saved on hundreds of megabytes (test/at_scale.stet), and how the time
   grows with the disk (test/growth.stet) and with the depth (test/deep_chain.stet). How long a change
-  of depth takes (test/new_depths.stet).
+  of depth takes (test/new_depths.stet). That backing up a file and clearing out old copies are quick
+  in either order (test/backups.stet and test/clearing.stet).
 
 tests/model.tests also checks the proved rules against a map of plain files, on disks that are small
 enough to fill. Its generated steps have three writers with drafts open at once, texts of up to about
