@@ -15,53 +15,47 @@ None.
 9. A disk's image always loads, and gives back exactly its files, stored as they were.
 10. Whatever bytes I load, I get either a refusal or a disk on which every rule holds.
 11. An image has nothing left over from what I deleted or replaced.
-12. Changing the greatest depth never changes a file's name or text.
-13. Changing the greatest depth never gives a draft a conflict, and never takes one away.
+12. Changing the greatest depth never changes a file's name or text, and never gives a draft a
+    conflict or takes one away.
 
 ## Other rules
+
+### Names, drafts and blocks
 - A name is any text, compared byte for byte. There are no folders.
-- A draft can be closed on a disk that it didn't come from. If that has a file of its name, the close
-  can be a conflict even though the file has the text that the draft saw. But a loaded disk counts as
-  the draft's own, if the draft saw its file before the image was made.
 - A draft can't have holes, so a write that starts past its end is refused.
-- A file has at most one base. A whole file has depth 0, so a `max_depth` of 0 turns borrowing off.
+- A draft can be closed on a disk that it didn't come from. If that has a file of its name, the close
+  can be a conflict even though the file has the text that the draft saw.
 - The table of borrowed ranges counts toward a file's blocks, so a file of one block is always whole.
-  Names, block lists and the catalog are kept outside the blocks, and don't count.
-- A file only chooses a base when it gets new text, when its own base does or is deleted, or when
-  `max_depth` is lowered to less than its depth.
-- Dependents that have more than 8 times their base's text are a *crowd*. Each of those follows the
-  base's new text, or the first of them to move, if that takes it no more blocks than it has. It
-  doesn't look for a better base then, or a shorter chain. A base that keeps most of its text stays
-  high enough for its crowd, unless the save only fits another way.
-- When more than 64 of a crowd move, they go under one of their own, as far as the depth allows and
-  it costs them no blocks. So a moved file's chain can be longer than a new file's would be.
-- A smaller depth stores the deeper files again at once. If they wouldn't fit, it's refused with
-  `disk_full`, and the disk keeps its old depth.
-- A change of depth isn't a save, and gives no file a new revision. Every file that's within the new
-  depth stays stored as it is, even if moving it would have made room for the deeper ones.
-- After a change of depth, any file that's shallower than the new `max_depth` can be a base, even if
-  it was saved at the old one or while borrowing was off.
-- An exact copy takes one block if a file that's shallower than `max_depth` has its text, whatever
-  that is. (With blocks of under 24 bytes, its table of one row can need more.)
+  With blocks of under 24 bytes, even an exact copy's table can need more than one. Names, block lists
+  and the catalog are kept outside the blocks, and don't count.
+- A change is refused if the blocks in use afterward wouldn't fit. The blocks that it frees count as
+  room, and those that a saved base's dependents would need count against it.
+- A deleted file's bytes stay in its free blocks until those are reused, but no call can read them.
+
+### Choosing a base
+- A file only chooses a base when it gets new text, when its own base does or is deleted, or when it's
+  deeper than a new `max_depth`. No other file moves, even if that would make room for those that do.
 - The search for near copies is by samples, so it can miss a base or choose a worse one, which only
   costs space. About one in 50 excerpts of 4 kB misses its book.
 - If more than 16 files hold a passage, the search only sees the newest 16. It sees the oldest 16
   instead when one of the newest is being changed, so that files don't move to the next one to go.
 - Nothing can borrow from a file at `max_depth`. So when such files keep storing the same text, the
   next one goes higher up the chain, or whole, and later copies borrow from it. That takes more
-  blocks at first, and is skipped if they don't fit. With room to spare, any number of exact copies
-  take at most a block each, plus three times the blocks of their text when it's whole.
+  blocks at first, and is skipped if they don't fit.
 - A saved file stays higher up its chain than would be cheapest for itself, if that takes no more
   blocks once its dependents are counted. So does the first of them to move, for the sake of the rest.
   A file that a smaller depth moves only goes to `max_depth` if it gains more there than its
   dependents are likely to lose.
-- A change is refused if the blocks in use afterward wouldn't fit. The blocks that it frees count as
-  room. Saving a base can be refused for the room that its dependents would need.
-- A deleted file's bytes stay in its free blocks until those are reused, but no call can read them,
-  and they aren't in an image.
-- An image shows how many saves have changed the disk, and which of them last changed each file,
-  since drafts need that. It doesn't show what the other saves were.
+- Dependents that have more than 8 times their base's text are a *crowd*. Each of those follows the
+  base's new text, or the first of them to move, if that takes it no more blocks than it has. It
+  doesn't look for a better base then, or a shorter chain. A base that keeps most of its text stays
+  high enough for its crowd, unless the save only fits another way.
+- When more than 64 of a crowd move, they go under one of their own, as far as the depth allows and
+  it costs them no blocks. So a moved file's chain can be longer than a new file's would be.
+
+### Images
 - An image whose files don't fit its own capacity is a `bad_image`, whatever capacity I give.
-- An image can't count more than 2^56 saves, which only a forged one comes near. A disk that has
-  passed that starts again from 0 in its image, so that the image still loads. A draft from before
-  that image then counts as one from another disk.
+- An image shows how many saves have changed the disk, and which of them last changed each file,
+  since drafts need that. It can't count more than 2^56, which only a forged one comes near. A disk
+  that has passed that starts again from 0 in its image, and a draft from before that image then
+  counts as one from another disk.
