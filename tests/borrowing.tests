@@ -1,6 +1,7 @@
 import nearcopy { FileSystem, Info, Options }
 import random
 import /demo/prose
+import ./helpers { sittings, write_in_sittings }
 
 test "a near copy under an unrelated name takes one block" {
   var rng = random.new(1), fs = FileSystem.new()
@@ -38,13 +39,12 @@ test "a copy of one block is stored whole, and a copy of one byte more isn't" {
 test "a growing chapter's chain reaches the chosen depth and stops" {
   max_depth = each(0, 1, 2, 5)
   var rng = random.new(4), fs = FileSystem.new(Options { block_size: 256, max_depth })
-  var text = prose.chapter(edit rng, 4000)
-  for version in 0..9 {
-    fs.write("{version}", text)
-    depth = fs.info("{version}").depth
-    expect if version <= max_depth { depth == version } else { depth <= max_depth }
-    expect fs.read("{version}") == text
-    text.append(prose.chapter(edit rng, 1500))
+  sizes = List<Size>.filled_by(9, n => if n == 0 { 4000 } else { 1500 })
+  text = write_in_sittings(edit fs, sizes, edit rng)
+  for n, name in sittings {
+    depth = fs.info(name).depth
+    expect if n <= max_depth { depth == n } else { depth <= max_depth }
+    expect fs.read(name) == text[..4000 + n * 1500]
   }
 }
 
@@ -125,13 +125,8 @@ test "a letterhead that's in every file doesn't hide the real original" {
 
 test "copies of a chapter that's at the end of the longest chain are still stored small" {
   var rng = random.new(12), fs = FileSystem.new(Options { block_count: 200 })
-  var text = List<u8>()
-  for sitting, size in [8000, 8000, 8000, 60_000] {
-    text.append(prose.chapter(edit rng, size))
-    fs.write("sitting {sitting}", text)
-  }
-
-  expect fs.info("sitting 3").depth == fs.max_depth()
+  text = write_in_sittings(edit fs, [8000, 8000, 8000, 60_000], edit rng)
+  expect fs.info("fourth").depth == fs.max_depth()
   for n in 0..100 { fs.write("copy {n}", text) }
   expect fs.info("copy 99").blocks == 1
 }
@@ -140,9 +135,7 @@ test "copies of a chapter that's at the end of the longest chain are still store
 fn with_a_dead_end(block_count: Size) -> FileSystem {
   var rng = random.new(13)
   var fs = FileSystem.new(Options { block_size: 1000, block_count, max_depth: 1 })
-  first = prose.chapter(edit rng, 2000)
-  fs.write("first", first)
-  fs.write("second", first + prose.chapter(edit rng, 3900))
+  _ = write_in_sittings(edit fs, [2000, 3900], edit rng)
   fs
 }
 
@@ -155,12 +148,7 @@ test "a copy only takes extra blocks for the sake of later copies if they fit" {
 
 test "a file at max_depth can be a base as soon as its chain has got shorter" {
   var rng = random.new(14), fs = FileSystem.new(Options { block_size: 1000, max_depth: 2 })
-  var text = List<u8>()
-  for name in ["first", "second", "third"] {
-    text.append(prose.chapter(edit rng, 5000))
-    fs.write(name, text)
-  }
-
+  text = write_in_sittings(edit fs, [5000, 5000, 5000], edit rng)
   expect fs.info("third").depth == 2
   fs.delete("first")
   fs.write("copy", text)
@@ -192,12 +180,7 @@ test "reviews that share only a heading and a quote from a long book all borrow 
 
 test "if two bases take the same blocks, the one with the shorter chain is chosen" {
   var rng = random.new(17), fs = FileSystem.new()
-  var text = List<u8>()
-  for (name, added) in [("first", 40_000), ("second", 3000), ("third", 4500)] {
-    text.append(prose.chapter(edit rng, added))
-    fs.write(name, text)
-  }
-
+  _ = write_in_sittings(edit fs, [40_000, 3000, 4500], edit rng)
   expect fs.info("second").base == "first"
   expect fs.info("third") == Info { size: 47_500, blocks: 2, base: "first", depth: 1 }
 }
@@ -209,12 +192,7 @@ test "a longer chain is chosen exactly when it saves a block, at any depth" {
   blocks = each(1, 2, 3)
   is_tie = each(true, false)
   var rng = random.new(18), fs = FileSystem.new(Options { max_depth: depth + each(2, 3) })
-  var text = List<u8>()
-  for version in 0..=depth {
-    text.append(prose.chapter(edit rng, 20_000))
-    fs.write("{version}", text)
-  }
-
+  var text = write_in_sittings(edit fs, List.filled(depth + 1, 20_000), edit rng)
   text.append(prose.chapter(edit rng, 3000))
   fs.write("short", text)
   expect fs.info("short").depth == depth + 1
@@ -222,5 +200,5 @@ test "a longer chain is chosen exactly when it saves a block, at any depth" {
   text.append(prose.chapter(edit rng, blocks * fs.block_size() - if is_tie { 3100 } else { 2900 }))
   fs.write("last", text)
   expect fs.info("last").blocks == blocks
-  expect fs.info("last").base == if is_tie { "{depth}" } else { "short" }
+  expect fs.info("last").base == if is_tie { sittings[depth] } else { "short" }
 }

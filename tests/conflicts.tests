@@ -1,8 +1,7 @@
 // Several writers with drafts of one file.
 
 import nearcopy { Draft, FileSystem, Options }
-import random
-import /demo/prose
+import ./helpers { chapter }
 
 test "a late writer doesn't wipe out an earlier one's work" {
   var fs = FileSystem.new()
@@ -86,10 +85,9 @@ test "a file that's deleted and then created with its old text is a conflict" {
 }
 
 test "a file's moving to another base isn't a conflict" {
-  var rng = random.new(1), fs = FileSystem.new()
-  chapter = prose.chapter(edit rng, 40_000)
-  fs.write("base", chapter)
-  fs.write("copy", chapter)
+  var fs = FileSystem.new()
+  fs.write("base", chapter())
+  fs.write("copy", chapter())
   expect fs.info("copy").base == "base"
 
   var a = fs.open("copy")
@@ -97,7 +95,7 @@ test "a file's moving to another base isn't a conflict" {
   fs.delete("base")
   expect fs.info("copy").base is none
   fs.close(edit a)
-  expect fs.read("copy") == concat([chapter, "!"])
+  expect fs.read("copy") == concat([chapter(), "!"])
 }
 
 test "a conflict comes before a full disk" {

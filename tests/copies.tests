@@ -3,6 +3,7 @@
 import nearcopy { FileSystem, Options }
 import random { Rng }
 import /demo/prose
+import ./helpers { chapter, write_in_sittings }
 
 fn blocks_of_copy(edit fs: FileSystem, name: Str, text: [u8]) -> Size {
   fs.write(name, text)
@@ -16,10 +17,9 @@ test "each copy of a chapter with a repetitive ending takes one block, on a load
     ("{"_".repeat(72)}\n", 500),
     ("\0", 1_000_000),
   )
-  var rng = random.new(1), fs = FileSystem.new(Options { block_count: 2000 })
-  chapter = prose.chapter(edit rng, 40_000)
-  text = concat([chapter, line.repeat(count)])
-  fs.write("chapter", chapter)
+  var fs = FileSystem.new(Options { block_count: 2000 })
+  text = concat([chapter(), line.repeat(count)])
+  fs.write("chapter", chapter())
   fs.write("orig", text)
   for n in 0..1000 {
     if n == 500 { fs = FileSystem.load(fs.image()) }
@@ -113,17 +113,6 @@ test "so does a copy of a text that's too short to be sampled" {
   text = "abcdefghij".repeat(4)[..each(1..=40)]
   fs.write("first", text)
   expect blocks_of_copy(edit fs, "copy", text) == 1
-}
-
-// Each sitting adds to the last one's text, under a new name. Returns the whole text.
-fn write_in_sittings(edit fs: FileSystem, sizes: [Size], edit rng: Rng) -> List<u8> {
-  var text = List<u8>()
-  for n, size in sizes {
-    text.append(prose.chapter(edit rng, size))
-    fs.write("sitting {n}", text)
-  }
-
-  text
 }
 
 test "copies of a large file at the greatest depth become cheap" {

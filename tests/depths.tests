@@ -3,20 +3,12 @@
 import nearcopy { FileSystem, Info, MaxDepth, Options, Shortage }
 import random
 import /demo/prose
-
-// Two unrelated texts of ten blocks each.
-fn p() -> List<u8> { chapter(1) }
-fn q() -> List<u8> { chapter(2) }
-
-fn chapter(seed: Int) -> List<u8> {
-  var rng = random.new(seed)
-  prose.chapter(edit rng, 40_000)
-}
+import ./helpers { chapter }
 
 fn base_and_copy(options: Options) -> FileSystem {
   var fs = FileSystem.new(options)
-  fs.write("base", p())
-  fs.write("copy", concat([p(), "!"]))
+  fs.write("base", chapter())
+  fs.write("copy", concat([chapter(), "!"]))
   fs
 }
 
@@ -27,26 +19,26 @@ test "files that were saved with borrowing off stay whole, and can be bases" {
   expect fs.max_depth() == 3 and fs.used_blocks() == 20
   expect fs.info("base").base is none and fs.info("copy").base is none
 
-  fs.write("new", concat([p(), "?"]))
+  fs.write("new", concat([chapter(), "?"]))
   expect fs.info("new").blocks == 1 and fs.info("new").depth == 1
 }
 
 test "a depth of 0 turns borrowing off" {
   var fs = FileSystem.new()
-  fs.write("base", p())
+  fs.write("base", chapter())
   fs.set_max_depth(0)
-  fs.write("copy", concat([p(), "!"]))
+  fs.write("copy", concat([chapter(), "!"]))
   expect fs.info("copy").base is none and fs.used_blocks() == 20
 }
 
 test "a file at the old greatest depth can be a base under a larger one" {
   var fs = FileSystem.new(Options { max_depth: 1 })
-  fs.write("a", p())
-  fs.write("b", p() + q())
+  fs.write("a", chapter())
+  fs.write("b", chapter() + chapter(2))
   expect fs.info("b").blocks == 10 and fs.info("b").base == "a"
 
   fs.set_max_depth(2)
-  fs.write("c", concat([p(), q(), "!"]))
+  fs.write("c", concat([chapter(), chapter(2), "!"]))
   expect fs.info("c") == Info { size: 80_001, blocks: 1, base: "b", depth: 2 }
 }
 
@@ -88,7 +80,7 @@ test "a file that's too deep is stored again, which isn't a save" {
   expect fs.image() == base_and_copy(Options { max_depth: 0 }).image()
 
   fs.close(edit draft)
-  expect fs.read("copy") == concat([p(), "!?"])
+  expect fs.read("copy") == concat([chapter(), "!?"])
 }
 
 test "a smaller depth is refused if the files that it moves don't fit, and nothing changes" {
@@ -105,7 +97,7 @@ test "a smaller depth is refused if the files that it moves don't fit, and nothi
 
 test "a refusal counts every file that would move" {
   var fs = base_and_copy(Options { block_count: 15 })
-  for n in 0..4 { fs.write("{n}", p()) }
+  for n in 0..4 { fs.write("{n}", chapter()) }
   expect fs.set_max_depth(0) fails :disk_full(Shortage { needed: 60, block_count: 15 })
 }
 
@@ -117,9 +109,9 @@ test "a full disk takes a smaller depth that no file is deeper than" {
 
 test "a delete goes by the new depth" {
   var fs = FileSystem.new(Options { max_depth: 0 })
-  for name in ["a", "b"] { fs.write(name, p()) }
+  for name in ["a", "b"] { fs.write(name, chapter()) }
   fs.set_max_depth(1)
-  fs.write("c", p())
+  fs.write("c", chapter())
   fs.delete(fs.info("c").base else panic("it's a copy"))
   expect fs.info("c").depth == 1 and fs.used_blocks() == 11
 }
@@ -128,9 +120,9 @@ test "a delete goes by the new depth" {
 // the first takes those eight again, the second all 18 if it can, and any others then one each.
 fn copies_of_a_sequel(count: Size, block_count: Size) -> FileSystem {
   var fs = FileSystem.new(Options { block_count })
-  fs.write("a", p())
+  fs.write("a", chapter())
   for n in 0..=count {
-    fs.write(if n == 0 { "b" } else { "{n}" }, p() + q()[..30_000])
+    fs.write(if n == 0 { "b" } else { "{n}" }, chapter() + chapter(2)[..30_000])
   }
 
   fs

@@ -2,13 +2,7 @@
 
 import codec
 import nearcopy { FileSystem, Info, Options, Shortage }
-import random
-import /demo/prose
-
-fn chapter() -> List<u8> {
-  var rng = random.new(1)
-  prose.chapter(edit rng, 40_000)
-}
+import ./helpers { chapter }
 
 fn three_files() -> FileSystem {
   var fs = FileSystem.new()
