@@ -4,15 +4,13 @@
 import nearcopy { Draft, FileSystem }
 import random
 import /demo/prose
+import ./helpers { Damaged, time_of, verify, versions }
 
-data Damaged { name: Text }
 data Overwritten { name: Text }
 data TooLarge { blocks: Int }
 
 fn timed<E>(title: Str, work: fn() fails E) fails E {
-  start = Clock.monotonic()
-  work()
-  Console.print("  {title.pad_end(40)}{(Clock.monotonic() - start).ms()} ms")
+  Console.print("  {title.pad_end(40)}{time_of(work).ms()} ms")
 }
 
 // Saves the texts, reads them, saves them again, has two writers edit the first, and then deletes
@@ -26,7 +24,7 @@ fn exercise(title: Str, most_blocks: Int, texts: [List<u8>]) {
   Console.print("  {fs.used_blocks()} blocks, where whole files would take {whole}")
   if fs.used_blocks() > most_blocks { fail TooLarge { blocks: fs.used_blocks() } }
 
-  timed("read and compare", () => verify(fs, names, texts))
+  timed("read and compare", () => for i, text in texts { verify(fs, names[i], text) })
   timed(
     "read 100,000 ranges of 200 bytes",
     () => for _ in 0..100_000 {
@@ -47,9 +45,9 @@ fn exercise(title: Str, most_blocks: Int, texts: [List<u8>]) {
   late.append("The end\n")
   timed("edit the first file", () => fs.close(edit early))
   timed("refuse a late draft of it", () => expect_conflict(edit fs, edit late))
-  verify(fs, names[..1], [concat(["A new title\n", texts[0]])])
+  verify(fs, names[0], concat(["A new title\n", texts[0]]))
   timed("delete the first file", () => fs.delete(names[0]))
-  verify(fs, names[1..], texts[1..])
+  for i in 1..texts.size { verify(fs, names[i], texts[i]) }
   timed("delete the rest, oldest first", () => for name in names[1..] { fs.delete(name) })
 }
 
@@ -58,32 +56,16 @@ fn expect_conflict(edit fs: FileSystem, edit draft: Draft) {
   fail Overwritten { name: draft.name }
 }
 
-fn verify(fs: FileSystem, names: [Text], texts: [List<u8>]) {
-  for i, name in names {
-    if fs.read(name) != texts[i] { fail Damaged { name } }
-  }
-}
-
 fn main() {
   var rng = random.new(1)
-  var circle = List.filled_by(200, _ => prose.chapter(edit rng, 32_000))
-  while circle.size < 10_000 {
-    circle.push(prose.revised(edit rng, circle[rng.below(circle.size)], 30))
-  }
-
+  circle = helpers.circle(edit rng)
   exercise("10,000 versions of 200 chapters", 11_500, circle)
   exercise(
     "2,000 revisions of one chapter",
     2010,
     List.filled_by(2000, _ => prose.revised(edit rng, circle[0], 30)),
   )
-
-  var versions = [copy circle[0]].list()
-  while versions.size < 1000 {
-    versions.push(prose.revised(edit rng, versions[versions.size - 1], 10))
-  }
-
-  exercise("1,000 versions, each made from the last", 1200, versions)
+  exercise("1,000 versions, each made from the last", 1200, versions(edit rng, circle[0], 1000))
   exercise(
     "2,000 unrelated chapters",
     16_000,

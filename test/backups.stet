@@ -5,10 +5,10 @@ import nearcopy { FileSystem, MaxDepth, Options }
 import random { Rng }
 import xxh
 import /demo/prose
+import ./helpers { Damaged }
 
 const most_slowdown = 5
 
-data Damaged { name: Text }
 data TooSlow { cases: List<Text> }
 data TooLarge { blocks: Size }
 

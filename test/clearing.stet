@@ -4,11 +4,11 @@
 import nearcopy { FileSystem, MaxDepth, Options }
 import random
 import /demo/prose
+import ./helpers { best_of, verify }
 
 const count = 3000
 const most_slowdown = 3
 
-data Damaged { name: Text }
 data TooSlow { cases: List<Text> }
 data TooLarge { blocks: Size }
 
@@ -36,28 +36,21 @@ fn Copies.disk(self, max_depth: MaxDepth) -> (FileSystem, List<List<u8>>) {
   (fs, texts)
 }
 
-// Returns the best of five times, or gives up once one is far over `limit`.
-fn clear(before: FileSystem, texts: [List<u8>], numbers: [Int], limit: Duration) -> Duration {
-  var best = 1h, fs = FileSystem.new()
-  for _ in 0..5 {
-    fs = before
-    start = Clock.monotonic()
-    for n in numbers {
-      fs.delete("old {n}")
-      if Clock.monotonic() - start > limit * 10 { return min(best, limit * 10) }
-    }
-
-    best = min(best, Clock.monotonic() - start)
+// Returns the time that the deletes took, or gives up once that's far over `limit`.
+fn clear(take fs: FileSystem, texts: [List<u8>], numbers: [Int], limit: Duration) -> Duration {
+  start = Clock.monotonic()
+  for n in numbers {
+    fs.delete("old {n}")
+    if Clock.monotonic() - start > limit * 10 { return limit * 10 }
   }
+
+  taken = Clock.monotonic() - start
 
   // One whole text is enough, but it takes a few halves to cover the others.
   whole_blocks = if texts[0].size > 20_000 { 9 } else { 20 }
   if fs.used_blocks() > count + whole_blocks { fail TooLarge { blocks: fs.used_blocks() } }
-  for n, text in texts {
-    if fs.read("new {n}") != text { fail Damaged { name: "new {n}" } }
-  }
-
-  best
+  for n, text in texts { verify(fs, "new {n}", text) }
+  taken
 }
 
 fn main() {
@@ -68,17 +61,18 @@ fn main() {
       start = Clock.monotonic()
       (fs, texts) = copies.disk(max_depth)
       filling = Clock.monotonic() - start
-      oldest_first = clear(fs, texts, numbers, 1h)
+      oldest_first = best_of(5, () => clear(fs, texts, numbers, 1h))
 
       // The best base for a drifting copy is always the newest that's left, and excerpts can't all
       // follow one of their own. So those have more to do, and are held against filling the disk.
       usual = if copies is :exact | :revised { oldest_first } else { max(oldest_first, filling) }
-      newest_first = clear(fs, texts, numbers.reversed(), usual * most_slowdown)
+      limit = usual * most_slowdown
+      newest_first = best_of(5, () => clear(fs, texts, numbers.reversed(), limit))
       title = "{copies.name}, at depth {max_depth}"
       Console.print(
         "{title.pad_end(24)}{oldest_first.ms()} ms oldest first, {newest_first.ms()} ms newest first"
       )
-      if newest_first > usual * most_slowdown { too_slow.push(title) }
+      if newest_first > limit { too_slow.push(title) }
     }
   }
 

@@ -4,6 +4,7 @@
 import nearcopy { FileSystem, Options }
 import random
 import /demo/prose
+import ./helpers { best_of, time_of }
 
 // The larger disk has this many times the text, so quadratic work would take 256 times as long.
 const scale = 16
@@ -104,15 +105,10 @@ fn Change.apply(self, edit fs: FileSystem, count: Size) {
 
 fn Change.best_time(self, before: FileSystem) -> Duration {
   count = before.names().size
-  var best = 1h
-  for _ in 0..3 {
+  best_of(3, () => {
     var fs = copy before
-    start = Clock.monotonic()
-    @apply(edit fs, count)
-    best = min(best, Clock.monotonic() - start)
-  }
-
-  best
+    time_of(() => @apply(edit fs, count))
+  })
 }
 
 fn main() {

@@ -4,8 +4,8 @@
 import nearcopy { FileSystem, Options }
 import random
 import /demo/prose
+import ./helpers { Damaged, best_of, circle, time_of, verify, versions }
 
-data Damaged { name: Text }
 data ImageTooLarge { bytes: Size }
 data TooSlow { save: Duration, load: Duration }
 data TooLarge { blocks: Size, without_image: Size }
@@ -14,16 +14,7 @@ fn save(edit fs: FileSystem, texts: [List<u8>], from: Size, to: Size) {
   for i in from..to { fs.write("file {i}", texts[i]) }
 }
 
-fn best_time<E>(work: fn() fails E) -> Duration fails E {
-  var best = 1h
-  for _ in 0..3 {
-    start = Clock.monotonic()
-    work()
-    best = min(best, Clock.monotonic() - start)
-  }
-
-  best
-}
+fn best_time<E>(work: fn() fails E) -> Duration fails E { best_of(3, () => time_of(work)) }
 
 fn exercise(title: Str, texts: [List<u8>], options: Options = Options {}) {
   var fs = FileSystem.new(options), image = List<u8>()
@@ -47,7 +38,8 @@ fn exercise(title: Str, texts: [List<u8>], options: Options = Options {}) {
   loaded = FileSystem.load(image)
   for i, text in texts {
     name = "file {i}"
-    if loaded.read(name) != text or loaded.info(name) != fs.info(name) { fail Damaged { name } }
+    verify(loaded, name, text)
+    if loaded.info(name) != fs.info(name) { fail Damaged { name } }
   }
 
   allowed = fs.used_blocks() * fs.block_size() + 200 + fs.names().sum(name => name.size + 100)
@@ -60,25 +52,11 @@ fn exercise(title: Str, texts: [List<u8>], options: Options = Options {}) {
   if loading > saving * 2 + 20ms { fail TooSlow { save: saving, load: loading } }
 }
 
-// Each version is made from the last.
-fn versions(edit rng: random.Rng, size: Size, count: Size, edit_count: Size) -> List<List<u8>> {
-  var texts = [prose.chapter(edit rng, size)].list()
-  while texts.size < count {
-    texts.push(prose.revised(edit rng, texts[texts.size - 1], edit_count))
-  }
-
-  texts
-}
-
 fn main() {
   var rng = random.new(1)
-  var circle = List.filled_by(200, _ => prose.chapter(edit rng, 32_000))
-  while circle.size < 10_000 {
-    circle.push(prose.revised(edit rng, circle[rng.below(circle.size)], 30))
-  }
-
-  exercise("10,000 versions of 200 chapters", circle)
-  exercise("1,000 versions, each made from the last", versions(edit rng, 32_000, 1000, 10))
+  exercise("10,000 versions of 200 chapters", circle(edit rng))
+  first = prose.chapter(edit rng, 32_000)
+  exercise("1,000 versions, each made from the last", versions(edit rng, first, 1000))
   exercise("2,000 unrelated chapters", List.filled_by(2000, _ => prose.chapter(edit rng, 32_000)))
   exercise("100,000 notes", List.filled_by(100_000, _ => prose.chapter(edit rng, 20)), Options {
     block_size: 32,
@@ -89,7 +67,8 @@ fn main() {
   exercise("A huge file and a revision", [copy book, prose.revised(edit rng, book, 10_000)])
 
   // Reading the last file goes down the whole chain 200 times, and loading it mustn't.
-  var chain = versions(edit rng, 30_000, 100, 10)
+  root = prose.chapter(edit rng, 30_000)
+  var chain = versions(edit rng, root, 100)
   chain.push(List.filled(200, chain[99]).join([]))
   exercise("A long chain, and a file that repeats its end", chain, Options {
     block_size: 128,

@@ -4,8 +4,8 @@
 import nearcopy { FileSystem, MaxDepth, Options }
 import random
 import /demo/prose
+import ./helpers { Damaged, best_of, circle, time_of, verify, versions }
 
-data Damaged { name: Text }
 data TooSlow { copy_by_hand: Duration, change: Duration }
 data TooLarge { blocks: Size, by_hand: Size }
 data WrongShortage { needed: Int? }
@@ -19,15 +19,10 @@ fn disk_of(texts: [List<u8>], options: Options) -> FileSystem {
 // Returns the better of two times.
 fn change(edit fs: FileSystem, max_depth: MaxDepth) -> Duration {
   before = copy fs
-  var best = 1h
-  for _ in 0..2 {
+  best_of(2, () => {
     fs = before
-    start = Clock.monotonic()
-    fs.set_max_depth(max_depth)
-    best = min(best, Clock.monotonic() - start)
-  }
-
-  best
+    time_of(() => fs.set_max_depth(max_depth))
+  })
 }
 
 fn exercise(title: Str, texts: [List<u8>], options: Options, depths: [MaxDepth]) {
@@ -44,7 +39,8 @@ fn exercise(title: Str, texts: [List<u8>], options: Options, depths: [MaxDepth])
     Console.print("  {from} to {max_depth}: {taken.ms()} ms and {fs.used_blocks()} blocks")
     Console.print("    by hand: {copy_by_hand.ms()} ms and {by_hand.used_blocks()} blocks")
     for i, text in texts {
-      if fs.read("{i}") != text or fs.info("{i}").depth > max_depth { fail Damaged { name: "{i}" } }
+      verify(fs, "{i}", text)
+      if fs.info("{i}").depth > max_depth { fail Damaged { name: "{i}" } }
     }
 
     // Bases are read through their old chains, which about doubles the time for a very long one.
@@ -54,16 +50,6 @@ fn exercise(title: Str, texts: [List<u8>], options: Options, depths: [MaxDepth])
       fail TooLarge { blocks: fs.used_blocks(), by_hand: by_hand.used_blocks() }
     }
   }
-}
-
-// Each version is made from the last.
-fn versions(edit rng: random.Rng, size: Size, count: Size, edit_count: Size) -> List<List<u8>> {
-  var texts = [prose.chapter(edit rng, size)].list()
-  while texts.size < count {
-    texts.push(prose.revised(edit rng, texts[texts.size - 1], edit_count))
-  }
-
-  texts
 }
 
 // Stored whole, these files would take 1 GB, and the disk has 2 MB.
@@ -80,21 +66,21 @@ fn refuse_many_copies(text: [u8]) {
 
 fn main() {
   var rng = random.new(1)
-  var circle = List.filled_by(200, _ => prose.chapter(edit rng, 32_000))
-  while circle.size < 10_000 {
-    circle.push(prose.revised(edit rng, circle[rng.below(circle.size)], 30))
-  }
+  texts = circle(edit rng)
+  exercise("10,000 versions of 200 chapters", texts, Options { max_depth: 8 }, [255, 2, 1, 0, 3])
 
-  exercise("10,000 versions of 200 chapters", circle, Options { max_depth: 8 }, [255, 2, 1, 0, 3])
+  first = prose.chapter(edit rng, 32_000)
   exercise(
     "1,000 versions, each made from the last",
-    versions(edit rng, 32_000, 1000, 10),
+    versions(edit rng, first, 1000),
     Options { max_depth: 8 },
     [3, 1],
   )
+
+  root = prose.chapter(edit rng, 30_000)
   exercise(
     "A long chain",
-    versions(edit rng, 30_000, 150, 10),
+    versions(edit rng, root, 150),
     Options { block_size: 128, max_depth: 255 },
     [100, 3],
   )
