@@ -84,4 +84,9 @@ fn main() {
     [copy book[..10_000_000]].list() + List.filled_by(300, i => copy book.chunk(i, 32_000)),
   )
   exercise("Two files of zeros", 12_209, List.filled(2, List.filled(50_000_000, u8(0))))
+  exercise(
+    "Zeros, and one more",
+    12_209,
+    List.filled_by(2, n => List.filled(50_000_000 + n, u8(0))),
+  )
 }

@@ -1,7 +1,7 @@
 import nearcopy { FileSystem, Info, Options }
 import random
 import /demo/prose
-import ./helpers { sittings, write_in_sittings }
+import ./helpers { Likeness, sittings, write_in_sittings }
 
 test "a near copy under an unrelated name takes one block" {
   var rng = random.new(1), fs = FileSystem.new()
@@ -30,8 +30,9 @@ test "differences are used if they save exactly one block, and not if they save 
 
 test "a copy of one block is stored whole, and a copy of one byte more isn't" {
   var rng = random.new(3), fs = FileSystem.new()
-  text = prose.chapter(edit rng, each(4096, 4097))
+  var text = prose.chapter(edit rng, each(4096, 4097))
   fs.write("a", text)
+  if each(Likeness.all) is :near { text[0] = '#' }
   fs.write("b", text)
   expect fs.info("b").blocks == 1 and (fs.info("b").base is none) == (text.size == 4096)
 }
@@ -68,7 +69,8 @@ test "the copies of a deleted or rewritten file find a base among themselves" {
 test "deleting a family of copies in order seldom deletes their base" {
   var rng = random.new(10), fs = FileSystem.new(Options { block_size: 256 })
   chapter = prose.chapter(edit rng, 1000)
-  for n in 0..=200 { fs.write("{n}", chapter) }
+  likeness = each(Likeness.all)
+  for n in 0..=200 { fs.write("{n}", likeness.copy_of(chapter, n)) }
   fs.delete("0")
 
   is_oldest_first = each(true, false)
@@ -127,7 +129,8 @@ test "copies of a chapter that's at the end of the longest chain are still store
   var rng = random.new(12), fs = FileSystem.new(Options { block_count: 200 })
   text = write_in_sittings(edit fs, [8000, 8000, 8000, 60_000], edit rng)
   expect fs.info("fourth").depth == fs.max_depth()
-  for n in 0..100 { fs.write("copy {n}", text) }
+  likeness = each(Likeness.all)
+  for n in 0..100 { fs.write("copy {n}", likeness.copy_of(text, n)) }
   expect fs.info("copy 99").blocks == 1
 }
 
@@ -142,7 +145,7 @@ fn with_a_dead_end(block_count: Size) -> FileSystem {
 test "a copy only takes extra blocks for the sake of later copies if they fit" {
   block_count = each(10, 11, 12)
   var fs = with_a_dead_end(block_count)
-  fs.write("copy", fs.read("second"))
+  fs.write("copy", each(Likeness.all).copy_of(fs.read("second")))
   expect fs.info("copy").blocks == if block_count == 12 { 6 } else { 4 }
 }
 
@@ -151,7 +154,7 @@ test "a file at max_depth can be a base as soon as its chain has got shorter" {
   text = write_in_sittings(edit fs, [5000, 5000, 5000], edit rng)
   expect fs.info("third").depth == 2
   fs.delete("first")
-  fs.write("copy", text)
+  fs.write("copy", each(Likeness.all).copy_of(text))
   expect fs.info("copy").base == "third" and fs.info("copy").blocks == 1
 }
 
@@ -162,7 +165,7 @@ test "a copy of a manuscript finds it, and not a chapter that only quotes the sa
   fs.write("first", first)
   fs.write("second, with a recap", first.last_items(3000) + second)
   fs.write("manuscript", first + second)
-  fs.write("copy", first + second)
+  fs.write("copy", each(Likeness.all).copy_of(first + second))
   expect fs.info("copy").base == "manuscript" and fs.info("copy").blocks == 1
 }
 

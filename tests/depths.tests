@@ -3,7 +3,7 @@
 import nearcopy { FileSystem, Info, MaxDepth, Options, Shortage }
 import random
 import /demo/prose
-import ./helpers { chapter }
+import ./helpers { Likeness, chapter }
 
 fn base_and_copy(options: Options) -> FileSystem {
   var fs = FileSystem.new(options)
@@ -111,25 +111,29 @@ test "a delete goes by the new depth" {
   var fs = FileSystem.new(Options { max_depth: 0 })
   for name in ["a", "b"] { fs.write(name, chapter()) }
   fs.set_max_depth(1)
-  fs.write("c", chapter())
+  fs.write("c", each(Likeness.all).copy_of(chapter()))
   fs.delete(fs.info("c").base else panic("it's a copy"))
   expect fs.info("c").depth == 1 and fs.used_blocks() == 11
 }
 
 // "b" adds eight blocks to "a". Its copies can't go on borrowing from it at a depth of 1. So
 // the first takes those eight again, the second all 18 if it can, and any others then one each.
-fn copies_of_a_sequel(count: Size, block_count: Size) -> FileSystem {
+fn copies_of_a_sequel(likeness: Likeness, count: Size, block_count: Size) -> FileSystem {
   var fs = FileSystem.new(Options { block_count })
   fs.write("a", chapter())
   for n in 0..=count {
-    fs.write(if n == 0 { "b" } else { "{n}" }, chapter() + chapter(2)[..30_000])
+    fs.write(
+      if n == 0 { "b" } else { "{n}" },
+      likeness.copy_of(chapter() + chapter(2)[..30_000], n),
+    )
   }
 
   fs
 }
 
 test "files that move only take extra blocks for the sake of later copies if they fit" {
-  var roomy = copies_of_a_sequel(2, 100), tight = copies_of_a_sequel(2, 34)
+  likeness = each(Likeness.all)
+  var roomy = copies_of_a_sequel(likeness, 2, 100), tight = copies_of_a_sequel(likeness, 2, 34)
   roomy.set_max_depth(1)
   tight.set_max_depth(1)
   expect roomy.used_blocks() == 44 and tight.used_blocks() == 34
@@ -137,7 +141,9 @@ test "files that move only take extra blocks for the sake of later copies if the
 
 test "a refusal has the fewest blocks that would do" {
   (count, needed) = each((2, 34), (10, 52))
-  var tight = copies_of_a_sequel(count, needed - 1), enough = copies_of_a_sequel(count, needed)
+  likeness = each(Likeness.all)
+  var tight = copies_of_a_sequel(likeness, count, needed - 1)
+  var enough = copies_of_a_sequel(likeness, count, needed)
   expect tight.set_max_depth(1) fails :disk_full(shortage) and shortage.needed == needed
   enough.set_max_depth(1)
   expect enough.used_blocks() == needed

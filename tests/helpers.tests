@@ -25,3 +25,15 @@ pub fn write_in_sittings(edit fs: FileSystem, sizes: [Size], edit rng: Rng) -> L
 
   text
 }
+
+// An exact copy is found by its checksum, and a near one only by its samples. So a test of the
+// search needs both, or it can pass with no samples at all.
+pub type Likeness = exact | near
+
+// Near copies have one more byte, which is different for each number up to 255.
+pub fn Likeness.copy_of(self, text: [u8], number: Int = 0) -> List<u8> {
+  match self {
+    :exact => copy text
+    :near => text + [u8(number)]
+  }
+}

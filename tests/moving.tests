@@ -4,6 +4,7 @@
 import nearcopy { FileSystem, Options }
 import random
 import /demo/prose
+import ./helpers { Likeness }
 
 test "a new near copy finds the file that took its base's place" {
   var rng = random.new(1), fs = FileSystem.new()
@@ -21,20 +22,23 @@ const short_names = ["a", "b", "c", "d"]
 
 // Five files borrow from "base", and only "tall" has a dependent of its own. It's written after
 // `earlier_count` of the others, so that it can't come first by the luck of its id.
-fn family(chapter: [u8], earlier_count: Size) -> FileSystem {
+fn family(chapter: [u8], likeness: Likeness, earlier_count: Size) -> FileSystem {
   var rng = random.new(2), fs = FileSystem.new(Options { block_size: 512, max_depth: 2 })
   longer = chapter + prose.chapter(edit rng, 3000)
   fs.write("base", chapter)
-  for name in short_names[..earlier_count] { fs.write(name, chapter) }
+  for n in 0..earlier_count { fs.write(short_names[n], likeness.copy_of(chapter, n)) }
   fs.write("tall", longer)
-  for name in short_names[earlier_count..] { fs.write(name, chapter) }
-  fs.write("leaf", longer)
+  for n in earlier_count..short_names.size {
+    fs.write(short_names[n], likeness.copy_of(chapter, n))
+  }
+
+  fs.write("leaf", likeness.copy_of(longer))
   fs
 }
 
 test "the tallest dependent takes a deleted base's place, which keeps the chains short" {
   var rng = random.new(3)
-  var fs = family(prose.chapter(edit rng, 10_000), each(0..=4))
+  var fs = family(prose.chapter(edit rng, 10_000), each(Likeness.all), each(0..=4))
   expect fs.info("leaf").base == "tall" and fs.info("tall").base == "base"
 
   fs.delete("base")
@@ -46,7 +50,7 @@ test "a dependent that's too tall to borrow is placed in time for the others to 
   var rng = random.new(4)
   chapter = prose.chapter(edit rng, 10_000)
   other = prose.chapter(edit rng, 10_000)
-  var fs = family(chapter, each(0..=4))
+  var fs = family(chapter, each(Likeness.all), each(0..=4))
   fs.write("other", other)
 
   // This keeps half of the chapter, but one link further down than "tall" can reach.

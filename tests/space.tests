@@ -4,6 +4,7 @@
 import nearcopy { FileSystem, Options }
 import random { Rng }
 import /demo/prose
+import ./helpers { Likeness }
 
 type Name = Int where 0 <= it < 5
 type Depth = Int where 1 <= it <= 4
@@ -84,10 +85,12 @@ test "the first copy of a file is cheap, whichever passages other files share wi
   }
 
   for name in before.names() {
-    var fs = copy before
-    text = fs.read(name)
-    fs.write("copy", text)
-    expect fs.info("copy").blocks * fs.block_size() <= text.size / 3
+    text = before.read(name)
+    for likeness in Likeness.all {
+      var fs = copy before
+      fs.write("copy", likeness.copy_of(text))
+      expect fs.info("copy").blocks * fs.block_size() <= text.size / 3
+    }
   }
 }
 
