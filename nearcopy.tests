@@ -18,6 +18,18 @@ test "a file reads back until it's replaced or deleted" {
   expect fs.delete("b") fails :missing("b")
 }
 
+test "names are compared and sorted by their bytes, and there are no folders" {
+  var fs = FileSystem.new()
+  for name in ["é", "a/b", "a", "B", "A"] { fs.write(name, name) }
+  expect fs.names() == ["A", "B", "a", "a/b", "é"]
+
+  fs.delete("a")
+  expect fs.read("a/b") == "a/b".bytes and fs.read("A") == "A".bytes
+  expect fs.info("a") fails :missing("a")
+  expect fs.read_range("a", 0, 1) fails :missing("a")
+  expect fs.read_cost("a", 0, 1) fails :missing("a")
+}
+
 test "a range stops at the end of the file" {
   var fs = FileSystem.new(Options { block_size: 4 })
   fs.write("a", "0123456789")

@@ -115,6 +115,14 @@ test "so does a copy of a text that's too short to be sampled" {
   expect blocks_of_copy(edit fs, "copy", text) == 1
 }
 
+test "with tiny blocks, a copy takes as many as its table of six bytes needs" {
+  (block_size, blocks) = each((1, 6), (4, 2), (6, 1))
+  var fs = FileSystem.new(Options { block_size })
+  text = chapter()[..300]
+  fs.write("first", text)
+  expect blocks_of_copy(edit fs, "copy", text) == blocks
+}
+
 test "copies of a large file at the greatest depth become cheap" {
   set_time_limit(120s)
   var rng = random.new(1), fs = FileSystem.new(Options { block_count: 2000 })

@@ -1,9 +1,10 @@
 // What becomes of a file's dependents when there are many of them, and so they're carried over to
 // their new base without a search.
 
-import nearcopy { FileSystem, Options }
+import nearcopy { FileSystem, Options, Shortage }
 import random { Rng }
 import /demo/prose
+import ./helpers
 
 type Depth = Int where 1 <= it <= 4
 type Pick = Int where 0 <= it < 4
@@ -151,4 +152,38 @@ test "a file that's backed up after each save keeps few dependents, and its back
 
   expect fs.used_blocks() == 2000 + text.size.ceil_div(512)
   for n in 0..2000 { expect fs.read("backup {n}") == text[..5002 + 2 * n] }
+}
+
+test "a delete whose crowd wouldn't fit changes nothing, and says how many blocks would do" {
+  var fs = FileSystem.new(Options { block_count: 30 })
+  twice = helpers.chapter().repeat(2)
+  fs.write("chapter", helpers.chapter())
+  for n in 0..20 { fs.write("{n}", twice) }
+  image = fs.image()
+  expect fs.used_blocks() == 30
+  expect fs.delete("chapter") fails :disk_full(Shortage { needed: 39, block_count: 30 })
+  expect fs.image() == image
+
+  var larger = FileSystem.load(image, 39)
+  larger.delete("chapter")
+  expect larger.used_blocks() == 39
+  for n in 0..20 { expect larger.read("{n}") == twice }
+}
+
+test "a crowd that outlives its base keeps none of its secrets, and its drafts carry on" {
+  var fs = FileSystem.new()
+  text = helpers.chapter()
+  fs.write("diary", concat(["SECRET ".repeat(1000), text]))
+  for n in 0..100 { fs.write("{n}", text) }
+  expect fs.used_blocks() == 112
+
+  var draft = fs.open("0")
+  draft.append("!")
+  fs.delete("diary")
+  expect fs.used_blocks() == 109
+  expect not fs.image().contains("SECRET") and not fs.image().contains("diary")
+
+  fs.close(edit draft)
+  expect fs.read("0") == concat([text, "!"])
+  for n in 1..100 { expect fs.read("{n}") == text }
 }

@@ -31,6 +31,20 @@ test "a depth of 0 turns borrowing off" {
   expect fs.info("copy").base is none and fs.used_blocks() == 20
 }
 
+test "copies that a depth of 0 made whole stay whole, even if they're saved again" {
+  var fs = FileSystem.new()
+  for n in 0..10 { fs.write("{n}", chapter()) }
+  expect fs.used_blocks() == 19
+  fs.set_max_depth(0)
+  expect fs.used_blocks() == 100
+
+  fs.set_max_depth(3)
+  for n in 0..10 { fs.write("{n}", chapter()) }
+  expect fs.used_blocks() == 100
+  fs.write("new", chapter())
+  expect fs.used_blocks() == 101
+}
+
 test "a file at the old greatest depth can be a base under a larger one" {
   var fs = FileSystem.new(Options { max_depth: 1 })
   fs.write("a", chapter())
