@@ -115,10 +115,7 @@ pub spec fn Layout.is_flawless(self, bytes: [u8], size: Int, base_size: Int) -> 
 }
 
 pub fn encode(text: [u8], ranges: [Borrowed]) -> Differences {
-  require every i, range in ranges {
-    range.end() <= text.size and (i == 0 or ranges[i - 1].end() <= range.at)
-  }
-
+  proved require matching.are_ranges_of(ranges, text.size)
   claim never panics
   claim result.layout.spells(result.bytes, text, ranges)
   claim if every range in ranges { range.size > 0 } { result.layout.is_tight(result.bytes) }
@@ -145,11 +142,7 @@ pub fn encode_runs(
   runs: [[u8]],
   text: ProofOnly<List<u8>>,
 ) -> Differences {
-  proved require text.size == size
-  proved require every i, range in ranges {
-    range.end() <= size and (i == 0 or ranges[i - 1].end() <= range.at)
-  }
-
+  proved require text.size == size and matching.are_ranges_of(ranges, size)
   proved require runs.size == ranges.size + 1
     and every n, run in runs { run == text[run_start(ranges, n)..run_end(ranges, n, size)] }
 

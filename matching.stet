@@ -22,8 +22,7 @@ pub fn Base.of(take text: List<u8>) -> Base {
 
 // Returns ranges in the text's order, which don't overlap there. What's between them is new.
 pub fn borrowed_ranges(text: [u8], indexed: Base) -> List<Borrowed> {
-  claim every range in result { is_true_copy(range, text, indexed.text) and range.size > 0 }
-  claim every i in 1..result.size { result[i - 1].end() <= result[i].at }
+  claim are_true_copies(result, text, indexed.text) and every range in result { range.size > 0 }
   claim never panics
   claim terminates
   claim if indexed.text.is_empty() { result.is_empty() }
@@ -129,6 +128,11 @@ pub spec fn is_part_of_both(part: Borrowed, ranges: [Borrowed], onward: [Borrowe
 
 pub spec fn are_in_order(ranges: [Borrowed]) -> Bool {
   every i in 1..ranges.size { ranges[i - 1].end() <= ranges[i].at }
+}
+
+// A text of this size could borrow these ranges.
+pub spec fn are_ranges_of(ranges: [Borrowed], size: Int) -> Bool {
+  are_in_order(ranges) and every range in ranges { range.end() <= size }
 }
 
 pub spec fn are_true_copies(ranges: [Borrowed], text: [u8], base: [u8]) -> Bool {

@@ -174,20 +174,38 @@ data Rooms { changed: MaxDepth = 0, first: MaxDepth = 0 }
 // The depths of the leaders that may yet be tried higher up.
 data LeaderDepths { changed: Size?, first: Size? = none }
 
-// The plan gives a file its new text, and moves just that file and its dependents.
-pub spec fn Plan.makes_change(self, stored: Volume, changed: FileId, new_text: [u8]) -> Bool {
+// The plan can be applied, if it fits: each file that it moves gets the right text, just once.
+pub spec fn Plan.is_valid(self, stored: Volume, changed: FileId?, new_text: [u8]) -> Bool {
   (every listing in @listings { listing.id < stored.files.size })
     and (every placement in @placements { placement.is_worthwhile(stored.disk.block_size) })
     and (every placement in @placements { is_true(placement, stored, changed, new_text) })
+    and @placements.all_distinct(placement => placement.id)
+    // No link that it proposes would make a loop or too long a chain.
+    and stored.can_link(@placements, @depths)
+}
+
+pub spec fn Plan.fits(self, stored: Volume) -> Bool {
+  stored.used_after(@placements) <= stored.disk.block_count
+}
+
+// The plan gives a file its new text, and moves just that file and its dependents.
+pub spec fn Plan.makes_change(self, stored: Volume, changed: FileId, new_text: [u8]) -> Bool {
+  @is_valid(stored, changed, new_text)
     and (every id in 0..stored.files.size {
       volume.includes(@placements, id) == (id == changed or stored.chains.base(id) == changed)
     })
-    and @placements.all_distinct(placement => placement.id)
-    and (if not stored.is_a_base(changed) and stored.has_room(changed, new_text.size) {
-      stored.used_after(@placements) <= stored.disk.block_count
+    and if not stored.is_a_base(changed) and stored.has_room(changed, new_text.size) {
+      @fits(stored)
+    }
+}
+
+// The plan changes no text, moves just the files that are deeper than this, and leaves none deeper.
+pub spec fn Plan.meets_depth(self, stored: Volume, max_depth: MaxDepth) -> Bool {
+  @is_valid(stored, none, [])
+    and (every id in 0..stored.files.size {
+      volume.includes(@placements, id) == (stored.chains.links_above(id) > max_depth)
     })
-    // No link that it proposes would make a loop or too long a chain.
-    and stored.can_link(@placements, @depths)
+    and every depth in @depths.of { depth <= max_depth }
 }
 
 pub fn plan_change(
@@ -378,23 +396,7 @@ pub fn plan_max_depth(
   claim never panics except [add_blocks, "deep recursion"]
   claim if stored.is_within(max_depth) or stored.has_room_within(max_depth) { succeeds }
   claim if succeeds {
-    (every listing in result.listings { listing.id < stored.files.size })
-      and (every placement in result.placements { placement.is_worthwhile(stored.disk.block_size) })
-      and (every placement in result.placements { is_true(placement, stored, none, []) })
-      and result.placements.all_distinct(placement => placement.id)
-      and stored.used_after(result.placements) <= stored.disk.block_count
-  }
-
-  claim if succeeds {
-    every id in 0..stored.files.size {
-      volume.includes(result.placements, id) == (stored.chains.links_above(id) > max_depth)
-    }
-  }
-
-  // No link that it proposes would make a loop, and it leaves no chain too long.
-  claim if succeeds {
-    stored.can_link(result.placements, result.depths)
-      and every depth in result.depths.of { depth <= max_depth }
+    result.meets_depth(stored, max_depth) and result.fits(stored)
   }
 
   too_deep = deeper_than(stored, oldest_first, max_depth)
@@ -645,11 +647,8 @@ fn Planner.compare(self, edit long_bases: LongBases, text: [u8], id: FileId) -> 
   proved require id < @stored.files.size and @agrees_with(long_bases)
   claim never panics except ["deep recursion"]
   claim @agrees_with(long_bases)
-  claim every range in result {
-    matching.is_true_copy(range, text, base_text) and range.size > 0
-  }
-
-  claim every i in 1..result.size { result[i - 1].end() <= result[i].at }
+  claim matching.are_true_copies(result, text, base_text)
+    and every range in result { range.size > 0 }
   claim if base_text.is_empty() { result.is_empty() }
 
   base = long_bases.swap_remove(id) else {

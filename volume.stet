@@ -131,9 +131,7 @@ pub fn Placement.whole(id: FileId, text: [u8]) -> Placement {
 }
 
 pub fn Placement.borrowing(id: FileId, text: [u8], base: FileId, ranges: [Borrowed]) -> Placement {
-  require every i, range in ranges {
-    range.end() <= text.size and (i == 0 or ranges[i - 1].end() <= range.at)
-  }
+  proved require matching.are_ranges_of(ranges, text.size)
 
   differences.Differences { layout, bytes } = differences.encode(text, ranges)
   meaning: ProofOnly<Meaning> = proof_only(Meaning { bytes, text, ranges })
@@ -475,8 +473,9 @@ pub fn Volume.borrowed(self, id: FileId) -> List<Borrowed> {
 
 // A file's present text as differences from another base. It only reads what isn't in the ranges.
 pub fn Volume.rebased(self, id: FileId, base: FileId, ranges: [Borrowed]) -> Placement {
-  proved require @is_sound() and id < @files.size and matching.are_in_order(ranges)
-  proved require every range in ranges { range.size > 0 and range.end() <= @files[id].size }
+  proved require @is_sound() and id < @files.size
+  proved require matching.are_ranges_of(ranges, @files[id].size)
+    and every range in ranges { range.size > 0 }
   claim never panics except ["deep recursion"]
   claim result.id == id and result.base() == base and result.is_faithful()
   claim result.meaning.text == @text(id) and result.meaning.ranges == ranges
