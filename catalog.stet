@@ -1,24 +1,26 @@
-// Looks up the files that hold a fingerprint. Each fingerprint has a doubly linked ring of them, so
-// that adding or removing a file costs the same however many others share its text.
+// Keeps the files' listings, and looks files up by a key or by a checksum. Each key has a doubly
+// linked ring of the files that hold it, so that adding or removing one costs the same however many
+// others share its text.
 
-import ./chains { FileId }
-import ./fingerprints { Fingerprint, Sketch }
-import ./twins { Twins }
+import ./chains { Chains, FileId, MaxDepth }
+import ./fingerprints { Sketch }
+import ./listings { Key, Listing }
+import ./twins { Group, Twins }
 
 // A lookup stops after this many holders, or a letterhead that's in every file would make each save
 // visit the whole disk.
 const holders_per_lookup = 16
 
 // `newer` and `older` are positions in `Catalog.entries`. The oldest entry comes after the newest.
-type Entry { fingerprint: Fingerprint, file: FileId, newer: Size, older: Size }
+type Entry { key: Key, file: FileId, newer: Size, older: Size }
 
 pub type Catalog {
   entries: List<Entry>,
   vacant: List<Size>,
-  newest: Map<Fingerprint, Size>,
+  newest: Map<Key, Size>,
   entries_of: Map<FileId, List<Size>>,
   sketches: Map<FileId, Sketch>,
-  pub twins: Twins = Twins.new(),
+  twins: Twins = Twins.new(),
 }
   // Every stored position is in range. That the lists are in order is only tested.
   claim every entry in @entries { entry.newer < @entries.size and entry.older < @entries.size }
@@ -37,41 +39,73 @@ pub fn Catalog.new() -> Catalog {
   Catalog { entries: [], vacant: [], newest: Map(), entries_of: Map(), sketches: Map() }
 }
 
-// Replaces the fingerprints that a file is listed under, and the sketch of its whole text.
-pub fn Catalog.set(edit self, file: FileId, held: [Fingerprint], sketch: Sketch) {
+// Replaces all that the catalog has for a file.
+pub fn Catalog.enter(edit self, listing: Listing) {
   claim never panics
   claim every count: Size {
-    if file < count and (old self).lists_below(count) { @lists_below(count) }
+    if listing.id < count and (old self).lists_below(count) { @lists_below(count) }
   }
 
+  file = listing.id
+  @twins.set(file, listing.tag)
   if @entries_of.swap_remove(file) is some(positions) {
     for position in positions { @remove(position) }
   }
 
   @sketches.swap_remove(file)
-  if held.is_empty() { return }
-  @sketches[file] = sketch
-  positions = held.map(fingerprint => @add(fingerprint, file))
+  if listing.own.is_empty() { return }
+  @sketches[file] = listing.sketch
+  positions = listing.keys().map(key => @add(key, file))
   @entries_of[file] = positions
 }
 
-// Visits the files that were most recently listed under a fingerprint, newest first.
-pub fn Catalog.each_holder(self, fingerprint: Fingerprint, visit: fn(FileId)) {
-  newest = @newest.get(fingerprint) else return
-  @walk(newest, false, visit)
+// What was last entered for a file. One with no fingerprints of its own has lost its sketch.
+pub fn Catalog.listing(self, file: FileId) -> Listing {
+  claim never panics
+  claim result.id == file
+
+  keys = @entries_of.get(file).map(positions => positions.map(at => @entries[at].key)) else []
+  Listing.from_keys(file, keys, @sketches.get(file) else Sketch.of([]), @twins.tag(file))
 }
 
-// The same, unless that would visit `changed`. Files tend to be changed in order, so its neighbors
-// may be next, and this visits the oldest holders instead.
-pub fn Catalog.each_holder_far_from(
+// The catalog for another max_depth, which changes which files are dead ends. It leaves out those
+// that are too deep, since they'll be listed as they're placed.
+pub fn Catalog.for_max_depth(
   self,
-  changed: FileId?,
-  fingerprint: Fingerprint,
-  visit: fn(FileId),
-) {
-  newest = @newest.get(fingerprint) else return
+  links: Chains,
+  oldest_first: [FileId],
+  max_depth: MaxDepth,
+) -> Catalog {
+  proved require every id in oldest_first { id < links.size() }
+  claim never panics
+  claim result.lists_below(links.size())
+
+  var kept = Catalog.new()
+  for id in oldest_first {
+    depth = links.depth(id)
+    if depth <= max_depth {
+      kept.enter(Listing { ..@listing(id), is_dead_end: depth == max_depth })
+    }
+  }
+
+  kept
+}
+
+// The groups of files that have this checksum, without the file `left_out`.
+pub fn Catalog.twin_groups(self, checksum: u64, left_out: FileId?) -> List<Group> {
+  @twins.groups(checksum, left_out)
+}
+
+// Visits the files that were most recently listed under a key, newest first. But files tend to be
+// changed in order, so if `changed` is one of those, its neighbors may be next, and this visits the
+// oldest holders instead.
+pub fn Catalog.each_holder(self, key: Key, changed: FileId?, visit: fn(FileId)) {
+  newest = @newest.get(key) else return
   var is_near = false
-  @walk(newest, false, file => if changed == file { is_near = true })
+  if changed is not none {
+    @walk(newest, false, file => if changed == file { is_near = true })
+  }
+
   @walk(if is_near { @entries[newest].newer } else { newest }, is_near, visit)
 }
 
@@ -85,21 +119,12 @@ fn Catalog.walk(self, start: Size, is_oldest_first: Bool, visit: fn(FileId)) {
   }
 }
 
-// The fingerprints that a file is listed under.
-pub fn Catalog.held(self, file: FileId) -> List<Fingerprint> {
-  positions = @entries_of.get(file) else return []
-  positions.map(position => @entries[position].fingerprint)
-}
-
-// This is none for a file that isn't listed.
-pub fn Catalog.sketch(self, file: FileId) -> read Sketch? { @sketches.get(file) }
-
 // How many fingerprints a file has in common with this sketch. One that isn't listed has none.
 pub fn Catalog.count_shared(self, file: FileId, sketch: Sketch) -> Size {
   if @sketches.get(file) is some(listed) { listed.count_shared(sketch) } else { 0 }
 }
 
-fn Catalog.add(edit self, fingerprint: Fingerprint, file: FileId) -> Size {
+fn Catalog.add(edit self, key: Key, file: FileId) -> Size {
   claim never panics
   claim result < @entries.size and old @entries.size <= @entries.size
   claim every count: Size {
@@ -107,8 +132,8 @@ fn Catalog.add(edit self, fingerprint: Fingerprint, file: FileId) -> Size {
   }
 
   position = @vacant.pop() else @entries.size
-  var entry = Entry { fingerprint, file, newer: position, older: position }
-  if @newest.put(fingerprint, position) is some(older) {
+  var entry = Entry { key, file, newer: position, older: position }
+  if @newest.put(key, position) is some(older) {
     entry.older = older
     entry.newer = replace(edit @entries[older].newer, position)
     @entries[entry.newer].older = position
@@ -130,9 +155,9 @@ fn Catalog.remove(edit self, position: Size) {
   @entries[entry.older].newer = entry.newer
   @entries[entry.newer].older = entry.older
   if entry.older == position {
-    @newest.swap_remove(entry.fingerprint)
-  } else if @newest.get(entry.fingerprint) == position {
-    @newest[entry.fingerprint] = entry.older
+    @newest.swap_remove(entry.key)
+  } else if @newest.get(entry.key) == position {
+    @newest[entry.key] = entry.older
   }
 
   @vacant.push(position)

@@ -116,10 +116,10 @@ fn Planner.carry_over(self, routes: [Route], new_sketch: Sketch, id: FileId, roo
 
   // It keeps its listing. That leaves out any text that it can no longer borrow, but only until
   // there's enough of that to need another block.
-  var listing = listing_again(@listed, id, false)
+  var listing = @listed.listing(id)
 
   // A search could make it smaller, if the changed file has taken in some of its own text.
-  is_taken_in = listing.held.any(key => new_sketch.has(key))
+  is_taken_in = listing.own.any(fingerprint => new_sketch.has(fingerprint))
   if is_taken_in and @stored.files[id].blocks.size > 1 { return none }
 
   borrowed = @stored.borrowed(id)
@@ -127,8 +127,7 @@ fn Planner.carry_over(self, routes: [Route], new_sketch: Sketch, id: FileId, roo
     depth = 1 + (@depth(route.base) else continue)
     if depth + room > @max_depth { continue }
     placement = @along(route, id, borrowed) else continue
-    if depth == @max_depth { listing.held = listing.held.map(for_dead_end) }
-    listing.tag = listing.tag.map(tag => Tag { ..tag, base: route.base })
+    listing.move_to(route.base, depth == @max_depth)
     return Spot { placement, depth, listing }
   }
 

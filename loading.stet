@@ -7,10 +7,9 @@ import ./catalog { Catalog }
 import ./chains { Depths, FileId }
 import ./differences
 import ./disk
-import ./fingerprints { Sketch }
 import ./images { Entry, Image }
+import ./listings { Listing, Profile }
 import ./matching { Borrowed }
-import ./planning { Listing }
 import ./volume { Meaning, Placement, Volume }
 
 // A file's id is its position in the image. `checksums` are those of the texts.
@@ -174,17 +173,14 @@ fn Loader.add(edit self, id: FileId, text: [u8], ranges: [Borrowed]) {
   prove @image.is_valid_at(id)
   proof images.base_is_shallower(@image, id)
   proof blank_file_has_room(@stored, @image, id)
-  samples = fingerprints.sample(text)
-  sketch = Sketch.of(samples.map(found => found.fingerprint))
-  held = planning.keys_for(samples, ranges, depth_of(@image, id) == @image.max_depth)
-
   meaning: ProofOnly<Meaning> = proof_only(Meaning { bytes: entry.bytes, text, ranges })
   placement = Placement { id, size: entry.size, form: entry.form, bytes: entry.bytes, meaning }
   @stored.place(placement, proof_only(depths_in(@image)))
-  checksum = xxh.xxh64(text)
-  @checksums[id] = checksum
-  tag = planning.tag_for(placement, checksum, @image.block_size)
-  @listings.push(Listing { id, held, sketch, tag })
+
+  profile = Profile.of(text)
+  @checksums[id] = profile.checksum
+  is_dead_end = depth_of(@image, id) == @image.max_depth
+  @listings.push(Listing.of(placement, profile, ranges, is_dead_end, @image.block_size))
 }
 
 // A lookup only sees a fingerprint's newest holders, so they're listed as they were saved.
@@ -195,7 +191,7 @@ fn catalog_of(image: Image, take listings: List<Listing>) -> Catalog {
 
   var listed = Catalog.new()
   listings.sort_by(listing => image.entries[listing.id].number)
-  for listing in listings { listing.enter(edit listed) }
+  for listing in listings { listed.enter(listing) }
 
   listed
 }

@@ -353,7 +353,7 @@ fn change(edit stored: Volume, edit listed: Catalog, id: FileId, contents: [u8])
   }
 
   stored.place_all(plan.placements, plan.depths) catch shortage { fail :disk_full(shortage) }
-  for listing in plan.listings { listing.enter(edit listed) }
+  for listing in plan.listings { listed.enter(listing) }
 }
 
 // Gives the disk a new greatest depth. Any files that are deeper choose new bases, and the rest
@@ -417,7 +417,7 @@ fn change_depth(
     if (old stored).chains.links_above(id) <= max_depth { stored.keeps(old stored, id) }
   }
 
-  var kept = planning.relisted(stored, listed, oldest_first, max_depth)
+  var kept = listed.for_max_depth(stored.chains, oldest_first, max_depth)
 
   // Either aim can take fewer blocks in all, so a refusal has the smaller of their two numbers.
   plan = planning.plan_max_depth(stored, kept, oldest_first, max_depth, :cheap_copies) catch first {
@@ -428,7 +428,7 @@ fn change_depth(
 
   stored.place_all(plan.placements, plan.depths) catch shortage { fail :disk_full(shortage) }
   stored.set_max_depth(max_depth, plan.depths)
-  for listing in plan.listings { listing.enter(edit kept) }
+  for listing in plan.listings { kept.enter(listing) }
   listed = kept
 }
 

@@ -103,7 +103,7 @@ test "each problem says what went wrong" {
 
 fn FileSystem.holders(self, key: u64) -> List<Text> {
   var names = List<Text>()
-  @catalog.each_holder(key, id => names.push(@name_of[id]))
+  @catalog.each_holder(key, none, id => names.push(@name_of[id]))
   names
 }
 

@@ -7,32 +7,17 @@
 part crowds, proofs/planning
 
 import splitmix
-import xxh
 import ./catalog { Catalog }
 import ./chains { Chains, Depths, FileId, MaxDepth }
 import ./disk { BlockSize, blocks_for }
-import ./fingerprints { Fingerprint, Sample, Sketch }
+import ./fingerprints { Sketch }
+import ./listings { Listing, Profile }
 import ./matching { Base, Borrowed }
-import ./twins { Tag }
 import ./volume { Placement, Shortage, Volume }
 
 // Comparing a text with a base reads that through its whole chain, so only this many similar
 // files are tried.
 const most_compared = 4
-
-// What the catalog should have for a file once it's placed.
-pub data Listing { id: FileId, held: List<Fingerprint>, sketch: Sketch, tag: Tag? }
-
-// Replaces all that a catalog has for the file.
-pub fn Listing.enter(self, edit listed: Catalog) {
-  claim never panics
-  claim every count: Size {
-    if @id < count and (old listed).lists_below(count) { listed.lists_below(count) }
-  }
-
-  listed.set(@id, @held, @sketch)
-  listed.twins.set(@id, @tag)
-}
 
 pub data Plan {
   placements: List<Placement>,
@@ -488,15 +473,11 @@ fn Planner.search(self, edit long_bases: LongBases, id: FileId, text: [u8], room
   claim never panics except ["deep recursion"]
   claim @agrees_with(long_bases) and @can_take(result, id, room)
 
-  samples = fingerprints.sample(text)
-  sketch = Sketch.of(samples.map(found => found.fingerprint))
-  checksum = xxh.xxh64(text)
+  profile = Profile.of(text)
   Choice { placement, depth, ranges } =
-    @choose(edit long_bases, id, text, samples, sketch, checksum, @max_depth - room)
-
-  held = keys_for(samples, ranges, depth == @max_depth)
-  tag = tag_for(placement, checksum, @stored.disk.block_size)
-  Spot { placement, depth, listing: Listing { id, held, sketch, tag } }
+    @choose(edit long_bases, id, text, profile, @max_depth - room)
+  listing = Listing.of(placement, profile, ranges, depth == @max_depth, @stored.disk.block_size)
+  Spot { placement, depth, listing }
 }
 
 // Adds a file's place to the plan.
@@ -512,7 +493,7 @@ fn Planner.settle(edit self, edit plan: Plan, take spot: Spot) -> Move {
 
   Spot { placement, depth, listing } = take spot
   id = placement.id
-  listing.enter(edit @newly_listed)
+  @newly_listed.enter(listing)
   base = placement.base()
   @new_bases[id] = base
   @new_depths = proof_only(@new_depths.with_entry(id, depth))
@@ -523,65 +504,13 @@ fn Planner.settle(edit self, edit plan: Plan, take spot: Spot) -> Move {
   Move { id, base, depth, height: @stored.chains.height(id), growth }
 }
 
-// What a file is listed under. Borrowed text is already listed further up the chain, so a thousand
-// copies of a chapter don't crowd its fingerprints.
-pub fn keys_for(samples: [Sample], ranges: [Borrowed], is_dead_end: Bool) -> List<Fingerprint> {
-  own = fingerprints.not_borrowed(samples, ranges)
-  if is_dead_end { own.map(for_dead_end) } else { own }
-}
-
-// A text of one block has no tag, since its copies are whole anyway.
-pub fn tag_for(placement: Placement, checksum: u64, block_size: BlockSize) -> Tag? {
-  if placement.size <= block_size { return none }
-  Tag { checksum, base: placement.base() }
-}
-
-// Dead ends are listed apart, so that they can't crowd the files that could be bases out of a
-// lookup. Doing this twice gives the fingerprint back.
-fn for_dead_end(fingerprint: Fingerprint) -> Fingerprint { ~fingerprint }
-
-// The catalog for another max_depth, which changes which files are dead ends. It leaves out those
-// that are too deep, since they'll be listed as they're placed.
-pub fn relisted(
-  stored: Volume,
-  listed: Catalog,
-  oldest_first: [FileId],
-  max_depth: MaxDepth,
-) -> Catalog {
-  proved require every id in oldest_first { id < stored.files.size }
-  claim never panics
-  claim result.lists_below(stored.files.size)
-
-  var kept = Catalog.new()
-  for id in oldest_first {
-    depth = stored.chains.depth(id)
-    if depth <= max_depth {
-      listing_again(listed, id, depth == max_depth).enter(edit kept)
-    }
-  }
-
-  kept
-}
-
-// What the catalog has for a file now, as a dead end or not.
-fn listing_again(listed: Catalog, id: FileId, is_dead_end: Bool) -> Listing {
-  sketch = listed.sketch(id) else Sketch.of([])
-
-  // A file's depth may have changed since it was listed, so only its sketch can tell how that was.
-  own = listed.held(id).map(key => if sketch.has(key) { key } else { for_dead_end(key) })
-  held = if is_dead_end { own.map(for_dead_end) } else { own }
-  Listing { id, held, sketch, tag: listed.twins.tag(id) }
-}
-
 // Returns the form that costs the fewest blocks, and of those the one with the shortest chain.
 fn Planner.choose(
   self,
   edit long_bases: LongBases,
   id: FileId,
   text: [u8],
-  samples: [Sample],
-  sketch: Sketch,
-  checksum: u64,
+  profile: Profile,
   deepest: Size,
 ) -> Choice {
   proved require text == text_after(@stored, @changed, @new_text, id)
@@ -596,8 +525,8 @@ fn Planner.choose(
 
   block_size = @stored.disk.block_size
   var best: Choice? = none, fewest_blocks = blocks_for(text.size, block_size)
-  similar = @similar_files(sketch)
-  twins = @twins_of(checksum)
+  similar = @similar_files(profile.sketch)
+  twins = @twins_of(profile.checksum)
   for candidate in @bases_to_try(similar, twins, deepest) {
     invariant @agrees_with(long_bases) and fewest_blocks <= blocks_for(text.size, block_size)
     invariant if best is some(choice) {
@@ -619,8 +548,12 @@ fn Planner.choose(
     // they can't borrow from it.
     var charge: i128 = 0
     if depth == deepest and blocks > 1 and @aim is :cheap_copies {
-      own = Sketch.of(fingerprints.not_borrowed(samples, ranges))
-      near_twins = if depth == @max_depth { @count_near_twins(similar, sketch, own) } else { 0 }
+      own = Sketch.of(fingerprints.not_borrowed(profile.samples, ranges))
+      near_twins = if depth == @max_depth {
+        @count_near_twins(similar, profile.sketch, own)
+      } else {
+        0
+      }
 
       // It expects as many more copies as there are at that depth already, and each would need its
       // blocks again. So they never waste more in all than the text takes whole.
@@ -695,16 +628,16 @@ fn Planner.similar_files(self, sketch: Sketch) -> List<Candidate> {
   claim every candidate in result { @is_assessed(candidate) }
 
   var holders = Set<FileId>()
-  for key in sketch.fingerprints + sketch.fingerprints.map(for_dead_end) {
+  for key in listings.keys_to_search(sketch) {
     invariant @are_stored(holders)
 
-    @newly_listed.each_holder(key, id => {
+    @newly_listed.each_holder(key, none, id => {
       invariant @are_stored(holders)
 
       holders.add(id)
     })
 
-    @listed.each_holder_far_from(@changed, key, id => {
+    @listed.each_holder(key, @changed, id => {
       invariant @are_stored(holders)
 
       if not @new_bases.has(id) { holders.add(id) }
@@ -745,8 +678,8 @@ fn Planner.twins_of(self, checksum: u64) -> List<Twin> {
 
   // Apart from the changed file, a group either stays where it is or moves as a whole.
   staying =
-    @listed.twins.groups(checksum, @changed).filter(group => not @new_bases.has(group.member))
-  groups = staying + @newly_listed.twins.groups(checksum, none)
+    @listed.twin_groups(checksum, @changed).filter(group => not @new_bases.has(group.member))
+  groups = staying + @newly_listed.twin_groups(checksum, none)
   groups.filter_map(group => Twin {
     id: group.member,
     depth: try @depth(group.member),
