@@ -22,8 +22,10 @@ pub data Plan {
   depths: ProofOnly<Depths> = chains.unknown_depths(),
 }
 
-// Nothing can borrow from a file at max_depth, so it's a *dead end*. A plan can spend blocks on
-// keeping a much copied text out of one, or take as few as it can for each file.
+// With `cheap_copies`, a file may stay higher up than is cheapest for itself, for the sake of those
+// that would borrow from it: later copies of its text, its crowd, or its dependents under a smaller
+// depth. `fewest_blocks` makes none of those allowances, and is for when that plan doesn't fit.
+// Both place one file at a time, so either may take fewer blocks in all.
 pub type Aim = cheap_copies | fewest_blocks
 
 type Planner {
@@ -34,6 +36,7 @@ type Planner {
   max_depth: MaxDepth,
   // Each of these is placed anew, and so are all of its dependents.
   uprooted: Set<FileId>,
+  // The file that gets `new_text`, if any does. Every other file keeps its text.
   changed: FileId? = none,
   new_text: [u8] = [],
   // The changed file and its first dependent, which the other dependents are likeliest to need.

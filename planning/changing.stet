@@ -77,7 +77,7 @@ fn attempt_change(
   // room for a crowd, since finding out at every save what they'd take elsewhere would be too slow.
   keeps_crowd = crowd?.is_staying == true and aim is :cheap_copies
   own_room = max(rooms.changed, if keeps_crowd { stored.chains.height(changed) } else { 0 })
-  own_spot = planner.search(edit long_bases, changed, new_text, own_room)
+  own_spot = planner.search(edit long_bases, Request.of(changed, new_text), own_room)
   own = planner.settle(edit plan, own_spot)
   var growth = i128(own.growth), rival: Attempt? = none
   var leaders = LeaderDepths { changed: if rooms.first == 0 { own.depth } else { none } }
@@ -118,7 +118,7 @@ fn attempt_change(
     }
 
     has_searched = carried is none
-    spot = carried else planner.search(edit long_bases, id, stored.read_all(id), room)
+    spot = carried else planner.search(edit long_bases, Request.of(id, stored.read_all(id)), room)
     move = planner.settle(edit plan, spot)
     if edit crowd is some(many) {
       planner.open_routes(edit many, edit long_bases, move, has_searched, done)

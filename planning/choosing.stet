@@ -2,56 +2,70 @@
 
 part of planning
 
-// Comparing a text with a base reads that through its whole chain, so only this many similar
-// files are tried.
-const most_compared = 4
+// Comparing a text with a base reads that through its whole chain, so the shortlist only has this
+// many. `bases_to_try` may add a twin and a leader.
+const most_shortlisted = 4
 
-// `shared` counts the fingerprints that a text has in common with this file.
-data Candidate { id: FileId, depth: Size, shared: Size }
+// A text that needs a place. `owed` is the blocks that its file's dependents stand to lose, if it
+// goes too deep for them to borrow from.
+data Request { id: FileId, text: [u8], profile: Profile, owed: i128 }
 
-// `count` files at this depth have the same checksum as a text, and this is one of them.
-data Twin { id: FileId, depth: Size, count: Size }
+fn Request.of(id: FileId, text: [u8], owed: i128 = 0) -> Request {
+  Request { id, text, profile: Profile.of(text), owed }
+}
+
+// A file that has its place, and so could be a base.
+data Candidate { id: FileId, depth: Size }
+
+// The file has `shared` fingerprints in common with a text.
+data Similar { file: Candidate, shared: Size }
+
+// `count` files at one depth have the same checksum as a text, and this is one of them.
+data Twin { file: Candidate, count: Size }
+
+// What the catalogs have that's like a text, by its samples and by its checksum.
+data Lookalikes { similar: List<Similar>, twins: List<Twin> }
 
 data Choice { placement: Placement, depth: Size, ranges: List<Borrowed> }
 
-// Finds a file's best spot that leaves `room` links below it, for the chains that will end at it.
-fn Planner.search(self, edit long_bases: LongBases, id: FileId, text: [u8], room: Size) -> Spot {
-  proved require id < @stored.files.size and @agrees_with(long_bases) and room <= @max_depth
-  proved require text == text_after(@stored, @changed, @new_text, id)
+// Finds a text's best spot that leaves `reserved` links below it, for the chains that will end at
+// it.
+fn Planner.search(self, edit long_bases: LongBases, take request: Request, reserved: Size) -> Spot {
+  proved require @is_asked_for(request) and @agrees_with(long_bases) and reserved <= @max_depth
   claim never panics except ["deep recursion"]
-  claim @agrees_with(long_bases) and @can_take(result, id, room)
+  claim @agrees_with(long_bases) and @can_take(result, (old request).id, reserved)
 
-  profile = Profile.of(text)
-  Choice { placement, depth, ranges } =
-    @choose(edit long_bases, id, text, profile, @max_depth - room)
-  listing = Listing.of(placement, profile, ranges, depth == @max_depth, @stored.disk.block_size)
+  Choice { placement, depth, ranges } = @choose(edit long_bases, request, @max_depth - reserved)
+  is_dead_end = depth == @max_depth
+  listing =
+    Listing.of(placement, take request.profile, ranges, is_dead_end, @stored.disk.block_size)
   Spot { placement, depth, listing }
 }
 
-// Returns the form that costs the fewest blocks, and of those the one with the shortest chain.
-fn Planner.choose(
-  self,
-  edit long_bases: LongBases,
-  id: FileId,
-  text: [u8],
-  profile: Profile,
-  deepest: Size,
-) -> Choice {
-  proved require text == text_after(@stored, @changed, @new_text, id)
-  proved require id < @stored.files.size and @agrees_with(long_bases)
+// The request has the text that its file is going to have.
+spec fn Planner.is_asked_for(self, request: Request) -> Bool {
+  request.id < @stored.files.size
+    and request.text == text_after(@stored, @changed, @new_text, request.id)
+}
+
+// Tries a few bases, shallowest first. Each replaces the best form so far if it takes fewer blocks,
+// so a tie goes to the shorter chain. But one that would put the text at `deepest` also has to make
+// up for its charge.
+fn Planner.choose(self, edit long_bases: LongBases, request: Request, deepest: Size) -> Choice {
+  proved require @is_asked_for(request) and @agrees_with(long_bases)
   claim never panics except ["deep recursion"]
   claim @agrees_with(long_bases)
   claim result.depth <= deepest
     and is_below(@stored.chains, @uprooted, @new_depths, result.placement.base(), result.depth)
-  claim result.placement.id == id and result.placement.size == text.size
+  claim result.placement.id == request.id and result.placement.size == request.text.size
   claim result.placement.is_worthwhile(@stored.disk.block_size)
   claim is_true(result.placement, @stored, @changed, @new_text)
 
+  Request { id, text, profile, .. } = request
   block_size = @stored.disk.block_size
   var best: Choice? = none, fewest_blocks = blocks_for(text.size, block_size)
-  similar = @similar_files(profile.sketch)
-  twins = @twins_of(profile.checksum)
-  for candidate in @bases_to_try(similar, twins, deepest) {
+  found = Lookalikes { similar: @similar_files(profile.sketch), twins: @twins_of(profile.checksum) }
+  for base in @bases_to_try(found, deepest) {
     invariant @agrees_with(long_bases) and fewest_blocks <= blocks_for(text.size, block_size)
     invariant if best is some(choice) {
       choice.placement.is_worthwhile(block_size)
@@ -61,40 +75,61 @@ fn Planner.choose(
     // Even an exact copy needs a block for its table.
     if fewest_blocks <= 1 { break }
 
-    ranges = @compare(edit long_bases, text, candidate.id)
-    placement = Placement.borrowing(id, text, candidate.id, ranges)
+    ranges = @compare(edit long_bases, text, base.id)
+    placement = Placement.borrowing(id, text, base.id, ranges)
     blocks = blocks_for(placement.bytes.size, block_size)
-
-    depth = candidate.depth + 1
     if blocks >= fewest_blocks { continue }
 
-    // A file that's as deep as it can be is charged for the blocks that others will need because
-    // they can't borrow from it.
-    var charge: i128 = 0
-    if depth == deepest and blocks > 1 and @aim is :cheap_copies {
-      own = Sketch.of(fingerprints.not_borrowed(profile.samples, ranges))
-      near_twins = if depth == @max_depth {
-        @count_near_twins(similar, profile.sketch, own)
-      } else {
-        0
-      }
-
-      // It expects as many more copies as there are at that depth already, and each would need its
-      // blocks again. So they never waste more in all than the text takes whole.
-      exact_twins = twins.sum(twin => if twin.depth == depth { i128(twin.count) } else { 0 })
-
-      // More copies than blocks can't change the answer, but could overflow the product.
-      copies = min(max(exact_twins, near_twins), fewest_blocks)
-      charge = max(copies * i128(blocks - 1), min(@owed_to_dependents(id), i128(blocks - 1)))
+    choice = Choice { placement, depth: base.depth + 1, ranges }
+    if choice.depth == deepest and @charge(request, found, choice) >= fewest_blocks - blocks {
+      continue
     }
 
-    if i128(blocks) + charge < fewest_blocks {
-      fewest_blocks = blocks
-      best = Choice { placement, depth, ranges }
-    }
+    fewest_blocks = blocks
+    best = choice
   }
 
   best else Choice { placement: Placement.whole(id, text), depth: 0, ranges: [] }
+}
+
+// The blocks that other files are likely to need, if a text goes so deep that they can't borrow
+// from it. One that could have done with a block for its table then needs the rest of this text's
+// blocks again.
+fn Planner.charge(self, request: Request, found: Lookalikes, choice: Choice) -> i128 {
+  claim never panics
+
+  extra = blocks_for(choice.placement.bytes.size, @stored.disk.block_size) - 1
+  if extra <= 0 or @aim is :fewest_blocks { return 0 }
+
+  // It expects as many more copies as there are at that depth already. So they never waste more in
+  // all than the text takes whole.
+  exact =
+    found.twins.sum(twin => if twin.file.depth == choice.depth { i128(twin.count) } else { 0 })
+  near = if choice.depth == @max_depth {
+    @count_near_twins(found.similar, request.profile, choice.ranges)
+  } else {
+    0
+  }
+
+  // More copies than bytes can't change the choice, but could overflow the product.
+  copies = min(max(exact, near), request.text.size)
+  max(copies * i128(extra), min(request.owed, i128(extra)))
+}
+
+// Counts the dead ends that have most of a text, and most of the part that's outside these ranges.
+// That part may have very few samples, so a majority of only one or two doesn't count.
+fn Planner.count_near_twins(
+  self,
+  similar: [Similar],
+  profile: Profile,
+  ranges: [Borrowed],
+) -> Size {
+  own = Sketch.of(fingerprints.not_borrowed(profile.samples, ranges))
+  similar.count(other => {
+    other.file.depth == @max_depth
+      and 2 * other.shared > profile.sketch.fingerprints.size
+      and 2 * @count_shared(other.file.id, own) > own.fingerprints.size + 2
+  })
 }
 
 // The ranges that a text can borrow from a file, once the change has been made.
@@ -117,26 +152,6 @@ fn Planner.compare(self, edit long_bases: LongBases, text: [u8], id: FileId) -> 
   ranges
 }
 
-// The blocks that a file's dependents save by borrowing from it, if it's too deep and so are they.
-// In a change of text, they either stay below it or have a rival plan.
-fn Planner.owed_to_dependents(self, id: FileId) -> i128 {
-  if @changed is not none { return 0 }
-  @stored.chains.dependents(id).sum(other => {
-    file = @stored.files[other]
-    i128(blocks_for(file.size, @stored.disk.block_size) - file.blocks.size)
-  })
-}
-
-// Counts the dead ends that have most of a text, and most of the part that it can't borrow. That
-// part may have very few samples, so a majority of only one or two doesn't count.
-fn Planner.count_near_twins(self, similar: [Candidate], all: Sketch, own: Sketch) -> Size {
-  similar.count(other => {
-    other.depth == @max_depth
-      and 2 * other.shared > all.fingerprints.size
-      and 2 * @count_shared(other.id, own) > own.fingerprints.size + 2
-  })
-}
-
 spec fn Planner.are_stored(self, ids: Set<FileId>) -> Bool {
   every id in ids { id < @stored.files.size }
 }
@@ -147,9 +162,9 @@ spec fn Planner.is_assessed(self, candidate: Candidate) -> Bool {
 
 // The files that are listed under any of these fingerprints, shallowest first and then most
 // similar.
-fn Planner.similar_files(self, sketch: Sketch) -> List<Candidate> {
+fn Planner.similar_files(self, sketch: Sketch) -> List<Similar> {
   claim never panics
-  claim every candidate in result { @is_assessed(candidate) }
+  claim every other in result { @is_assessed(other.file) }
 
   var holders = Set<FileId>()
   for key in listings.keys_to_search(sketch) {
@@ -168,78 +183,68 @@ fn Planner.similar_files(self, sketch: Sketch) -> List<Candidate> {
     })
   }
 
-  var candidates = holders.filter_map(id => @assess(id, sketch))
-  prove every candidate in candidates { @is_assessed(candidate) }
-  candidates.sort_by(candidate => (candidate.depth, -candidate.shared, candidate.id))
-  candidates
-}
-
-// The bases that are worth comparing in full, shallowest first: the most similar at each depth
-// under `deepest`, if it's more similar than all the shallower ones. If that's too many, it keeps
-// an even spread of them, from the shallowest to the most similar.
-fn Planner.shortlist(self, similar: [Candidate], deepest: Size) -> List<Candidate> {
-  proved require every candidate in similar { @is_assessed(candidate) }
-  claim never panics
-  claim every candidate in result { @is_assessed(candidate) and candidate.depth < deepest }
-  claim result.size <= most_compared
-
-  var chosen = List<Candidate>()
-  for candidate in similar {
-    is_better = chosen.last() is not some(last) or candidate.shared > last.shared
-    if candidate.depth < deepest and is_better { chosen.push(candidate) }
-  }
-
-  if chosen.size <= most_compared { return chosen }
-  List.filled_by(most_compared, i => chosen[i * (chosen.size - 1) / (most_compared - 1)])
+  var similar =
+    holders.filter_map(id => Similar { file: try @assess(id), shared: @count_shared(id, sketch) })
+  prove every other in similar { @is_assessed(other.file) }
+  similar.sort_by(other => (other.file.depth, -other.shared, other.file.id))
+  similar
 }
 
 // The files that have their places and a text with this checksum, by depth.
 fn Planner.twins_of(self, checksum: u64) -> List<Twin> {
   claim never panics
-  claim every twin in result {
-    twin.id < @stored.files.size and twin.depth == @depth_of(twin.id)
-  }
+  claim every twin in result { @is_assessed(twin.file) }
 
   // Apart from the changed file, a group either stays where it is or moves as a whole.
   staying =
     @listed.twin_groups(checksum, @changed).filter(group => not @new_bases.has(group.member))
   groups = staying + @newly_listed.twin_groups(checksum, none)
-  groups.filter_map(group => Twin {
-    id: group.member,
-    depth: try @depth(group.member),
-    count: group.count,
-  })
+  groups.filter_map(group => Twin { file: try @assess(group.member), count: group.count })
 }
 
 // The shortlist, and two files that the samples may have undersold: the shallowest twin, and the
 // first leader that's similar at all. A book is sampled more thinly than another of its excerpts.
-fn Planner.bases_to_try(
-  self,
-  similar: [Candidate],
-  twins: [Twin],
-  deepest: Size,
-) -> List<Candidate> {
-  proved require every candidate in similar { @is_assessed(candidate) }
-  proved require every twin in twins {
-    twin.id < @stored.files.size and twin.depth == @depth_of(twin.id)
-  }
-
+fn Planner.bases_to_try(self, found: Lookalikes, deepest: Size) -> List<Candidate> {
+  proved require every other in found.similar { @is_assessed(other.file) }
+  proved require every twin in found.twins { @is_assessed(twin.file) }
   claim never panics
   claim every candidate in result { @is_assessed(candidate) and candidate.depth < deepest }
 
-  var chosen = @shortlist(similar, deepest)
-  if twins.min_by(twin => twin.depth) is some(twin) {
-    add_candidate(edit chosen, Candidate { id: twin.id, depth: twin.depth, shared: 0 }, deepest)
+  var chosen = @shortlist(found.similar, deepest)
+  if found.twins.min_by(twin => twin.file.depth) is some(twin) {
+    add_candidate(edit chosen, twin.file, deepest)
   }
 
   for leader in @leaders {
-    candidate = similar.first_where(other => other.id == leader) else continue
-    add_candidate(edit chosen, candidate, deepest)
+    similar = found.similar.first_where(other => other.file.id == leader) else continue
+    add_candidate(edit chosen, similar.file, deepest)
     break
   }
 
   chosen.sort_by(candidate => candidate.depth)
   chosen
+}
+
+// The similar files that are worth comparing in full, shallowest first: the most similar at each
+// depth under `deepest`, if it's more similar than all the shallower ones. If that's too many, it
+// keeps an even spread of them, from the shallowest to the most similar.
+fn Planner.shortlist(self, similar: [Similar], deepest: Size) -> List<Candidate> {
+  proved require every other in similar { @is_assessed(other.file) }
+  claim never panics
+  claim every candidate in result { @is_assessed(candidate) and candidate.depth < deepest }
+  claim result.size <= most_shortlisted
+
+  var chosen = List<Candidate>(), most_shared: Size? = none
+  for other in similar {
+    is_better = most_shared is not some(most) or other.shared > most
+    if other.file.depth < deepest and is_better {
+      chosen.push(other.file)
+      most_shared = other.shared
+    }
+  }
+
+  if chosen.size <= most_shortlisted { return chosen }
+  List.filled_by(most_shortlisted, i => chosen[i * (chosen.size - 1) / (most_shortlisted - 1)])
 }
 
 fn add_candidate(edit chosen: List<Candidate>, candidate: Candidate, deepest: Size) {
@@ -248,10 +253,11 @@ fn add_candidate(edit chosen: List<Candidate>, candidate: Candidate, deepest: Si
   }
 }
 
-fn Planner.assess(self, id: FileId, sketch: Sketch) -> Candidate? {
+// Returns none if the file's chain is still waiting for its place.
+fn Planner.assess(self, id: FileId) -> Candidate? {
   proved require id < @stored.files.size
 
-  Candidate { id, depth: try @depth(id), shared: @count_shared(id, sketch) }
+  Candidate { id, depth: try @depth(id) }
 }
 
 fn Planner.count_shared(self, id: FileId, sketch: Sketch) -> Size {

@@ -64,7 +64,8 @@ pub fn plan_max_depth(
     invariant every i in done..too_deep.size { not planner.new_bases.has(too_deep[i]) }
 
     // Its dependents are too deep as well, so no chain ends at it yet.
-    spot = planner.search(edit long_bases, id, stored.read_all(id), 0)
+    text = stored.read_all(id)
+    spot = planner.search(edit long_bases, Request.of(id, text, owed_to_dependents(stored, id)), 0)
     _ = planner.settle(edit plan, spot)
     needed = add_blocks(needed, plan.placements[plan.placements.size - 1], stored.disk.block_size)
 
@@ -102,6 +103,19 @@ fn deeper_than(stored: Volume, oldest_first: [FileId], max_depth: MaxDepth) -> L
   var ids = oldest_first.filter(id => stored.chains.depth(id) > max_depth)
   ids.sort_by(id => -u64(stored.files[id].size).bit_width())
   ids
+}
+
+// The blocks that a file's dependents save by borrowing from it. They're too deep if it is, and may
+// find no other base. A change of text needs no such guess, since it makes a rival plan when they
+// grow.
+fn owed_to_dependents(stored: Volume, id: FileId) -> i128 {
+  proved require id < stored.files.size
+  claim never panics
+
+  stored.chains.dependents(id).sum(other => {
+    file = stored.files[other]
+    i128(blocks_for(file.size, stored.disk.block_size) - file.blocks.size)
+  })
 }
 
 // This only overflows after 2^63 blocks have been planned.
