@@ -38,8 +38,8 @@ pub spec data Depths { of: List<Int> = [] }
 // Nothing can be proved from these, so only a test can link with them.
 pub fn unknown_depths() -> ProofOnly<Depths> { proof_only(Depths {}) }
 
-// Every present link leads to a shallower file, and each file has room for the chains that end at
-// it.
+// Every present link leads to a shallower file, and each file is high enough for the chains that
+// end at it.
 pub spec fn Chains.fits(self, depths: Depths) -> Bool {
   depths.of.size == @nodes.size and every id, node in @nodes {
     0 <= depths.of[id] <= @max_depth - node.height
@@ -160,7 +160,7 @@ pub fn Chains.with_max_depth(
   relinked
 }
 
-// Makes a file at least this high, after making room above it.
+// Makes a file at least this high, after raising the files above it.
 fn Chains.raise(edit self, id: FileId, height: Size, depths: ProofOnly<Depths>) {
   proved require id < @size() and @fits(depths) and height + depths.of[id] <= @max_depth
   claim never panics except ["deep recursion"]

@@ -5,7 +5,12 @@
 // Planning changes nothing. So every file can still be read through its old chain while it's being
 // planned, and a plan that doesn't fit on the disk is simply dropped.
 
-part planning/changing, planning/choosing, planning/crowds, planning/lowering, proofs/planning
+part planning/changing
+part planning/choosing
+part planning/crowds
+part planning/leaders
+part planning/lowering
+part proofs/planning
 
 import splitmix
 import ./catalog { Catalog }
@@ -17,8 +22,8 @@ import ./matching { Base, Borrowed }
 import ./volume { Placement, Shortage, Volume }
 
 pub data Plan {
-  placements: List<Placement>,
-  listings: List<Listing>,
+  placements: List<Placement> = [],
+  listings: List<Listing> = [],
   depths: ProofOnly<Depths> = chains.unknown_depths(),
 }
 
@@ -39,8 +44,8 @@ type Planner {
   // The file that gets `new_text`, if any does. Every other file keeps its text.
   changed: FileId? = none,
   new_text: [u8] = [],
-  // The changed file and its first dependent, which the other dependents are likeliest to need.
-  leaders: List<FileId> = [],
+  // The files that the others are likeliest to borrow from, as planning/leaders.stet explains.
+  leaders: [FileId] = [],
   // These two describe the files that have been placed so far, and override `stored` and `listed`.
   new_bases: Map<FileId, FileId?> = Map(),
   newly_listed: Catalog = Catalog.new(),
@@ -82,7 +87,8 @@ spec fn kept_height(links: Chains, uprooted: Set<FileId>, id: FileId) -> Int {
   if uprooted.has(id) or id >= links.size() { 0 } else { links.height(id) }
 }
 
-// Each file that has been placed is one link below its new base, with room for what's below it.
+// Each file that has been placed is one link below its new base, and high enough for what's below
+// it.
 spec fn is_settled(
   links: Chains,
   uprooted: Set<FileId>,
@@ -153,11 +159,11 @@ pub spec fn Plan.fits(self, stored: Volume) -> Bool {
   stored.used_after(@placements) <= stored.disk.block_count
 }
 
-// The file can be placed here, with `room` links left below it.
-spec fn Planner.can_take(self, spot: Spot, id: FileId, room: Int) -> Bool {
+// The file can be placed here, with `reserved` links left below it.
+spec fn Planner.can_take(self, spot: Spot, id: FileId, reserved: Int) -> Bool {
   spot.placement.id == id
     and spot.listing.id == id
-    and spot.depth + room <= @max_depth
+    and spot.depth + reserved <= @max_depth
     and is_below(@stored.chains, @uprooted, @new_depths, spot.placement.base(), spot.depth)
     and spot.placement.is_worthwhile(@stored.disk.block_size)
     and is_true(spot.placement, @stored, @changed, @new_text)
@@ -194,7 +200,7 @@ fn Planner.depth(self, id: FileId) -> Size? {
   claim never panics
   claim if result is some(depth) { depth == @depth_of(id) }
 
-  proof depth_leaves_room(self, id)
+  proof depth_is_within_limit(self, id)
   var at = id
   for depth in 0..@stored.chains.max_depth + 1 {
     invariant at < @stored.files.size

@@ -9,8 +9,8 @@ part of planning
 // A crowd has more than this many times the text of its base.
 const crowd_size = 8
 
-// Dependents of one height are *gathered* under one of their own, their heir, once they outnumber
-// the ones that move before them by this many. The next change then moves the heir alone. Heirs are
+// Dependents of one height are *gathered* under one of their own, their *hub*, once they outnumber
+// the ones that move before them by this many. The next change then moves the hub alone. Hubs are
 // gathered in turn, so a file that's saved again and again keeps few dependents.
 const most_ungathered = 64
 
@@ -20,12 +20,15 @@ data Route { base: FileId, ranges: List<Borrowed> }
 // The routes are tried in order.
 data Crowd {
   old_text: List<u8>,
+  // This is of the changed file's new text.
+  new_sketch: Sketch,
   routes: List<Route>,
   // The file has kept most of its old text, so the crowd is likely to stay with it.
   is_staying: Bool,
   count_by_height: Map<Size, Int>,
-  has_successor: Bool = false,
-  has_heir: Bool = false,
+  // Whether there's a route yet for those that can't follow the new text, and one to a hub.
+  has_fallback: Bool = false,
+  has_hub: Bool = false,
 }
 
 // The route's ranges are true of the changed file's old text, and of what its base is going to
@@ -45,18 +48,20 @@ spec fn Planner.can_move(self, crowd: Crowd) -> Bool {
     and every route in crowd.routes { @is_open(route, crowd.old_text) }
 }
 
-// Returns none if the dependents aren't a crowd. The first route leads to the file's new text.
+// Returns none if the changed file's dependents aren't a crowd. The first route leads to its new
+// text, which is in the request.
 fn Planner.crowd(
   self,
   edit long_bases: LongBases,
-  changed: FileId,
+  request: Request,
   dependents: [FileId],
 ) -> Crowd? {
-  proved require @agrees_with(long_bases) and @changed == changed and changed < @stored.files.size
+  proved require @agrees_with(long_bases) and @changed == request.id and @is_asked_for(request)
   proved require every id in dependents { id < @stored.files.size }
   claim never panics except ["deep recursion"]
   claim @agrees_with(long_bases) and if result is some(crowd) { @can_move(crowd) }
 
+  changed = request.id
   size = @stored.files[changed].size
   if dependents.sum(id => i128(@stored.files[id].size)) <= crowd_size * i128(size) { return none }
 
@@ -65,17 +70,18 @@ fn Planner.crowd(
   if not @new_text.is_empty() { routes.push(@route(edit long_bases, old_text, changed)) }
   is_staying = routes.any(route => 2 * borrowed_size(route.ranges) > size)
   for id in dependents { count_by_height.increment(@stored.chains.height(id)) }
-  Crowd { old_text, routes, is_staying, count_by_height }
+  Crowd { old_text, new_sketch: request.profile.sketch, routes, is_staying, count_by_height }
 }
 
-// Adds any routes that a dependent's move opens for the rest. `done` others moved before it.
+// Adds any routes that a dependent's move opens for the rest. `moved_before` counts the others so
+// far.
 fn Planner.open_routes(
   self,
   edit crowd: Crowd,
   edit long_bases: LongBases,
   move: Move,
   has_searched: Bool,
-  done: Size,
+  moved_before: Size,
 ) {
   proved require @agrees_with(long_bases) and @can_move(crowd)
   proved require move.id < @stored.files.size
@@ -85,16 +91,17 @@ fn Planner.open_routes(
 
   // The first that has to search, and ends up elsewhere, shows the rest where to go. If it grew, it
   // has taken over some of the text that they need.
-  successor = if move.growth <= 0 and move.base is some(base) { base } else { move.id }
-  if has_searched and not crowd.has_successor and @changed != successor {
-    crowd.routes.push(@route(edit long_bases, crowd.old_text, successor))
-    crowd.has_successor = true
+  fallback = if move.growth <= 0 and move.base is some(base) { base } else { move.id }
+  if has_searched and not crowd.has_fallback and @changed != fallback {
+    crowd.routes.push(@route(edit long_bases, crowd.old_text, fallback))
+    crowd.has_fallback = true
   }
 
-  is_due = crowd.count_by_height.get(move.height) is some(count) and count > done + most_ungathered
-  if is_due and not crowd.has_heir and move.depth + move.height < @max_depth {
+  is_due =
+    crowd.count_by_height.get(move.height) is some(count) and count > moved_before + most_ungathered
+  if is_due and not crowd.has_hub and move.depth + move.height < @max_depth {
     crowd.routes.insert(0, @route(edit long_bases, crowd.old_text, move.id))
-    crowd.has_heir = true
+    crowd.has_hub = true
   }
 }
 
@@ -106,26 +113,27 @@ fn Planner.route(self, edit long_bases: LongBases, old_text: [u8], base: FileId)
   Route { base, ranges: @compare(edit long_bases, old_text, base) }
 }
 
-// A dependent's spot along the first route on which it takes no more blocks than it does now.
-fn Planner.carry_over(self, routes: [Route], new_sketch: Sketch, id: FileId, room: Size) -> Spot? {
-  proved require id < @stored.files.size and @changed != id
-  proved require @stored.chains.base(id) is some(base)
-    and every route in routes { @is_open(route, @stored.text(base)) }
+// A dependent's spot along the first route that leaves `reserved` links below it, and on which it
+// takes no more blocks than it does now.
+fn Planner.carry_over(self, crowd: Crowd, id: FileId, reserved: Size) -> Spot? {
+  proved require id < @stored.files.size
+    and @stored.chains.base(id) == @changed
+    and @can_move(crowd)
   claim never panics except ["deep recursion"]
-  claim if result is some(spot) { @can_take(spot, id, room) }
+  claim if result is some(spot) { @can_take(spot, id, reserved) }
 
   // It keeps its listing. That leaves out any text that it can no longer borrow, but only until
   // there's enough of that to need another block.
   var listing = @listed.listing(id)
 
   // A search could make it smaller, if the changed file has taken in some of its own text.
-  is_taken_in = listing.own.any(fingerprint => new_sketch.has(fingerprint))
+  is_taken_in = listing.own.any(fingerprint => crowd.new_sketch.has(fingerprint))
   if is_taken_in and @stored.files[id].blocks.size > 1 { return none }
 
   borrowed = @stored.borrowed(id)
-  for route in routes {
+  for route in crowd.routes {
     depth = 1 + (@depth(route.base) else continue)
-    if depth + room > @max_depth { continue }
+    if depth + reserved > @max_depth { continue }
     placement = @along(route, id, borrowed) else continue
     listing.move_to(route.base, depth == @max_depth)
     return Spot { placement, depth, listing }

@@ -40,7 +40,7 @@ pub fn plan_max_depth(
   too_deep = deeper_than(stored, oldest_first, max_depth)
   prove if not too_deep.is_empty() { max_depth < stored.chains.links_above(too_deep[0]) }
   var planner = Planner { stored, listed, aim, max_depth, uprooted: Set.of(too_deep) }
-  var plan = Plan { placements: [], listings: [] }, long_bases = LongBases()
+  var plan = Plan {}, long_bases = LongBases()
   block_count = stored.disk.block_count
   proof volume.blocks_of_some(stored, too_deep, max_depth)
   var needed: Int = stored.disk.used - too_deep.sum(id => stored.files[id].blocks.size)

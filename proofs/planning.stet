@@ -2,7 +2,7 @@
 
 part of planning
 
-spec fn room_above(links: Chains, id: FileId) -> Int {
+spec fn most_links_above(links: Chains, id: FileId) -> Int {
   if id < links.size() { links.max_depth - links.height(id) } else { 0 }
 }
 
@@ -41,22 +41,22 @@ proof fn depth_stays(
     planned_depth(links, uprooted, placed.with_entry(new, depth), id) == known
   }
 
-  decreases room_above(links, id)
+  decreases most_links_above(links, id)
 
   if id < links.size() and links.base(id) is some(base) {
     depth_stays(links, uprooted, placed, new, depth, base)
   }
 }
 
-proof fn depth_leaves_room(planner: Planner, id: FileId) {
+proof fn depth_is_within_limit(planner: Planner, id: FileId) {
   spec links = planner.stored.chains
 
   claim planner.depth_of(id) + kept_height(links, planner.uprooted, id) <= links.max_depth
   claim if planner.depth_of(id) >= 0 { id < links.size() }
 
-  decreases room_above(planner.stored.chains, id)
+  decreases most_links_above(planner.stored.chains, id)
 
-  if id < links.size() and links.base(id) is some(base) { depth_leaves_room(planner, base) }
+  if id < links.size() and links.base(id) is some(base) { depth_is_within_limit(planner, base) }
 }
 
 spec fn Planner.is_finished(self) -> Bool {
@@ -68,7 +68,7 @@ spec fn Planner.is_finished(self) -> Bool {
 proof fn depth_is_known(planner: Planner, id: FileId) {
   require planner.is_finished() and id < planner.stored.files.size
   claim planner.depth_of(id) >= 0
-  decreases room_above(planner.stored.chains, id)
+  decreases most_links_above(planner.stored.chains, id)
 
   if planner.stored.chains.base(id) is some(base) { depth_is_known(planner, base) }
 }
@@ -103,7 +103,7 @@ proof fn finished_plan_can_link(planner: Planner, placements: [Placement]) {
         <= stored.chains.max_depth
   } by {
     depth_is_known(planner, id)
-    depth_leaves_room(planner, id)
+    depth_is_within_limit(planner, id)
   }
 }
 
@@ -117,7 +117,7 @@ proof fn shallow_file_keeps_depth(planner: Planner, id: FileId) {
     planner.depth_of(id) == links.links_above(id)
   }
 
-  decreases room_above(planner.stored.chains, id)
+  decreases most_links_above(planner.stored.chains, id)
 
   if id < links.size() and links.base(id) is some(base) { shallow_file_keeps_depth(planner, base) }
 }
