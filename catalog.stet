@@ -55,7 +55,7 @@ pub fn Catalog.enter(edit self, listing: Listing) {
   @sketches.swap_remove(file)
   if listing.own.is_empty() { return }
   @sketches[file] = listing.sketch
-  positions = listing.keys().map(key => @add(key, file))
+  positions = @add_all(listing.keys(), file)
   @entries_of[file] = positions
 }
 
@@ -64,7 +64,8 @@ pub fn Catalog.listing(self, file: FileId) -> Listing {
   claim never panics
   claim result.id == file
 
-  keys = @entries_of.get(file).map(positions => positions.map(at => @entries[at].key)) else []
+  positions: [Size] = @entries_of.get(file) else []
+  keys = positions.map(position => @entries[position].key)
   Listing.from_keys(file, keys, @sketches.get(file) else Sketch.of([]), @twins.tag(file))
 }
 
@@ -122,6 +123,24 @@ fn Catalog.walk(self, start: Size, is_oldest_first: Bool, visit: fn(FileId)) {
 // How many fingerprints a file has in common with this sketch. One that isn't listed has none.
 pub fn Catalog.count_shared(self, file: FileId, sketch: Sketch) -> Size {
   if @sketches.get(file) is some(listed) { listed.count_shared(sketch) } else { 0 }
+}
+
+fn Catalog.add_all(edit self, keys: [Key], file: FileId) -> List<Size> {
+  claim never panics
+  claim every position in result { position < @entries.size }
+  claim every count: Size {
+    if file < count and (old self).lists_below(count) { @lists_below(count) }
+  }
+
+  var positions = List<Size>()
+  positions.reserve_exact(keys.size)
+  for key in keys {
+    invariant every position in positions { position < @entries.size }
+
+    positions.push(@add(key, file))
+  }
+
+  positions
 }
 
 fn Catalog.add(edit self, key: Key, file: FileId) -> Size {

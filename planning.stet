@@ -145,11 +145,16 @@ data Spot { placement: Placement, depth: Size, listing: Listing }
 // Where a plan puts a file, and how many more blocks it takes there than it has now.
 data Move { id: FileId, base: FileId?, depth: Size, height: Size, growth: Int }
 
-// The plan can be applied, if it fits: each file that it moves gets the right text, just once.
-pub spec fn Plan.is_valid(self, stored: Volume, changed: FileId?, new_text: [u8]) -> Bool {
+// Each file that the plan moves gets the right text, and only borrows if that saves a block.
+pub spec fn Plan.has_sound_places(self, stored: Volume, changed: FileId?, new_text: [u8]) -> Bool {
   (every listing in @listings { listing.id < stored.files.size })
     and (every placement in @placements { placement.is_worthwhile(stored.disk.block_size) })
-    and (every placement in @placements { is_true(placement, stored, changed, new_text) })
+    and every placement in @placements { is_true(placement, stored, changed, new_text) }
+}
+
+// The plan can be applied, if it fits.
+pub spec fn Plan.is_valid(self, stored: Volume, changed: FileId?, new_text: [u8]) -> Bool {
+  @has_sound_places(stored, changed, new_text)
     and @placements.all_distinct(placement => placement.id)
     // No link that it proposes would make a loop or too long a chain.
     and stored.can_link(@placements, @depths)
@@ -157,6 +162,18 @@ pub spec fn Plan.is_valid(self, stored: Volume, changed: FileId?, new_text: [u8]
 
 pub spec fn Plan.fits(self, stored: Volume) -> Bool {
   stored.used_after(@placements) <= stored.disk.block_count
+}
+
+// The plan has places for the first few of these files, in order.
+spec fn Plan.places_first_of(self, ids: [FileId]) -> Bool {
+  @placements.size <= ids.size and every i in 0..@placements.size { @placements[i].id == ids[i] }
+}
+
+// Each of the plan's places is sound, and the planner knows of it.
+spec fn Planner.has_recorded(self, plan: Plan) -> Bool {
+  plan.has_sound_places(@stored, @changed, @new_text) and every placement in plan.placements {
+    @new_bases.get(placement.id) == some(placement.base())
+  }
 }
 
 // The file can be placed here, with `reserved` links left below it.

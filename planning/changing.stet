@@ -4,22 +4,57 @@ part of planning
 
 // `moving` has the file that gets `new_text`, and then its dependents, in the order that they're
 // placed.
-data Change {
+type Change {
   stored: read Volume,
   listed: read Catalog,
   aim: Aim,
   new_text: [u8],
   moving: List<FileId>,
 }
+  claim @stored.is_sound() and @listed.lists_below(@stored.files.size)
+  claim is_family(@moving, @stored.chains)
+
+// These are a file and then all of its dependents, once each.
+spec fn is_family(ids: [FileId], links: Chains) -> Bool {
+  not ids.is_empty()
+    and ids.all_distinct(id => id)
+    and (every id in ids { id < links.size() })
+    and (every i in 1..ids.size { links.base(ids[i]) == ids[0] })
+    and every id in 0..links.size() {
+      if links.base(id) == ids[0] { ids.has(id) }
+    }
+}
 
 // One way to make a change, as far as it has got. `growth` is how many more blocks the files that
 // it has placed take than they have now.
 type Attempt {
   planner: Planner,
+  moving: [FileId],
   plan: Plan = Plan {},
   long_bases: LongBases = LongBases(),
   crowd: Crowd? = none,
   growth: i128 = 0,
+}
+  claim is_family(@moving, @planner.stored.chains) and @planner.changed == @moving[0]
+  claim @planner.max_depth == @planner.stored.chains.max_depth
+  claim every id: FileId { @planner.uprooted.has(id) == (id == @moving[0]) }
+  claim @planner.has_recorded(@plan) and @planner.agrees_with(@long_bases)
+  claim if @crowd is some(crowd) { @planner.can_move(crowd) }
+
+  // The first few files have their places, and the rest are waiting.
+  claim @plan.places_first_of(@moving)
+  claim every i in @placed()..@moving.size { not @planner.new_bases.has(@moving[i]) }
+  claim -@placed() * (1 << 56) <= @growth <= @placed() * (1 << 56)
+
+  // The changed file takes no more blocks than it would whole.
+  claim if @placed() == 1 and @planner.stored.has_room(@moving[0], @planner.new_text.size) {
+    @plan.fits(@planner.stored)
+  }
+
+spec fn Attempt.is_for(self, change: Change) -> Bool {
+  identical(@planner.stored, change.stored)
+    and @planner.new_text == change.new_text
+    and @moving == change.moving
 }
 
 // An attempt that has placed every file.
@@ -56,15 +91,25 @@ pub fn plan_change(
 
 // Places the files one at a time, and races any rival plans that their moves call for. It gives way
 // to the best of those as soon as it has taken as many blocks.
-fn attempt_change(change: Change, take leaders: Leaders) -> Outcome {
+fn attempt_change(change: Change, at_start: Leaders) -> Outcome {
+  proved require at_start.max_depth == change.stored.chains.max_depth
+    and at_start.changed.id == change.moving[0]
   claim never panics except ["deep recursion"]
   claim result.plan.makes_change(change.stored, change.moving[0], change.new_text)
   claim terminates
-  decreases leaders.unreserved_links()
+  decreases at_start.unreserved_links()
 
-  var attempt = Attempt.new(change), best_rival: Outcome? = none
-  leaders.record(attempt.place_changed(change, leaders.changed.reserved))
-  for id in change.moving[1..] {
+  var attempt = Attempt.new(change), leaders = at_start, best_rival: Outcome? = none
+  leaders.record(attempt.place_changed(leaders.changed.reserved))
+  for done, id in change.moving[1..] {
+    invariant attempt.is_for(change) and attempt.placed() == done + 1
+    invariant leaders.max_depth == at_start.max_depth
+      and leaders.changed.id == change.moving[0]
+      and leaders.unreserved_links() == at_start.unreserved_links()
+    invariant if best_rival is some(best) {
+      best.plan.makes_change(change.stored, change.moving[0], change.new_text)
+    }
+
     move = attempt.place_dependent(id, leaders.reserved_below(id))
     if leaders.raise_for(move) is some(raised) {
       // allow(deep-input): each rival raises one of two leaders, and max_depth limits that.
@@ -80,6 +125,9 @@ fn attempt_change(change: Change, take leaders: Leaders) -> Outcome {
 }
 
 fn Attempt.new(change: Change) -> Attempt {
+  claim never panics
+  claim result.is_for(change) and result.placed() == 0
+
   changed = change.moving[0]
   planner = Planner {
     stored: change.stored,
@@ -92,32 +140,46 @@ fn Attempt.new(change: Change) -> Attempt {
     leaders: change.moving.first_items(2),
   }
 
-  Attempt { planner }
+  Attempt { planner, moving: change.moving }
 }
 
+// How many files have their places.
+fn Attempt.placed(self) -> Size { @plan.placements.size }
+
 // Places the changed file, with at least `reserved` links free below it.
-fn Attempt.place_changed(edit self, change: Change, reserved: MaxDepth) -> Move {
-  request = Request.of(change.moving[0], change.new_text)
-  @crowd = @planner.crowd(edit @long_bases, request, change.moving[1..])
+fn Attempt.place_changed(edit self, reserved: MaxDepth) -> Move {
+  proved require @placed() == 0 and reserved <= @planner.max_depth
+  claim never panics except ["deep recursion"]
+  claim @is_next_after(old self, result) and result.depth + reserved <= @planner.max_depth
+
+  request = Request.of(@moving[0], @planner.new_text)
+  @crowd = @planner.crowd(edit @long_bases, request, @moving[1..])
 
   // Its dependents are about to leave, so no chain has to end at it. But it stays high enough for a
   // crowd, since finding out at every save what they'd take elsewhere would be too slow.
-  keeps_crowd = @crowd?.is_staying == true and change.aim is :cheap_copies
-  links = max(reserved, if keeps_crowd { change.stored.chains.height(request.id) } else { 0 })
+  keeps_crowd = @crowd?.is_staying == true and @planner.aim is :cheap_copies
+  links = max(reserved, if keeps_crowd { @planner.stored.chains.height(request.id) } else { 0 })
   spot = @planner.search(edit @long_bases, request, links)
   @settle(spot)
 }
 
 // Places the next dependent, with at least `reserved` links free below it.
 fn Attempt.place_dependent(edit self, id: FileId, reserved: MaxDepth) -> Move {
+  proved require 0 < @placed() < @moving.size
+    and id == @moving[@placed()]
+    and reserved <= @planner.max_depth
+  claim never panics except ["deep recursion"]
+  claim @is_next_after(old self, result) and result.depth + reserved <= @planner.max_depth
+  claim result.height < @planner.max_depth
+
   links = max(reserved, @planner.stored.chains.height(id))
   carried = if @crowd is some(crowd) { @planner.carry_over(crowd, id, links) } else { none }
   has_searched = carried is none
   spot = carried
     else @planner.search(edit @long_bases, Request.of(id, @planner.stored.read_all(id)), links)
 
-  // The plan also has the changed file.
-  moved_before = @plan.placements.size - 1
+  // The changed file doesn't count.
+  moved_before = @placed() - 1
   move = @settle(spot)
   if edit @crowd is some(crowd) {
     @planner.open_routes(edit crowd, edit @long_bases, move, has_searched, moved_before)
@@ -127,12 +189,41 @@ fn Attempt.place_dependent(edit self, id: FileId, reserved: MaxDepth) -> Move {
 }
 
 fn Attempt.settle(edit self, take spot: Spot) -> Move {
+  spec id = (old spot).listing.id
+
+  proved require @moving.get(@placed()) == spot.listing.id
+  proved require @planner.can_take(
+    spot,
+    spot.listing.id,
+    kept_height(@planner.stored.chains, @planner.uprooted, spot.listing.id),
+  )
+  claim never panics
+  claim @is_next_after(old self, result) and result.depth == (old spot).depth
+  claim result.height == @planner.stored.chains.height(id)
+  claim if result.base is some(base) { base < @planner.stored.files.size }
+
   move = @planner.settle(edit @plan, spot)
   @growth += move.growth
   move
 }
 
+// It has placed one more file than before, by this move.
+spec fn Attempt.is_next_after(self, before: Attempt, move: Move) -> Bool {
+  identical(@planner.stored, before.planner.stored)
+    and @planner.new_text == before.planner.new_text
+    and @moving == before.moving
+    and @placed() == before.placed() + 1
+    and @moving.get(before.placed()) == move.id
+}
+
 fn Attempt.finish(take self) -> Outcome {
+  spec stored = (old self).planner.stored
+
+  proved require @placed() == @moving.size
+  claim never panics
+  claim result.plan.makes_change(stored, (old self).moving[0], (old self).planner.new_text)
+
+  prove every id in @moving { volume.includes(@plan.placements, id) }
   Attempt { planner, plan, growth, .. } = take self
   proof finished_plan_can_link(planner, plan.placements)
   Outcome { plan: Plan { ..plan, depths: proof_only(planner.all_depths()) }, growth }

@@ -93,8 +93,7 @@ fn Planner.choose(self, edit long_bases: LongBases, request: Request, deepest: S
 }
 
 // The blocks that other files are likely to need, if a text goes so deep that they can't borrow
-// from it. One that could have done with a block for its table then needs the rest of this text's
-// blocks again.
+// from it. A copy would take all of the text's blocks again, where one block would have done.
 fn Planner.charge(self, request: Request, found: Lookalikes, choice: Choice) -> i128 {
   claim never panics
 
@@ -113,6 +112,8 @@ fn Planner.charge(self, request: Request, found: Lookalikes, choice: Choice) -> 
 
   // More copies than bytes can't change the choice, but could overflow the product.
   copies = min(max(exact, near), request.text.size)
+
+  // Its dependents lose what they're owed, but are charged as one more copy at most.
   max(copies * i128(extra), min(request.owed, i128(extra)))
 }
 

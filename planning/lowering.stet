@@ -49,18 +49,11 @@ pub fn plan_max_depth(
     invariant staying <= needed <= staying + too_deep[..done].sum(id => stored.whole_blocks(id))
     invariant if needed <= block_count {
       plan.placements.size == done
-        and (every i in 0..done { plan.placements[i].id == too_deep[i] })
+        and plan.places_first_of(too_deep)
         and needed == staying + volume.blocks_taken(plan.placements, stored.disk.block_size)
     }
 
-    invariant every placement in plan.placements { is_true(placement, stored, none, []) }
-    invariant every placement in plan.placements { placement.is_worthwhile(stored.disk.block_size) }
-    invariant every placement in plan.placements {
-      planner.new_bases.get(placement.id) == some(placement.base())
-    }
-
-    invariant planner.agrees_with(long_bases)
-    invariant every listing in plan.listings { listing.id < stored.files.size }
+    invariant planner.has_recorded(plan) and planner.agrees_with(long_bases)
     invariant every i in done..too_deep.size { not planner.new_bases.has(too_deep[i]) }
 
     // Its dependents are too deep as well, so no chain ends at it yet.
