@@ -55,7 +55,7 @@ pub fn Catalog.enter(edit self, listing: Listing) {
   @sketches.swap_remove(file)
   if listing.own.is_empty() { return }
   @sketches[file] = listing.sketch
-  positions = @add_all(listing.keys(), file)
+  positions = @add_keys(listing)
   @entries_of[file] = positions
 }
 
@@ -125,19 +125,19 @@ pub fn Catalog.count_shared(self, file: FileId, sketch: Sketch) -> Size {
   if @sketches.get(file) is some(listed) { listed.count_shared(sketch) } else { 0 }
 }
 
-fn Catalog.add_all(edit self, keys: [Key], file: FileId) -> List<Size> {
+fn Catalog.add_keys(edit self, listing: Listing) -> List<Size> {
   claim never panics
   claim every position in result { position < @entries.size }
   claim every count: Size {
-    if file < count and (old self).lists_below(count) { @lists_below(count) }
+    if listing.id < count and (old self).lists_below(count) { @lists_below(count) }
   }
 
   var positions = List<Size>()
-  positions.reserve_exact(keys.size)
-  for key in keys {
+  positions.reserve_exact(listing.own.size)
+  for fingerprint in listing.own {
     invariant every position in positions { position < @entries.size }
 
-    positions.push(@add(key, file))
+    positions.push(@add(listing.key(fingerprint), listing.id))
   }
 
   positions

@@ -20,8 +20,8 @@ test "it agrees with a plain list of pairs" (updates: List<Update>) {
     for key in held { pairs.insert(0, (key, update.file)) }
 
     for n in 0..5 {
-      keys = catalog.listing(n).keys()
-      expect keys.reversed() == pairs.filter(pair => pair.1 == n).map(pair => pair.0)
+      own = catalog.listing(n).own
+      expect own.reversed() == pairs.filter(pair => pair.1 == n).map(pair => pair.0)
       expect holders(catalog, u64(n)) == pairs.filter(pair => pair.0 == u64(n)).map(pair => pair.1)
     }
   }

@@ -68,16 +68,27 @@ pub type Key = u64
 // Doing this twice gives the fingerprint back.
 fn flipped(fingerprint: Fingerprint) -> Key { ~fingerprint }
 
-pub fn Listing.keys(self) -> List<Key> {
-  @own.map(fingerprint => if @is_dead_end { flipped(fingerprint) } else { fingerprint })
+// The key for one of its own fingerprints.
+pub fn Listing.key(self, fingerprint: Fingerprint) -> Key {
+  if @is_dead_end { flipped(fingerprint) } else { fingerprint }
 }
 
-// Undoes `keys`. A file's depth may have changed since it was listed, so only its sketch can tell
-// whether that was as a dead end.
-pub fn Listing.from_keys(id: FileId, keys: [Key], take sketch: Sketch, tag: Tag?) -> Listing {
-  own = keys.map(key => if sketch.has(key) { key } else { flipped(key) })
-  is_dead_end = own != keys
-  Listing { id, own, is_dead_end, sketch, tag }
+// The listing of a file that's under these keys. Its depth may have changed since it was listed, so
+// only its sketch can tell whether that was as a dead end.
+pub fn Listing.from_keys(
+  id: FileId,
+  take keys: List<Key>,
+  take sketch: Sketch,
+  tag: Tag?,
+) -> Listing {
+  var is_dead_end = false
+  for edit key in keys {
+    if sketch.has(key) { continue }
+    key = flipped(key)
+    is_dead_end = true
+  }
+
+  Listing { id, own: keys, is_dead_end, sketch, tag }
 }
 
 // The keys that a file like this one could be listed under. A dead end's are among them, since it
