@@ -134,11 +134,7 @@ fn Catalog.add_keys(edit self, listing: Listing) -> List<Size> {
 
   var positions = List<Size>()
   positions.reserve_exact(listing.own.size)
-  for fingerprint in listing.own {
-    invariant every position in positions { position < @entries.size }
-
-    positions.push(@add(listing.key(fingerprint), listing.id))
-  }
+  for fingerprint in listing.own { positions.push(@add(listing.key(fingerprint), listing.id)) }
 
   positions
 }

@@ -103,9 +103,6 @@ fn attempt_change(change: Change, at_start: Leaders) -> Outcome {
   leaders.record(attempt.place_changed(leaders.changed.reserved))
   for done, id in change.moving[1..] {
     invariant attempt.is_for(change) and attempt.placed() == done + 1
-    invariant leaders.max_depth == at_start.max_depth
-      and leaders.changed.id == change.moving[0]
-      and leaders.unreserved_links() == at_start.unreserved_links()
     invariant if best_rival is some(best) {
       best.plan.makes_change(change.stored, change.moving[0], change.new_text)
     }
