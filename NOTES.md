@@ -24,7 +24,8 @@ None.
 - A name is any text, compared byte for byte. There are no folders.
 - A draft can't have holes, so a write that starts past its end is refused.
 - A draft can be closed on a disk that it didn't come from. If that has a file of its name, the close
-  can be a conflict even though the file has the text that the draft saw.
+  can be a conflict even though the file has the text that the draft saw. To a draft that only saw
+  its file after an image was made, the loaded disk is such a one.
 - The table of borrowed ranges counts toward a file's blocks, so a file of one block is always whole.
   With blocks of under 24 bytes, even an exact copy's table can need more than one. Names, block lists
   and the catalog are kept outside the blocks, and don't count.
