@@ -353,6 +353,7 @@ fn change(edit stored: Volume, edit listed: Catalog, id: FileId, contents: [u8])
   }
 
   stored.place_all(plan.placements, plan.depths) catch shortage { fail :disk_full(shortage) }
+  proof planning.applied_plan_is_sound(old stored, stored, plan, id, contents)
   for listing in plan.listings { listed.enter(listing) }
 }
 
@@ -427,6 +428,7 @@ fn change_depth(
   }
 
   stored.place_all(plan.placements, plan.depths) catch shortage { fail :disk_full(shortage) }
+  proof planning.applied_plan_is_sound(old stored, stored, plan, none, [])
   stored.set_max_depth(max_depth, plan.depths)
   for listing in plan.listings { kept.enter(listing) }
   listed = kept

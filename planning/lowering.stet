@@ -59,6 +59,7 @@ pub fn plan_max_depth(
     // Its dependents are too deep as well, so no chain ends at it yet.
     text = stored.read_all(id)
     spot = planner.search(edit long_bases, Request.of(id, text, owed_to_dependents(stored, id)), 0)
+    prove blocks_for(spot.placement.bytes.size, stored.disk.block_size) <= stored.whole_blocks(id)
     _ = planner.settle(edit plan, spot)
     needed = add_blocks(needed, plan.placements[plan.placements.size - 1], stored.disk.block_size)
 

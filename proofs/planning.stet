@@ -1,4 +1,5 @@
-// Lemmas about the depths that a plan gives the files. Each is an induction up an old chain.
+// Lemmas about the depths and the texts that a plan gives the files. Most are inductions up an old
+// chain.
 
 part of planning
 
@@ -120,4 +121,46 @@ proof fn shallow_file_keeps_depth(planner: Planner, id: FileId) {
   decreases most_links_above(planner.stored.chains, id)
 
   if id < links.size() and links.base(id) is some(base) { shallow_file_keeps_depth(planner, base) }
+}
+
+// Once a plan has been applied, each file borrows only what its base has.
+pub proof fn applied_plan_is_sound(
+  before: Volume,
+  after: Volume,
+  plan: Plan,
+  changed: FileId?,
+  new_text: [u8],
+) {
+  require before.is_sound() and plan.has_sound_places(before, changed, new_text)
+  require if changed is some(id) {
+    volume.includes(plan.placements, id) and before.moves_dependents(plan.placements, id)
+  }
+
+  require after.files.size == before.files.size
+    and every placement in plan.placements { after.has_placed(placement) }
+  require every id in 0..after.files.size {
+    volume.includes(plan.placements, id) or after.keeps(before, id)
+  }
+
+  claim every id in 0..after.files.size {
+    after.text(id) == text_after(before, changed, new_text, id)
+  }
+
+  claim after.is_sound()
+
+  prove every id in 0..after.files.size {
+    after.text(id) == text_after(before, changed, new_text, id)
+  }
+
+  prove every placement in plan.placements {
+    if after.chains.base(placement.id) is some(base) {
+      after.files[placement.id].meaning.borrows_from(after.text(base))
+    }
+  }
+
+  prove every id in 0..after.files.size {
+    if not volume.includes(plan.placements, id) and after.chains.base(id) is some(base) {
+      after.text(base) == before.text(base)
+    }
+  }
 }
