@@ -115,7 +115,7 @@ pub spec fn Layout.is_flawless(self, bytes: [u8], size: Int, base_size: Int) -> 
 }
 
 pub fn encode(text: [u8], ranges: [Borrowed]) -> Differences {
-  proved require matching.are_ranges_of(ranges, text.size)
+  require matching.can_borrow(ranges, text.size)
   claim never panics
   claim result.layout.spells(result.bytes, text, ranges)
   claim if every range in ranges { range.size > 0 } { result.layout.is_tight(result.bytes) }

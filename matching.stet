@@ -135,6 +135,23 @@ pub spec fn are_ranges_of(ranges: [Borrowed], size: Int) -> Bool {
   are_in_order(ranges) and every range in ranges { range.end() <= size }
 }
 
+// The same, for a `require`, which may run and so can't call a spec function.
+pub fn can_borrow(ranges: [Borrowed], size: Size) -> Bool {
+  claim never panics
+  claim result == are_ranges_of(ranges, size)
+
+  var covered = 0
+  for done, range in ranges {
+    invariant are_ranges_of(ranges[..done], size)
+    invariant covered == if done == 0 { 0 } else { ranges[done - 1].end() }
+
+    if range.at < covered or range.end() > size { return false }
+    covered = range.end()
+  }
+
+  true
+}
+
 pub spec fn are_true_copies(ranges: [Borrowed], text: [u8], base: [u8]) -> Bool {
   are_in_order(ranges) and every range in ranges { is_true_copy(range, text, base) }
 }

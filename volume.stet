@@ -131,7 +131,7 @@ pub fn Placement.whole(id: FileId, text: [u8]) -> Placement {
 }
 
 pub fn Placement.borrowing(id: FileId, text: [u8], base: FileId, ranges: [Borrowed]) -> Placement {
-  proved require matching.are_ranges_of(ranges, text.size)
+  require matching.can_borrow(ranges, text.size)
 
   differences.Differences { layout, bytes } = differences.encode(text, ranges)
   meaning: ProofOnly<Meaning> = proof_only(Meaning { bytes, text, ranges })
