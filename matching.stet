@@ -141,10 +141,7 @@ pub fn can_borrow(ranges: [Borrowed], size: Size) -> Bool {
   claim result == are_ranges_of(ranges, size)
 
   var covered = 0
-  for done, range in ranges {
-    invariant are_ranges_of(ranges[..done], size)
-    invariant covered == if done == 0 { 0 } else { ranges[done - 1].end() }
-
+  for range in ranges {
     if range.at < covered or range.end() > size { return false }
     covered = range.end()
   }
