@@ -215,14 +215,14 @@ tested, along with the rest of this list.
   the cost of exact copies rest on a 64-bit checksum, which someone could craft a text to match.
 - **`info` and `read_cost` report the real base, links and blocks,** and `names()` is sorted.
 - **Images follow FORMAT.md,** and a power cut during `keep` leaves the old one or the new.
-- **Large disks stay quick and small.** The scripts in test/ check that. The memory figures above
-  were measured by hand.
+- **Large disks stay quick and small.** The scripts in test/ and slow/ check that. The memory
+  figures above were measured by hand.
 
 ## Working on the package
-Run `stet test` as you work, and `stet prove --thorough` and `stet test --thorough --scripts` before
-you finish. tests/model.tests checks generated steps against a map of plain files.
-[NOTES.md](NOTES.md) has the rules that must always hold, and the finer ones that this page leaves
-out.
+Run `stet test` as you work. Before you finish, run `stet prove --thorough`,
+`stet test --thorough --scripts` and `stet run slow/backups.stet`. tests/model.tests checks
+generated steps against a map of plain files. [NOTES.md](NOTES.md) has the rules that must always
+hold, and the finer ones that this page leaves out.
 
 | To | Start in |
 |-|-|

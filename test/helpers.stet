@@ -1,4 +1,4 @@
-// The texts, the clock and the check that the scripts in this folder share.
+// The texts, the clock and the check that the scripts here and in slow/ share.
 
 import nearcopy { FileSystem }
 import random { Rng }

@@ -5,7 +5,7 @@ import nearcopy { FileSystem, MaxDepth, Options }
 import random { Rng }
 import xxh
 import /demo/prose
-import ./helpers { Damaged }
+import /test/helpers { Damaged }
 
 const most_slowdown = 5
 
